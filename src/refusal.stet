@@ -1,0 +1,11 @@
+// Why a request wasn't carried out. The client gets "ERR", the reason's name and the detail.
+
+pub type Reason =
+  | unknown  // There's no such command.
+  | bad      // An argument is missing, malformed or out of range.
+  | missing  // There's no such study.
+  | full     // One of the server's size limits would be passed.
+
+pub data Refusal { reason: Reason, detail: Text }
+
+pub fn Refusal.new(reason: Reason, detail: Str) -> Refusal { Refusal { reason, detail } }
