@@ -64,10 +64,6 @@ pub fn Segment.crosses(self, other: Segment) -> Bool {
     and other.side(@from).sign() * other.side(@to).sign() < 0
 }
 
-pub fn Segment.meets(self, other: Segment) -> Bool {
-  @crosses(other) or @has(other.from) or @has(other.to) or other.has(@from) or other.has(@to)
-}
-
 // Cuts the segment at each of the points that lie on it. The pieces keep its direction.
 pub fn Segment.cut_at(self, points: [Point]) -> List<Segment> {
   var cuts = points.filter(point => @has(point)) + [@from, @to]

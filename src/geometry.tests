@@ -20,14 +20,13 @@ test "the corners of the map don't overflow" {
   expect diagonal.crosses(line(-far, far, far, -far))
 }
 
-test "segments that only touch meet, but don't cross" {
+test "segments that only touch don't cross" {
   base = line(0, 0, 10, 0)
   for other in [line(5, 0, 5, 5), line(10, 0, 20, 0), line(2, 0, 4, 0), line(-5, 0, 15, 0)] {
-    expect base.meets(other) and not base.crosses(other)
+    expect not base.crosses(other)
   }
 
   expect base.crosses(line(5, -1, 5, 1))
-  expect not base.meets(line(11, 0, 20, 0))
 }
 
 test "a segment is cut only at the points on it, in its own direction" {
