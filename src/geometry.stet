@@ -1,5 +1,6 @@
 // Points and straight lines on the map, in whole meters east (x) and north (y). Nothing here
 // rounds, so a turbine that's exactly at its clearance is judged the same way every time.
+import bytes { Bytes }
 
 pub const max_coordinate = 10_000_000  // This is enough for any UTM zone.
 pub const max_distance = 10_000
@@ -9,7 +10,7 @@ pub type Distance = Int where 1 <= it <= max_distance
 
 pub data Point { x: Coordinate, y: Coordinate }
 
-pub Point is Ordered
+pub Point is Ordered, Bytes
 
 pub Point is Shown {
   fn text(self) -> Text { "{@x},{@y}" }

@@ -1,4 +1,5 @@
 // These tests run the real main on a simulated network, disk and clock.
+import tasks
 import server/scenarios { checkpoint, power_loss, send_sigterm, start, write_bytes }
 
 with scenarios
@@ -46,5 +47,52 @@ test "a shutdown doesn't wait for an idle client" {
     send_sigterm()
     expect since.exit_codes() == [0]
     expect checkpoint().at - since.at < 1000
+  })
+}
+
+// ## Parcels
+
+test "parcels are added, signed and removed" {
+  with_server(() => {
+    expect send("ann", "SHOW") == "ERR missing OPEN a study first"
+    expect send("ann", "OPEN ridge") == "OK revision=1"
+    expect send("ann", "PARCEL oak unsigned 0,0 90,0 0,90") == "OK revision=2"
+    expect send("ann", "PARCEL elm signed 90,0 90,90 0,90") == "OK revision=3"
+    expect send("ann", "PARCEL elm signed 0,0 -9,0 0,-9")
+      == "ERR exists there is already a parcel named elm"
+    expect send("ann", "PARCEL ash signed 1,1 -9,0 0,-9") == "ERR overlap it overlaps oak"
+    expect send("ann", "SIGN oak\nUNSIGN elm") == "OK revision=4\nOK revision=5"
+    expect send("ann", "SHOW")
+      == "PARCEL elm unsigned 90,0 90,90 0,90\nPARCEL oak signed 0,0 90,0 0,90\nOK revision=5"
+    expect send("ann", "REMOVE oak") == "OK revision=6"
+    expect send("ann", "SIGN oak") == "ERR missing there is no parcel named oak"
+
+    expect send("bo", "DELETE ridge") == "OK"
+    expect send("ann", "REMOVE elm") == "ERR missing there is no study named ridge"
+  })
+}
+
+test "when clients add the same ground at once, only one of them gets it" {
+  with_server(() => {
+    for i in 0..3 { expect send("client-{i}", "OPEN ridge") == "OK revision=1" }
+    replies = simulate(only: [], () => {
+      tasks.map_index(3, i => send("client-{i}", "PARCEL p{i} signed 0,0 90,0 0,90"))
+    })
+
+    expect replies.count(reply => reply == "OK revision=2") == 1
+    expect replies.count(reply => reply.starts_with("ERR overlap")) == 2
+  })
+}
+
+// This runs with a crash, a power loss or a disk fault at each step of the change.
+test "whatever fails, a confirmed parcel is kept" {
+  with_server(() => {
+    expect send("writer", "OPEN ridge") == "OK revision=1"
+    reply = simulate(() => send("writer", "PARCEL oak signed 0,0 90,0 0,90"))
+
+    _ = send("reader", "OPEN ridge")
+    shown = send("reader", "SHOW")
+    was_saved = shown == "PARCEL oak signed 0,0 90,0 0,90\nOK revision=2"
+    expect was_saved or (shown == "OK revision=1" and not reply.starts_with("OK"))
   })
 }

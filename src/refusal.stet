@@ -3,7 +3,9 @@
 pub type Reason =
   | unknown  // There's no such command.
   | bad      // An argument is missing, malformed or out of range.
-  | missing  // There's no such study.
+  | missing  // There's no such study or parcel, or no study is open.
+  | exists   // A parcel already has that name.
+  | overlap  // A parcel already has some of that ground.
   | full     // One of the server's size limits would be passed.
 
 pub data Refusal { reason: Reason, detail: Text }

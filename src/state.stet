@@ -3,7 +3,7 @@ import server/rules
 import server/saved_state
 import server/store
 import ./refusal { Refusal }
-import ./study { Name, Study }
+import ./study { Change, Name, Study }
 
 const max_studies = 200
 
@@ -34,6 +34,16 @@ pub fn State.open(edit self, name: Name) -> Int {
   if @studies.size() >= max_studies { fail Refusal(:full, "there are {max_studies} studies") }
   @last_revision += 1
   @studies.insert(name, Study { revision: @last_revision })
+  @last_revision
+}
+
+// Returns the study's new revision.
+pub fn State.apply(edit self, name: Name, study_change: Change) -> Int {
+  var changed = @study(name)
+  changed.apply(study_change)
+  @last_revision += 1
+  changed.revision = @last_revision
+  @studies.put(name, changed)
   @last_revision
 }
 

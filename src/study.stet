@@ -1,4 +1,9 @@
 // A study is all that the land manager has supplied about one wind farm.
+import ./outline { Outline }
+import ./refusal { Refusal }
+
+const max_parcels = 500
+const max_corners_in_all = 20_000
 
 pub type Name = Text where is_name(it)
 
@@ -9,4 +14,45 @@ fn is_name(text: Str) -> Bool {
     and text.bytes.all(c => c is 'a'..='z' | 'A'..='Z' | '0'..='9' | '-' | '_')
 }
 
-pub data Study { revision: Int = 0 }
+pub data Parcel { name: Name, outline: Outline, is_signed: Bool }
+
+pub data Study {
+  revision: Int = 0,
+  parcels: List<Parcel> = [],  // These are in order of their names, and no two overlap.
+}
+
+pub type Change = add_parcel(Parcel) | remove_parcel(Name) | set_signed(Name, Bool)
+
+pub fn Study.apply(edit self, change: Change) {
+  match change {
+    :add_parcel(parcel) => @add_parcel(parcel)
+    :remove_parcel(name) => _ = @parcels.remove(@find_parcel(name))
+    :set_signed(name, is_signed) => {
+      index = @find_parcel(name)
+      @parcels[index].is_signed = is_signed
+    }
+  }
+}
+
+pub fn Study.find_parcel(self, name: Name) -> Size {
+  @parcels.find_where(parcel => parcel.name == name)
+    else fail Refusal(:missing, "there is no parcel named {name}")
+}
+
+fn Study.add_parcel(edit self, parcel: Parcel) {
+  if @parcels.any(other => other.name == parcel.name) {
+    fail Refusal(:exists, "there is already a parcel named {parcel.name}")
+  }
+
+  corners = @parcels.sum(other => other.outline.edges.size) + parcel.outline.edges.size
+  if @parcels.size >= max_parcels or corners > max_corners_in_all {
+    fail Refusal(:full, "a study can have {max_parcels} parcels and {max_corners_in_all} corners")
+  }
+
+  // Ground in two parcels could be both leased and unleased.
+  if @parcels.first_where(other => other.outline.overlaps(parcel.outline)) is some(other) {
+    fail Refusal(:overlap, "it overlaps {other.name}")
+  }
+
+  @parcels.insert(@parcels.partition_point(other => other.name < parcel.name), parcel)
+}

@@ -6,6 +6,7 @@ import server/listener
 import ./protocol { Request }
 import ./refusal { Refusal }
 import ./state { database }
+import ./study { Name, Study }
 
 const max_line_size = 256 << 10
 
@@ -16,13 +17,16 @@ pub const options: listener.Options = listener.Options {
   files_per_connection: 0,
 }
 
+type Session { opened: Name? = none }
+
 pub fn handle_connection(edit connection: listener.Connection) {
+  var session = Session {}
   loop {
     connection.mark_idle()  // A shutdown doesn't wait for a connection that is between requests.
     line = connection.read_line(max_line_size)
     if line.trim().is_empty() { continue }
 
-    reply = respond(protocol.parse(line)) catch e {
+    reply = session.respond(protocol.parse(line)) catch e {
       match e {
         Refusal(refusal) => {
           connection.send("ERR {refusal.reason.name} {refusal.detail}\n")
@@ -43,16 +47,32 @@ pub fn handle_connection(edit connection: listener.Connection) {
 }
 
 // Returns the reply, whose last line begins with OK.
-fn respond(request: Request) -> Text {
+fn Session.respond(edit self, request: Request) -> Text {
   match request {
     :studies => database.state().names().map(name => "STUDY {name}\n").join("") + "OK"
-    :open(name) => "OK revision={state.change(draft => draft.open(name))}"
+    :open(name) => {
+      revision = state.change(draft => draft.open(name))
+      @opened = name
+      "OK revision={revision}"
+    }
     :delete(name) => {
       state.change(draft => draft.delete(name))
       "OK"
     }
+    :show => {
+      shown = @study()
+      (protocol.commands_for(shown) + ["OK revision={shown.revision}"]).join("\n")
+    }
+    :change(change) => {
+      name = @study_name()
+      "OK revision={state.change(draft => draft.apply(name, change))}"
+    }
   }
 }
+
+fn Session.study_name(self) -> Name { @opened else fail Refusal(:missing, "OPEN a study first") }
+
+fn Session.study(self) -> Study { database.state().study(@study_name()) }
 
 // The listener calls this whenever a connection ends, unless handle_connection returned normally.
 pub fn send_goodbye(socket: net.Conn, reason: listener.EndReason) {
