@@ -52,6 +52,8 @@ test "a shutdown doesn't wait for an idle client" {
 
 // ## Parcels
 
+const defaults = "GRID 100\nDECAY 0.075"
+
 test "parcels are added, signed and removed" {
   with_server(() => {
     expect send("ann", "SHOW") == "ERR missing OPEN a study first"
@@ -63,7 +65,7 @@ test "parcels are added, signed and removed" {
     expect send("ann", "PARCEL ash signed 1,1 -9,0 0,-9") == "ERR overlap it overlaps oak"
     expect send("ann", "SIGN oak\nUNSIGN elm") == "OK revision=4\nOK revision=5"
     expect send("ann", "SHOW")
-      == "PARCEL elm unsigned 90,0 90,90 0,90\nPARCEL oak signed 0,0 90,0 0,90\nOK revision=5"
+      == "PARCEL elm unsigned 90,0 90,90 0,90\nPARCEL oak signed 0,0 90,0 0,90\n{defaults}\nOK revision=5"
     expect send("ann", "REMOVE oak") == "OK revision=6"
     expect send("ann", "SIGN oak") == "ERR missing there is no parcel named oak"
 
@@ -92,7 +94,30 @@ test "whatever fails, a confirmed parcel is kept" {
 
     _ = send("reader", "OPEN ridge")
     shown = send("reader", "SHOW")
-    was_saved = shown == "PARCEL oak signed 0,0 90,0 0,90\nOK revision=2"
-    expect was_saved or (shown == "OK revision=1" and not reply.starts_with("OK"))
+    was_saved = shown == "PARCEL oak signed 0,0 90,0 0,90\n{defaults}\nOK revision=2"
+    expect was_saved or (shown == "{defaults}\nOK revision=1" and not reply.starts_with("OK"))
+  })
+}
+
+// ## Settings
+
+const every_setting = """
+  PARCEL oak signed 0,0 900,0 0,900 / 10,10 10,20 20,10
+  HOMES -5,70 800,800
+  CLEARANCES 400 100 300
+  TURBINE 100 3.5:0:0.825 12:2000.5:0.75 25:2000.5:0.1
+  WIND 22.5 22.5 8:100.25
+  WIND 270 30 6:2000 10:1000
+  CAP 12
+  GRID 50
+  DECAY 0.04
+  """
+
+test "a study is shown as the commands that made it, even after a power failure" {
+  with_server(() => {
+    expect send("ann", "OPEN ridge\n{every_setting}").ends_with("OK revision=10")
+    power_loss()
+    start([])
+    expect send("later", "OPEN ridge\nSHOW") == "OK revision=10\n{every_setting}\nOK revision=10"
   })
 }

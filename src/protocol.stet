@@ -1,22 +1,31 @@
 // Parses a line into a request, and writes a study back as commands.
 // README.md describes the commands.
-import ./geometry { Coordinate, Point }
-import ./outline { Outline }
+import ./arguments {
+  parse_cap, parse_decay, parse_distance, parse_name, parse_outline, parse_point, parse_sector,
+  parse_turbine,
+}
 import ./refusal { Refusal }
-import ./study { Change, Name, Parcel, Study }
+import ./study { Change, Clearances, Name, Parcel, Study }
 
 pub type Request = studies | open(Name) | delete(Name) | show | change(Change)
 
 table usage(command: Str) -> Str? {
-  "STUDIES" => "STUDIES"
-  "OPEN"    => "OPEN study"
-  "DELETE"  => "DELETE study"
-  "SHOW"    => "SHOW"
-  "PARCEL"  => "PARCEL name signed|unsigned x,y x,y x,y ..."
-  "REMOVE"  => "REMOVE parcel"
-  "SIGN"    => "SIGN parcel"
-  "UNSIGN"  => "UNSIGN parcel"
-  else      => none
+  "STUDIES"    => "STUDIES"
+  "OPEN"       => "OPEN study"
+  "DELETE"     => "DELETE study"
+  "SHOW"       => "SHOW"
+  "PARCEL"     => "PARCEL name signed|unsigned x,y x,y x,y ..."
+  "REMOVE"     => "REMOVE parcel"
+  "SIGN"       => "SIGN parcel"
+  "UNSIGN"     => "UNSIGN parcel"
+  "HOMES"      => "HOMES x,y ..."
+  "CLEARANCES" => "CLEARANCES home unleased turbine"
+  "TURBINE"    => "TURBINE diameter speed:kilowatts:thrust ..."
+  "WIND"       => "WIND direction width speed:hours ..."
+  "CAP"        => "CAP turbines"
+  "GRID"       => "GRID meters"
+  "DECAY"      => "DECAY constant"
+  else         => none
 }
 
 pub fn parse(line: [u8]) -> Request {
@@ -34,36 +43,24 @@ pub fn parse(line: [u8]) -> Request {
     ["REMOVE", name] => :change(:remove_parcel(parse_name(name)))
     ["SIGN", name] => :change(:set_signed(parse_name(name), true))
     ["UNSIGN", name] => :change(:set_signed(parse_name(name), false))
+    ["HOMES", ..] => :change(:set_homes(words[1..].map(word => parse_point(word))))
+    ["CLEARANCES", home, unleased, spacing] => :change(:set_clearances(Clearances {
+      home: parse_distance(home),
+      unleased: parse_distance(unleased),
+      turbine: parse_distance(spacing),
+    }))
+    ["TURBINE", diameter, ..] => :change(:set_turbine(parse_turbine(diameter, words[2..])))
+    ["WIND", direction, width, ..] =>
+      :change(:set_sector(parse_sector(direction, width, words[3..])))
+    ["CAP", cap] => :change(:set_cap(parse_cap(cap)))
+    ["GRID", pitch] => :change(:set_pitch(parse_distance(pitch)))
+    ["DECAY", decay] => :change(:set_decay(parse_decay(decay)))
     [command, ..] if usage(command) is some(form) => fail Refusal(:bad, "write {form}")
     else => fail not_a_command()
   }
 }
 
 fn not_a_command() -> Refusal { Refusal(:unknown, "that is not a command") }
-
-fn parse_name(word: Str) -> Name {
-  Name.of(word)
-    else fail Refusal(:bad, "a name is 1 to 40 letters, digits, _ or -, and can't begin with -")
-}
-
-fn read_point(word: Str) -> Point? {
-  (x, y) = word.cut(',')
-  Point { x: try Coordinate.of(try x.to_int()), y: try Coordinate.of(try (try y).to_int()) }
-}
-
-fn parse_point(word: Str) -> Point {
-  read_point(word)
-    else fail Refusal(:bad, "a point is x,y in whole meters, within {geometry.max_coordinate} of 0")
-}
-
-fn parse_outline(words: [Str]) -> Outline {
-  var rings: List<List<Point>> = [[]]
-  for word in words {
-    if word == "/" { rings.push([]) } else { rings[rings.size - 1].push(parse_point(word)) }
-  }
-
-  Outline.of(rings)
-}
 
 // ## Writing
 
@@ -75,5 +72,27 @@ pub fn commands_for(shown: Study) -> List<Text> {
     lines.push("PARCEL {parcel.name} {status} {parcel.outline}")
   }
 
-  lines
+  if not shown.homes.is_empty() {
+    lines.push("HOMES " + shown.homes.map(home => "{home}").join(" "))
+  }
+
+  if shown.clearances is some(clear) {
+    lines.push("CLEARANCES {clear.home} {clear.unleased} {clear.turbine}")
+  }
+
+  if shown.turbine is some(model) {
+    curve =
+      model.curve.map(point => "{plain(point.speed)}:{plain(point.power)}:{plain(point.thrust)}")
+    lines.push("TURBINE {model.diameter} {curve.join(" ")}")
+  }
+
+  for sector in shown.rose.sectors {
+    hours = sector.frequencies.map(each => "{plain(each.speed)}:{plain(each.hours)}")
+    lines.push("WIND {plain(sector.direction)} {plain(sector.width)} {hours.join(" ")}")
+  }
+
+  if shown.cap is some(cap) { lines.push("CAP {cap}") }
+  lines + ["GRID {shown.pitch}", "DECAY {plain(shown.decay)}"]
 }
+
+fn plain<D: Decimal>(number: D) -> Text { number.text().without_trailing_zeros() }

@@ -1,9 +1,15 @@
 // A study is all that the land manager has supplied about one wind farm.
+import ./geometry { Distance, Point }
 import ./outline { Outline }
 import ./refusal { Refusal }
+import ./turbine { Turbine }
+import ./wakes { Decay }
+import ./wind { Rose, Sector }
 
 const max_parcels = 500
 const max_corners_in_all = 20_000
+const max_homes = 10_000
+pub const max_turbines = 500
 
 pub type Name = Text where is_name(it)
 
@@ -16,12 +22,34 @@ fn is_name(text: Str) -> Bool {
 
 pub data Parcel { name: Name, outline: Outline, is_signed: Bool }
 
+// How far a turbine's tower has to be from each of these.
+pub data Clearances { home: Distance, unleased: Distance, turbine: Distance }
+
+pub type Cap = Int where 0 <= it <= max_turbines
+
 pub data Study {
   revision: Int = 0,
   parcels: List<Parcel> = [],  // These are in order of their names, and no two overlap.
+  homes: List<Point> = [],
+  clearances: Clearances? = none,
+  turbine: Turbine? = none,
+  rose: Rose = Rose.calm(),
+  cap: Cap? = none,
+  pitch: Distance = 100,  // of the grid of candidate sites
+  decay: Decay = 0.075,   // the usual value on land
 }
 
-pub type Change = add_parcel(Parcel) | remove_parcel(Name) | set_signed(Name, Bool)
+pub type Change =
+  | add_parcel(Parcel)
+  | remove_parcel(Name)
+  | set_signed(Name, Bool)
+  | set_homes(List<Point>)
+  | set_clearances(Clearances)
+  | set_turbine(Turbine)
+  | set_sector(Sector)
+  | set_cap(Cap)
+  | set_pitch(Distance)
+  | set_decay(Decay)
 
 pub fn Study.apply(edit self, change: Change) {
   match change {
@@ -31,6 +59,16 @@ pub fn Study.apply(edit self, change: Change) {
       index = @find_parcel(name)
       @parcels[index].is_signed = is_signed
     }
+    :set_homes(homes) => {
+      if homes.size > max_homes { fail Refusal(:full, "a study can have {max_homes} homes") }
+      @homes = homes
+    }
+    :set_clearances(clearances) => @clearances = clearances
+    :set_turbine(model) => @turbine = model
+    :set_sector(sector) => @rose = @rose.with_sector(sector)
+    :set_cap(cap) => @cap = cap
+    :set_pitch(pitch) => @pitch = pitch
+    :set_decay(decay) => @decay = decay
   }
 }
 
