@@ -6,6 +6,8 @@ pub type Reason =
   | missing  // There's no such study or parcel, or no study is open.
   | exists   // A parcel already has that name.
   | overlap  // A parcel already has some of that ground.
+  | unready  // The study lacks something that an estimate needs.
+  | illegal  // The turbines that were given break a rule.
   | full     // One of the server's size limits would be passed.
 
 pub data Refusal { reason: Reason, detail: Text }

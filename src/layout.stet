@@ -1,0 +1,96 @@
+// The rules for where turbines may stand. Only `Layout.approve` makes a Layout, and the server
+// reports nothing else, so neither a search nor its cache has to be trusted to keep them.
+import ./geometry { Distance, Point, are_apart }
+import ./refusal { Refusal }
+import ./region { Region, Tract }
+import ./wakes { WattHours }
+
+// For each of a study's parcels, whether a trial includes it.
+pub type Land = List<Bool>
+
+pub type Layout {
+  pub readonly land: Land,
+  pub readonly turbines: List<Point>,
+  pub readonly energies: List<WattHours>,  // for each turbine
+}
+
+pub fn Layout.energy(self) -> WattHours { @energies.sum() }
+
+// Fails with the first rule that the turbines break.
+pub fn Layout.approve(area: Region, land: Land, turbines: [Point]) -> Layout {
+  require land.size == area.tracts.size
+
+  claim succeeds == keeps_the_rules(area, land, turbines)
+  claim if succeeds { result.turbines == turbines and result.land == land }
+
+  if turbines.size > area.cap { fail Refusal(:illegal, "the cap is {area.cap} turbines") }
+  for i, tower in turbines {
+    check_ground(area.tracts, land, tower, area.clearances.unleased)
+    if too_near(area.homes, tower, area.clearances.home) is some(home) {
+      fail Refusal(:illegal, "{tower} is too near the home at {home}")
+    }
+
+    if too_near(turbines[..i], tower, area.clearances.turbine) is some(other) {
+      fail Refusal(:illegal, "{tower} is too near the turbine at {other}")
+    }
+  }
+
+  Layout { land, turbines: copy turbines, energies: area.wakes.energies(turbines) }
+}
+
+fn too_near(others: [Point], tower: Point, clearance: Distance) -> Point? {
+  claim (result is none) == every other in others { are_apart(tower, other, clearance) }
+
+  others.first_where(other => not tower.is_clear_of(other, clearance))
+}
+
+fn check_ground(tracts: [Tract], land: Land, tower: Point, clearance: Distance) {
+  require land.size == tracts.size
+
+  claim succeeds
+    == (is_on_land(tracts, land, tower) and is_clear_of_unleased(tracts, land, tower, clearance))
+
+  var is_covered = false
+  for i, tract in tracts {
+    if land[i] and tract.outline.covers(tower) { is_covered = true }
+  }
+
+  if not is_covered { fail Refusal(:illegal, "{tower} is not on included land") }
+  for i, tract in tracts {
+    borders = if land[i] { tract.frontier[..] } else { tract.outline.edges[..] }
+    if not borders.all(border => border.is_clear_of(tower, clearance)) {
+      fail Refusal(:illegal, "{tower} is too near unleased land")
+    }
+  }
+}
+
+// ## The rules
+
+spec fn keeps_the_rules(area: Region, land: [Bool], turbines: [Point]) -> Bool {
+  turbines.size <= area.cap and every i, tower in turbines {
+    is_on_land(area.tracts, land, tower)
+      and is_clear_of_unleased(area.tracts, land, tower, area.clearances.unleased)
+      and (every home in area.homes { are_apart(tower, home, area.clearances.home) })
+      and (every other in turbines[..i] { are_apart(tower, other, area.clearances.turbine) })
+  }
+}
+
+spec fn is_on_land(tracts: [Tract], land: [Bool], tower: Point) -> Bool {
+  any i, tract in tracts { land.get(i) == true and tract.outline.covers(tower) }
+}
+
+// From included land, unleased land begins at a frontier or at a parcel that's left out.
+spec fn is_clear_of_unleased(
+  tracts: [Tract],
+  land: [Bool],
+  tower: Point,
+  clearance: Distance,
+) -> Bool {
+  every i, tract in tracts {
+    if land.get(i) == true {
+      every border in tract.frontier { border.is_clear_of(tower, clearance) }
+    } else {
+      every border in tract.outline.edges { border.is_clear_of(tower, clearance) }
+    }
+  }
+}

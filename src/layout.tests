@@ -1,0 +1,82 @@
+import ./geometry { Coordinate }
+import ./samples { points, rectangle, region_of }
+
+fn verdict(area: Region, land: Land, turbines: [(Coordinate, Coordinate)]) -> Text {
+  _ = Layout.approve(area, land, points(turbines)) catch refusal { return refusal.detail }
+  "ok"
+}
+
+test "each rule is kept to the meter" {
+  area = region_of([rectangle("a", "signed", 0, 0, 1000, 1000), "HOMES 1000,1000", "CAP 2"])
+  expect verdict(area, [true], []) == "ok"
+  expect verdict(area, [true], [(100, 100), (400, 100)]) == "ok"
+  expect verdict(area, [true], [(760, 680)]) == "ok"
+  expect verdict(area, [true], [(761, 680)]) == "761,680 is too near the home at 1000,1000"
+  expect verdict(area, [true], [(99, 100)]) == "99,100 is too near unleased land"
+  expect verdict(area, [true], [(-500, 500)]) == "-500,500 is not on included land"
+  expect verdict(area, [false], [(500, 500)]) == "500,500 is not on included land"
+  expect verdict(area, [true], [(100, 100), (399, 100)])
+    == "399,100 is too near the turbine at 100,100"
+  expect verdict(area, [true], [(100, 100), (400, 100), (700, 100)]) == "the cap is 2 turbines"
+}
+
+test "a slanting border needs no clearance, as far as there's an included parcel across it" {
+  area = region_of([
+    "PARCEL a signed 0,0 2000,0 2000,2000",
+    "PARCEL b signed 200,200 1200,1200 200,1200",
+  ])
+  expect verdict(area, [true, true], [(700, 700)]) == "ok"
+  expect verdict(area, [true, false], [(700, 700)]) == "700,700 is too near unleased land"
+  expect verdict(area, [true, true], [(1400, 1350)]) == "1400,1350 is too near unleased land"
+}
+
+// ## Against a map of square cells
+
+type Cell = empty | left_out | included
+type Setback = Int where 1 <= it <= 160
+
+// The map is 3 by 3 cells of 100 m. A run of like cells in a row is one parcel, so that corners
+// often lie partway along a neighbor's edge.
+fn parcels_for(cells: [Cell; 9]) -> (List<Text>, Land) {
+  var commands = List<Text>(), land = List<Bool>()
+  for row in 0..3 {
+    var start = 0
+    for end in 1..=3 {
+      cell = cells[3 * row + start]
+      if end < 3 and cells[3 * row + end] == cell { continue }
+      if cell is not :empty {
+        name = "p{land.size}"
+        commands.push(rectangle(name, "signed", 100 * start, 100 * row, 100 * end, 100 * row + 100))
+        land.push(cell is :included)
+      }
+
+      start = end
+    }
+  }
+
+  (commands, land)
+}
+
+fn is_far_from_other_cells(cells: [Cell; 9], x: Int, y: Int, setback: Int) -> Bool {
+  for row in -1..=3 {
+    for column in -1..=3 {
+      if 0 <= row < 3 and 0 <= column < 3 and cells[3 * row + column] is :included { continue }
+      east = x - x.clamp(100 * column, 100 * column + 100)
+      north = y - y.clamp(100 * row, 100 * row + 100)
+      if east * east + north * north < setback * setback { return false }
+    }
+  }
+
+  true
+}
+
+test "a turbine may stand just where no other land is near" (cells: [Cell; 9], setback: Setback) {
+  (commands, land) = parcels_for(cells)
+  area = region_of(commands + ["CLEARANCES 400 {setback} 300"])
+  for x in 0..=300 by 25 {
+    for y in 0..=300 by 25 {
+      is_approved = verdict(area, land, [(x, y)]) == "ok"
+      expect is_approved == is_far_from_other_cells(cells, x, y, setback)
+    }
+  }
+}

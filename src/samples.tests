@@ -1,0 +1,35 @@
+// Studies for the tests of several modules.
+import ./geometry { Coordinate, Point }
+import ./protocol
+import ./region { Region, Terms }
+import ./study { Study }
+
+// A lone turbine makes 1,500 MWh, from a wind that's always from the west.
+pub const settings = """
+  CLEARANCES 400 100 300
+  TURBINE 100 4:0:0.75 12:2000:0.75 25:2000:0.1
+  WIND 270 0 10:1000
+  DECAY 0.05
+  CAP 10
+  """
+
+pub fn rectangle(name: Str, status: Str, west: Int, south: Int, east: Int, north: Int) -> Text {
+  "PARCEL {name} {status} {west},{south} {east},{south} {east},{north} {west},{north}"
+}
+
+// Returns the study that has the settings above, and then these commands.
+pub fn study_of(commands: [Text]) -> Study {
+  var made = Study {}
+  for line in "{settings}\n{commands.join("\n")}".trim().lines() {
+    :change(change) = protocol.parse(line) else panic("that isn't a change")
+    made.apply(change)
+  }
+
+  made
+}
+
+pub fn region_of(commands: [Text]) -> Region { Region(Terms.of(study_of(commands))) }
+
+pub fn points(pairs: [(Coordinate, Coordinate)]) -> List<Point> {
+  pairs.map(((x, y)) => Point { x, y })
+}
