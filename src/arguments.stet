@@ -3,7 +3,7 @@ import ./decimals { Hundredths, Tenths, Thousandths }
 import ./geometry { Coordinate, Distance, Point, max_coordinate, max_distance }
 import ./outline { Outline }
 import ./refusal { Refusal }
-import ./study { Cap, Name, max_turbines }
+import ./study { Cap, Choice, Name, max_turbines }
 import ./turbine { CurvePoint, Diameter, Kilowatts, Speed, Thrust, Turbine }
 import ./wakes { Decay }
 import ./wind { Direction, Frequency, Hours, Sector, Width }
@@ -18,6 +18,15 @@ fn bad(detail: Str) -> Refusal { Refusal(:bad, detail) }
 
 pub fn parse_name(word: Str) -> Name {
   Name.of(word) else fail bad("a name is 1 to 40 letters, digits, _ or -, and can't begin with -")
+}
+
+pub fn parse_choice(word: Str) -> Choice {
+  if word.strip_prefix("+") is some(name) {
+    return Choice { name: parse_name(name), is_included: true }
+  }
+
+  name = word.strip_prefix("-") else fail bad("write +parcel or -parcel")
+  Choice { name: parse_name(name), is_included: false }
 }
 
 pub fn parse_cap(word: Str) -> Cap {

@@ -3,10 +3,8 @@
 import ./geometry { Distance, Point, are_apart }
 import ./refusal { Refusal }
 import ./region { Region, Tract }
+import ./study { Land }
 import ./wakes { WattHours }
-
-// For each of a study's parcels, whether a trial includes it.
-pub type Land = List<Bool>
 
 pub type Layout {
   pub readonly land: Land,

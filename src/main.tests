@@ -1,6 +1,7 @@
 // These tests run the real main on a simulated network, disk and clock.
 import tasks
 import server/scenarios { checkpoint, power_loss, send_sigterm, start, write_bytes }
+import ./samples { rectangle }
 
 with scenarios
 
@@ -119,5 +120,36 @@ test "a study is shown as the commands that made it, even after a power failure"
     power_loss()
     start([])
     expect send("later", "OPEN ridge\nSHOW") == "OK revision=10\n{every_setting}\nOK revision=10"
+  })
+}
+
+// ## Estimates
+
+// Makes a study from the sample settings and these commands, and leaves it open for ann.
+fn set_up(commands: [Text]) {
+  expect not send("ann", "OPEN ridge\n{samples.settings}\n{commands.join("\n")}").contains("ERR")
+}
+
+test "an estimate gives each turbine's energy and loss, if the layout keeps the rules" {
+  with_server(() => {
+    set_up([rectangle("a", "signed", -600, 0, 0, 200), rectangle("b", "unsigned", 0, 0, 600, 200)])
+    expect send("ann", "ESTIMATE +b -500,100 500,100") == """
+      AT -500,100 mwh=1500.0 lost=0.0
+      AT 500,100 mwh=1187.5 lost=312.5
+      OK revision=8 turbines=2 mwh=2687.5 lost=312.5
+      """
+    expect send("ann", "ESTIMATE 500,100") == "ERR illegal 500,100 is not on included land"
+    expect send("ann", "ESTIMATE -a +b 0,100") == "ERR illegal 0,100 is too near unleased land"
+    expect send("ann", "ESTIMATE +c") == "ERR missing there is no parcel named c"
+    expect send("ann", "ESTIMATE +b -b") == "ERR bad b is named twice"
+  })
+}
+
+test "nothing is estimated from a study that's incomplete, or whose rotors could touch" {
+  with_server(() => {
+    expect send("ann", "OPEN ridge\nESTIMATE").ends_with("ERR unready the study has no CLEARANCES")
+    set_up(["CLEARANCES 400 100 99"])
+    expect send("ann", "ESTIMATE").starts_with("ERR unready rotors could touch")
+    expect send("ann", "WIND 270 0\nESTIMATE").ends_with("ERR unready the study has no WIND")
   })
 }

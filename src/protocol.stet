@@ -1,13 +1,20 @@
 // Parses a line into a request, and writes a study back as commands.
 // README.md describes the commands.
 import ./arguments {
-  parse_cap, parse_decay, parse_distance, parse_name, parse_outline, parse_point, parse_sector,
-  parse_turbine,
+  parse_cap, parse_choice, parse_decay, parse_distance, parse_name, parse_outline, parse_point,
+  parse_sector, parse_turbine,
 }
+import ./geometry { Point }
 import ./refusal { Refusal }
-import ./study { Change, Clearances, Name, Parcel, Study }
+import ./study { Change, Choice, Clearances, Name, Parcel, Study }
 
-pub type Request = studies | open(Name) | delete(Name) | show | change(Change)
+pub type Request =
+  | studies
+  | open(Name)
+  | delete(Name)
+  | show
+  | change(Change)
+  | estimate(choices: List<Choice>, turbines: List<Point>)
 
 table usage(command: Str) -> Str? {
   "STUDIES"    => "STUDIES"
@@ -55,6 +62,10 @@ pub fn parse(line: [u8]) -> Request {
     ["CAP", cap] => :change(:set_cap(parse_cap(cap)))
     ["GRID", pitch] => :change(:set_pitch(parse_distance(pitch)))
     ["DECAY", decay] => :change(:set_decay(parse_decay(decay)))
+    ["ESTIMATE", ..] => :estimate(
+      words[1..].filter(word => not word.has(',')).map(word => parse_choice(word)),
+      words[1..].filter(word => word.has(',')).map(word => parse_point(word)),
+    )
     [command, ..] if usage(command) is some(form) => fail Refusal(:bad, "write {form}")
     else => fail not_a_command()
   }

@@ -21,6 +21,7 @@ test "a value that's malformed or out of range is refused" {
     "CAP 99999999999999999999",
     "GRID 0",
     "DECAY 0",
+    "ESTIMATE oak 0,0",
   )
   expect parse(line) fails Refusal { reason: :bad, .. }
 }

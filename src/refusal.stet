@@ -8,6 +8,7 @@ pub type Reason =
   | overlap  // A parcel already has some of that ground.
   | unready  // The study lacks something that an estimate needs.
   | illegal  // The turbines that were given break a rule.
+  | stopped  // The work was ended before it was done.
   | full     // One of the server's size limits would be passed.
 
 pub data Refusal { reason: Reason, detail: Text }

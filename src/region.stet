@@ -32,7 +32,15 @@ pub fn Terms.of(given: Study) -> Terms {
   }
 
   outlines = given.parcels.map(parcel => parcel.outline)
-  Terms { outlines, homes: given.homes, clearances, cap, turbine: model, rose: given.rose, decay: given.decay }
+  Terms {
+    outlines,
+    homes: given.homes,
+    clearances,
+    cap,
+    turbine: model,
+    rose: given.rose,
+    decay: given.decay,
+  }
 }
 
 fn lacks(command: Str) -> Refusal { Refusal(:unready, "the study has no {command}") }
@@ -67,6 +75,7 @@ fn find_frontiers(outlines: [Outline]) -> List<Tract> {
     corners = outlines.flat_map(other => {
       if other.bounds.meets(shape.bounds) { other.corners() } else { [] }
     })
+
     shape.edges.flat_map(edge => edge.cut_at(corners))
   })
 

@@ -72,7 +72,7 @@ pub fn Study.apply(edit self, change: Change) {
   }
 }
 
-pub fn Study.find_parcel(self, name: Name) -> Size {
+fn Study.find_parcel(self, name: Name) -> Size {
   @parcels.find_where(parcel => parcel.name == name)
     else fail Refusal(:missing, "there is no parcel named {name}")
 }
@@ -93,4 +93,25 @@ fn Study.add_parcel(edit self, parcel: Parcel) {
   }
 
   @parcels.insert(@parcels.partition_point(other => other.name < parcel.name), parcel)
+}
+
+// ## Land for trials
+
+// For each of a study's parcels, whether a trial includes it.
+pub type Land = List<Bool>
+
+// A parcel that a trial includes or leaves out, whether or not it's signed.
+pub data Choice { name: Name, is_included: Bool }
+
+pub fn Study.signed_land(self) -> Land { @parcels.map(parcel => parcel.is_signed) }
+
+pub fn Study.land_with(self, choices: [Choice]) -> Land {
+  var land = @signed_land(), named = Set<Size>()
+  for choice in choices {
+    index = @find_parcel(choice.name)
+    if not named.add(index) { fail Refusal(:bad, "{choice.name} is named twice") }
+    land[index] = choice.is_included
+  }
+
+  land
 }

@@ -1,12 +1,17 @@
 // Handles one connection: it reads each line, carries it out and sends the reply. A change gets its
 // reply only once it's on disk.
+import cores
 import error
 import net
 import server/listener
+import ./geometry { Point }
+import ./layout { Layout }
 import ./protocol { Request }
 import ./refusal { Refusal }
+import ./region { Region, Terms }
+import ./report
 import ./state { database }
-import ./study { Name, Study }
+import ./study { Choice, Name, Study }
 
 const max_line_size = 256 << 10
 
@@ -67,12 +72,24 @@ fn Session.respond(edit self, request: Request) -> Text {
       name = @study_name()
       "OK revision={state.change(draft => draft.apply(name, change))}"
     }
+    :estimate(choices, turbines) => estimate(@study(), choices, turbines)
   }
 }
 
 fn Session.study_name(self) -> Name { @opened else fail Refusal(:missing, "OPEN a study first") }
 
 fn Session.study(self) -> Study { database.state().study(@study_name()) }
+
+fn estimate(given: Study, choices: [Choice], turbines: [Point]) -> Text {
+  (land, terms) = (given.land_with(choices), Terms.of(given))
+  (approved, alone) = cores.compute(() => {
+    area = Region(terms)
+    (Layout.approve(area, land, turbines), area.wakes.energy_alone())
+  }) else fail Refusal(:stopped, "the server gave up this work")
+
+  last = "OK revision={given.revision} {report.totals(approved, alone)}"
+  (report.turbine_lines(approved, alone) + [last]).join("\n")
+}
 
 // The listener calls this whenever a connection ends, unless handle_connection returned normally.
 pub fn send_goodbye(socket: net.Conn, reason: listener.EndReason) {
