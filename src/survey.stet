@@ -1,0 +1,109 @@
+// The work that all of a study's trials share: where a turbine could stand, which parcels it would
+// need there, and the shade that it would cast on every other site.
+import ./geometry { Bounds, Distance, Point }
+import ./refusal { Refusal }
+import ./region { Region }
+import ./study { Land }
+
+const max_grid_points = 250_000
+const max_sites = 40_000
+const max_shadows = 6_000_000
+
+// A grid point where a turbine may stand, in any trial that includes the parcels that it needs.
+// Those are the ones within its clearance. The difference of two sites' cells identifies the step
+// from one to the other.
+pub data Site { point: Point, cell: Int, needs: List<u16> }
+
+pub data Shadow { breeze: u32, shade: u32 }
+
+// Shade depends only on the step between two sites, and most breezes cast none. So each step has a
+// short run of `shadows`, and `starts` says where that begins.
+pub type Survey {
+  pub readonly area: Region,
+  pub readonly sites: List<Site>,
+  starts: List<u32>,
+  shadows: List<Shadow>,
+}
+
+// Grid points are at multiples of the pitch, so they don't move when a parcel is added.
+data Grid { pitch: Distance, first_column: Int, first_row: Int, columns: Int, rows: Int }
+
+fn Grid.over(area: Region, pitch: Distance) -> Grid {
+  corners = area.tracts.flat_map(tract => tract.outline.corners())
+  if corners.is_empty() { fail Refusal(:unready, "the study has no PARCEL") }
+  bounds = Bounds.around(corners)
+  (first_column, first_row) = (bounds.west.floor_div(pitch), bounds.south.floor_div(pitch))
+  columns = bounds.east.floor_div(pitch) - first_column + 1
+  rows = bounds.north.floor_div(pitch) - first_row + 1
+  if columns * rows > max_grid_points { fail too_fine("{max_grid_points} points") }
+  Grid { pitch, first_column, first_row, columns, rows }
+}
+
+fn too_fine(limit: Str) -> Refusal {
+  Refusal(:full, "the grid would have over {limit}, so use a coarser GRID")
+}
+
+pub fn Survey.new(take area: Region, pitch: Distance) -> Survey {
+  grid = Grid.over(area, pitch)
+  sites = find_sites(area, grid)
+  var starts: List<u32> = [0], shadows = List<Shadow>()
+  for north in 1 - grid.rows..grid.rows {
+    for east in 1 - grid.columns..grid.columns {
+      add_shadows(edit shadows, area, east * pitch, north * pitch)
+      if shadows.size > max_shadows { fail too_fine("{max_shadows} wakes") }
+      starts.push(u32(shadows.size))
+    }
+  }
+
+  Survey { area, sites, starts, shadows }
+}
+
+fn find_sites(area: Region, grid: Grid) -> List<Site> {
+  var sites = List<Site>()
+  for row in 0..grid.rows {
+    for column in 0..grid.columns {
+      // The first row and column can be off the map, where there are no parcels.
+      x = geometry.Coordinate.of((grid.first_column + column) * grid.pitch) else continue
+      y = geometry.Coordinate.of((grid.first_row + row) * grid.pitch) else continue
+      point = Point { x, y }
+      needs = parcels_needed(area, point) else continue
+      if sites.size >= max_sites { fail too_fine("{max_sites} sites") }
+      sites.push(Site { point, cell: row * (2 * grid.columns - 1) + column, needs })
+    }
+  }
+
+  sites
+}
+
+// Returns none if a turbine couldn't stand there even with every parcel.
+fn parcels_needed(area: Region, point: Point) -> List<u16>? {
+  clearance = area.clearances.unleased
+  if not area.tracts.any(tract => tract.outline.covers(point)) { return none }
+  if not area.homes.all(home => point.is_clear_of(home, area.clearances.home)) { return none }
+
+  var needs = List<u16>()
+  for i, tract in area.tracts {
+    if tract.outline.is_clear_of(point, clearance) { continue }
+    if not tract.frontier.all(border => border.is_clear_of(point, clearance)) { return none }
+    needs.push(u16(i))
+  }
+
+  needs
+}
+
+fn add_shadows(edit shadows: List<Shadow>, area: Region, east: Int, north: Int) {
+  spacing = area.clearances.turbine
+  if east * east + north * north < spacing * spacing { return }  // No two turbines are this near.
+  for breeze in 0..area.wakes.breeze_count() {
+    shade = area.wakes.shade_at(breeze, east, north)
+    if shade > 0 { shadows.push(Shadow { breeze: u32(breeze), shade }) }
+  }
+}
+
+// What a turbine in one cell casts on a turbine in another.
+pub fn Survey.shadows_between(self, source_cell: Int, target_cell: Int) -> [Shadow] {
+  step = (@starts.size - 1) / 2 + target_cell - source_cell
+  @shadows[Int(@starts[step])..Int(@starts[step + 1])]
+}
+
+pub fn Site.is_open(self, land: Land) -> Bool { @needs.all(parcel => land[Int(parcel)]) }

@@ -1,0 +1,43 @@
+import ./layout { Layout }
+import ./samples { points, rectangle, region_of }
+
+fn open_points(made: Survey, land: Land) -> List<Point> {
+  made.sites.filter(site => site.is_open(land)).map(site => site.point)
+}
+
+test "two strips that are each too narrow have sites along their border" {
+  strips = [rectangle("a", "unsigned", -150, 0, 0, 300), rectangle("b", "unsigned", 0, 0, 150, 300)]
+  made = Survey(region_of(strips), 100)
+  expect open_points(made, [true, false]).is_empty() and open_points(made, [false, true]).is_empty()
+  expect open_points(made, [true, true]) == points([(0, 100), (0, 200)])
+}
+
+fn patchwork() -> List<Text> {
+  [
+    "PARCEL a signed -400,-400 400,-400 400,400",
+    "PARCEL b signed -300,-300 200,200 -300,450",
+    "PARCEL c signed 400,-300 900,-350 800,400 400,300 / 600,0 650,0 600,50",
+    "HOMES 0,-600",
+  ]
+}
+
+type Setback = Int where 1 <= it <= 250
+
+test "a site is open exactly if a turbine there is approved" (chosen: [Bool; 3], setback: Setback) {
+  area = region_of(patchwork() + ["CLEARANCES 400 {setback} 300"])
+  land: Land = copy chosen[..]
+  var approved = List<Point>()
+  for y in -500..=500 by 100 {
+    for x in -500..=1000 by 100 {
+      _ = Layout.approve(area, land, [Point { x, y }]) catch _ { continue }
+      approved.push(Point { x, y })
+    }
+  }
+
+  expect open_points(Survey(area, 100), land) == approved
+}
+
+test "a grid that's too fine is refused" {
+  expect Survey(region_of(patchwork()), 1) fails Refusal { reason: :full, .. }
+  expect Survey(region_of([]), 100) fails Refusal { reason: :unready, .. }
+}
