@@ -1,0 +1,116 @@
+// Turbines on a survey's sites, whose energy is kept up to date as they come and go. Each change
+// costs one visit to every other turbine, and no trigonometry.
+import ./geometry { Point }
+import ./survey { Survey }
+import ./wakes { WattHours }
+
+// What a turbine gets from one breeze.
+data Exposure { shade: Int, energy: WattHours }
+
+data Tower { site: Size, point: Point, cell: Int, energy: WattHours }
+
+// A turbine's slot is its place in `towers`. It has a row in `exposures`, with an item for each
+// breeze.
+pub type Farm {
+  pub readonly energy: WattHours = 0,
+  towers: List<Tower> = [],
+  exposures: List<Exposure> = [],
+  incoming: List<Int>,  // the shade on a site that's being weighed, for each breeze
+}
+
+pub fn Farm.new(ground: Survey, sites: [Size]) -> Farm {
+  var made = Farm { incoming: List.filled(ground.area.wakes.breeze_count(), 0) }
+  for site in sites { made.add(ground, site) }
+  made
+}
+
+pub fn Farm.size(self) -> Size { @towers.size }
+
+pub fn Farm.sites(self) -> List<Size> { @towers.map(tower => tower.site) }
+
+pub fn Farm.site_in(self, slot: Size) -> Size { @towers[slot].site }
+
+// The slot of the turbine that makes the least.
+pub fn Farm.weakest(self) -> Size? { @towers.find_min_by(tower => tower.energy) }
+
+// Which turbines are too near a site for another to stand there.
+pub type Crowding = clear | one(slot: Size) | several
+
+pub fn Farm.crowding(self, ground: Survey, site: Size) -> Crowding {
+  point = ground.sites[site].point
+  var found = Crowding.clear
+  for slot, tower in @towers {
+    if tower.point.is_clear_of(point, ground.area.clearances.turbine) { continue }
+    if found is not :clear { return :several }
+    found = :one(slot)
+  }
+
+  found
+}
+
+// How much a turbine on a clear site would add, after what it takes from the others.
+pub fn Farm.gain_from(edit self, ground: Survey, site: Size) -> WattHours {
+  (model, cell) = (ground.area.wakes, ground.sites[site].cell)
+  @find_incoming(ground, cell)
+  var gain = 0
+  for breeze, shade in @incoming { gain += model.energy_in_shade(breeze, shade) }
+  for slot, tower in @towers {
+    for shadow in ground.shadows_between(cell, tower.cell) {
+      before = @exposures[slot * @incoming.size + shadow.breeze]
+      gain += model.energy_in_shade(shadow.breeze, before.shade + shadow.shade) - before.energy
+    }
+  }
+
+  gain
+}
+
+// The site has to be clear.
+pub fn Farm.add(edit self, ground: Survey, site: Size) {
+  (point, cell) = (ground.sites[site].point, ground.sites[site].cell)
+  @cast_shade(ground, cell, 1)
+  @find_incoming(ground, cell)
+  var total = 0
+  for breeze, shade in @incoming {
+    energy = ground.area.wakes.energy_in_shade(breeze, shade)
+    @exposures.push(Exposure { shade, energy })
+    total += energy
+  }
+
+  @towers.push(Tower { site, point, cell, energy: total })
+  @energy += total
+}
+
+// The last turbine moves into the slot.
+pub fn Farm.remove(edit self, ground: Survey, slot: Size) {
+  removed = @towers.swap_remove(slot)
+  row_size = @incoming.size
+  for breeze in reverse 0..row_size { _ = @exposures.swap_remove(slot * row_size + breeze) }
+  @energy -= removed.energy
+  @cast_shade(ground, removed.cell, -1)
+}
+
+fn Farm.find_incoming(edit self, ground: Survey, cell: Int) {
+  @incoming.fill(0)
+  for tower in @towers {
+    for shadow in ground.shadows_between(tower.cell, cell) {
+      @incoming[Int(shadow.breeze)] += shadow.shade
+    }
+  }
+}
+
+// Adds the shade from a cell to every turbine, or takes it away if the sign is -1.
+fn Farm.cast_shade(edit self, ground: Survey, cell: Int, sign: Int) {
+  for slot in 0..@towers.size {
+    var change = 0
+    for shadow in ground.shadows_between(cell, @towers[slot].cell) {
+      edit exposure = @exposures[slot * @incoming.size + shadow.breeze]
+      exposure.shade += sign * shadow.shade
+      energy = ground.area.wakes.energy_in_shade(shadow.breeze, exposure.shade)
+      change += energy - exposure.energy
+      exposure.energy = energy
+    }
+
+    @towers[slot].energy += change
+    @energy += change
+  }
+}
