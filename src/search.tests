@@ -1,0 +1,68 @@
+import ./geometry { Point }
+import ./layout { Layout }
+import ./samples { rectangle, region_of }
+
+// Runs every stage, and expects each one's best to keep the rules and be no worse than the last.
+fn finish(ground: Survey, land: Land, plan: Plan) -> Proposal {
+  var progress: Progress? = none
+  for stage in 0..plan.stage_count() {
+    next = plan.run_stage(ground, stage, progress)
+    turbines = next.best.sites.map(site => ground.sites[site].point)
+    expect Layout.approve(ground.area, land, turbines).energy() == next.best.energy
+    expect next.best.energy >= (progress?.best.energy else 0)
+    progress = next
+  }
+
+  progress?.best else panic("a plan has a stage")
+}
+
+// Tries every legal way to add turbines on the spots to those that are placed.
+fn most_energy(ground: Survey, placed: List<Point>, spots: [Point]) -> WattHours {
+  var most = (Layout.approve(ground.area, [true], placed) catch _ { return 0 }).energy()
+  for i, spot in spots {
+    most = max(most, most_energy(ground, placed + [spot], spots[i + 1..]))
+  }
+
+  most
+}
+
+test "on a small parcel it finds the best layout that there is" {
+  ground = Survey(
+    region_of([
+      rectangle("a", "signed", 0, 0, 800, 400),
+      "WIND {each(20, 135, 250)} 10 8:3000",
+      "CAP {each(0, 1, 2, 3, 10)}",
+    ]),
+    100,
+  )
+  found = finish(ground, [true], Plan.from_scratch(ground, [true]))
+  expect found.energy == most_energy(ground, [], ground.sites.map(site => site.point))
+}
+
+test "it leaves out a turbine that would take more than it makes" {
+  // This turbine makes nothing below 9.5 m/s, so one that's in a wake is wasted.
+  ground = Survey(
+    region_of([
+      rectangle("a", "signed", 0, 0, 500, 200),
+      "TURBINE 100 9.5:2000:0.75 25:2000:0.75",
+      "WIND 90 0 10:1000",
+    ]),
+    100,
+  )
+  expect finish(ground, [true], Plan.from_scratch(ground, [true])).sites.size == 1
+}
+
+test "a turbine that loses its parcel moves to another, however far that is" {
+  parcels = [rectangle("a", "signed", 0, 0, 200, 200), rectangle("b", "signed", 0, 5000, 200, 5200)]
+  ground = Survey(region_of(parcels + ["CAP 1"]), 100)
+  plan = Plan.from_earlier(ground, [false, true], [true, true], [0])
+  expect finish(ground, [false, true], plan).sites == [1]
+}
+
+test "a parcel that opens no site leaves the layout as it was" {
+  parcels = [rectangle("a", "signed", 0, 0, 900, 200), rectangle("b", "signed", 0, 500, 50, 550)]
+  ground = Survey(region_of(parcels), 100)
+  plan = Plan.from_earlier(ground, [true, true], [true, false], [3])
+  expect plan.stage_count() == 1
+  expect finish(ground, [true, true], plan).sites == [3]
+}
