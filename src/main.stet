@@ -8,8 +8,11 @@ import system
 import tasks
 import server/listener
 import server/saved_state
+import ./sharing { Cache, Results }
 import ./state { database }
 import ./talk
+
+const cache_bytes = 256 << 20
 
 data Options is cli.Cli {
   listen: net.Address,  // where clients connect
@@ -32,7 +35,8 @@ fn main() {
   system.private_file_modes()  // so that this machine's other users can't read the studies
   options = cli.read<Options>("parcels")
   folder: Path = options.data?.path() else "data"
-  with saved_state.Store = database.open_in(folder, saved_state.Options {}) {
+  with saved_state.Store = database.open_in(folder, saved_state.Options {}),
+      Results = Cache(cache_bytes) {
     database.upkeep().run(() => serve(options.listen))
   }
 }

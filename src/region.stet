@@ -68,6 +68,11 @@ pub fn Region.new(terms: Terms) -> Region {
   }
 }
 
+pub fn Region.approximate_bytes(self) -> Int {
+  segments = @tracts.sum(tract => tract.outline.edges.size + tract.frontier.size)
+  32 * segments + 16 * @homes.size + @wakes.approximate_bytes()
+}
+
 // Once each edge is cut at its neighbors' corners, a shared border is the same piece in both
 // parcels, going opposite ways.
 fn find_frontiers(outlines: [Outline]) -> List<Tract> {

@@ -100,6 +100,11 @@ fn add_shadows(edit shadows: List<Shadow>, area: Region, east: Int, north: Int) 
   }
 }
 
+pub fn Survey.approximate_bytes(self) -> Int {
+  tables = 4 * @starts.size + 8 * @shadows.size
+  tables + @sites.sum(site => 64 + 2 * site.needs.size) + @area.approximate_bytes()
+}
+
 // What a turbine in one cell casts on a turbine in another.
 pub fn Survey.shadows_between(self, source_cell: Int, target_cell: Int) -> [Shadow] {
   step = (@starts.size - 1) / 2 + target_cell - source_cell

@@ -1,6 +1,5 @@
 // Handles one connection: it reads each line, carries it out and sends the reply. A change gets its
 // reply only once it's on disk.
-import cores
 import error
 import net
 import server/listener
@@ -8,8 +7,8 @@ import ./geometry { Point }
 import ./layout { Layout }
 import ./protocol { Request }
 import ./refusal { Refusal }
-import ./region { Region, Terms }
 import ./report
+import ./sharing
 import ./state { database }
 import ./study { Choice, Name, Study }
 
@@ -81,12 +80,10 @@ fn Session.study_name(self) -> Name { @opened else fail Refusal(:missing, "OPEN 
 fn Session.study(self) -> Study { database.state().study(@study_name()) }
 
 fn estimate(given: Study, choices: [Choice], turbines: [Point]) -> Text {
-  (land, terms) = (given.land_with(choices), Terms.of(given))
-  (approved, alone) = cores.compute(() => {
-    area = Region(terms)
-    (Layout.approve(area, land, turbines), area.wakes.energy_alone())
-  }) else fail Refusal(:stopped, "the server gave up this work")
-
+  land = given.land_with(choices)
+  area = sharing.region_for(given)
+  approved = sharing.compute(() => Layout.approve(area.value, land, turbines))
+  alone = area.wakes.energy_alone()
   last = "OK revision={given.revision} {report.totals(approved, alone)}"
   (report.turbine_lines(approved, alone) + [last]).join("\n")
 }

@@ -123,3 +123,5 @@ pub fn Wakes.energies(self, farm: [Point]) -> List<WattHours> {
 
 // What a turbine makes with no others around it.
 pub fn Wakes.energy_alone(self) -> WattHours { @breezes.sum(breeze => @yields[breeze.table_start]) }
+
+pub fn Wakes.approximate_bytes(self) -> Int { 8 * @yields.size }
