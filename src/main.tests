@@ -153,3 +153,54 @@ test "nothing is estimated from a study that's incomplete, or whose rotors could
     expect send("ann", "WIND 270 0\nESTIMATE").ends_with("ERR unready the study has no WIND")
   })
 }
+
+// ## Placing turbines
+
+// The wind is along this strip, which has room for two turbines.
+fn signed_strip() -> Text { rectangle("home", "signed", 0, 0, 700, 200) }
+
+fn last_line(reply: Str) -> Text { reply.lines().last() else "" }
+
+test "a trial streams its layouts and its gain, and reuses another client's work" {
+  with_server(() => {
+    set_up([signed_strip(), rectangle("far", "unsigned", 0, 1000, 200, 1200)])
+    expect send("ann", "PLACE") == """
+      LAYOUT signed turbines=2 mwh=2444.5 lost=555.5 gain=0.0 at 100,100 600,100
+      OK revision=8 turbines=2 mwh=2444.5 lost=555.5 gain=0.0 stages=11 shared=0
+      """
+    expect send("bo", "OPEN ridge\nPLACE +far") == """
+      OK revision=8
+      LAYOUT signed turbines=2 mwh=2444.5 lost=555.5 gain=0.0 at 100,100 600,100
+      LAYOUT +far turbines=3 mwh=3944.5 lost=555.5 gain=1500.0 at 100,100 600,100 100,1100
+      OK revision=8 turbines=3 mwh=3944.5 lost=555.5 gain=1500.0 stages=33 shared=11
+      """
+    expect last_line(send("ann", "PLACE -home +far"))
+      .starts_with("OK revision=8 turbines=1 mwh=1500.0 lost=0.0 gain=-944.5 ")
+  })
+}
+
+test "STOP ends the search before it, but another command waits its turn" {
+  with_server(() => {
+    set_up([signed_strip()])
+    expect send("ann", "PLACE\nSTOP") == "ERR stopped you sent STOP\nOK"
+    expect send("ann", "PLACE\nSTUDIES\nSTOP").ends_with("shared=0\nSTUDY ridge\nOK\nOK")
+  })
+}
+
+test "a search keeps to the study that it began with, while another client removes a parcel" {
+  with_server(() => {
+    set_up([signed_strip(), rectangle("far", "signed", 0, 1000, 200, 1200)])
+    expect send("bo", "OPEN ridge") == "OK revision=8"
+    (placed, removed) = simulate(only: [], () => {
+      tasks.all(() => send("ann", "PLACE"), () => send("bo", "REMOVE far"))
+    })
+
+    expect removed == "OK revision=9"
+    if last_line(placed).starts_with("OK revision=8 ") {
+      expect last_line(placed).contains("turbines=3")
+    } else {
+      expect last_line(placed).starts_with("OK revision=9 turbines=2")
+      expect not placed.contains("100,1100") and not placed.contains("stale")
+    }
+  })
+}

@@ -15,6 +15,8 @@ pub type Request =
   | show
   | change(Change)
   | estimate(choices: List<Choice>, turbines: List<Point>)
+  | place(List<Choice>)
+  | stop
 
 table usage(command: Str) -> Str? {
   "STUDIES"    => "STUDIES"
@@ -32,6 +34,7 @@ table usage(command: Str) -> Str? {
   "CAP"        => "CAP turbines"
   "GRID"       => "GRID meters"
   "DECAY"      => "DECAY constant"
+  "STOP"       => "STOP"
   else         => none
 }
 
@@ -66,6 +69,8 @@ pub fn parse(line: [u8]) -> Request {
       words[1..].filter(word => not word.has(',')).map(word => parse_choice(word)),
       words[1..].filter(word => word.has(',')).map(word => parse_point(word)),
     )
+    ["PLACE", ..] => :place(words[1..].map(word => parse_choice(word)))
+    ["STOP"] => :stop
     [command, ..] if usage(command) is some(form) => fail Refusal(:bad, "write {form}")
     else => fail not_a_command()
   }

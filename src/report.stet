@@ -1,6 +1,7 @@
 // The lines that report layouts and their energy.
 import ./decimals { Tenths }
 import ./layout { Layout }
+import ./study { Land, Study }
 import ./wakes { WattHours }
 
 pub fn megawatt_hours(energy: WattHours) -> Tenths {
@@ -19,4 +20,21 @@ pub fn turbine_lines(shown: Layout, alone: WattHours) -> List<Text> {
     energy = shown.energies[i]
     "AT {shown.turbines[i]} mwh={megawatt_hours(energy)} lost={megawatt_hours(alone - energy)}"
   })
+}
+
+pub fn layout_line(given: Study, shown: Layout, figures: Str) -> Text {
+  positions = shown.turbines.map(tower => " {tower}").join("")
+  "LAYOUT {land_name(given, shown.land)} {figures} at{positions}\n"
+}
+
+// Names land by how it differs from what's signed, as in "+oak,-elm".
+fn land_name(given: Study, land: Land) -> Text {
+  var changes = List<Text>()
+  for i, parcel in given.parcels {
+    if land[i] != parcel.is_signed {
+      changes.push("{if land[i] { "+" } else { "-" }}{parcel.name}")
+    }
+  }
+
+  if changes.is_empty() { "signed" } else { changes.join(",") }
 }

@@ -28,6 +28,8 @@ pub fn State.study(self, name: Name) -> Study {
   @studies.get(name) else fail Refusal(:missing, "there is no study named {name}")
 }
 
+pub fn State.revision_of(self, name: Name) -> Int? { @studies.read(name, found => found.revision) }
+
 // Creates the study if it's new, and returns its revision.
 pub fn State.open(edit self, name: Name) -> Int {
   if @studies.get(name) is some(found) { return found.revision }

@@ -2,6 +2,7 @@
 // reply only once it's on disk.
 import error
 import net
+import tasks
 import server/listener
 import ./geometry { Point }
 import ./layout { Layout }
@@ -11,6 +12,7 @@ import ./report
 import ./sharing
 import ./state { database }
 import ./study { Choice, Name, Study }
+import ./trials { Run }
 
 const max_line_size = 256 << 10
 
@@ -19,6 +21,8 @@ pub const options: listener.Options = listener.Options {
   request_read_timeout: 1m,
   shutdown_timeout: 4s,
   files_per_connection: 0,
+  memory_per_connection: 64 << 20,  // A search holds on to its survey.
+  limits: tasks.Limits { cpu: :per_slice(1m) },
 }
 
 type Session { opened: Name? = none }
@@ -30,7 +34,7 @@ pub fn handle_connection(edit connection: listener.Connection) {
     line = connection.read_line(max_line_size)
     if line.trim().is_empty() { continue }
 
-    reply = session.respond(protocol.parse(line)) catch e {
+    reply = session.respond(edit connection, protocol.parse(line)) catch e {
       match e {
         Refusal(refusal) => {
           connection.send("ERR {refusal.reason.name} {refusal.detail}\n")
@@ -39,6 +43,7 @@ pub fn handle_connection(edit connection: listener.Connection) {
           if refusal.reason is :unknown { return }
           continue
         }
+        listener.EndReason(reason) => fail reason
         error.Error(failure) => {
           Log.line("can't save a change: {failure}")
           return connection.send("ERR down the change may not have been saved\n")
@@ -50,8 +55,9 @@ pub fn handle_connection(edit connection: listener.Connection) {
   }
 }
 
-// Returns the reply, whose last line begins with OK.
-fn Session.respond(edit self, request: Request) -> Text {
+// Returns the rest of the reply, after any layouts that were streamed. Its last line begins with
+// OK.
+fn Session.respond(edit self, edit connection: listener.Connection, request: Request) -> Text {
   match request {
     :studies => database.state().names().map(name => "STUDY {name}\n").join("") + "OK"
     :open(name) => {
@@ -72,12 +78,31 @@ fn Session.respond(edit self, request: Request) -> Text {
       "OK revision={state.change(draft => draft.apply(name, change))}"
     }
     :estimate(choices, turbines) => estimate(@study(), choices, turbines)
+    :place(choices) => @place(edit connection, choices)
+    :stop => "OK"  // The request before it has ended by now, one way or another.
   }
 }
 
 fn Session.study_name(self) -> Name { @opened else fail Refusal(:missing, "OPEN a study first") }
 
 fn Session.study(self) -> Study { database.state().study(@study_name()) }
+
+fn Session.place(self, edit connection: listener.Connection, choices: [Choice]) -> Text {
+  given = @study()
+  land = given.land_with(choices)
+  connection.flush()
+  var run = Run(given)
+  run.try_signed_land(edit connection)
+  if land != run.signed { run.try_lands(edit connection, [land], :each_stage) }
+  @last_line(run, run.totals(run.approve_best(land)))
+}
+
+// It says whether someone changed or deleted the study while the run was under way.
+fn Session.last_line(self, run: Run, figures: Str) -> Text {
+  revision = run.given.revision
+  is_stale = database.state().revision_of(@study_name()) != revision
+  "OK revision={revision} {figures} {run.work_summary()}{if is_stale { " stale" } else { "" }}"
+}
 
 fn estimate(given: Study, choices: [Choice], turbines: [Point]) -> Text {
   land = given.land_with(choices)

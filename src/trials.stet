@@ -1,0 +1,144 @@
+// Runs one request's trials, and streams their layouts to the client. A trial is a search on some
+// choice of land. They all use the study as it was when the request began.
+import cores
+import tasks
+import server/listener { Connection }
+import ./layout { Layout }
+import ./pool { Pool }
+import ./refusal { Refusal }
+import ./report
+import ./search { Plan }
+import ./sharing { Search, SharedSurvey }
+import ./study { Land, Study }
+import ./wakes { WattHours }
+
+// This many trials advance together, a stage at a time. It's fixed, so that the answers don't
+// depend on the number of cores.
+const batch_size = 16
+
+const max_restarts = 3
+
+// It starts from the best layout for `earlier`, or from nothing.
+pub data Trial { land: Land, earlier: Land? }
+
+// When a trial's layouts are sent.
+pub type Streaming = each_stage | at_end | silent
+
+pub type Run {
+  pub readonly given: Study,
+  pub readonly signed: Land,
+  surveyed: SharedSurvey,
+  pub readonly layouts: Pool = Pool.new(),
+  last_sent: Map<Land, WattHours> = Map(),
+  stages_done: Int = 0,
+  stages_shared: Int = 0,
+}
+
+pub fn Run.new(take given: Study) -> Run {
+  Run { signed: given.signed_land(), surveyed: sharing.survey_for(given), given }
+}
+
+pub fn Run.energy(self, land: Land) -> WattHours { @layouts.best(land).energy }
+
+pub fn Run.gain(self, land: Land) -> WattHours { @energy(land) - @energy(@signed) }
+
+// A difference under a fiftieth of one turbine's energy can be the search's luck.
+pub fn Run.noise(self) -> WattHours { @surveyed.ground.area.wakes.energy_alone() / 50 }
+
+pub fn Run.work_summary(self) -> Text { "stages={@stages_done} shared={@stages_shared}" }
+
+// ## Trials against the signed land
+
+pub fn Run.try_signed_land(edit self, edit client: Connection) {
+  @run(edit client, [Trial { land: @signed, earlier: none }], :each_stage)
+}
+
+// Tries each land, starting from the signed land's layout. A trial may hit on an arrangement that
+// the signed land allows too, so each gain is challenged by going back to the signed land. If that
+// turns out better than before, the trials start again from it.
+pub fn Run.try_lands(edit self, edit client: Connection, lands: [Land], streaming: Streaming) {
+  for _ in 0..=max_restarts {
+    before = @energy(@signed)
+    @run(edit client, lands.map(land => Trial { land, earlier: some(copy @signed) }), streaming)
+    gainers = lands.filter(land => @gain(land) > 0)
+    @run(edit client, gainers.map(land => Trial { land: copy @signed, earlier: land }), :silent)
+    @send_best(edit client, [@signed])
+    if @energy(@signed) - before <= @noise() { break }
+  }
+
+  @send_best(edit client, lands)
+}
+
+// ## Running and streaming
+
+pub fn Run.run(edit self, edit client: Connection, trials: [Trial], streaming: Streaming) {
+  for batch in trials.chunks(batch_size) {
+    plans = sharing.compute(() => batch.map(trial => @plan(trial)))
+    var searches = plans.map(plan => Search(@surveyed, plan))
+    while not searches.all(each => each.is_done()) {
+      check_still_wanted(edit client)
+      tasks.each(edit searches, max_tasks: cores.count(), (_, each) => {
+        if not each.is_done() { each.advance(@surveyed) }
+      })
+
+      is_last = searches.all(each => each.is_done())
+      if is_last or streaming is :each_stage {
+        for each in searches {
+          if each.progress is some(progress) { @layouts.add(@surveyed.ground.value, progress.best) }
+        }
+
+        if streaming is not :silent { @send_best(edit client, batch.map(trial => trial.land)) }
+      }
+    }
+
+    @stages_done += searches.sum(each => each.stages_done)
+    @stages_shared += searches.sum(each => each.stages_shared)
+  }
+}
+
+fn Run.plan(self, trial: Trial) -> Plan {
+  ground = @surveyed.ground.value
+  earlier = trial.earlier else return Plan.from_scratch(ground, trial.land)
+  Plan.from_earlier(ground, trial.land, earlier, @layouts.best(earlier).sites)
+}
+
+// Sends the best layout for each land, unless the client has it already.
+pub fn Run.send_best(edit self, edit client: Connection, lands: [Land]) {
+  for land in lands {
+    if @last_sent.get(land) == @energy(land) { continue }
+    @last_sent[land] = @energy(land)
+    approved = @approve_best(land)
+    client.send(report.layout_line(@given, approved, @totals(approved)))
+    client.flush()
+  }
+}
+
+pub fn Run.approve_best(self, land: Land) -> Layout {
+  ground = @surveyed.ground
+  best = @layouts.best(land)
+  turbines = best.sites.map(site => ground.sites[site].point)
+  approved = sharing.compute(() => {
+    Layout.approve(ground.area, land, turbines) catch _ { panic("a search broke a siting rule") }
+  })
+
+  if approved.energy() != best.energy { panic("a search miscounted its energy") }
+  approved
+}
+
+pub fn Run.totals(self, approved: Layout) -> Text {
+  gain = report.megawatt_hours(approved.energy() - @energy(@signed))
+  "{report.totals(approved, @surveyed.ground.area.wakes.energy_alone())} gain={gain}"
+}
+
+const no_event = tasks.Notify.new()
+
+// A client that has only closed its sending side still gets its reply, as a piped script expects.
+// One that has really gone makes the next send fail.
+fn check_still_wanted(edit client: Connection) {
+  _ = client.wait_for(no_event, 0s, () => false)
+  if client.buffered().trim_start().cut('\n') is (line, some(_)) and line.trim() == "STOP" {
+    fail Refusal(:stopped, "you sent STOP")
+  }
+
+  if listener.is_draining() { fail Refusal(:stopped, "the server is shutting down") }
+}
