@@ -1,6 +1,6 @@
 // These tests run the real main on a simulated network, disk and clock.
 import tasks
-import server/scenarios { checkpoint, power_loss, send_sigterm, start, write_bytes }
+import server/scenarios { checkpoint, kill, power_loss, send_sigterm, start, write_bytes }
 import ./samples { rectangle }
 
 with scenarios
@@ -202,5 +202,86 @@ test "a search keeps to the study that it began with, while another client remov
       expect last_line(placed).starts_with("OK revision=9 turbines=2")
       expect not placed.contains("100,1100") and not placed.contains("stale")
     }
+  })
+}
+
+// ## Comparing parcels
+
+fn ranking(reply: Str) -> List<Text> {
+  reply.lines()
+    .filter(line => not line.starts_with("LAYOUT") and not line.starts_with("OK"))
+    .map(line => Text(line))
+}
+
+// The two strips are each too narrow for the clearance. The verge is too, but it widens the signed
+// land enough for a turbine to step almost out of a wake. By hand, at 300 m behind the other
+// turbine and 100 m aside, w is 0.0429, and it loses 53.6 MWh in place of 555.5.
+fn neighborhood() -> List<Text> {
+  [
+    signed_strip(),
+    rectangle("verge", "unsigned", 0, 200, 700, 300),
+    rectangle("far", "unsigned", 0, 1000, 200, 1200),
+    rectangle("left", "unsigned", 0, 2000, 100, 2200),
+    rectangle("right", "unsigned", 100, 2000, 200, 2200),
+  ]
+}
+
+test "parcels are ranked, and two narrow strips are useful only together" {
+  with_server(() => {
+    set_up(neighborhood())
+    reply = send("ann", "COMPARE")
+    expect ranking(reply) == [
+      "WORTH far gain=1500.0 added=1",
+      "WORTH verge gain=501.9 added=0",
+      "WORTH left gain=0.0 added=0",
+      "WORTH right gain=0.0 added=0",
+      "TOGETHER left right gain=1500.0 added=1 extra=1500.0 only",
+    ]
+    expect reply.contains("LAYOUT +left,+right turbines=3 mwh=3944.5 lost=555.5 gain=1500.0 at ")
+
+    expect send("ann", "SIGN left") == "OK revision=12"
+    expect ranking(send("ann", "COMPARE right")) == ["WORTH right gain=1500.0 added=1"]
+    expect send("ann", "COMPARE left") == "ERR bad left is already signed"
+    expect send("ann", "COMPARE nowhere") == "ERR missing there is no parcel named nowhere"
+  })
+}
+
+test "two parcels that don't touch are useful only together, if each crowds out a signed site" {
+  with_server(() => {
+    set_up([
+      "CLEARANCES 400 10 300",
+      rectangle("middle", "signed", -20, -20, 20, 20),
+      rectangle("north", "unsigned", -20, 180, 20, 220),
+      rectangle("south", "unsigned", -20, -220, 20, -180),
+    ])
+    expect ranking(send("ann", "COMPARE")) == [
+      "WORTH north gain=0.0 added=0",
+      "WORTH south gain=0.0 added=0",
+      "TOGETHER north south gain=1500.0 added=1 extra=1500.0 only",
+    ]
+  })
+}
+
+test "at the cap, a parcel is worth only the wake that it avoids" {
+  with_server(() => {
+    set_up(neighborhood() + ["CAP 2"])
+    expect ranking(send("ann", "COMPARE far")) == ["WORTH far gain=555.5 added=0"]
+    expect ranking(send("ann", "CAP 1\nCOMPARE far")) == ["WORTH far gain=0.0 added=0"]
+  })
+}
+
+test "clients that compare at once get the same answer as one that's alone" {
+  with_server(() => {
+    set_up(neighborhood())
+    for i in 0..3 { expect send("client-{i}", "OPEN ridge") == "OK revision=11" }
+    replies =
+      simulate(only: [], () => tasks.map_index(3, i => send("client-{i}", "COMPARE verge far")))
+
+    kill()
+    start([])
+    expect send("alone", "OPEN ridge") == "OK revision=11"
+    alone = send("alone", "COMPARE verge far").cut_text(" shared=").0
+    expect alone.contains("WORTH far")
+    for reply in replies { expect reply.cut_text(" shared=").0 == alone }
   })
 }

@@ -16,6 +16,7 @@ pub type Request =
   | change(Change)
   | estimate(choices: List<Choice>, turbines: List<Point>)
   | place(List<Choice>)
+  | compare(List<Name>)
   | stop
 
 table usage(command: Str) -> Str? {
@@ -70,6 +71,7 @@ pub fn parse(line: [u8]) -> Request {
       words[1..].filter(word => word.has(',')).map(word => parse_point(word)),
     )
     ["PLACE", ..] => :place(words[1..].map(word => parse_choice(word)))
+    ["COMPARE", ..] => :compare(words[1..].map(word => parse_name(word)))
     ["STOP"] => :stop
     [command, ..] if usage(command) is some(form) => fail Refusal(:bad, "write {form}")
     else => fail not_a_command()

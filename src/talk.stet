@@ -4,6 +4,7 @@ import error
 import net
 import tasks
 import server/listener
+import ./comparison
 import ./geometry { Point }
 import ./layout { Layout }
 import ./protocol { Request }
@@ -79,6 +80,7 @@ fn Session.respond(edit self, edit connection: listener.Connection, request: Req
     }
     :estimate(choices, turbines) => estimate(@study(), choices, turbines)
     :place(choices) => @place(edit connection, choices)
+    :compare(names) => @compare(edit connection, names)
     :stop => "OK"  // The request before it has ended by now, one way or another.
   }
 }
@@ -95,6 +97,15 @@ fn Session.place(self, edit connection: listener.Connection, choices: [Choice]) 
   run.try_signed_land(edit connection)
   if land != run.signed { run.try_lands(edit connection, [land], :each_stage) }
   @last_line(run, run.totals(run.approve_best(land)))
+}
+
+fn Session.compare(self, edit connection: listener.Connection, names: [Name]) -> Text {
+  given = @study()
+  candidates = comparison.candidates_in(given, names)
+  connection.flush()
+  var run = Run(given)
+  ranking = comparison.compare(edit run, edit connection, candidates)
+  (ranking + [@last_line(run, "signed={report.megawatt_hours(run.energy(run.signed))}")]).join("\n")
 }
 
 // It says whether someone changed or deleted the study while the run was under way.

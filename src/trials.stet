@@ -16,7 +16,7 @@ import ./wakes { WattHours }
 // depend on the number of cores.
 const batch_size = 16
 
-const max_restarts = 3
+pub const max_restarts = 3
 
 // It starts from the best layout for `earlier`, or from nothing.
 pub data Trial { land: Land, earlier: Land? }
@@ -53,20 +53,25 @@ pub fn Run.try_signed_land(edit self, edit client: Connection) {
   @run(edit client, [Trial { land: @signed, earlier: none }], :each_stage)
 }
 
-// Tries each land, starting from the signed land's layout. A trial may hit on an arrangement that
-// the signed land allows too, so each gain is challenged by going back to the signed land. If that
-// turns out better than before, the trials start again from it.
+// Tries each land, starting from the signed land's layout, and again if that layout gets better.
 pub fn Run.try_lands(edit self, edit client: Connection, lands: [Land], streaming: Streaming) {
+  from_signed = lands.map(land => Trial { land, earlier: @signed })
   for _ in 0..=max_restarts {
     before = @energy(@signed)
-    @run(edit client, lands.map(land => Trial { land, earlier: some(copy @signed) }), streaming)
-    gainers = lands.filter(land => @gain(land) > 0)
-    @run(edit client, gainers.map(land => Trial { land: copy @signed, earlier: land }), :silent)
-    @send_best(edit client, [@signed])
-    if @energy(@signed) - before <= @noise() { break }
+    @run(edit client, from_signed, streaming)
+    if not @challenge(edit client, lands, before) { break }
   }
 
   @send_best(edit client, lands)
+}
+
+// A trial may hit on an arrangement that the signed land allows too, so this takes each one that
+// gained back to the signed land. Returns whether that now makes clearly more than `before`.
+pub fn Run.challenge(edit self, edit client: Connection, lands: [Land], before: WattHours) -> Bool {
+  gainers = lands.filter(land => @gain(land) > 0)
+  @run(edit client, gainers.map(land => Trial { land: @signed, earlier: land }), :silent)
+  @send_best(edit client, [@signed])
+  @energy(@signed) - before > @noise()
 }
 
 // ## Running and streaming

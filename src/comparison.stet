@@ -1,0 +1,121 @@
+// Ranks unsigned parcels by what each adds, and finds the pairs that add more together than apart.
+import server/listener { Connection }
+import ./refusal { Refusal }
+import ./report { megawatt_hours }
+import ./sharing
+import ./study { Land, Name, Study }
+import ./trials { Run, Trial, max_restarts }
+import ./wakes { WattHours }
+
+const max_candidates = 100  // Every pair is tried, so this is 4,950 trials.
+
+// A parcel, and the signed land with it added.
+pub data Candidate { name: Name, index: Size, land: Land }
+
+data Pair { first: Candidate, second: Candidate, land: Land }
+
+// With no names, it returns every unsigned parcel.
+pub fn candidates_in(given: Study, names: [Name]) -> List<Candidate> {
+  wanted = given.land_with(names.map(name => study.Choice { name, is_included: true }))
+  var found = List<Candidate>()
+  for index, parcel in given.parcels {
+    if parcel.is_signed and names.has(parcel.name) {
+      fail Refusal(:bad, "{parcel.name} is already signed")
+    }
+
+    if not parcel.is_signed and (names.is_empty() or wanted[index]) {
+      found.push(Candidate {
+        name: parcel.name,
+        index,
+        land: with_parcel(given.signed_land(), index),
+      })
+    }
+  }
+
+  if found.size > max_candidates { fail Refusal(:full, "name up to {max_candidates} parcels") }
+  found
+}
+
+fn with_parcel(take land: Land, index: Size) -> Land {
+  land[index] = true
+  land
+}
+
+// Streams the trials' layouts, and returns the lines of the ranking.
+pub fn compare(edit run: Run, edit client: Connection, candidates: [Candidate]) -> List<Text> {
+  singles = candidates.map(candidate => candidate.land)
+  pairs = pairs_of(candidates)
+  run.try_signed_land(edit client)
+  for _ in 0..=max_restarts {
+    run.try_lands(edit client, singles, :at_end)
+    before = run.energy(run.signed)
+    try_pairs(edit run, edit client, pairs)
+    if not run.challenge(edit client, singles, before) { break }
+  }
+
+  partners = find_partners(run, pairs)
+  run.send_best(edit client, singles + partners.map(pair => pair.land))
+  candidates.sorted_by(candidate => -run.gain(candidate.land)).map(each => worth_line(run, each))
+    + partners.map(pair => together_line(run, pair))
+}
+
+fn pairs_of(candidates: [Candidate]) -> List<Pair> {
+  var pairs = List<Pair>()
+  for i, first in candidates {
+    for second in candidates[i + 1..] {
+      pairs.push(Pair { first, second, land: with_parcel(first.land, second.index) })
+    }
+  }
+
+  pairs
+}
+
+// Each pair starts from the better of its two parcels. One that seems to add something extra is
+// challenged by taking each parcel away again, in case the other can do as well alone.
+fn try_pairs(edit run: Run, edit client: Connection, pairs: [Pair]) {
+  together = pairs.map(pair => {
+    is_second_better = run.energy(pair.second.land) > run.energy(pair.first.land)
+    Trial {
+      land: pair.land,
+      earlier: if is_second_better { pair.second.land } else { pair.first.land },
+    }
+  })
+
+  run.run(edit client, together, :at_end)
+
+  apart = find_partners(run, pairs).flat_map(pair => {
+    [pair.first.land, pair.second.land].map(land => Trial { land, earlier: pair.land })
+  })
+
+  run.run(edit client, apart, :silent)
+}
+
+// What the pair adds, beyond the sum of what its parcels add alone.
+fn extra(run: Run, pair: Pair) -> WattHours {
+  run.gain(pair.land) - run.gain(pair.first.land) - run.gain(pair.second.land)
+}
+
+// Returns the pairs that are worth more together, with the largest extra first.
+fn find_partners(run: Run, pairs: [Pair]) -> List<Pair> {
+  extras = sharing.compute(() => pairs.map(pair => extra(run, pair)))
+  List
+    .filled_by(pairs.size, i => i)
+    .filter(i => extras[i] > run.noise())
+    .sorted_by(i => -extras[i])
+    .map(i => pairs[i])
+}
+
+fn gains(run: Run, land: Land) -> Text {
+  added = run.layouts.best(land).sites.size - run.layouts.best(run.signed).sites.size
+  "gain={megawatt_hours(run.gain(land))} added={added}"
+}
+
+fn worth_line(run: Run, candidate: Candidate) -> Text {
+  "WORTH {candidate.name} {gains(run, candidate.land)}"
+}
+
+fn together_line(run: Run, pair: Pair) -> Text {
+  is_useless_apart = max(run.gain(pair.first.land), run.gain(pair.second.land)) <= run.noise()
+  figures = "{gains(run, pair.land)} extra={megawatt_hours(extra(run, pair))}"
+  "TOGETHER {pair.first.name} {pair.second.name} {figures}{if is_useless_apart { " only" } else { "" }}"
+}
