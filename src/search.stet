@@ -11,15 +11,19 @@ import ./wakes { WattHours }
 // A stage accepts a move that loses about this share of one turbine's energy. At zero it tries
 // every site in turn, and takes only gains.
 const temperatures: List<F64> = [
-  0.0, 0.03, 0.015, 0.008, 0.004, 0.002, 0.001, 0.0005, 0.00025, 0.0001, 0.0,
+  0.0, 0.06, 0.04, 0.03, 0.02, 0.01, 0.004, 0.0015, 0.0005, 0.0002, 0.0,
 ]
 
-const moves_per_site = 16
+// These are each stage's moves for each site. Every gain is measured against the layout that's
+// found from scratch, so that gets more. On farms of 30 to 150 turbines, four times as many found
+// nothing better by more than 0.02%.
+const scratch_effort = 128
+const trial_effort = 32
 const min_moves = 200
 const max_sweeps = 8
 
 // A move visits every turbine. This keeps a stage on the largest farm to about a second.
-const max_visits = 10_000_000
+const max_visits = 20_000_000
 
 // How far around a change the turbines are rearranged, in turbine clearances.
 const reach = 2
@@ -31,12 +35,12 @@ pub data Progress { current: List<Size>, best: Proposal }
 
 // A search begins with turbines on `start`. It anneals on the sites in `zone`, and sweeps those in
 // `swept`. Two trials that have the same plan do the same work, whatever their parcels are.
-pub data Plan { start: List<Size>, zone: List<Size>, swept: List<Size> }
+pub data Plan { start: List<Size>, zone: List<Size>, swept: List<Size>, effort: Int = trial_effort }
 
 pub Plan is Bytes
 
 pub fn Plan.from_scratch(ground: Survey, land: Land) -> Plan {
-  Plan.from_earlier(ground, land, land.map(_ => false), [])
+  Plan { ..Plan.from_earlier(ground, land, land.map(_ => false), []), effort: scratch_effort }
 }
 
 // Starts from a layout that was found for other land, and works only where the two differ. That's
@@ -82,7 +86,8 @@ pub fn Plan.run_stage(self, ground: Survey, stage: Size, before: Progress?) -> P
   if temperature == 0.0 {
     walk.sweep(ground, @swept)
   } else if not @zone.is_empty() {
-    walk.anneal(ground, @zone, temperature * F64(ground.area.wakes.energy_alone()))
+    moves = max(@effort * @zone.size, min_moves)
+    walk.anneal(ground, @zone, moves, temperature * F64(ground.area.wakes.energy_alone()))
   }
 
   Progress { current: walk.built.sites(), best: walk.best }
@@ -100,8 +105,8 @@ fn Walk.sweep(edit self, ground: Survey, sites: [Size]) {
   }
 }
 
-fn Walk.anneal(edit self, ground: Survey, zone: [Size], temperature: F64) {
-  for _ in 0..min(max(moves_per_site * zone.size, min_moves), @affordable_moves()) {
+fn Walk.anneal(edit self, ground: Survey, zone: [Size], moves: Int, temperature: F64) {
+  for _ in 0..min(moves, @affordable_moves()) {
     tolerance = -temperature * (1.0 - @rng.float()).ln()
     @try_site(ground, zone[@rng.below(zone.size)], tolerance)
   }
