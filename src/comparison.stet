@@ -48,9 +48,9 @@ pub fn compare(edit run: Run, edit client: Connection, candidates: [Candidate]) 
   run.try_signed_land(edit client)
   for _ in 0..=max_restarts {
     run.try_lands(edit client, singles, :at_end)
-    before = run.energy(run.signed)
     try_pairs(edit run, edit client, pairs)
-    if not run.challenge(edit client, singles, before) { break }
+    run.challenge(edit client, singles)
+    if not run.should_restart() { break }
   }
 
   partners = find_partners(run, pairs)
@@ -97,10 +97,11 @@ fn extra(run: Run, pair: Pair) -> WattHours {
 
 // Returns the pairs that are worth more together, with the largest extra first.
 fn find_partners(run: Run, pairs: [Pair]) -> List<Pair> {
+  margin = run.margin()
   extras = sharing.compute(() => pairs.map(pair => extra(run, pair)))
   List
     .filled_by(pairs.size, i => i)
-    .filter(i => extras[i] > run.noise())
+    .filter(i => extras[i] > margin)
     .sorted_by(i => -extras[i])
     .map(i => pairs[i])
 }
@@ -115,7 +116,7 @@ fn worth_line(run: Run, candidate: Candidate) -> Text {
 }
 
 fn together_line(run: Run, pair: Pair) -> Text {
-  is_useless_apart = max(run.gain(pair.first.land), run.gain(pair.second.land)) <= run.noise()
+  is_useless_apart = max(run.gain(pair.first.land), run.gain(pair.second.land)) <= run.margin()
   figures = "{gains(run, pair.land)} extra={megawatt_hours(extra(run, pair))}"
   "TOGETHER {pair.first.name} {pair.second.name} {figures}{if is_useless_apart { " only" } else { "" }}"
 }

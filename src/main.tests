@@ -237,6 +237,7 @@ test "parcels are ranked, and two narrow strips are useful only together" {
       "WORTH right gain=0.0 added=0",
       "TOGETHER left right gain=1500.0 added=1 extra=1500.0 only",
     ]
+    expect last_line(reply).starts_with("OK revision=11 signed=2444.5 margin=30.0 ")
     expect reply.contains("LAYOUT +left,+right turbines=3 mwh=3944.5 lost=555.5 gain=1500.0 at ")
 
     expect send("ann", "SIGN left") == "OK revision=12"

@@ -9,7 +9,7 @@ import ./geometry { Point }
 import ./layout { Layout }
 import ./protocol { Request }
 import ./refusal { Refusal }
-import ./report
+import ./report { megawatt_hours }
 import ./sharing
 import ./state { database }
 import ./study { Choice, Name, Study }
@@ -105,7 +105,8 @@ fn Session.compare(self, edit connection: listener.Connection, names: [Name]) ->
   connection.flush()
   var run = Run(given)
   ranking = comparison.compare(edit run, edit connection, candidates)
-  (ranking + [@last_line(run, "signed={report.megawatt_hours(run.energy(run.signed))}")]).join("\n")
+  (signed, margin) = (megawatt_hours(run.energy(run.signed)), megawatt_hours(run.margin()))
+  (ranking + [@last_line(run, "signed={signed} margin={margin}")]).join("\n")
 }
 
 // It says whether someone changed or deleted the study while the run was under way.

@@ -29,6 +29,7 @@ pub type Run {
   pub readonly signed: Land,
   surveyed: SharedSurvey,
   pub readonly layouts: Pool = Pool.new(),
+  baseline: WattHours = 0,  // what the signed land made when the latest trials started from it
   last_sent: Map<Land, WattHours> = Map(),
   stages_done: Int = 0,
   stages_shared: Int = 0,
@@ -43,7 +44,16 @@ pub fn Run.energy(self, land: Land) -> WattHours { @layouts.best(land).energy }
 pub fn Run.gain(self, land: Land) -> WattHours { @energy(land) - @energy(@signed) }
 
 // A difference under a fiftieth of one turbine's energy can be the search's luck.
-pub fn Run.noise(self) -> WattHours { @surveyed.ground.area.wakes.energy_alone() / 50 }
+fn Run.noise(self) -> WattHours { @surveyed.ground.area.wakes.energy_alone() / 50 }
+
+// How much better the signed land has got since the trials started from it. Their gains are too low
+// by up to that much, and so a pair's extra is too high.
+fn Run.drift(self) -> WattHours { @energy(@signed) - @baseline }
+
+pub fn Run.should_restart(self) -> Bool { @drift() > @noise() }
+
+// A gain or an extra that's no more than this tells nothing.
+pub fn Run.margin(self) -> WattHours { @noise() + @drift() }
 
 pub fn Run.work_summary(self) -> Text { "stages={@stages_done} shared={@stages_shared}" }
 
@@ -57,21 +67,21 @@ pub fn Run.try_signed_land(edit self, edit client: Connection) {
 pub fn Run.try_lands(edit self, edit client: Connection, lands: [Land], streaming: Streaming) {
   from_signed = lands.map(land => Trial { land, earlier: @signed })
   for _ in 0..=max_restarts {
-    before = @energy(@signed)
+    @baseline = @energy(@signed)
     @run(edit client, from_signed, streaming)
-    if not @challenge(edit client, lands, before) { break }
+    @challenge(edit client, lands)
+    if not @should_restart() { break }
   }
 
   @send_best(edit client, lands)
 }
 
 // A trial may hit on an arrangement that the signed land allows too, so this takes each one that
-// gained back to the signed land. Returns whether that now makes clearly more than `before`.
-pub fn Run.challenge(edit self, edit client: Connection, lands: [Land], before: WattHours) -> Bool {
+// gained back to the signed land.
+pub fn Run.challenge(edit self, edit client: Connection, lands: [Land]) {
   gainers = lands.filter(land => @gain(land) > 0)
   @run(edit client, gainers.map(land => Trial { land: @signed, earlier: land }), :silent)
   @send_best(edit client, [@signed])
-  @energy(@signed) - before > @noise()
 }
 
 // ## Running and streaming
