@@ -22,8 +22,9 @@ const trial_effort = 32
 const min_moves = 200
 const max_sweeps = 8
 
-// A move visits every turbine. This keeps a stage on the largest farm to about a second.
-const max_visits = 20_000_000
+// A move visits every turbine. Limiting a stage to this many visits for each unit of effort keeps
+// it to a few seconds on the largest farm.
+const visits_per_effort = 500_000
 
 // How far around a change the turbines are rearranged, in turbine clearances.
 const reach = 2
@@ -82,7 +83,7 @@ pub fn Plan.run_stage(self, ground: Survey, stage: Size, before: Progress?) -> P
 
   built = Farm(ground, from)
   best = before?.best else Proposal { sites: from, energy: built.energy }
-  var walk = Walk { built, best, rng: random.new(stage) }
+  var walk = Walk { built, best, rng: random.new(stage), max_visits: @effort * visits_per_effort }
   if temperature == 0.0 {
     walk.sweep(ground, @swept)
   } else if not @zone.is_empty() {
@@ -93,9 +94,9 @@ pub fn Plan.run_stage(self, ground: Survey, stage: Size, before: Progress?) -> P
   Progress { current: walk.built.sites(), best: walk.best }
 }
 
-type Walk { built: Farm, best: Proposal, rng: random.Rng }
+type Walk { built: Farm, best: Proposal, rng: random.Rng, max_visits: Int }
 
-fn Walk.affordable_moves(self) -> Int { max_visits / (@built.size() + 1) }
+fn Walk.affordable_moves(self) -> Int { @max_visits / (@built.size() + 1) }
 
 fn Walk.sweep(edit self, ground: Survey, sites: [Size]) {
   for sweep in 1..=max_sweeps {
