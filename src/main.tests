@@ -286,3 +286,68 @@ test "clients that compare at once get the same answer as one that's alone" {
     for reply in replies { expect reply.cut_text(" shared=").0 == alone }
   })
 }
+
+// ## The rules, as a client sees them
+
+type Plot = unowned | signed | unsigned
+type Plots = [Plot; 6]  // Two rows of three squares, each 200 m across.
+type Setback = Int where 1 <= it <= 150
+type SmallCap = Int where 0 <= it <= 5
+
+const home = (0, 0)
+
+fn is_apart(a: (Int, Int), b: (Int, Int), clearance: Int) -> Bool {
+  (a.0 - b.0).pow(2) + (a.1 - b.1).pow(2) >= clearance.pow(2)
+}
+
+// Whether every square that the trial lacks is far enough away, including those around the map.
+fn is_well_inside(plots: Plots, trial: Str, tower: (Int, Int), setback: Int) -> Bool {
+  for row in -1..=2 {
+    for column in -1..=3 {
+      i = 3 * row + column
+      is_on_map = 0 <= row < 2 and 0 <= column < 3
+      if is_on_map and (plots[i] is :signed or trial.contains("+p{i}")) { continue }
+      (west, south) = (200 * column, 200 * row)
+      nearest = (tower.0.clamp(west, west + 200), tower.1.clamp(south, south + 200))
+      if not is_apart(tower, nearest, setback) { return false }
+    }
+  }
+
+  0 < tower.0 < 600 and 0 < tower.1 < 400
+}
+
+fn towers_in(line: Str) -> List<(Int, Int)> {
+  (line.cut_text(" at").1 else panic("no positions")).words().map(word => {
+    [x, y] = word.split(',').filter_map(part => part.to_int()) else panic("not a point")
+    (x, y)
+  })
+}
+
+test "every layout that's sent keeps the rules" (plots: Plots, setback: Setback, cap: SmallCap) {
+  var commands = ["CLEARANCES 150 {setback} 200", "HOMES 0,0", "CAP {cap}"].map(line => Text(line))
+  for i, plot in plots {
+    (west, south) = (200 * (i % 3), 200 * (i / 3))
+    if plot is :unowned { continue }
+    commands.push(rectangle("p{i}", plot.name, west, south, west + 200, south + 200))
+  }
+
+  with_server(() => {
+    set_up(commands)
+    reply = send("ann", "COMPARE")
+    if plots.all(plot => plot is :unowned) {
+      expect reply == "ERR unready the study has no PARCEL"
+      return
+    }
+
+    expect last_line(reply).starts_with("OK") and not reply.contains("gain=-")
+    for line in reply.lines() {
+      ["LAYOUT", trial, ..] = line.words().list() else continue
+      towers = towers_in(line)
+      expect towers.size <= cap
+      for i, tower in towers {
+        expect is_well_inside(plots, trial, tower, setback) and is_apart(tower, home, 150)
+        expect towers[..i].all(other => is_apart(tower, other, 200))
+      }
+    }
+  })
+}

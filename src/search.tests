@@ -66,3 +66,8 @@ test "a parcel that opens no site leaves the layout as it was" {
   expect plan.stage_count() == 1
   expect finish(ground, [true, true], plan).sites == [3]
 }
+
+test "a wind that makes no power places no turbines" {
+  ground = Survey(region_of([rectangle("a", "signed", 0, 0, 900, 200), "WIND 270 0 2:8000"]), 100)
+  expect finish(ground, [true], Plan.from_scratch(ground, [true])).sites.is_empty()
+}

@@ -41,3 +41,14 @@ test "a grid that's too fine is refused" {
   expect Survey(region_of(patchwork()), 1) fails Refusal { reason: :full, .. }
   expect Survey(region_of([]), 100) fails Refusal { reason: :unready, .. }
 }
+
+test "a parcel may reach the edge of the map" {
+  far = geometry.max_coordinate
+  made = Survey(region_of([rectangle("a", "signed", -far, -far, 500 - far, 500 - far)]), 300)
+  expect open_points(made, [true]) == points([
+    (-9_999_900, -9_999_900),
+    (-9_999_600, -9_999_900),
+    (-9_999_900, -9_999_600),
+    (-9_999_600, -9_999_600),
+  ])
+}

@@ -121,6 +121,7 @@ fn Run.plan(self, trial: Trial) -> Plan {
 pub fn Run.send_best(edit self, edit client: Connection, lands: [Land]) {
   for land in lands {
     if @last_sent.get(land) == @energy(land) { continue }
+    check_still_wanted(edit client)
     @last_sent[land] = @energy(land)
     approved = @approve_best(land)
     client.send(report.layout_line(@given, approved, @totals(approved)))
