@@ -1,0 +1,137 @@
+// Tries the built server on what a simulation can't show: the largest study, and a search that
+// takes real time while other things happen.
+//
+// It's run in an empty folder, with the program's path in PROGRAM and a free port in PORT.
+import exec
+import net
+import settings
+import streams
+
+const demo: Str = embed "../demo/valley.txt"
+
+unique type Client { socket: net.Conn, lines: streams.LineReader }
+
+fn Client.new(port: net.Port) -> Client {
+  Client { socket: net.connect("127.0.0.1", port), lines: streams.LineReader.new(1 << 20) }
+}
+
+fn Client.send(self, line: Str) { @socket.add("{line}\n".bytes) }
+
+fn Client.next_line(edit self) -> Text {
+  if not @socket.next_line(edit @lines) { panic("the server closed the connection") }
+  @lines.line().utf8_lossy()
+}
+
+// Returns the lines of a reply, which has to end with one that begins with `last`.
+fn Client.reply(edit self, last: Str = "OK") -> List<Text> {
+  var lines = List<Text>()
+  loop {
+    line = @next_line()
+    lines.push(line)
+    if line.starts_with(last) { return lines }
+    if line.starts_with("OK") or line.starts_with("ERR") { panic("expected {last}, not {line}") }
+  }
+}
+
+fn Client.ask(edit self, line: Str) -> List<Text> {
+  @send(line)
+  @reply()
+}
+
+fn confirm(what: Str, holds: Bool) {
+  if not holds { panic("it isn't true that {what}") }
+}
+
+fn figure(line: Str, label: Str) -> F64 {
+  line.words().filter_map(word => word.strip_prefix(label)?.to_float()).first()
+    else panic("no {label} in {line}")
+}
+
+// ## The largest study
+
+// A rectangle of 800 by 1,000 m, with ten corners along each side.
+fn parcel(column: Int, row: Int) -> Text {
+  (x, y) = (800 * column, 1_000 * row)
+  corners = List.filled_by(10, i => "{x + 80 * i},{y}")
+    + List.filled_by(10, i => "{x + 800},{y + 100 * i}")
+    + List.filled_by(10, i => "{x + 800 - 80 * i},{y + 1_000}")
+    + List.filled_by(10, i => "{x},{y + 1_000 - 100 * i}")
+  status = if (column + row) % 5 == 0 { "unsigned" } else { "signed" }
+  "PARCEL p{column}-{row} {status} {corners.join(" ")}"
+}
+
+fn load_largest(edit client: Client) {
+  curve = List.filled_by(200, i => "{3 + i / 10}.{i % 10}:{min(40 * i, 3_400)}:0.8")
+  hours = List.filled_by(100, i => "{i / 4}.{i % 4 * 25}:1.2")
+  homes = List.filled_by(10_000, i => "{i * 7_919 % 20_000},{i * 2}")
+  commands = [
+    "OPEN largest",
+    "CLEARANCES 30 100 390",
+    "CAP 500",
+    "HOMES {homes.join(" ")}",
+    "TURBINE 130 {curve.join(" ")}",
+  ]
+  for command in commands { _ = client.ask(command) }
+  for i in 0..72 { _ = client.ask("WIND {5 * i} 5 {hours.join(" ")}") }
+  for i in 0..500 { _ = client.ask(parcel(i % 25, i / 25)) }
+
+  client.send(parcel(25, 0))
+  _ = client.reply("ERR full")
+}
+
+// A whole search of it takes about a minute, so this one is stopped after its first layout.
+fn search_largest(edit client: Client) {
+  client.send("COMPARE")
+  first = client.next_line()
+  confirm("the farm is filled to its cap", first.starts_with("LAYOUT signed turbines=500 "))
+  client.send("STOP")
+  _ = client.reply("ERR stopped you sent STOP")
+  _ = client.reply("OK")
+
+  estimate = client.ask("ESTIMATE {first.cut_text(" at ").1 else panic("no positions")}")
+  confirm("an estimate agrees", figure(estimate[500], "mwh=") == figure(first, "mwh="))
+  confirm("all of the study is shown", client.ask("SHOW").size == 579)
+}
+
+// ## The demo
+
+fn compare_the_demo(edit client: Client) {
+  for line in demo.lines() { _ = client.ask(line) }
+  needy = client.ask("COMPARE").filter(line => line.ends_with(" only"))
+  confirm("one pair is useless apart", needy.size == 1)
+  confirm("that's the two strips", needy[0].starts_with("TOGETHER berg olsen "))
+}
+
+// The fine grid makes the search last a few seconds.
+fn place_while_another_client_edits(edit client: Client, edit other: Client) {
+  _ = other.ask("OPEN valley")
+  _ = client.ask("GRID 15")
+  client.send("PLACE")
+  first = client.next_line()
+  _ = other.ask("REMOVE village")
+
+  lines = [first] + client.reply()
+  energies = lines[..lines.size - 1].map(line => figure(line, "mwh="))
+  confirm("the layouts improve", energies.size > 1 and energies.is_sorted())
+  confirm("the change was made during the search", lines[lines.size - 1].ends_with(" stale"))
+}
+
+fn main() {
+  program = Env.get("PROGRAM") else panic("PROGRAM isn't set")
+  port = settings.port("PORT") else panic("PORT isn't set")
+  command = exec.any_program(program, ["--listen", "127.0.0.1:{port}"])
+  :started(server) = exec.start(command, exec.Start { output: :pipe, error: :inherit })
+    else panic("the server didn't start")
+  if Exec.stream(server, :output)?.next() is none { panic("the server didn't start") }
+
+  var client = Client(port), other = Client(port)
+  compare_the_demo(edit client)
+  place_while_another_client_edits(edit client, edit other)
+  load_largest(edit client)
+  search_largest(edit client)
+
+  other.send("COMPARE")
+  _ = other.next_line()
+  confirm("the server stops cleanly", exec.stop(server, :term, 10s) is :exited(0))
+  _ = other.reply("ERR stopped")
+}
