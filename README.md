@@ -81,11 +81,11 @@ parcels would take hours.
 
 ## What's proved
 
-- A layout is approved exactly when it's within the cap, and each turbine is inside an included
-  parcel and keeps its clearances from every home, every other turbine, every parcel that's left out
-  and every border that has no parcel across it. A clearance holds for every spot along a border,
-  with no rounding. Telling whether a point is inside an outline, and finding those borders, are only
-  tested.
+- A layout is approved only if it's within the cap, and each turbine is inside an included parcel and
+  keeps its clearances from every home, every other turbine, the outline of every parcel that's left
+  out, and every border that has no parcel across it. A clearance holds for every spot along a border,
+  with no rounding. Telling whether a point is inside an outline, finding those borders, and that a
+  turbine which is far enough from a border is never refused, are only tested.
 - In each wind, a turbine makes just what it would if only the turbines upwind of it were there.
   Turning a compass direction into that wind's heading is only tested.
 - Among the layouts that a request has found, more land never has a worse best one, and parcels get no

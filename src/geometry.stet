@@ -143,6 +143,7 @@ proof fn end_is_nearest(x: Int, y: Int, dx: Int, dy: Int, part: Int, whole: Int,
 
   claim square(whole * x - part * dx) + square(whole * y - part * dy) >= square(whole * gap)
 
+  // The segment leads away from the point, so moving along it only adds to the distance.
   prove whole * part * (x * dx + y * dy) <= 0
   prove square(whole) * (square(x) + square(y)) >= square(whole) * square(gap)
   prove square(part * dx) + square(part * dy) >= 0
@@ -160,5 +161,4 @@ proof fn foot_is_nearest(x: Int, y: Int, dx: Int, dy: Int, part: Int, whole: Int
     == square(whole) * square(dx * y - dy * x) + square(dx * east + dy * north)
   prove square(whole) * square(dx * y - dy * x) >= square(whole * gap) * length_squared
   prove square(dx * east + dy * north) >= 0
-  prove (square(east) + square(north)) * length_squared >= square(whole * gap) * length_squared
 }
