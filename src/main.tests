@@ -1,6 +1,8 @@
 // These tests run the real main on a simulated network, disk and clock.
 import tasks
-import server/scenarios { checkpoint, kill, power_loss, send_sigterm, start, write_bytes }
+import server/scenarios {
+  checkpoint, kill, power_loss, send_sigterm, start, write_bytes, write_bytes_until,
+}
 import ./samples { rectangle }
 
 with scenarios
@@ -161,6 +163,15 @@ fn signed_strip() -> Text { rectangle("home", "signed", 0, 0, 700, 200) }
 
 fn last_line(reply: Str) -> Text { reply.lines().last() else "" }
 
+// Like `send`, for one request whose reply may pause between layouts, as it does in a simulation.
+fn stream(connection: Str, request: Str) -> Text {
+  reply = write_bytes_until(connection, "{request}\n", 1m, so_far => {
+    last_line(so_far.bytes().utf8_lossy()).starts_with("OK")
+  })
+
+  reply.bytes().utf8_lossy().trim_end()
+}
+
 test "a trial streams its layouts and its gain, and reuses another client's work" {
   with_server(() => {
     set_up([signed_strip(), rectangle("far", "unsigned", 0, 1000, 200, 1200)])
@@ -192,7 +203,7 @@ test "a search keeps to the study that it began with, while another client remov
     set_up([signed_strip(), rectangle("far", "signed", 0, 1000, 200, 1200)])
     expect send("bo", "OPEN ridge") == "OK revision=8"
     (placed, removed) = simulate(only: [], () => {
-      tasks.all(() => send("ann", "PLACE"), () => send("bo", "REMOVE far"))
+      tasks.all(() => stream("ann", "PLACE"), () => send("bo", "REMOVE far"))
     })
 
     expect removed == "OK revision=9"
@@ -276,7 +287,7 @@ test "clients that compare at once get the same answer as one that's alone" {
     set_up(neighborhood())
     for i in 0..3 { expect send("client-{i}", "OPEN ridge") == "OK revision=11" }
     replies =
-      simulate(only: [], () => tasks.map_index(3, i => send("client-{i}", "COMPARE verge far")))
+      simulate(only: [], () => tasks.map_index(3, i => stream("client-{i}", "COMPARE verge far")))
 
     kill()
     start([])
