@@ -199,11 +199,18 @@ test "STOP ends the search before it, but another command waits its turn" {
 }
 
 test "a search keeps to the study that it began with, while another client removes a parcel" {
+  delay = each(0s, 1s)  // With a delay, the removal comes first.
   with_server(() => {
     set_up([signed_strip(), rectangle("far", "signed", 0, 1000, 200, 1200)])
     expect send("bo", "OPEN ridge") == "OK revision=8"
     (placed, removed) = simulate(only: [], () => {
-      tasks.all(() => stream("ann", "PLACE"), () => send("bo", "REMOVE far"))
+      tasks.all(
+        () => {
+          _ = tasks.sleep(delay)
+          stream("ann", "PLACE")
+        },
+        () => send("bo", "REMOVE far"),
+      )
     })
 
     expect removed == "OK revision=9"
