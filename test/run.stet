@@ -1,51 +1,9 @@
 // Tries the built server on what a simulation can't show: the largest study, and a search that
 // takes real time while other things happen.
-//
-// It's run in an empty folder, with the program's path in PROGRAM and a free port in PORT.
 import exec
-import net
-import settings
-import streams
+import ./client { Client, confirm, figure, start_server }
 
 const demo: Str = embed "../demo/valley.txt"
-
-unique type Client { socket: net.Conn, lines: streams.LineReader }
-
-fn Client.new(port: net.Port) -> Client {
-  Client { socket: net.connect("127.0.0.1", port), lines: streams.LineReader.new(1 << 20) }
-}
-
-fn Client.send(self, line: Str) { @socket.add("{line}\n".bytes) }
-
-fn Client.next_line(edit self) -> Text {
-  if not @socket.next_line(edit @lines) { panic("the server closed the connection") }
-  @lines.line().utf8_lossy()
-}
-
-// Returns the lines of a reply, which has to end with one that begins with `last`.
-fn Client.reply(edit self, last: Str = "OK") -> List<Text> {
-  var lines = List<Text>()
-  loop {
-    line = @next_line()
-    lines.push(line)
-    if line.starts_with(last) { return lines }
-    if line.starts_with("OK") or line.starts_with("ERR") { panic("expected {last}, not {line}") }
-  }
-}
-
-fn Client.ask(edit self, line: Str) -> List<Text> {
-  @send(line)
-  @reply()
-}
-
-fn confirm(what: Str, holds: Bool) {
-  if not holds { panic("it isn't true that {what}") }
-}
-
-fn figure(line: Str, label: Str) -> F64 {
-  line.words().filter_map(word => word.strip_prefix(label)?.to_float()).first()
-    else panic("no {label} in {line}")
-}
 
 // ## The largest study
 
@@ -117,13 +75,7 @@ fn place_while_another_client_edits(edit client: Client, edit other: Client) {
 }
 
 fn main() {
-  program = Env.get("PROGRAM") else panic("PROGRAM isn't set")
-  port = settings.port("PORT") else panic("PORT isn't set")
-  command = exec.any_program(program, ["--listen", "127.0.0.1:{port}"])
-  :started(server) = exec.start(command, exec.Start { output: :pipe, error: :inherit })
-    else panic("the server didn't start")
-  if Exec.stream(server, :output)?.next() is none { panic("the server didn't start") }
-
+  (server, port) = start_server()
   var client = Client(port), other = Client(port)
   compare_the_demo(edit client)
   place_while_another_client_edits(edit client, edit other)

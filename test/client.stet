@@ -1,0 +1,54 @@
+// Starts the built server and talks to it, for the scripts. They're run in an empty folder, with
+// the program's path in PROGRAM and a free port in PORT.
+import exec
+import net
+import settings
+import streams
+
+pub fn start_server() -> (exec.Child, net.Port) {
+  program = Env.get("PROGRAM") else panic("PROGRAM isn't set")
+  port = settings.port("PORT") else panic("PORT isn't set")
+  command = exec.any_program(program, ["--listen", "127.0.0.1:{port}"])
+  :started(server) = exec.start(command, exec.Start { output: :pipe, error: :inherit })
+    else panic("the server didn't start")
+  if Exec.stream(server, :output)?.next() is none { panic("the server didn't start") }
+  (server, port)
+}
+
+pub unique type Client { socket: net.Conn, lines: streams.LineReader }
+
+pub fn Client.new(port: net.Port) -> Client {
+  Client { socket: net.connect("127.0.0.1", port), lines: streams.LineReader.new(1 << 20) }
+}
+
+pub fn Client.send(self, line: Str) { @socket.add("{line}\n".bytes) }
+
+pub fn Client.next_line(edit self) -> Text {
+  if not @socket.next_line(edit @lines) { panic("the server closed the connection") }
+  @lines.line().utf8_lossy()
+}
+
+// Returns the lines of a reply, which has to end with one that begins with `last`.
+pub fn Client.reply(edit self, last: Str = "OK") -> List<Text> {
+  var lines = List<Text>()
+  loop {
+    line = @next_line()
+    lines.push(line)
+    if line.starts_with(last) { return lines }
+    if line.starts_with("OK") or line.starts_with("ERR") { panic("expected {last}, not {line}") }
+  }
+}
+
+pub fn Client.ask(edit self, line: Str) -> List<Text> {
+  @send(line)
+  @reply()
+}
+
+pub fn confirm(what: Str, holds: Bool) {
+  if not holds { panic("it isn't true that {what}") }
+}
+
+pub fn figure(line: Str, label: Str) -> F64 {
+  line.words().filter_map(word => word.strip_prefix(label)?.to_float()).first()
+    else panic("no {label} in {line}")
+}
