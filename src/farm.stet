@@ -1,7 +1,7 @@
 // Turbines on a survey's sites, whose energy is kept up to date as they come and go. Each change
 // costs one visit to every other turbine, and no trigonometry.
 import ./geometry { Point }
-import ./survey { Survey }
+import ./survey { Shadow, Survey }
 import ./wakes { WattHours }
 
 // What a turbine gets from one breeze.
@@ -48,17 +48,57 @@ pub fn Farm.crowding(self, ground: Survey, site: Size) -> Crowding {
   found
 }
 
-// How much a turbine on a clear site would add, after what it takes from the others.
-pub fn Farm.gain_from(edit self, ground: Survey, site: Size) -> WattHours {
-  (model, cell) = (ground.area.wakes, ground.sites[site].cell)
-  @find_incoming(ground, cell)
+// How much it would add to take the turbine out of a slot, to put one on a site, or both, counting
+// what the others win and lose. No turbine that stays may crowd the site.
+pub fn Farm.gain_from(edit self, ground: Survey, leaving: Size?, arriving: Size?) -> WattHours {
+  from = leaving.map(slot => @towers[slot].cell)
+  to = arriving.map(site => ground.sites[site].cell)
   var gain = 0
-  for breeze, shade in @incoming { gain += model.energy_in_shade(breeze, shade) }
+  if to is some(cell) {
+    @find_incoming(ground, cell, without: leaving)
+    for breeze, shade in @incoming { gain += ground.area.wakes.energy_in_shade(breeze, shade) }
+  }
+
   for slot, tower in @towers {
-    for shadow in ground.shadows_between(cell, tower.cell) {
-      before = @exposures[slot * @incoming.size + shadow.breeze]
-      gain += model.energy_in_shade(shadow.breeze, before.shade + shadow.shade) - before.energy
+    if slot == leaving {
+      gain -= tower.energy
+      continue
     }
+
+    lifted = if from is some(cell) { ground.shadows_between(cell, tower.cell) } else { [] }
+    cast = if to is some(cell) { ground.shadows_between(cell, tower.cell) } else { [] }
+    gain += @gain_in_slot(ground, slot, lifted, cast)
+  }
+
+  gain
+}
+
+// What one turbine wins when some shadows are lifted from it and others are cast. Both lists are in
+// order of breeze, and a breeze that's in both has to be counted once.
+fn Farm.gain_in_slot(
+  self,
+  ground: Survey,
+  slot: Size,
+  lifted: [Shadow],
+  cast: [Shadow],
+) -> WattHours {
+  var gain = 0, i = 0, j = 0
+  while i < lifted.size or j < cast.size {
+    is_lifted = j == cast.size or (i < lifted.size and lifted[i].breeze <= cast[j].breeze)
+    breeze = if is_lifted { lifted[i].breeze } else { cast[j].breeze }
+    before = @exposures[slot * @incoming.size + breeze]
+    var shade = before.shade
+    if is_lifted {
+      shade -= lifted[i].shade
+      i += 1
+    }
+
+    if j < cast.size and cast[j].breeze == breeze {
+      shade += cast[j].shade
+      j += 1
+    }
+
+    gain += ground.area.wakes.energy_in_shade(breeze, shade) - before.energy
   }
 
   gain
@@ -89,9 +129,10 @@ pub fn Farm.remove(edit self, ground: Survey, slot: Size) {
   @cast_shade(ground, removed.cell, -1)
 }
 
-fn Farm.find_incoming(edit self, ground: Survey, cell: Int) {
+fn Farm.find_incoming(edit self, ground: Survey, cell: Int, without: Size? = none) {
   @incoming.fill(0)
-  for tower in @towers {
+  for slot, tower in @towers {
+    if slot == without { continue }
     for shadow in ground.shadows_between(tower.cell, cell) {
       @incoming[Int(shadow.breeze)] += shadow.shade
     }

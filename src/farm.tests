@@ -1,6 +1,6 @@
 import ./samples { rectangle, region_of }
 
-type Step = add(u8) | remove(u8)
+type Step = add(u8) | remove(u8) | move(u8)
 type Steps = List<Step> where it.size <= 30
 
 test "the running energy is exactly what a fresh estimate gives" (steps: Steps) {
@@ -12,11 +12,24 @@ test "the running energy is exactly what a fresh estimate gives" (steps: Steps) 
       :add(choice) => {
         site = Int(choice) % ground.sites.size
         if built.crowding(ground, site) is not :clear { continue }
-        promised = built.energy + built.gain_from(ground, site)
+        promised = built.energy + built.gain_from(ground, none, site)
         built.add(ground, site)
         expect built.energy == promised
       }
-      :remove(choice) => if built.size() > 0 { built.remove(ground, Int(choice) % built.size()) }
+      :remove(choice) => if built.size() > 0 {
+        slot = Size(Int(choice) % built.size())
+        promised = built.energy + built.gain_from(ground, slot, none)
+        built.remove(ground, slot)
+        expect built.energy == promised
+      }
+      :move(choice) => {
+        site = Size(Int(choice) % ground.sites.size)
+        :one(slot) = built.crowding(ground, site) else continue
+        promised = built.energy + built.gain_from(ground, slot, site)
+        built.remove(ground, slot)
+        built.add(ground, site)
+        expect built.energy == promised
+      }
     }
 
     energies = area.wakes.energies(built.sites().map(site => ground.sites[site].point))

@@ -123,16 +123,11 @@ fn Walk.try_site(edit self, ground: Survey, site: Size, tolerance: F64) {
     :clear => some(@pick_turbine(tolerance) else return)
   }
 
-  before = @built.energy
-  vacated = leaving.map(slot => @built.site_in(slot))
-  if leaving is some(slot) { @built.remove(ground, slot) }
-  is_removal = vacated == site
-  gain = if is_removal { 0 } else { @built.gain_from(ground, site) }
-  if F64(@built.energy + gain - before) <= -tolerance {
-    if vacated is some(old_site) { @built.add(ground, old_site) }
-    return
-  }
+  is_removal = leaving.map(slot => @built.site_in(slot)) == site
+  arriving = if is_removal { none } else { some(site) }
+  if F64(@built.gain_from(ground, leaving, arriving)) <= -tolerance { return }
 
+  if leaving is some(slot) { @built.remove(ground, slot) }
   if not is_removal { @built.add(ground, site) }
   if @built.energy > @best.energy {
     @best = Proposal { sites: @built.sites(), energy: @built.energy }

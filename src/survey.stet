@@ -105,7 +105,7 @@ pub fn Survey.approximate_bytes(self) -> Int {
   tables + @sites.sum(site => 64 + 2 * site.needs.size) + @area.approximate_bytes()
 }
 
-// What a turbine in one cell casts on a turbine in another.
+// What a turbine in one cell casts on a turbine in another, in order of breeze.
 pub fn Survey.shadows_between(self, source_cell: Int, target_cell: Int) -> [Shadow] {
   step = (@starts.size - 1) / 2 + target_cell - source_cell
   @shadows[Int(@starts[step])..Int(@starts[step + 1])]

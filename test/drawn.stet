@@ -80,7 +80,8 @@ pub fn measure(edit server: Client, across: Int, studies: Int) -> Tally {
     var other = Rival { spacing: ground.area.clearances.turbine }
     for added in additions(given) {
       land = given.land_with(added.map(name => Choice { name, is_included: true }))
-      fitted = other.fullest(ground.sites.filter(site => site.is_open(land)).map(site => site.point))
+      fitted =
+        other.fullest(ground.sites.filter(site => site.is_open(land)).map(site => site.point))
       choices = added.map(name => " +{name}").join("")
 
       // This panics unless the server approves the rival's layout.
@@ -95,6 +96,8 @@ pub fn measure(edit server: Client, across: Int, studies: Int) -> Tally {
     _ = server.ask("DELETE drawn")
   }
 
-  Console.print("{across * across} parcels: {tally.short} of {tally.lands} lands are short, and {tally.ahead} ahead")
+  Console.print(
+    "{across * across} parcels: {tally.short} of {tally.lands} lands are short, and {tally.ahead} ahead"
+  )
   tally
 }

@@ -71,6 +71,7 @@ fn Rival.search(self, sites: [Point]) -> List<Point> {
       left_at: List.filled(sites.size, 0),
       rng: random.new(seed),
     }
+
     for move in 1..=moves_per_site * sites.size {
       if board.clashing.is_empty() and board.placed.size > best.size { best = board.placed }
       board.make_move(move)
@@ -102,7 +103,10 @@ fn Board.make_move(edit self, move: Int) {
   taken = BitSet.of(@placed)
   var choice: Size? = none
   for site, cost in @costs {
-    if choice is some(best) and (cost, @left_at[site]) >= (@costs[best], @left_at[best]) { continue }
+    if choice is some(best) and (cost, @left_at[site]) >= (@costs[best], @left_at[best]) {
+      continue
+    }
+
     if @left_at[site] != move and not taken.has(site) { choice = site }
   }
 
