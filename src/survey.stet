@@ -112,3 +112,8 @@ pub fn Survey.shadows_between(self, source_cell: Int, target_cell: Int) -> [Shad
 }
 
 pub fn Site.is_open(self, land: Land) -> Bool { @needs.all(parcel => land[Int(parcel)]) }
+
+// Whether two sites are too near for both to have a turbine. A site crowds itself.
+pub fn Survey.crowds(self, a: Size, b: Size) -> Bool {
+  not @sites[a].point.is_clear_of(@sites[b].point, @area.clearances.turbine)
+}
