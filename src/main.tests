@@ -177,13 +177,13 @@ test "a trial streams its layouts and its gain, and reuses another client's work
     set_up([signed_strip(), rectangle("far", "unsigned", 0, 1000, 200, 1200)])
     expect send("ann", "PLACE") == """
       LAYOUT signed turbines=2 mwh=2444.5 lost=555.5 gain=0.0 at 100,100 600,100
-      OK revision=8 turbines=2 mwh=2444.5 lost=555.5 gain=0.0 stages=11 shared=0
+      OK revision=8 turbines=2 mwh=2444.5 lost=555.5 gain=0.0 stages=12 shared=0
       """
     expect send("bo", "OPEN ridge\nPLACE +far") == """
       OK revision=8
       LAYOUT signed turbines=2 mwh=2444.5 lost=555.5 gain=0.0 at 100,100 600,100
       LAYOUT +far turbines=3 mwh=3944.5 lost=555.5 gain=1500.0 at 100,100 600,100 100,1100
-      OK revision=8 turbines=3 mwh=3944.5 lost=555.5 gain=1500.0 stages=33 shared=11
+      OK revision=8 turbines=3 mwh=3944.5 lost=555.5 gain=1500.0 stages=36 shared=12
       """
     expect last_line(send("ann", "PLACE -home +far"))
       .starts_with("OK revision=8 turbines=1 mwh=1500.0 lost=0.0 gain=-944.5 ")
@@ -403,18 +403,38 @@ test "PLACE uses the room on the signed land" {
   })
 }
 
+const corners = """
+  PARCEL a signed 4,15 803,-5 818,815 -4,814
+  PARCEL c signed 10,1604 813,1611 813,2413 -4,2425
+  PARCEL f signed 813,1611 1609,1622 1620,2403 813,2413
+  PARCEL g signed 1616,15 2426,16 2405,807 1596,809
+  PARCEL i unsigned 1609,1622 2405,1615 2428,2412 1620,2403
+  HOMES 1853,235 1486,297 2399,487
+  """
+
 test "PLACE uses the room that a parcel adds" {
   with_server(() => {
-    set_up_prairie("""
-      PARCEL a signed 4,15 803,-5 818,815 -4,814
-      PARCEL c signed 10,1604 813,1611 813,2413 -4,2425
-      PARCEL f signed 813,1611 1609,1622 1620,2403 813,2413
-      PARCEL g signed 1616,15 2426,16 2405,807 1596,809
-      PARCEL i unsigned 1609,1622 2405,1615 2428,2412 1620,2403
-      HOMES 1853,235 1486,297 2399,487
-      """)
+    set_up_prairie(corners)
     reply = send("ann", "PLACE +i")
     expect_as_good(reply, "+i", "200,2200 300,300 700,1900 1200,2200 1700,1900 2200,2200")
+  })
+}
+
+test "the room that's found is the same whatever others run beside it or before it" {
+  with_server(() => {
+    set_up_prairie(corners)
+    alone = send("ann", "PLACE +i").cut_text(" shared=").0
+
+    kill()
+    start([])
+    requests = ["PLACE +i -a", "COMPARE", "PLACE +i"]
+    replies = tasks.map_index(3, i => {
+      expect send("client-{i}", "OPEN prairie").starts_with("OK")
+      stream("client-{i}", requests[i])
+    })
+
+    expect replies[2].cut_text(" shared=").0 == alone
+    expect send("client-0", "PLACE +i").cut_text(" shared=").0 == alone
   })
 }
 

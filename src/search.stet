@@ -1,18 +1,47 @@
-// Looks for the layout with the most energy, by simulated annealing. A search runs in stages, so
-// that it can be streamed, stopped and shared. Each stage depends only on the survey and the plan.
+// Looks for the layout with the most energy, by simulated annealing and then by packing. A search
+// runs in stages, so that it can be streamed, stopped and shared. Each stage depends only on the
+// survey and the plan.
 import bytes { Bytes }
 import random
 import ./farm { Farm }
 import ./geometry { Bounds }
+import ./room
 import ./study { Land }
 import ./survey { Survey }
 import ./wakes { WattHours }
 
-// A stage accepts a move that loses about this share of one turbine's energy. At zero it tries
-// every site in turn, and takes only gains.
-const temperatures: List<F64> = [
-  0.0, 0.06, 0.04, 0.03, 0.02, 0.01, 0.004, 0.0015, 0.0005, 0.0002, 0.0,
+type Stage =
+  | sweep        // tries every site in turn, and takes only gains
+  | anneal(F64)  // accepts a move that loses about this share of one turbine's energy
+  | pack         // fits more turbines in, by their spacing alone
+
+const searching: List<Stage> = [
+  :sweep,
+  :anneal(0.06),
+  :anneal(0.04),
+  :anneal(0.03),
+  :anneal(0.02),
+  :anneal(0.01),
+  :anneal(0.004),
+  :anneal(0.0015),
+  :anneal(0.0005),
+  :anneal(0.0002),
+  :sweep,
+  :pack,
 ]
+
+// If packing found room, these follow, around the turbines that it moved. The fuller layout becomes
+// the best only if it makes more.
+const settling: List<Stage> = [
+  :anneal(0.03),
+  :anneal(0.01),
+  :anneal(0.004),
+  :anneal(0.0015),
+  :anneal(0.0005),
+  :sweep,
+]
+
+const stages: List<Stage> = searching + settling
 
 // These are each stage's moves for each site. Every gain is measured against the layout that's
 // found from scratch, so that gets more. On farms of 30 to 150 turbines, four times as many found
@@ -29,14 +58,26 @@ const visits_per_effort = 500_000
 // How far around a change the turbines are rearranged, in turbine clearances.
 const reach = 2
 
+// The room that a parcel opens can be far from it, so a trial packs all the land that's linked to
+// the change. But with more turbines than this, it packs only its zone. A wider packing would often
+// gain by luck, and each time all the trials would have to start again.
+const max_repacked = 100
+
 // Turbines, as indexes of a survey's sites.
 pub data Proposal { sites: List<Size>, energy: WattHours }
 
-pub data Progress { current: List<Size>, best: Proposal }
+// `packed` is the turbines that packing moved or added.
+pub data Progress { current: List<Size>, best: Proposal, packed: List<Size> = [] }
 
-// A search begins with turbines on `start`. It anneals on the sites in `zone`, and sweeps those in
-// `swept`. Two trials that have the same plan do the same work, whatever their parcels are.
-pub data Plan { start: List<Size>, zone: List<Size>, swept: List<Size>, effort: Int = trial_effort }
+// Two trials that have the same plan do the same work, whatever their parcels are.
+pub data Plan {
+  start: List<Size>,        // the sites that have turbines at first
+  zone: List<Size> = [],    // those that it anneals on
+  swept: List<Size> = [],   // those that it sweeps
+  usable: List<Size> = [],  // those that packing may use
+  focus: List<Size> = [],   // those where it looks for room
+  effort: Int = trial_effort,
+}
 
 pub Plan is Bytes
 
@@ -48,50 +89,68 @@ pub fn Plan.from_scratch(ground: Survey, land: Land) -> Plan {
 // quicker than starting over, and a difference in energy then comes from the land and not from luck
 // elsewhere on the farm.
 pub fn Plan.from_earlier(ground: Survey, land: Land, earlier_land: Land, earlier: [Size]) -> Plan {
-  var open = List<Size>(), changed = List<Size>()
+  var open = List<Size>(), opened = List<Size>()
   for i, site in ground.sites {
     if not site.is_open(land) { continue }
     open.push(i)
-    if not site.is_open(earlier_land) { changed.push(i) }
+    if not site.is_open(earlier_land) { opened.push(i) }
   }
 
   start = earlier.filter(site => ground.sites[site].is_open(land))
-  changed += earlier.filter(site => not ground.sites[site].is_open(land))
-  if changed.is_empty() { return Plan { start, zone: [], swept: [] } }
+  changed = opened + earlier.filter(site => not ground.sites[site].is_open(land))
+  if changed.is_empty() { return Plan { start } }
 
   // The starting sites are in the zone so that a turbine that's moved in from afar can go back.
   bounds = Bounds.around(changed.map(site => ground.sites[site].point))
   margin = reach * ground.area.clearances.turbine
   starting = Set.of(start)
   zone = open.filter(site => bounds.is_near(ground.sites[site].point, margin) or starting.has(site))
+  usable = if start.size <= max_repacked { open } else { zone }
 
   // A turbine that has lost its ground may fit anywhere else.
-  Plan { start, zone, swept: if start.size < earlier.size { open } else { zone } }
+  if start.size < earlier.size {
+    return Plan { start, zone, swept: open, usable, focus: usable }
+  }
+
+  Plan { start, zone, swept: zone, usable, focus: opened }
 }
 
-pub fn Plan.stage_count(self) -> Size {
-  if @zone.is_empty() and @swept.is_empty() { 1 } else { temperatures.size }
+// How many stages there are, going by the latest one's progress.
+pub fn Plan.stage_count(self, latest: Progress?) -> Size {
+  if @zone.is_empty() and @swept.is_empty() { return 1 }
+  if latest is some(progress) and not progress.packed.is_empty() { return stages.size }
+  searching.size
 }
 
 // Runs one stage. `before` is what the previous one returned, and is none for the first.
 pub fn Plan.run_stage(self, ground: Survey, stage: Size, before: Progress?) -> Progress {
-  temperature = temperatures[stage]
-  from = match before {
-    none => @start
-    some(progress) => if temperature == 0.0 { progress.best.sites } else { progress.current }
+  best_sites = before?.best.sites else @start
+  from = match stages[stage] {
+    :sweep => best_sites
+    :anneal(_) => before?.current else @start
+    :pack if best_sites.is_empty() => best_sites  // Not even one turbine was worth placing.
+    :pack => room.fill(ground, @usable, @focus, best_sites)
   }
 
   built = Farm(ground, from)
   best = before?.best else Proposal { sites: from, energy: built.energy }
   var walk = Walk { built, best, rng: random.new(stage), max_visits: @effort * visits_per_effort }
-  if temperature == 0.0 {
-    walk.sweep(ground, @swept)
-  } else if not @zone.is_empty() {
-    moves = max(@effort * @zone.size, min_moves)
-    walk.anneal(ground, @zone, moves, temperature * F64(ground.area.wakes.energy_alone()))
+  var packed: List<Size> = before?.packed else []
+  unsettled = @usable.filter(site => packed.any(turbine => ground.crowds(turbine, site)))
+  zone = if packed.is_empty() { @zone[..] } else { unsettled[..] }
+  match stages[stage] {
+    :sweep => walk.sweep(ground, if packed.is_empty() { @swept[..] } else { zone })
+    :anneal(share) => if not zone.is_empty() {
+      moves = max(@effort * zone.size, min_moves)
+      walk.anneal(ground, zone, moves, share * F64(ground.area.wakes.energy_alone()))
+    }
+    :pack => {
+      packed = from.filter(site => not best_sites.has(site))
+      walk.keep_if_best()
+    }
   }
 
-  Progress { current: walk.built.sites(), best: walk.best }
+  Progress { current: walk.built.sites(), best: walk.best, packed }
 }
 
 type Walk { built: Farm, best: Proposal, rng: random.Rng, max_visits: Int }
@@ -129,6 +188,10 @@ fn Walk.try_site(edit self, ground: Survey, site: Size, tolerance: F64) {
 
   if leaving is some(slot) { @built.remove(ground, slot) }
   if not is_removal { @built.add(ground, site) }
+  @keep_if_best()
+}
+
+fn Walk.keep_if_best(edit self) {
   if @built.energy > @best.energy {
     @best = Proposal { sites: @built.sites(), energy: @built.energy }
   }

@@ -4,13 +4,14 @@ import ./samples { rectangle, region_of }
 
 // Runs every stage, and expects each one's best to keep the rules and be no worse than the last.
 fn finish(ground: Survey, land: Land, plan: Plan) -> Proposal {
-  var progress: Progress? = none
-  for stage in 0..plan.stage_count() {
+  var progress: Progress? = none, stage = 0
+  while stage < plan.stage_count(progress) {
     next = plan.run_stage(ground, stage, progress)
     turbines = next.best.sites.map(site => ground.sites[site].point)
     expect Layout.approve(ground.area, land, turbines).energy() == next.best.energy
     expect next.best.energy >= (progress?.best.energy else 0)
     progress = next
+    stage += 1
   }
 
   progress?.best else panic("a plan has a stage")
@@ -52,6 +53,17 @@ test "it leaves out a turbine that would take more than it makes" {
   expect finish(ground, [true], Plan.from_scratch(ground, [true])).sites.size == 1
 }
 
+test "a fuller layout is passed over if it makes less" {
+  // Three fit on the strip, but then the wind is too slow for all but the first.
+  ground = Survey(
+    region_of([rectangle("a", "signed", 0, 0, 800, 200), "TURBINE 100 7.5:2000:0.75 25:2000:0.75"]),
+    100,
+  )
+  plan = Plan.from_scratch(ground, [true])
+  expect room.fill(ground, plan.usable, plan.focus, [0, 6]).size == 3
+  expect finish(ground, [true], plan).sites.size == 2
+}
+
 test "a turbine that loses its parcel moves to another, however far that is" {
   parcels = [rectangle("a", "signed", 0, 0, 200, 200), rectangle("b", "signed", 0, 5000, 200, 5200)]
   ground = Survey(region_of(parcels + ["CAP 1"]), 100)
@@ -63,7 +75,7 @@ test "a parcel that opens no site leaves the layout as it was" {
   parcels = [rectangle("a", "signed", 0, 0, 900, 200), rectangle("b", "signed", 0, 500, 50, 550)]
   ground = Survey(region_of(parcels), 100)
   plan = Plan.from_earlier(ground, [true, true], [true, false], [3])
-  expect plan.stage_count() == 1
+  expect plan.stage_count(none) == 1
   expect finish(ground, [true, true], plan).sites == [3]
 }
 

@@ -60,7 +60,7 @@ pub fn Search.new(surveyed: SharedSurvey, take plan: Plan) -> Search {
   Search { key: fingerprint((surveyed.key, plan)), plan }
 }
 
-pub fn Search.is_done(self) -> Bool { @stages_done == @plan.stage_count() }
+pub fn Search.is_done(self) -> Bool { @stages_done == @plan.stage_count(@progress) }
 
 // Runs the next stage. `surveyed` has to be what the search was made with.
 pub fn Search.advance(edit self, surveyed: SharedSurvey) {
@@ -82,7 +82,8 @@ fn Work.approximate_bytes(self) -> Int {
   match self {
     :region(area) => area.approximate_bytes()
     :survey(ground) => ground.approximate_bytes()
-    :stage(progress) => 256 + 8 * (progress.current.size + progress.best.sites.size)
+    :stage(progress) =>
+      256 + 8 * (progress.current.size + progress.best.sites.size + progress.packed.size)
   }
 }
 
