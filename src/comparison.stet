@@ -84,7 +84,11 @@ fn try_pairs(edit run: Run, edit client: Connection, pairs: [Pair]) {
   run.run(edit client, together, :at_end)
 
   apart = find_partners(run, pairs).flat_map(pair => {
-    [pair.first.land, pair.second.land].map(land => Trial { land, earlier: pair.land })
+    [pair.first.land, pair.second.land].map(land => Trial {
+      land,
+      earlier: pair.land,
+      is_challenge: true,
+    })
   })
 
   run.run(edit client, apart, :silent)

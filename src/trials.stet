@@ -18,8 +18,9 @@ const batch_size = 16
 
 pub const max_restarts = 3
 
-// It starts from the best layout for `earlier`, or from nothing.
-pub data Trial { land: Land, earlier: Land? }
+// It starts from the best layout for `earlier`, or from nothing. A challenge goes back to land
+// that another trial has packed already, so it leaves that out.
+pub data Trial { land: Land, earlier: Land?, is_challenge: Bool = false }
 
 // When a trial's layouts are sent.
 pub type Streaming = each_stage | at_end | silent
@@ -80,7 +81,11 @@ pub fn Run.try_lands(edit self, edit client: Connection, lands: [Land], streamin
 // gained back to the signed land.
 pub fn Run.challenge(edit self, edit client: Connection, lands: [Land]) {
   gainers = lands.filter(land => @gain(land) > 0)
-  @run(edit client, gainers.map(land => Trial { land: @signed, earlier: land }), :silent)
+  @run(
+    edit client,
+    gainers.map(land => Trial { land: @signed, earlier: land, is_challenge: true }),
+    :silent,
+  )
   @send_best(edit client, [@signed])
 }
 
@@ -114,7 +119,8 @@ pub fn Run.run(edit self, edit client: Connection, trials: [Trial], streaming: S
 fn Run.plan(self, trial: Trial) -> Plan {
   ground = @surveyed.ground.value
   earlier = trial.earlier else return Plan.from_scratch(ground, trial.land)
-  Plan.from_earlier(ground, trial.land, earlier, @layouts.best(earlier).sites)
+  plan = Plan.from_earlier(ground, trial.land, earlier, @layouts.best(earlier).sites)
+  if trial.is_challenge { Plan { ..plan, usable: [], focus: [] } } else { plan }
 }
 
 // Sends the best layout for each land, unless the client has it already.
