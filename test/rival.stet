@@ -6,7 +6,7 @@ import random
 import ../src/geometry { Point }
 
 const restarts = 4
-const moves_per_site = 100
+const moves_per_site = 200
 
 // Most lands of a study have stretches in common, so it remembers each one's layout.
 pub data Rival { spacing: Int, known: Map<List<Point>, List<Point>> = Map() }
