@@ -1,16 +1,16 @@
 // Fits as many turbines as it can on a set of points, by their spacing alone. It's a beam search:
-// it adds one turbine at a time, and keeps the partial layouts that leave the most room. If
-// the beam never fills up, no more can be fitted.
+// it adds one turbine at a time, and keeps the partial layouts that leave the most room. If the
+// beam never fills up, no more can be fitted.
 import bitset { BitSet }
 import ./geometry { Distance, Point }
 
-// How many partial layouts are kept. The work grows with the square of that, so the beam narrows
-// where there are many points or they're very crowded: it's `width_budget` over the crowds' total.
-const max_width = 1_000
+// The beam narrows where there are many points, or they're very crowded. Its width is at most this
+// over the total size of their crowds.
 const width_budget = 15_000_000
 
-// Returns the indexes of points that are all clear of one another.
-pub fn pack(points: [Point], clearance: Distance) -> List<Size> {
+// Returns the indexes of points that are all clear of one another. It keeps up to `max_width`
+// partial layouts.
+pub fn pack(points: [Point], clearance: Distance, max_width: Size) -> List<Size> {
   var all_crowds = crowds_of(points, clearance)
   useful = drop_needless(edit all_crowds)
   order = filling_order(all_crowds, useful)

@@ -12,7 +12,7 @@ fn most_that_fit(points: [Point], clearance: Distance) -> Int {
 }
 
 fn expect_to_fit(points: [Point], clearance: Distance, count: Int) {
-  turbines = pack(points, clearance).map(i => points[i])
+  turbines = pack(points, clearance, 1_000).map(i => points[i])
   expect turbines.size == count
   for i, tower in turbines {
     expect turbines[..i].all(other => other.is_clear_of(tower, clearance))

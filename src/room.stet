@@ -8,6 +8,11 @@ import ./survey { Survey }
 // The most sites that are packed at once. That's 36 parcels of 805 m square, on a grid of 100 m.
 const max_patch = 2_048
 
+// A wide beam seldom misses a turbine on a whole stretch of land. A larger stretch takes many
+// patches, which can't see past their edges anyway, so those get a narrow one.
+const wide_beam = 1_000
+const narrow_beam = 40
+
 // Returns the turbines with as many more as it can fit, up to the cap, whatever their energy. It
 // uses the `usable` sites, which are in order, and looks only at those that are linked to `focus`.
 pub fn fill(
@@ -28,8 +33,9 @@ pub fn fill(
 
     outside = turbines.filter(site => not patch.has(site))
     free = patch.list().filter(site => not outside.any(other => ground.crowds(other, site)))
-    packed =
-      packing.pack(free.map(site => ground.sites[site].point), ground.area.clearances.turbine)
+    points = free.map(site => ground.sites[site].point)
+    width = if patch.count() < max_patch { wide_beam } else { narrow_beam }
+    packed = packing.pack(points, ground.area.clearances.turbine, width)
     if outside.size + packed.size > turbines.size {
       turbines = add_extras(ground, turbines, packed.map(i => free[i]))
     }
