@@ -1,10 +1,7 @@
 # Notes
 
 ## Open questions about the spec
-- **Where do candidate sites come from?** The spec doesn't list them among what the manager supplies, so they're the points of a square grid whose pitch she can set. A legal spot that lies between grid points is missed.
-- **What is unleased land?** Here it's everything outside the included parcels, whether or not a parcel was drawn there. A border between two included parcels needs no clearance.
-- **What happens to a search when its study changes?** It finishes on the study as it was when it began, and its last line ends in `stale`.
-- **Who may connect?** The spec names one user, so there's no sign-in. Anyone who can reach the port can read and change every study.
+None.
 
 ## Rules that must always hold
 1. Every turbine stands on included land.
@@ -14,15 +11,20 @@
 5. More land is never shown as worth less, and a parcel gets no credit for a layout that doesn't need it.
 6. My answer is the same whatever others are running, and whatever work was shared.
 7. A change that the server has confirmed is never lost.
+8. On a small farm, a parcel with room for another useful turbine gets credit for it, and a pair doesn't get that credit instead.
 
 ## Other rules
+- Candidate sites are the points of a square grid, so a legal spot between them is missed.
+- All ground outside the included parcels is unleased, whether or not a parcel was drawn there. A border between two included parcels needs no clearance.
+- A search finishes on the study as it was when the search began.
 - Parcels may share borders but not ground, and an overlap is refused. A gap between neighbors, however thin, is unleased land. So where a corner meets a neighbor's slanting edge, give that corner in both outlines.
 - A turbine that's exactly at a clearance is far enough. A clearance is 1 to 10,000 m, and is measured from the tower.
 - Nothing is estimated until a study has its clearances, turbine, wind and cap, or while the turbine clearance is less than the rotor's diameter.
 - A turbine is stopped below its curve's first speed and above its last, and then makes no wake.
 - A sector's hours are spread evenly over its width, in steps of at most 5 degrees. A width of 0 is one exact direction. The sectors add up to at most 360 degrees and 8,784 hours, and the rest of the year is calm.
 - A speed and hours have up to two decimal places, a direction, a width and kilowatts one, and thrust and decay three. More are refused, and not rounded.
-- A turbine is left out if it would take more energy than it makes.
+- Below the cap, a search uses the room that the sites offer. On studies of 9 to 36 parcels like those that README.md describes, at most one land in a hundred may end a turbine short of what a separate search fits with more energy.
+- Energy decides. A turbine is left out if it would take more than it makes, and a fuller layout is passed over if it makes less.
 - A trial's `LAYOUT` gives its gain over the signed land's best layout at that moment, which can improve later. `PLACE` and `COMPARE` run different trials, so their figures for the same land can differ a little.
 - `STOP`, or a shutdown, takes effect between a search's stages, which last up to about ten seconds on the largest farms. A shutdown waits four seconds, and then resets the connection.
 - Revisions are counted across all studies, so one study's can skip. A connection that's idle for an hour is closed.

@@ -20,13 +20,13 @@ Then, in bash, from this folder (`nc 127.0.0.1 9000` does as well):
 After the layouts comes the ranking, in megawatt-hours a year. The strips `berg` and `olsen` are each
 too narrow for a turbine, and `village` is too near its homes.
 
-    WORTH orchard gain=62555.1 added=5
-    WORTH verge gain=23732.6 added=2
+    WORTH orchard gain=61796.7 added=5
+    WORTH verge gain=12683.6 added=1
     WORTH berg gain=0.0 added=0
     WORTH olsen gain=0.0 added=0
     WORTH village gain=0.0 added=0
-    TOGETHER berg olsen gain=41124.7 added=3 extra=41124.7 only
-    OK revision=17 signed=134418.2 margin=286.5 stages=132 shared=41
+    TOGETHER berg olsen gain=41005.8 added=3 extra=41005.8 only
+    OK revision=17 signed=145467.2 margin=286.5 stages=155 shared=44
 
 There's no sign-in and no encryption, so listen only where every caller may see and change every
 study.
@@ -71,13 +71,30 @@ A search sends these lines. Energies are MWh a year, and a `gain` is over the si
 ## How far to trust the figures
 
 Wakes follow Jensen's model, on flat ground, with thrust read at the free wind's speed (src/wakes.stet).
-No other losses are counted. The search is simulated annealing, so a layout is good but may not be
-the best. Where land is packed full, a gain can be off by a whole turbine. Three parcels that need
-one another aren't looked for, though `PLACE +a +b +c` tries them.
+No other losses are counted. The search anneals, and below the cap it then rearranges the turbines to
+fit more in, if that makes more energy. A layout is good but may not be the best. Three parcels that
+need one another aren't looked for, though `PLACE +a +b +c` tries them.
 
-On four cores, comparing 17 parcels around a farm of 30 to 120 turbines takes 10 to 25 seconds. At the
-size limits in NOTES.md, a `PLACE` takes a minute or two and under 150 MB, and a `COMPARE` of 100
-parcels would take hours.
+slow/room.stet measured how often `COMPARE` or `PLACE` ends with fewer turbines than a separate search
+fits, whatever their energy. It tried the signed land, each added parcel and each pair, on drawn
+studies of parcels about 805 m square. About half were signed, the grid was 100 m, the turbine
+clearance was 520 m, and the cap wasn't reached.
+
+| Parcels | Studies | Lands | Short |
+|-:|-:|-:|-:|
+| 9 | 200 | 2,197 | 0 |
+| 16 | 60 | 1,938 | 0 |
+| 25 | 30 | 2,428 | 0 |
+| 36 | 20 | 2,618 | 2 (0.08%) |
+
+The separate search isn't exact either: the server beat it on 3 of those lands. The rate doesn't cover
+larger farms or finer grids, where a gain can still be off by a whole turbine. There, land of over
+2,048 sites in one stretch is packed a piece at a time, and on a farm of over 100 turbines only the
+ground near an added parcel is packed again.
+
+On four cores, comparing 17 parcels takes about 4 seconds around a farm of 30 turbines, and 15 to 35
+around one of 85. At the size limits in NOTES.md, a `PLACE` takes a minute or two and under 150 MB,
+and a `COMPARE` of 100 parcels would take hours.
 
 ## What's proved
 
@@ -98,6 +115,7 @@ energy is worked out again, so the siting rules are checked on every call.
 
 - The size of a wake and the energy, against figures worked by hand and a plain model.
 - That parcels can't overlap, and that the search finds the very best layout on small parcels.
+- That the search uses the room on drawn small farms (test/room.stet), and the rate above.
 - The ranking, and the pairs.
 - That clients who work at once do each stage once, and get the answer that they would alone.
 - That a confirmed change survives a crash, a power failure or a bad disk.
