@@ -125,6 +125,49 @@ test "a study is shown as the commands that made it, even after a power failure"
   })
 }
 
+// ## Changes that take something away
+
+// What a new client is shown of each study, without the revisions.
+fn everything_saved(connection: Str) -> Text {
+  var lines = List<Text>()
+  for listed in send(connection, "STUDIES").lines() {
+    name = listed.strip_prefix("STUDY ") else continue
+    lines.push(listed)
+    for line in send(connection, "OPEN {name}\nSHOW").lines() {
+      if not line.starts_with("OK") { lines.push(line) }
+    }
+  }
+
+  lines.join("\n")
+}
+
+// This runs each command with a crash, a power loss or a disk fault at each of its steps.
+test "whatever fails, what's confirmed to be gone stays gone, and the rest is kept" {
+  before = "STUDY marsh\n{defaults}\nSTUDY ridge\n{every_setting}"
+  (command, after) = each(
+    ("REMOVE oak", before.replace("PARCEL oak signed 0,0 900,0 0,900 / 10,10 10,20 20,10\n", "")),
+    ("UNSIGN oak", before.replace("oak signed", "oak unsigned")),
+    ("HOMES", before.replace("HOMES -5,70 800,800\n", "")),
+    ("WIND 270 30", before.replace("WIND 270 30 6:2000 10:1000\n", "")),
+    ("DELETE ridge", "STUDY marsh\n{defaults}"),
+  )
+  expect after != before
+
+  with_server(() => {
+    expect send("writer", "OPEN marsh\nOPEN ridge\n{every_setting}").ends_with("OK revision=11")
+    reply = simulate(() => send("writer", command))
+
+    shown = everything_saved("reader")
+    expect shown == after or (shown == before and not reply.starts_with("OK"))
+
+    // A later change mustn't be built on bytes that never reached the disk.
+    expect send("later", "OPEN vale").starts_with("OK")
+    power_loss()
+    start([])
+    expect everything_saved("last") == "{shown}\nSTUDY vale\n{defaults}"
+  })
+}
+
 // ## Estimates
 
 // Makes a study from the sample settings and these commands, and leaves it open for ann.

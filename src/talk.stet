@@ -4,6 +4,7 @@ import error
 import net
 import tasks
 import server/listener
+import server/saved_state
 import ./comparison
 import ./geometry { Point }
 import ./layout { Layout }
@@ -59,6 +60,11 @@ pub fn handle_connection(edit connection: listener.Connection) {
 // Returns the rest of the reply, after any layouts that were streamed. Its last line begins with
 // OK.
 fn Session.respond(edit self, edit connection: listener.Connection, request: Request) -> Text {
+  // A change is confirmed only once the store has said that it's on disk.
+  claim if succeeds and request is :open(_) | :delete(_) | :change(_) {
+    saved_state.Database.change returned _
+  }
+
   match request {
     :studies => database.state().names().map(name => "STUDY {name}\n").join("") + "OK"
     :open(name) => {
