@@ -53,10 +53,9 @@ pub fn compare(edit run: Run, edit client: Connection, candidates: [Candidate]) 
     if not run.should_restart() { break }
   }
 
-  partners = find_partners(run, pairs)
-  run.send_best(edit client, singles + partners.map(pair => pair.land))
+  run.send_improved(edit client)
   candidates.sorted_by(candidate => -run.gain(candidate.land)).map(each => worth_line(run, each))
-    + partners.map(pair => together_line(run, pair))
+    + find_partners(run, pairs).map(pair => together_line(run, pair))
 }
 
 fn pairs_of(candidates: [Candidate]) -> List<Pair> {

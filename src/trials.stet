@@ -124,7 +124,7 @@ fn Run.plan(self, trial: Trial) -> Plan {
 }
 
 // Sends the best layout for each land, unless the client has it already.
-pub fn Run.send_best(edit self, edit client: Connection, lands: [Land]) {
+fn Run.send_best(edit self, edit client: Connection, lands: [Land]) {
   for land in lands {
     if @last_sent.get(land) == @energy(land) { continue }
     check_still_wanted(edit client)
@@ -133,6 +133,16 @@ pub fn Run.send_best(edit self, edit client: Connection, lands: [Land]) {
     client.send(report.layout_line(@given, approved, @totals(approved)))
     client.flush()
   }
+}
+
+// A later trial can find a better layout for land that was sent earlier. Unless it's sent again,
+// that land can be left looking worse than a part of it.
+pub fn Run.send_improved(edit self, edit client: Connection) {
+  improved = sharing.compute(() => {
+    @last_sent.keys().filter(land => @last_sent.get(land) != @energy(land))
+  })
+
+  @send_best(edit client, improved)
 }
 
 pub fn Run.approve_best(self, land: Land) -> Layout {

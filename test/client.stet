@@ -45,7 +45,9 @@ pub fn Client.ask(edit self, line: Str) -> List<Text> {
 }
 
 pub fn confirm(what: Str, holds: Bool) {
-  if not holds { panic("it isn't true that {what}") }
+  if holds { return }
+  Console.print("it isn't true that {what}")  // A built script's panic leaves out its values.
+  panic("a check failed")
 }
 
 pub fn figure(line: Str, label: Str) -> F64 {

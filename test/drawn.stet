@@ -12,7 +12,7 @@ const prairie: Str = embed "prairie.txt"
 const side = 805
 
 // The commands for a study with this many parcels along each side.
-fn draw(across: Int, seed: Int) -> List<Text> {
+pub fn draw(across: Int, seed: Int) -> List<Text> {
   var rng = random.stream(seed, across)
   corners = List.filled_by(across + 1, row => {
     List.filled_by(across + 1, column => {
@@ -36,7 +36,7 @@ fn draw(across: Int, seed: Int) -> List<Text> {
   commands + ["HOMES {homes.join(" ")}"]
 }
 
-fn study_of(commands: [Text]) -> Study {
+pub fn study_of(commands: [Text]) -> Study {
   var made = Study {}
   for line in commands {
     :change(change) = protocol.parse(line) else panic("that isn't a change")

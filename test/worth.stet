@@ -1,0 +1,208 @@
+// On drawn studies, checks the figures in each reply against the layouts that it sent, as a client
+// could. More land is never shown as worth less, and land gets credit only for a layout that the
+// server refuses without it.
+import random
+import ../src/decimals { Tenths }
+import ./client { Client, confirm, start_server }
+import ./drawn
+
+// The names of the parcels that a trial includes.
+type Land = Set<Text>
+
+// The open study's parcels.
+data Parcels { signed: List<Text>, unsigned: List<Text> }
+
+// Reads land that's written as "signed" or as "+oak,-elm".
+fn Parcels.land(self, changes: Str) -> Land {
+  var land = Set.of(@signed)
+  for change in changes.split(',') {
+    if change.strip_prefix("+") is some(name) { land.add(name) }
+    if change.strip_prefix("-") is some(name) { land.swap_remove(name) }
+  }
+
+  land
+}
+
+// Returns a figure in tenths, so that it's exact.
+fn tenths(line: Str, label: Str) -> Int {
+  line.words().filter_map(word => Tenths.read(try word.strip_prefix(label))?.units).first()
+    else panic("no {label} in {line}")
+}
+
+// Each figure is rounded by itself, so one that's worked out from others can be off by half a tenth
+// for each of them, and for itself.
+fn agrees(shown: Int, terms: [Int]) -> Bool { 2 * (shown - terms.sum()).abs() <= terms.size + 1 }
+
+// ## Layouts
+
+data Sent { energy: Int, count: Int, positions: Text }
+
+// The last layout that a reply gave for each land.
+type Layouts = Map<Text, Sent>
+
+fn last_layouts(reply: [Text]) -> Layouts {
+  var layouts = Layouts()
+  for line in reply {
+    ["LAYOUT", land, ..] = line.words().list() else continue
+    positions = line.cut_text(" at").1 else panic("no positions in {line}")
+    sent = Sent { energy: tenths(line, "mwh="), count: positions.words().count(), positions }
+    confirm("{line} counts its turbines", tenths(line, "turbines=") == 10 * sent.count)
+    if layouts.get(land) is some(earlier) {
+      confirm("{line} is no worse than the one before", sent.energy >= earlier.energy)
+    }
+
+    layouts[land] = sent
+  }
+
+  layouts
+}
+
+// Returns the energy that the server gives those turbines on that land, or none if it refuses them.
+fn estimate(edit server: Client, land: Str, sent: Sent) -> Int? {
+  server.send("ESTIMATE {land.trim_prefix("signed").replace(",", " ")}{sent.positions}")
+  loop {
+    line = server.next_line()
+    if line.starts_with("OK") { return tenths(line, "mwh=") }
+    if line.starts_with("ERR illegal") { return none }
+    confirm("{line} is part of an estimate", line.starts_with("AT "))
+  }
+}
+
+fn check_layouts(edit server: Client, parcels: Parcels, layouts: Layouts) {
+  for more, larger in layouts {
+    confirm("{more} is allowed", estimate(edit server, more, larger) == larger.energy)
+    for less, smaller in layouts {
+      if not parcels.land(more).has_all(parcels.land(less)) { continue }
+      confirm("{more} is worth as much as {less}", larger.energy >= smaller.energy)
+      if larger.energy > smaller.energy {
+        confirm("{more} needs more than {less}", estimate(edit server, less, larger) is none)
+      }
+    }
+  }
+}
+
+fn sent_for(layouts: Layouts, land: Str) -> Sent { layouts.get(land) else panic("no {land}") }
+
+// ## COMPARE
+
+fn check_gain(line: Str, layouts: Layouts, land: Str) {
+  (sent, signed) = (sent_for(layouts, land), sent_for(layouts, "signed"))
+  confirm("{line} has its gain", agrees(tenths(line, "gain="), [sent.energy, -signed.energy]))
+  confirm("{line} has its turbines", tenths(line, "added=") == 10 * (sent.count - signed.count))
+}
+
+fn check_ranking(reply: [Text], parcels: Parcels, layouts: Layouts) {
+  worths = reply.filter(line => line.starts_with("WORTH "))
+  confirm("the best come first", worths.map(line => -tenths(line, "gain=")).is_sorted())
+  confirm("each parcel is ranked once", worths.size == parcels.unsigned.size)
+  for name in parcels.unsigned {
+    line = worths.first_where(each => each.starts_with("WORTH {name} ")) else panic("no {name}")
+    check_gain(line, layouts, "+{name}")
+  }
+}
+
+// Returns whether the pair is named.
+fn check_pair(reply: [Text], layouts: Layouts, a: Str, b: Str) -> Bool {
+  margin = tenths(reply[reply.size - 1], "margin=")
+  [signed, first, second, both] = ["signed", "+{a}", "+{b}", "+{a},+{b}"].map(
+    land => sent_for(layouts, land).energy
+  ) else panic("there are four")
+  terms = [both, -first, -second, signed]
+  line = reply.first_where(each => each.starts_with("TOGETHER {a} {b} ")) else {
+    confirm("{a} and {b} add nothing extra", terms.sum() < margin or agrees(margin, terms))
+    return false
+  }
+
+  check_gain(line, layouts, "+{a},+{b}")
+  confirm("{line} has its extra", agrees(tenths(line, "extra="), terms))
+  confirm("{line} is over the margin", tenths(line, "extra=") >= margin)
+  alone = [max(first, second), -signed]
+  if not agrees(margin, alone) {
+    confirm(
+      "{line} says if they're useless apart",
+      line.ends_with(" only") == (alone.sum() < margin),
+    )
+  }
+
+  true
+}
+
+// Returns how many pairs were named.
+fn check_compare(edit server: Client, parcels: Parcels) -> Int {
+  reply = server.ask("COMPARE")
+  layouts = last_layouts(reply)
+  check_layouts(edit server, parcels, layouts)
+  signed = tenths(reply[reply.size - 1], "signed=")
+  confirm("the signed land's energy is its layout's", signed == sent_for(layouts, "signed").energy)
+  check_ranking(reply, parcels, layouts)
+
+  var named = 0
+  for i, a in parcels.unsigned {
+    for b in parcels.unsigned[i + 1..] {
+      if check_pair(reply, layouts, a, b) { named += 1 }
+    }
+  }
+
+  confirm("no other pair is named", named == reply.count(line => line.starts_with("TOGETHER ")))
+  named
+}
+
+// ## PLACE
+
+// Returns the gain.
+fn check_place(edit server: Client, parcels: Parcels, choices: [Text]) -> Int {
+  reply = server.ask("PLACE {choices.join(" ")}")
+  layouts = last_layouts(reply)
+  check_layouts(edit server, parcels, layouts)
+
+  land = choices.sorted_by(choice => choice[1..]).join(",")
+  (last, sent) = (reply[reply.size - 1], sent_for(layouts, land))
+  confirm("{last} has the layout's energy", tenths(last, "mwh=") == sent.energy)
+  confirm("{last} has the layout's turbines", tenths(last, "turbines=") == 10 * sent.count)
+  gain = tenths(last, "gain=")
+  confirm("{last} has its gain", agrees(gain, [sent.energy, -sent_for(layouts, "signed").energy]))
+  gain
+}
+
+// Leaves out one signed parcel, then two and then all, and swaps one for an unsigned one. Returns
+// how many of the trials without any new parcel lost energy.
+fn check_leaving_out(edit server: Client, parcels: Parcels, edit rng: random.Rng) -> Int {
+  var dropped = parcels.signed.map(name => "-{name}"), losses = 0
+  if dropped.is_empty() { return 0 }
+  rng.shuffle(edit dropped)
+  for count in [1, 2, dropped.size] {
+    gain = check_place(edit server, parcels, dropped.first_items(count))
+    confirm("leaving land out gains nothing", gain <= 0)
+    if gain < 0 { losses += 1 }
+  }
+
+  if rng.choice(parcels.unsigned) is some(name) {
+    _ = check_place(edit server, parcels, [dropped[0], "+{name}"])
+  }
+
+  losses
+}
+
+fn main() {
+  (_running, port) = start_server()
+  var server = Client(port), rng = random.new(1), pairs = 0, losses = 0
+
+  // Each has the parcels along a side, a cap that may or may not be reached, and how many to draw.
+  for (across, cap, studies) in [(3, 100, 10), (3, 5, 10), (4, 100, 3), (4, 10, 6), (6, 20, 2)] {
+    for seed in 0..studies {
+      commands = drawn.draw(across, seed) + ["CAP {cap}"]
+      for command in ["OPEN drawn"] + commands { _ = server.ask(command) }
+      all = drawn.study_of(commands).parcels
+      parcels = Parcels {
+        signed: all.filter(parcel => parcel.is_signed).map(parcel => parcel.name),
+        unsigned: all.filter(parcel => not parcel.is_signed).map(parcel => parcel.name),
+      }
+
+      pairs += check_compare(edit server, parcels)
+      losses += check_leaving_out(edit server, parcels, edit rng)
+      _ = server.ask("DELETE drawn")
+    }
+  }
+
+  confirm("some pairs were named, and some land was missed", pairs > 0 and losses > 0)
+}
