@@ -8,7 +8,7 @@ None.
 2. Every turbine keeps my clearances from homes, from unleased land and from other turbines.
 3. There are never more turbines than my cap.
 4. A turbine never loses wind to one that is downwind of it.
-5. More land is never shown as worth less, and a parcel gets no credit for a layout that doesn't need it.
+5. Within one reply, going by its last `LAYOUT` for each land, more land is never shown as worth less, and a parcel gets no credit for a layout that doesn't need it. This doesn't hold between replies, which come from separate searches: after I sign a parcel, `PLACE` can show a little less energy than it did before.
 6. My answer is the same whatever others are running, and whatever work was shared.
 7. A change that the server has confirmed is never lost.
 8. On a small farm, a parcel with room for another useful turbine gets credit for it, and a pair doesn't get that credit instead.

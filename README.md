@@ -59,7 +59,7 @@ isn't a command or is too long. Positions are `x,y` in whole meters east and nor
 A search sends these lines. Energies are MWh a year, and a `gain` is over the signed land.
 
 - `LAYOUT land turbines= mwh= lost= gain= at x,y ...` is the best layout so far for `signed`, or for
-  land such as `+berg,+olsen`. `lost` is what wakes take.
+  land such as `+berg,+olsen`. `lost` is what wakes take. A land's last one is its best.
 - `WORTH parcel gain= added=` ranks a parcel, and `added` counts turbines. The ranking uses the last
   `LAYOUT` for each land that it names.
 - `TOGETHER a b gain= added= extra=` is a pair that gains `extra` more than its parcels' gains add up
@@ -74,6 +74,11 @@ Wakes follow Jensen's model, on flat ground, with thrust read at the free wind's
 No other losses are counted. The search anneals, and below the cap it then rearranges the turbines to
 fit more in, if that makes more energy. A layout is good but may not be the best. Three parcels that
 need one another aren't looked for, though `PLACE +a +b +c` tries them.
+
+Compare figures within one reply. There, more land is never worth less, going by each land's last
+`LAYOUT`. Separate requests run separate searches, and one can be luckier. On drawn studies of 36
+parcels at a cap of 20, `PLACE` showed less energy after 7 of 72 signings than it had before them, by
+200.8 MWh at worst in about 283,000. That's a measurement, and not a limit.
 
 slow/room.stet measured how often `COMPARE` or `PLACE` ends with fewer turbines than a separate search
 fits, whatever their energy. It tried the signed land, each added parcel and each pair, on drawn
