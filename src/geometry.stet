@@ -2,6 +2,8 @@
 // rounds, so a turbine that's exactly at its clearance is judged the same way every time.
 import bytes { Bytes }
 
+part proofs/geometry
+
 pub const max_coordinate = 10_000_000  // This is enough for any UTM zone.
 pub const max_distance = 10_000
 
@@ -47,6 +49,10 @@ fn Segment.progress(self, point: Point) -> Int {
 }
 
 pub fn Segment.is_clear_of(self, point: Point, clearance: Distance) -> Bool {
+  claim result == is_all_far(self, point, clearance) by {
+    nearest_spot_decides(self, point, clearance)
+  }
+
   progress = @progress(point)
   length_squared = @progress(@to)
   if progress <= 0 { return point.is_clear_of(@from, clearance) }
@@ -56,6 +62,8 @@ pub fn Segment.is_clear_of(self, point: Point, clearance: Distance) -> Bool {
 }
 
 pub fn Segment.has(self, point: Point) -> Bool {
+  claim result == lies_on(spot_at(point), self)
+
   @side(point) == 0 and min(@from, @to) <= point <= max(@from, @to)
 }
 
@@ -104,61 +112,29 @@ pub fn Bounds.meets(self, other: Bounds) -> Bool {
   @west <= other.east and other.west <= @east and @south <= other.north and other.south <= @north
 }
 
-// ## What a segment's clearance means
+// ## What the claims mean by a segment
 
-// Whether the spot that's `part / whole` of the way along the segment is at least `clearance` from
-// the point. Both sides are multiplied by `whole`, so that the fraction is exact.
-spec fn is_spot_clear(line: Segment, part: Int, whole: Int, point: Point, clearance: Int) -> Bool {
-  east = whole * (point.x - line.from.x) - part * (line.to.x - line.from.x)
-  north = whole * (point.y - line.from.y) - part * (line.to.y - line.from.y)
-  square(east) + square(north) >= square(whole * clearance)
-}
+// Any place on the map, even between whole meters. It's at (x / scale, y / scale).
+pub spec data Spot { x: Int, y: Int, scale: Int }
 
-// A point that's clear of a segment is at least that far from every spot on it.
-pub proof fn clear_of_every_spot(
-  line: Segment,
-  part: Int,
-  whole: Int,
-  point: Point,
-  clearance: Distance,
-) {
-  require 0 <= part <= whole, line.is_clear_of(point, clearance)
+pub spec fn spot_at(point: Point) -> Spot { Spot { x: point.x, y: point.y, scale: 1 } }
 
-  claim is_spot_clear(line, part, whole, point, clearance)
-
-  (x, y) = (point.x - line.from.x, point.y - line.from.y)
+pub spec fn lies_on(spot: Spot, line: Segment) -> Bool {
+  (x, y) = (spot.x - spot.scale * line.from.x, spot.y - spot.scale * line.from.y)
   (dx, dy) = (line.to.x - line.from.x, line.to.y - line.from.y)
-  if line.progress(point) <= 0 {
-    end_is_nearest(x, y, dx, dy, part, whole, clearance)
-  } else if line.progress(point) >= line.progress(line.to) {
-    end_is_nearest(x - dx, y - dy, -dx, -dy, whole - part, whole, clearance)
-  } else {
-    foot_is_nearest(x, y, dx, dy, part, whole, clearance)
+  spot.scale > 0
+    and dx * y == dy * x
+    and min(0, spot.scale * dx) <= x <= max(0, spot.scale * dx)
+    and min(0, spot.scale * dy) <= y <= max(0, spot.scale * dy)
+}
+
+pub spec fn is_far(spot: Spot, point: Point, clearance: Int) -> Bool {
+  square(spot.scale * point.x - spot.x) + square(spot.scale * point.y - spot.y)
+    >= square(spot.scale * clearance)
+}
+
+pub spec fn is_all_far(line: Segment, point: Point, clearance: Int) -> Bool {
+  every spot: Spot {
+    if lies_on(spot, line) { is_far(spot, point, clearance) }
   }
-}
-
-// In both of these, the point is at (x, y), and the segment runs from the origin to (dx, dy).
-proof fn end_is_nearest(x: Int, y: Int, dx: Int, dy: Int, part: Int, whole: Int, gap: Int) {
-  require 0 <= part <= whole, x * dx + y * dy <= 0, square(x) + square(y) >= square(gap)
-
-  claim square(whole * x - part * dx) + square(whole * y - part * dy) >= square(whole * gap)
-
-  // The segment leads away from the point, so moving along it only adds to the distance.
-  prove whole * part * (x * dx + y * dy) <= 0
-  prove square(whole) * (square(x) + square(y)) >= square(whole) * square(gap)
-  prove square(part * dx) + square(part * dy) >= 0
-}
-
-proof fn foot_is_nearest(x: Int, y: Int, dx: Int, dy: Int, part: Int, whole: Int, gap: Int) {
-  require square(dx) + square(dy) > 0
-  require square(dx * y - dy * x) >= square(gap) * (square(dx) + square(dy))
-
-  claim square(whole * x - part * dx) + square(whole * y - part * dy) >= square(whole * gap)
-
-  (east, north) = (whole * x - part * dx, whole * y - part * dy)
-  length_squared = square(dx) + square(dy)
-  prove (square(east) + square(north)) * length_squared
-    == square(whole) * square(dx * y - dy * x) + square(dx * east + dy * north)
-  prove square(whole) * square(dx * y - dy * x) >= square(whole * gap) * length_squared
-  prove square(dx * east + dy * north) >= 0
 }

@@ -1,0 +1,125 @@
+// Why the tests on segments mean what their claims say.
+part of geometry
+
+// ## Clearances
+
+spec fn nearest_spot(line: Segment, point: Point) -> Spot {
+  (progress, length_squared) = (line.progress(point), line.progress(line.to))
+  if progress <= 0 { return spot_at(line.from) }
+  if progress >= length_squared { return spot_at(line.to) }
+  Spot {
+    x: length_squared * line.from.x + progress * (line.to.x - line.from.x),
+    y: length_squared * line.from.y + progress * (line.to.y - line.from.y),
+    scale: length_squared,
+  }
+}
+
+spec fn is_nearest_far(line: Segment, point: Point, clearance: Int) -> Bool {
+  (progress, length_squared) = (line.progress(point), line.progress(line.to))
+  if progress <= 0 { return are_apart(point, line.from, clearance) }
+  if progress >= length_squared { return are_apart(point, line.to, clearance) }
+  square(line.side(point)) >= square(clearance) * length_squared
+}
+
+proof fn nearest_spot_decides(line: Segment, point: Point, clearance: Distance) {
+  claim is_nearest_far(line, point, clearance) == is_all_far(line, point, clearance)
+
+  if is_nearest_far(line, point, clearance) {
+    prove every spot: Spot {
+      if lies_on(spot, line) { is_far(spot, point, clearance) }
+    } by {
+      others_are_farther(line, spot, point, clearance)
+    }
+  } else {
+    nearest_is_near(line, point, clearance)
+  }
+}
+
+proof fn nearest_is_near(line: Segment, point: Point, clearance: Distance) {
+  require not is_nearest_far(line, point, clearance)
+
+  claim lies_on(nearest_spot(line, point), line)
+  claim not is_far(nearest_spot(line, point), point, clearance)
+
+  (part, whole) = (line.progress(point), line.progress(line.to))
+  if 0 < part < whole {
+    (x, y) = (point.x - line.from.x, point.y - line.from.y)
+    (dx, dy) = (line.to.x - line.from.x, line.to.y - line.from.y)
+    foot_is_near(x, y, dx, dy, part, whole, clearance)
+    foot = nearest_spot(line, point)
+    prove foot.scale * point.x - foot.x == whole * x - part * dx
+    prove foot.scale * point.y - foot.y == whole * y - part * dy
+  }
+}
+
+proof fn foot_is_near(x: Int, y: Int, dx: Int, dy: Int, part: Int, whole: Int, gap: Int) {
+  require part == dx * x + dy * y, whole == square(dx) + square(dy), 0 < part < whole
+  require square(dx * y - dy * x) < square(gap) * whole
+
+  claim min(0, whole * dx) <= part * dx <= max(0, whole * dx)
+  claim min(0, whole * dy) <= part * dy <= max(0, whole * dy)
+  claim square(whole * x - part * dx) + square(whole * y - part * dy) < square(whole * gap)
+
+  prove square(whole * x - part * dx) + square(whole * y - part * dy)
+    == whole * square(dx * y - dy * x)
+
+  multiplying_keeps_order(square(dx * y - dy * x), square(gap) * whole, whole)
+}
+
+proof fn multiplying_keeps_order(a: Int, b: Int, factor: Int) {
+  require factor > 0
+
+  claim (a < b) == (factor * a < factor * b)
+}
+
+proof fn others_are_farther(line: Segment, spot: Spot, point: Point, clearance: Distance) {
+  require lies_on(spot, line), is_nearest_far(line, point, clearance)
+
+  claim is_far(spot, point, clearance)
+
+  scale = spot.scale
+  (x, y) = (point.x - line.from.x, point.y - line.from.y)
+  (sx, sy) = (spot.x - scale * line.from.x, spot.y - scale * line.from.y)
+  (dx, dy) = (line.to.x - line.from.x, line.to.y - line.from.y)
+  if line.progress(point) <= 0 {
+    end_is_nearest(x, y, dx, dy, sx, sy, scale, clearance)
+  } else if line.progress(point) >= line.progress(line.to) {
+    end_is_nearest(x - dx, y - dy, -dx, -dy, sx - scale * dx, sy - scale * dy, scale, clearance)
+  } else {
+    foot_is_nearest(x, y, dx, dy, sx, sy, scale, clearance)
+  }
+}
+
+// In both of these, the point is at (x, y), the segment runs from the origin to (dx, dy), and the
+// spot is at (sx / scale, sy / scale).
+proof fn end_is_nearest(x: Int, y: Int, dx: Int, dy: Int, sx: Int, sy: Int, scale: Int, gap: Int) {
+  require scale > 0, dx * sy == dy * sx
+  require min(0, scale * dx) <= sx <= max(0, scale * dx),
+    min(0, scale * dy) <= sy <= max(0, scale * dy)
+  require x * dx + y * dy <= 0, square(x) + square(y) >= square(gap)
+
+  claim square(scale * x - sx) + square(scale * y - sy) >= square(scale * gap)
+
+  // The segment leads away from the point, so moving along it only adds to the distance.
+  prove sx * dx >= 0 and sy * dy >= 0
+  prove (x * sx + y * sy) * (square(dx) + square(dy)) == (x * dx + y * dy) * (sx * dx + sy * dy)
+  prove x * sx + y * sy <= 0 by { cases dx == 0 and dy == 0 }
+  prove scale * (x * sx + y * sy) <= 0
+  prove square(scale) * (square(x) + square(y)) >= square(scale) * square(gap)
+  prove square(sx) + square(sy) >= 0
+}
+
+proof fn foot_is_nearest(x: Int, y: Int, dx: Int, dy: Int, sx: Int, sy: Int, scale: Int, gap: Int) {
+  require square(dx) + square(dy) > 0, dx * sy == dy * sx
+  require square(dx * y - dy * x) >= square(gap) * (square(dx) + square(dy))
+
+  claim square(scale * x - sx) + square(scale * y - sy) >= square(scale * gap)
+
+  (east, north) = (scale * x - sx, scale * y - sy)
+  length_squared = square(dx) + square(dy)
+  prove dx * north - dy * east == scale * (dx * y - dy * x)
+  prove (square(east) + square(north)) * length_squared
+    == square(scale) * square(dx * y - dy * x) + square(dx * east + dy * north)
+  prove square(scale) * square(dx * y - dy * x) >= square(scale * gap) * length_squared
+  prove square(dx * east + dy * north) >= 0
+}
