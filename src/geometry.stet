@@ -89,6 +89,8 @@ pub data Bounds { west: Int, south: Int, east: Int, north: Int }
 pub fn Bounds.around(points: [Point]) -> Bounds {
   require not points.is_empty()
 
+  claim every point in points { result.is_near(point, 0) }
+
   Point { x, y } = points[0]
   var bounds = Bounds { west: x, south: y, east: x, north: y }
   for point in points {

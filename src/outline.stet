@@ -1,12 +1,19 @@
 // The shape of a parcel: one or more rings of corners. A ring inside another is a hole.
 import bytes { Bytes }
-import ./geometry { Bounds, Distance, Point, Segment }
+import ./geometry { Bounds, Distance, Point, Segment, is_all_far, lies_on, spot_at }
 import ./refusal { Refusal }
+
+part proofs/outline
 
 pub const max_corners = 500
 
 // The edges go around one ring after another, and the parcel is on the left of each.
 pub type Outline { pub readonly edges: List<Segment>, pub readonly bounds: Bounds }
+  claim every edge in @edges {
+    edge.from != edge.to and @bounds.is_near(edge.from, 0) and @bounds.is_near(edge.to, 0)
+  }
+  // The rings are closed, so as many edges arrive at each corner as leave it.
+  claim @edges.map(edge => edge.from).sorted() == @edges.map(edge => edge.to).sorted()
 
 pub Outline is Bytes
 
@@ -25,6 +32,9 @@ pub fn Outline.of(rings: [List<Point>]) -> Outline {
 
   var edges = List<Segment>()
   for ring in loops {
+    invariant is_closed(edges)
+
+    proof rings_stay_closed(edges, ring)
     corner = ring[0].from
     is_hole = loops.count(other => locate(other, corner, corner) is :inside) % 2 == 1
     is_clockwise = ring.sum(edge => edge.side(corner)) < 0
@@ -35,13 +45,16 @@ pub fn Outline.of(rings: [List<Point>]) -> Outline {
     }
   }
 
+  proof closed_means_same_corners(edges)
   Outline { edges, bounds: Bounds.around(edges.map(edge => edge.from)) }
 }
 
 fn edges_around(ring: [Point]) -> List<Segment> {
-  List
-    .filled_by(ring.size, i => Segment { from: ring[i], to: ring[(i + 1) % ring.size] })
-    .filter(edge => edge.from != edge.to)
+  claim is_closed(result)
+
+  sides = List.filled_by(ring.size, i => Segment { from: ring[i], to: ring[(i + 1) % ring.size] })
+  proof ring_is_closed(ring, sides)
+  sides.filter(edge => edge.from != edge.to)
 }
 
 // Edges may meet only where one ends and the next begins.
@@ -71,9 +84,17 @@ type Location = inside | on_edge | outside
 // Locates the point that's halfway between a and b, by counting the edges to its east. Doubling
 // every coordinate keeps that point exact.
 fn locate(edges: [Segment], a: Point, b: Point) -> Location {
+  claim if a == b { (result is not :outside) == encloses(edges, a) }
+
   (x, y) = (a.x + b.x, a.y + b.y)
   var is_inside = false
-  for edge in edges {
+  for i, edge in edges {
+    invariant if a == b {
+      (every passed in edges[..i] { not lies_on(spot_at(a), passed) })
+        and is_inside == (edges[..i].count(passed => passes_east_of(passed, a)) % 2 == 1)
+    }
+
+    proof side_tells_crossing(edge, a)
     (from, to) = (edge.from, edge.to)
     if y < 2 * min(from.y, to.y) or y > 2 * max(from.y, to.y) { continue }
     side = edge.side(a) + edge.side(b)
@@ -86,11 +107,17 @@ fn locate(edges: [Segment], a: Point, b: Point) -> Location {
 
 // A point on an edge is covered too.
 pub fn Outline.covers(self, point: Point) -> Bool {
+  claim result == encloses(@edges, point) by { encloses_only_within_bounds(self, point) }
+
   @bounds.is_near(point, 0) and locate(@edges, point, point) is not :outside
 }
 
 // Whether all of the parcel is at least that far from the point.
 pub fn Outline.is_clear_of(self, point: Point, clearance: Distance) -> Bool {
+  claim result == is_ground_far(@edges, point, clearance) by {
+    if not @bounds.is_near(point, clearance) { far_from_bounds(self, point, clearance) }
+  }
+
   if not @bounds.is_near(point, clearance) { return true }
   not @covers(point) and @edges.all(edge => edge.is_clear_of(point, clearance))
 }
@@ -118,4 +145,27 @@ fn Outline.enters(self, other: Outline) -> Bool {
 
 fn runs_along(piece: Segment, edge: Segment) -> Bool {
   edge.has(piece.from) and edge.has(piece.to) and (piece.from < piece.to) == (edge.from < edge.to)
+}
+
+// ## What the claims mean by a parcel's ground
+
+// A point is on a parcel if it's on the outline, or if a walk due east from it crosses the outline
+// an odd number of times.
+pub spec fn encloses(edges: [Segment], point: Point) -> Bool {
+  (any edge in edges { lies_on(spot_at(point), edge) })
+    or edges.count(edge => passes_east_of(edge, point)) % 2 == 1
+}
+
+// The walk keeps just north of any corner that's level with the point.
+spec fn passes_east_of(edge: Segment, point: Point) -> Bool {
+  (south, north) = if edge.from.y < edge.to.y { (edge.from, edge.to) } else { (edge.to, edge.from) }
+
+  // This compares the edge's x at that level with the point's. Both are multiplied by the rise.
+  rise = north.y - south.y
+  south.y <= point.y < north.y
+    and south.x * rise + (point.y - south.y) * (north.x - south.x) > point.x * rise
+}
+
+pub spec fn is_ground_far(edges: [Segment], point: Point, clearance: Int) -> Bool {
+  not encloses(edges, point) and every edge in edges { is_all_far(edge, point, clearance) }
 }

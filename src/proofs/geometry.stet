@@ -123,3 +123,30 @@ proof fn foot_is_nearest(x: Int, y: Int, dx: Int, dy: Int, sx: Int, sy: Int, sca
   prove square(scale) * square(dx * y - dy * x) >= square(scale * gap) * length_squared
   prove square(dx * east + dy * north) >= 0
 }
+
+pub proof fn far_from_rectangle(bounds: Bounds, line: Segment, point: Point, clearance: Distance) {
+  require bounds.is_near(line.from, 0), bounds.is_near(line.to, 0)
+  require not bounds.is_near(point, clearance)
+
+  claim is_all_far(line, point, clearance)
+
+  prove every spot: Spot {
+    if lies_on(spot, line) { is_far(spot, point, clearance) }
+  } by {
+    far_along_one_axis(line.from.x, line.to.x, spot.x, spot.scale, point.x, clearance)
+    far_along_one_axis(line.from.y, line.to.y, spot.y, spot.scale, point.y, clearance)
+  }
+}
+
+proof fn far_along_one_axis(from: Int, to: Int, spot: Int, scale: Int, point: Int, gap: Distance) {
+  require scale > 0
+  require min(0, scale * (to - from)) <= spot - scale * from <= max(0, scale * (to - from))
+
+  claim square(scale * point - spot) >= 0
+  claim if point + gap < min(from, to) or point - gap > max(from, to) {
+    square(scale * point - spot) >= square(scale * gap)
+  }
+
+  prove if point + gap < min(from, to) { spot - scale * point >= scale * gap }
+  prove if point - gap > max(from, to) { scale * point - spot >= scale * gap }
+}
