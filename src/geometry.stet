@@ -2,7 +2,7 @@
 // rounds, so a turbine that's exactly at its clearance is judged the same way every time.
 import bytes { Bytes }
 
-part proofs/geometry
+part proofs/cutting, proofs/geometry
 
 pub const max_coordinate = 10_000_000  // This is enough for any UTM zone.
 pub const max_distance = 10_000
@@ -75,10 +75,18 @@ pub fn Segment.crosses(self, other: Segment) -> Bool {
 
 // Cuts the segment at each of the points that lie on it. The pieces keep its direction.
 pub fn Segment.cut_at(self, points: [Point]) -> List<Segment> {
+  claim if @from != @to { are_pieces_of(result, self) }
+
   var cuts = points.filter(point => @has(point)) + [@from, @to]
+  prove every cut in cuts { lies_on(spot_at(cut), self) }
   cuts.sort_by(point => @progress(point))
+  prove every cut in cuts { lies_on(spot_at(cut), self) }
+  proof dedup_keeps_order(self, cuts)
   cuts.dedup()
-  List.filled_by(cuts.size - 1, i => Segment { from: cuts[i], to: cuts[i + 1] })
+  pieces = List.filled_by(cuts.size - 1, i => Segment { from: cuts[i], to: cuts[i + 1] })
+  prove if @from != @to { are_pieces_of(pieces, self) } by { cuts_make_pieces(self, cuts, pieces) }
+
+  pieces
 }
 
 // ## Rectangles
@@ -138,5 +146,25 @@ pub spec fn is_far(spot: Spot, point: Point, clearance: Int) -> Bool {
 pub spec fn is_all_far(line: Segment, point: Point, clearance: Int) -> Bool {
   every spot: Spot {
     if lies_on(spot, line) { is_far(spot, point, clearance) }
+  }
+}
+
+// Whether they're parallel, and go the same way.
+pub spec fn runs_with(a: Segment, b: Segment) -> Bool {
+  (a_east, a_north) = (a.to.x - a.from.x, a.to.y - a.from.y)
+  (b_east, b_north) = (b.to.x - b.from.x, b.to.y - b.from.y)
+  a_east * b_north == a_north * b_east and a_east * b_east + a_north * b_north > 0
+}
+
+pub spec fn is_part_of(piece: Segment, line: Segment) -> Bool {
+  lies_on(spot_at(piece.from), line) and lies_on(spot_at(piece.to), line) and runs_with(piece, line)
+}
+
+// Whether the pieces are parts of the line, and leave none of it out.
+pub spec fn are_pieces_of(pieces: [Segment], line: Segment) -> Bool {
+  (every piece in pieces { is_part_of(piece, line) }) and every spot: Spot {
+    if lies_on(spot, line) {
+      any piece in pieces { lies_on(spot, piece) }
+    }
   }
 }
