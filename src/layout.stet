@@ -1,8 +1,9 @@
 // The rules for where turbines may stand. Only `Layout.approve` makes a Layout, and the server
 // reports nothing else, so neither a search nor its cache has to be trusted to keep them.
-import ./geometry { Distance, Point, are_apart }
+import ./geometry { Distance, Point, Spot, are_apart, is_all_far, is_far, lies_on }
+import ./outline { encloses }
 import ./refusal { Refusal }
-import ./region { Region, Tract }
+import ./region { Region, Tract, is_across }
 import ./study { Land }
 import ./wakes { WattHours }
 
@@ -20,6 +21,11 @@ pub fn Layout.approve(area: Region, land: Land, turbines: [Point]) -> Layout {
 
   claim succeeds == keeps_the_rules(area, land, turbines)
   claim if succeeds { result.turbines == turbines and result.land == land }
+  claim if succeeds {
+    every tower in turbines { is_set_back(area, land, tower) }
+  } by {
+    frontiers_are_enough(area, land, tower)
+  }
 
   if turbines.size > area.cap { fail Refusal(:illegal, "the cap is {area.cap} turbines") }
   for i, tower in turbines {
@@ -74,7 +80,7 @@ spec fn keeps_the_rules(area: Region, land: [Bool], turbines: [Point]) -> Bool {
 }
 
 spec fn is_on_land(tracts: [Tract], land: [Bool], tower: Point) -> Bool {
-  any i, tract in tracts { land.get(i) == true and tract.outline.covers(tower) }
+  any i, tract in tracts { land.get(i) == true and encloses(tract.outline.edges, tower) }
 }
 
 // From included land, unleased land begins at a frontier or at a parcel that's left out.
@@ -86,9 +92,31 @@ spec fn is_clear_of_unleased(
 ) -> Bool {
   every i, tract in tracts {
     if land.get(i) == true {
-      every border in tract.frontier { border.is_clear_of(tower, clearance) }
+      every border in tract.frontier { is_all_far(border, tower, clearance) }
     } else {
-      every border in tract.outline.edges { border.is_clear_of(tower, clearance) }
+      every border in tract.outline.edges { is_all_far(border, tower, clearance) }
     }
   }
+}
+
+// This says what the frontiers are for, from the outlines alone. Wherever an outline comes within
+// the tower's clearance, there's an included parcel on both sides of it.
+spec fn is_set_back(area: Region, land: [Bool], tower: Point) -> Bool {
+  every i, tract in area.tracts {
+    every edge in tract.outline.edges {
+      every spot: Spot {
+        if lies_on(spot, edge) and not is_far(spot, tower, area.clearances.unleased) {
+          land.get(i) == true and any j, other in area.tracts {
+            land.get(j) == true and is_across(other.outline, edge, spot)
+          }
+        }
+      }
+    }
+  }
+}
+
+proof fn frontiers_are_enough(area: Region, land: [Bool], tower: Point) {
+  require is_clear_of_unleased(area.tracts, land, tower, area.clearances.unleased)
+
+  claim is_set_back(area, land, tower)
 }

@@ -1,13 +1,15 @@
 // A complete study, made ready for judging layouts. It doesn't say which parcels are signed, so one
 // Region serves every trial, and signing a parcel doesn't change it.
 import bytes { Bytes }
-import ./geometry { Point, Segment }
+import ./geometry { Point, Segment, Spot, are_pieces_of, is_part_of, lies_on, runs_with }
 import ./outline { Outline }
 import ./refusal { Refusal }
 import ./study { Cap, Clearances, Study }
 import ./turbine { Turbine }
 import ./wakes { Decay, Wakes }
 import ./wind { Rose }
+
+part proofs/region
 
 // All that a Region is made from.
 pub data Terms {
@@ -23,6 +25,13 @@ pub data Terms {
 pub Terms is Bytes
 
 pub fn Terms.of(given: Study) -> Terms {
+  claim if succeeds {
+    result.outlines == given.parcels.map(parcel => parcel.outline)
+      and (result.homes == given.homes
+        and given.clearances == result.clearances
+        and given.cap == result.cap)
+  }
+
   clearances = given.clearances else fail lacks("CLEARANCES")
   model = given.turbine else fail lacks("TURBINE")
   if given.rose.sectors.is_empty() { fail lacks("WIND") }
@@ -50,15 +59,21 @@ fn lacks(command: Str) -> Refusal { Refusal(:unready, "the study has no {command
 pub data Tract { outline: Outline, frontier: List<Segment> }
 
 // The tracts are in the order of the study's parcels.
-pub data Region {
-  tracts: List<Tract>,
-  homes: List<Point>,
-  clearances: Clearances,
-  cap: Cap,
-  wakes: Wakes,
+pub type Region {
+  pub readonly tracts: List<Tract>,
+  pub readonly homes: List<Point>,
+  pub readonly clearances: Clearances,
+  pub readonly cap: Cap,
+  pub readonly wakes: Wakes,
 }
+  claim every tract in @tracts { has_whole_frontier(tract, @tracts) }
 
 pub fn Region.new(terms: Terms) -> Region {
+  claim result.tracts.map(tract => tract.outline) == terms.outlines
+  claim result.homes == terms.homes
+    and result.clearances == terms.clearances
+    and result.cap == terms.cap
+
   Region {
     tracts: find_frontiers(terms.outlines),
     homes: terms.homes,
@@ -76,17 +91,53 @@ pub fn Region.approximate_bytes(self) -> Int {
 // Once each edge is cut at its neighbors' corners, a shared border is the same piece in both
 // parcels, going opposite ways.
 fn find_frontiers(outlines: [Outline]) -> List<Tract> {
-  pieces = outlines.map(shape => {
-    corners = outlines.flat_map(other => {
-      if other.bounds.meets(shape.bounds) { other.corners() } else { [] }
-    })
+  claim result.map(tract => tract.outline) == outlines
+  claim every tract in result { has_whole_frontier(tract, result) }
 
-    shape.edges.flat_map(edge => edge.cut_at(corners))
-  })
-
+  pieces = outlines.map(shape => cut_at_neighbors(shape, outlines))
   all_pieces = Set.of(pieces.flatten())
-  List.filled_by(outlines.size, i => Tract {
+  tracts = List.filled_by(outlines.size, i => Tract {
     outline: outlines[i],
     frontier: pieces[i].filter(piece => not all_pieces.has(piece.reversed())),
   })
+
+  prove every i, tract in tracts { has_whole_frontier(tract, tracts) } by {
+    unmatched_pieces_are_frontier(tracts, pieces, i)
+  }
+
+  tracts
+}
+
+fn cut_at_neighbors(shape: Outline, outlines: [Outline]) -> List<Segment> {
+  claim make_up(result, shape.edges)
+
+  corners = outlines.flat_map(other => {
+    if other.bounds.meets(shape.bounds) { other.corners() } else { [] }
+  })
+
+  shape.edges.flat_map(edge => edge.cut_at(corners))
+}
+
+// ## What the claims mean by a frontier
+
+// The frontier is made of parts of the outline. Every spot on the outline is on the frontier, or
+// has a parcel across it.
+pub spec fn has_whole_frontier(tract: Tract, tracts: [Tract]) -> Bool {
+  (every piece in tract.frontier {
+    any edge in tract.outline.edges { is_part_of(piece, edge) }
+  })
+    and every edge in tract.outline.edges {
+      every spot: Spot {
+        if lies_on(spot, edge) {
+          (any piece in tract.frontier { lies_on(spot, piece) })
+            or any other in tracts { is_across(other.outline, edge, spot) }
+        }
+      }
+    }
+}
+
+// A parcel is on the left of its edges, so one that's across an edge has an edge going the other
+// way.
+pub spec fn is_across(neighbor: Outline, edge: Segment, spot: Spot) -> Bool {
+  any theirs in neighbor.edges { lies_on(spot, theirs) and runs_with(edge, theirs.reversed()) }
 }
