@@ -97,7 +97,7 @@ pub data Bounds { west: Int, south: Int, east: Int, north: Int }
 pub fn Bounds.around(points: [Point]) -> Bounds {
   require not points.is_empty()
 
-  claim every point in points { result.is_near(point, 0) }
+  claim every point in points { result.has(point) }
 
   Point { x, y } = points[0]
   var bounds = Bounds { west: x, south: y, east: x, north: y }
@@ -111,6 +111,12 @@ pub fn Bounds.around(points: [Point]) -> Bounds {
   }
 
   bounds
+}
+
+// Outline's claims call this. If it had arithmetic that could overflow, as `is_near` does, no rule
+// about the saved studies could be proved.
+pub fn Bounds.has(self, point: Point) -> Bool {
+  @west <= point.x <= @east and @south <= point.y <= @north
 }
 
 // Whether the point would be inside if each side were moved out by the margin.

@@ -10,7 +10,7 @@ pub const max_corners = 500
 // The edges go around one ring after another, and the parcel is on the left of each.
 pub type Outline { pub readonly edges: List<Segment>, pub readonly bounds: Bounds }
   claim every edge in @edges {
-    edge.from != edge.to and @bounds.is_near(edge.from, 0) and @bounds.is_near(edge.to, 0)
+    edge.from != edge.to and @bounds.has(edge.from) and @bounds.has(edge.to)
   }
   // The rings are closed, so as many edges arrive at each corner as leave it.
   claim @edges.map(edge => edge.from).sorted() == @edges.map(edge => edge.to).sorted()
@@ -109,7 +109,7 @@ fn locate(edges: [Segment], a: Point, b: Point) -> Location {
 pub fn Outline.covers(self, point: Point) -> Bool {
   claim result == encloses(@edges, point) by { encloses_only_within_bounds(self, point) }
 
-  @bounds.is_near(point, 0) and locate(@edges, point, point) is not :outside
+  @bounds.has(point) and locate(@edges, point, point) is not :outside
 }
 
 // Whether all of the parcel is at least that far from the point.
@@ -129,6 +129,8 @@ pub fn Outline.overlaps(self, other: Outline) -> Bool {
     or @enters(other)
     or other.enters(self)
 }
+
+pub proof fn overlapping_is_mutual(a: Outline, b: Outline) { claim a.overlaps(b) == b.overlaps(a) }
 
 // Given that no edges cross, whether a piece of this outline is inside the other one, or runs along
 // it with both parcels on the same side.

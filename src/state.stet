@@ -3,7 +3,7 @@ import server/rules
 import server/saved_state
 import server/store
 import ./refusal { Refusal }
-import ./study { Change, Name, Study }
+import ./study { Change, Name, Study, are_separate }
 
 const max_studies = 200
 
@@ -17,8 +17,19 @@ pub type State {
 pub State is store.Tables
 
 pub State is saved_state.Stored {
-  fn rules(_before: State, _after: State, edit _tx: saved_state.Tx) {}
+  // Testing every pair of parcels would slow each change down, so this is proved and never run.
+  fn rules(before: State, after: State, edit _tx: saved_state.Tx) {
+    proved require if before.has_no_overlaps() { after.has_no_overlaps() }
+  }
 }
+
+spec fn State.has_no_overlaps(self) -> Bool {
+  every name: Name {
+    if @studies.row(name) is some(saved) { are_separate(saved.parcels) }
+  }
+}
+
+pub proof fn new_state_has_no_overlaps() { claim State {}.has_no_overlaps() }
 
 pub const database = saved_state.Database<State>.new()
 

@@ -52,6 +52,8 @@ pub type Change =
   | set_decay(Decay)
 
 pub fn Study.apply(edit self, change: Change) {
+  claim if are_separate(old @parcels) { are_separate(@parcels) }
+
   match change {
     :add_parcel(parcel) => @add_parcel(parcel)
     :remove_parcel(name) => _ = @parcels.remove(@find_parcel(name))
@@ -78,6 +80,8 @@ fn Study.find_parcel(self, name: Name) -> Size {
 }
 
 fn Study.add_parcel(edit self, parcel: Parcel) {
+  claim if are_separate(old @parcels) { are_separate(@parcels) }
+
   if @parcels.any(other => other.name == parcel.name) {
     fail Refusal(:exists, "there is already a parcel named {parcel.name}")
   }
@@ -93,6 +97,14 @@ fn Study.add_parcel(edit self, parcel: Parcel) {
   }
 
   @parcels.insert(@parcels.partition_point(other => other.name < parcel.name), parcel)
+}
+
+pub spec fn are_separate(parcels: [Parcel]) -> Bool {
+  every i, first in parcels {
+    every j, second in parcels {
+      if first.outline.overlaps(second.outline) returns true { i == j }
+    }
+  }
 }
 
 // ## Land for trials

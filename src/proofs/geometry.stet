@@ -125,7 +125,7 @@ proof fn foot_is_nearest(x: Int, y: Int, dx: Int, dy: Int, sx: Int, sy: Int, sca
 }
 
 pub proof fn far_from_rectangle(bounds: Bounds, line: Segment, point: Point, clearance: Distance) {
-  require bounds.is_near(line.from, 0), bounds.is_near(line.to, 0)
+  require bounds.has(line.from), bounds.has(line.to)
   require not bounds.is_near(point, clearance)
 
   claim is_all_far(line, point, clearance)

@@ -90,7 +90,7 @@ proof fn side_tells_crossing(edge: Segment, point: Point) {
 }
 
 proof fn encloses_only_within_bounds(shape: Outline, point: Point) {
-  claim if encloses(shape.edges, point) { shape.bounds.is_near(point, 0) }
+  claim if encloses(shape.edges, point) { shape.bounds.has(point) }
 
   edges = shape.edges
   if point.x < shape.bounds.west {
@@ -110,7 +110,7 @@ proof fn encloses_only_within_bounds(shape: Outline, point: Point) {
       edge => passes_east_of(edge, point),
       edge => (edge.from.y > point.y) != (edge.to.y > point.y),
     )
-  } else if not shape.bounds.is_near(point, 0) {
+  } else if not shape.bounds.has(point) {
     prove every edge in edges { not passes_east_of(edge, point) } by {
       wholly_to_one_side(edge, point)
     }
@@ -139,7 +139,7 @@ proof fn far_from_bounds(shape: Outline, point: Point, clearance: Distance) {
 
   encloses_only_within_bounds(shape, point)
   prove every edge in shape.edges { is_all_far(edge, point, clearance) } by {
-    prove shape.bounds.is_near(edge.from, 0) and shape.bounds.is_near(edge.to, 0)
+    prove shape.bounds.has(edge.from) and shape.bounds.has(edge.to)
     geometry.far_from_rectangle(shape.bounds, edge, point, clearance)
   }
 }
