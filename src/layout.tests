@@ -1,5 +1,7 @@
+import random
 import ./geometry { Coordinate }
-import ./samples { points, rectangle, region_of }
+import ./outline { Outline }
+import ./samples { draw_outline, points, rectangle, region_of }
 
 fn verdict(area: Region, land: Land, turbines: [(Coordinate, Coordinate)]) -> Text {
   _ = Layout.approve(area, land, points(turbines)) catch refusal { return refusal.detail }
@@ -79,4 +81,51 @@ test "a turbine may stand just where no other land is near" (cells: [Cell; 9], s
       expect is_approved == is_far_from_other_cells(cells, x, y, setback)
     }
   }
+}
+
+// ## Against the ground itself
+
+// Offers shapes to a study until its map is nearly full, so that many of them share borders.
+fn draw_patchwork(edit rng: random.Rng) -> List<Text> {
+  var shapes = List<Outline>()
+  for _ in 0..150 {
+    shape = draw_outline(edit rng, 3)
+    if not shapes.any(other => other.overlaps(shape)) { shapes.push(shape) }
+  }
+
+  List.filled_by(shapes.size, i => "PARCEL p{i.zero_pad(2)} signed {shapes[i]}")
+}
+
+// Points around a tower that are within its clearance.
+fn surroundings(tower: Point, setback: Int) -> List<Point> {
+  List.filled_by(72, i => {
+    (angle, radius) = (F64(15 * i).to_radians(), F64(setback - 2) / F64(1 + i / 24))
+    Point {
+      x: tower.x + (radius * angle.cos()).round().to_int_clamped(-setback, setback),
+      y: tower.y + (radius * angle.sin()).round().to_int_clamped(-setback, setback),
+    }
+  })
+}
+
+test "all the ground around an approved turbine is included, on drawn patchworks" {
+  var straddling = 0
+  for seed in 0..25 {
+    var rng = random.new(seed)
+    setback = rng.between(20, 600)
+    area = region_of(draw_patchwork(edit rng) + ["CLEARANCES 400 {setback} 300"])
+    land = area.tracts.map(_ => rng.chance(0.8))
+    included =
+      List.filled_by(land.size, i => i).filter(i => land[i]).map(i => area.tracts[i].outline)
+    for x in 0..=3_000 by 125 {
+      for y in 0..=3_000 by 125 {
+        if verdict(area, land, [(x, y)]) != "ok" { continue }
+        around = surroundings(Point { x, y }, setback)
+        expect around.all(point => included.any(shape => shape.covers(point)))
+        if included.count(shape => around.any(point => shape.covers(point))) > 1 { straddling += 1 }
+      }
+    }
+  }
+
+  // Many of the turbines were near a border between two included parcels.
+  expect straddling > 500
 }

@@ -1,4 +1,6 @@
+import random
 import ./geometry { Coordinate }
+import ./samples { draw_outline }
 
 fn ring(corners: [(Coordinate, Coordinate)]) -> List<Point> {
   corners.map(((x, y)) => Point { x, y })
@@ -69,6 +71,58 @@ test "a triangle covers the points that are on the inner side of each edge" (a: 
     for y in 0..=4 {
       is_covered = [0, 1, 2].all(i => turn(a[i], a[(i + 1) % 3], (x, y)) * area >= 0)
       expect outline_of(a).covers(Point { x, y }) == is_covered
+    }
+  }
+}
+
+// ## Drawn shapes, with bays, holes and separate pieces
+
+// Where a line from south to north enters and leaves the shape, in order.
+fn levels_at(shape: Outline, x: Int) -> List<F64> {
+  shape.edges
+    .filter(edge => (edge.from.x < x) != (edge.to.x < x))
+    .map(edge => {
+      share = F64(x - edge.from.x) / F64(edge.to.x - edge.from.x)
+      F64(edge.from.y) + share * F64(edge.to.y - edge.from.y)
+    })
+    .sorted_by(level => level)
+}
+
+fn is_between_levels(levels: [F64], y: F64) -> Bool { levels.count(level => level < y) % 2 == 1 }
+
+// Looks for common ground along lines from south to north. They're 20 m apart, and on this grid two
+// edges that cross do so on a multiple of 1,000 m or at least 31 m from one.
+fn have_common_ground(a: Outline, b: Outline) -> Bool {
+  for x in 10..4_000 by 20 {
+    (first, second) = (levels_at(a, x), levels_at(b, x))
+    for level in first + second {
+      if is_between_levels(first, level + 0.001) and is_between_levels(second, level + 0.001) {
+        return true
+      }
+    }
+  }
+
+  false
+}
+
+test "drawn shapes overlap exactly if they have ground in common" (seed: Int) {
+  var rng = random.new(seed)
+  first = draw_outline(edit rng, 4)
+  for _ in 0..20 {
+    second = draw_outline(edit rng, 4)
+    expect first.overlaps(second) == have_common_ground(first, second)
+  }
+}
+
+test "a parcel is on the left of each of its edges, and not on the right" (seed: Int) {
+  var rng = random.new(seed)
+  for _ in 0..10 {
+    shape = draw_outline(edit rng, 6)
+    for edge in shape.edges {
+      (x, y) = ((edge.from.x + edge.to.x) / 2, (edge.from.y + edge.to.y) / 2)
+      (east, north) = ((edge.to.x - edge.from.x) / 1_000, (edge.to.y - edge.from.y) / 1_000)
+      expect shape.covers(Point { x: x - north, y: y + east })
+      expect not shape.covers(Point { x: x + north, y: y - east })
     }
   }
 }

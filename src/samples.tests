@@ -1,5 +1,7 @@
 // Studies for the tests of several modules.
+import random
 import ./geometry { Coordinate, Point }
+import ./outline { Outline }
 import ./protocol
 import ./region { Region, Terms }
 import ./study { Study }
@@ -32,4 +34,22 @@ pub fn region_of(commands: [Text]) -> Region { Region(Terms.of(study_of(commands
 
 pub fn points(pairs: [(Coordinate, Coordinate)]) -> List<Point> {
   pairs.map(((x, y)) => Point { x, y })
+}
+
+// ## Drawn shapes
+
+// Draws one or two rings whose corners are multiples of 1,000 m, until they make an outline. On so
+// coarse a grid, shapes often share a corner or a stretch of border, and often slant or turn
+// inward.
+pub fn draw_outline(edit rng: random.Rng, across: Int) -> Outline {
+  ring_count = if rng.chance(0.3) { 2 } else { 1 }
+  loop {
+    rings = List.filled_by(ring_count, _ => {
+      List.filled_by(rng.between(3, 5), _ => {
+        Point { x: 1_000 * rng.between(0, across), y: 1_000 * rng.between(0, across) }
+      })
+    })
+
+    return Outline.of(rings) catch _ { continue }
+  }
 }
