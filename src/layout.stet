@@ -27,6 +27,13 @@ pub fn Layout.approve(area: Region, land: Land, turbines: [Point]) -> Layout {
     frontiers_are_enough(area, land, tower)
   }
 
+  // In each breeze, a turbine makes just what it would if only those upwind of it were there.
+  claim if succeeds {
+    result.energies.size == turbines.size and every i, tower in turbines {
+      result.energies[i] == area.wakes.energy_behind(tower, turbines)
+    }
+  }
+
   if turbines.size > area.cap { fail Refusal(:illegal, "the cap is {area.cap} turbines") }
   for i, tower in turbines {
     check_ground(area.tracts, land, tower, area.clearances.unleased)

@@ -190,6 +190,30 @@ test "an estimate gives each turbine's energy and loss, if the layout keeps the 
   })
 }
 
+test "from any point of the compass, only the turbine that the wind reaches second loses" {
+  (direction, upwind) = each(
+    (0, "0,400"),
+    (45, "300,300"),
+    (90, "400,0"),
+    (135, "300,-300"),
+    (180, "0,-400"),
+    (225, "-300,-300"),
+    (270, "-400,0"),
+    (315, "-300,300"),
+  )
+  width = each(0, 30)
+  with_server(() => {
+    set_up([
+      rectangle("a", "signed", -600, -600, 600, 600),
+      "WIND 270 0",
+      "WIND {direction} {width} 10:1000",
+    ])
+    [behind, ahead, _] = send("ann", "ESTIMATE 0,0 {upwind}").lines() else panic("no estimate")
+    expect ahead == "AT {upwind} mwh=1500.0 lost=0.0"
+    expect behind.starts_with("AT 0,0 ") and figure(behind, "lost=") > 100.0
+  })
+}
+
 test "nothing is estimated from a study that's incomplete, or whose rotors could touch" {
   with_server(() => {
     expect send("ann", "OPEN ridge\nESTIMATE").ends_with("ERR unready the study has no CLEARANCES")

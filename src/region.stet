@@ -30,6 +30,7 @@ pub fn Terms.of(given: Study) -> Terms {
       and (result.homes == given.homes
         and given.clearances == result.clearances
         and given.cap == result.cap)
+      and result.rose == given.rose
   }
 
   clearances = given.clearances else fail lacks("CLEARANCES")
@@ -73,6 +74,7 @@ pub fn Region.new(terms: Terms) -> Region {
   claim result.homes == terms.homes
     and result.clearances == terms.clearances
     and result.cap == terms.cap
+  claim result.wakes.headings() == terms.rose.sectors.flat_map(sector => sector.headings())
 
   Region {
     tracts: find_frontiers(terms.outlines),

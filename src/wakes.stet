@@ -26,6 +26,8 @@ data Breeze { heading: Heading, table_start: Size }
 pub type Wakes { radius: F64, decay: F64, breezes: List<Breeze>, yields: List<WattHours> }
 
 pub fn Wakes.new(model: Turbine, rose: Rose, decay: Decay) -> Wakes {
+  claim result.headings() == rose.sectors.flat_map(sector => sector.headings())
+
   var breezes = List<Breeze>(), yields = List<WattHours>()
   for sector in rose.sectors {
     headings = sector.headings()
@@ -46,6 +48,8 @@ fn sector_energy(model: Turbine, sector: Sector, w: F64) -> F64 {
     1_000.0 * model.power_at(speed * (1.0 - slowing * w)) * F64(frequency.hours)
   })
 }
+
+pub spec fn Wakes.headings(self) -> [Heading] { @breezes.map(breeze => breeze.heading) }
 
 pub fn Wakes.breeze_count(self) -> Size { @breezes.size }
 
@@ -102,9 +106,38 @@ fn Wakes.energy_in_breeze(self, breeze: Size, target: Point, farm: [Point]) -> W
       .filter(source => is_upwind(@breezes[breeze].heading, source, target))
       .sum(source => @shade_from(breeze, source, target)),
   )
+  claim result == @energy_from_upwind(breeze, target, farm)
 
   @energy_in_shade(breeze, farm.sum(source => @shade_from(breeze, source, target)))
 }
+
+fn Wakes.energy_at(self, target: Point, farm: [Point]) -> WattHours {
+  claim result == @energy_behind(target, farm)
+
+  var total = 0
+  for breeze in 0..@breezes.size {
+    invariant total == range_list(0, breeze).sum(done => @energy_from_upwind(done, target, farm))
+
+    total += @energy_in_breeze(breeze, target, farm)
+  }
+
+  total
+}
+
+// What each of the farm's turbines makes.
+pub fn Wakes.energies(self, farm: [Point]) -> List<WattHours> {
+  claim result.size == farm.size
+  claim every i, target in farm { result[i] == @energy_behind(target, farm) }
+
+  farm.map(target => @energy_at(target, farm))
+}
+
+// What a turbine makes with no others around it.
+pub fn Wakes.energy_alone(self) -> WattHours { @breezes.sum(breeze => @yields[breeze.table_start]) }
+
+pub fn Wakes.approximate_bytes(self) -> Int { 8 * @yields.size }
+
+// ## What the claims mean by upwind
 
 // Whether the air reaches the source before it reaches the target.
 spec fn is_upwind(heading: Heading, source: Point, target: Point) -> Bool {
@@ -112,16 +145,24 @@ spec fn is_upwind(heading: Heading, source: Point, target: Point) -> Bool {
     < target.x * heading.east + target.y * heading.north
 }
 
-// What each of the farm's turbines makes.
-pub fn Wakes.energies(self, farm: [Point]) -> List<WattHours> {
-  farm.map(target => {
-    var total = 0
-    for breeze in 0..@breezes.size { total += @energy_in_breeze(breeze, target, farm) }
-    total
-  })
+// What a turbine makes in a year if, in each breeze, only the turbines upwind of it are there.
+pub spec fn Wakes.energy_behind(self, target: Point, farm: [Point]) -> Int {
+  range_list(0, @breezes.size).sum(breeze => @energy_from_upwind(breeze, target, farm))
 }
 
-// What a turbine makes with no others around it.
-pub fn Wakes.energy_alone(self) -> WattHours { @breezes.sum(breeze => @yields[breeze.table_start]) }
+spec fn Wakes.energy_from_upwind(self, breeze: Int, target: Point, farm: [Point]) -> Int {
+  if not 0 <= breeze < @breezes.size { return 0 }
+  upwind = farm.filter(source => is_upwind(@breezes[breeze].heading, source, target))
+  shade = upwind.sum(source => @known_shade(breeze, source, target) else 0)
+  if Int.min_value() <= shade <= Int.max_value() { @known_energy(breeze, shade) else 0 } else { 0 }
+}
 
-pub fn Wakes.approximate_bytes(self) -> Int { 8 * @yields.size }
+// A claim can add up calls that might panic only through functions like these. To a proof, they're
+// none if the call doesn't return.
+fn Wakes.known_shade(self, breeze: Size, source: Point, target: Point) -> Int? {
+  @shade_from(breeze, source, target)
+}
+
+fn Wakes.known_energy(self, breeze: Size, shade: Int) -> WattHours? {
+  @energy_in_shade(breeze, shade)
+}
