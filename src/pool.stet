@@ -10,14 +10,24 @@ pub type Pool { entries: List<Entry> }
   // Any land allows the first entry, which has no turbines.
   claim @entries.size > 0 and @entries[0].needs.is_empty()
 
+// Whether each layout counts for just the land that has the parcels it needs in this survey.
+pub spec fn Pool.is_for(self, ground: Survey) -> Bool {
+  every entry in @entries {
+    every land: Land { entry.fits(land) == ground.allows(land, entry.found.sites) }
+  }
+}
+
 pub fn Pool.new() -> Pool {
+  claim every ground: Survey { result.is_for(ground) }
+
   Pool { entries: [Entry { found: Proposal { sites: [], energy: 0 }, needs: [] }] }
 }
 
 pub fn Pool.add(edit self, ground: Survey, take found: Proposal) {
-  var needs = Set<u16>()
-  for site in found.sites { needs.extend(ground.sites[site].needs) }
-  @entries.push(Entry { found, needs: needs.keys() })
+  claim if (old self).is_for(ground) { @is_for(ground) }
+  claim @entries.map(entry => entry.found) == (old @entries).map(entry => entry.found) + [old found]
+
+  @entries.push(Entry { needs: ground.needs_of(found.sites), found })
 }
 
 fn Entry.fits(self, land: Land) -> Bool { @needs.all(parcel => land.get(Int(parcel)) == true) }
@@ -50,5 +60,16 @@ pub proof fn more_land_is_never_worth_less(pool: Pool, less: Land, more: Land) {
   // The extra parcels get credit only if the best layout needs one of them.
   claim if pool.entries[pool.find_best(more)].fits(less) {
     pool.best(more).energy == pool.best(less).energy
+  }
+}
+
+// The best layout for some land has all the parcels that it needs. If it beats the best for other
+// land, it needs a parcel that the other lacks.
+pub proof fn credit_is_needed(pool: Pool, ground: Survey, land: Land, other: Land) {
+  require pool.is_for(ground)
+
+  claim ground.allows(land, pool.best(land).sites)
+  claim if pool.best(land).energy > pool.best(other).energy {
+    not ground.allows(other, pool.best(land).sites)
   }
 }

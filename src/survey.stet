@@ -1,6 +1,7 @@
 // The work that all of a study's trials share: where a turbine could stand, which parcels it would
 // need there, and the shade that it would cast on every other site.
 import ./geometry { Bounds, Distance, Point }
+import ./outline { is_ground_far }
 import ./refusal { Refusal }
 import ./region { Region }
 import ./study { Land }
@@ -24,6 +25,7 @@ pub type Survey {
   starts: List<u32>,
   shadows: List<Shadow>,
 }
+  claim every site in @sites { are_needed(site.needs, @area, site.point) }
 
 // Grid points are at multiples of the pitch, so they don't move when a parcel is added.
 data Grid { pitch: Distance, first_column: Int, first_row: Int, columns: Int, rows: Int }
@@ -59,6 +61,10 @@ pub fn Survey.new(take area: Region, pitch: Distance) -> Survey {
 }
 
 fn find_sites(area: Region, grid: Grid) -> List<Site> {
+  claim if succeeds {
+    every site in result { are_needed(site.needs, area, site.point) }
+  }
+
   var sites = List<Site>()
   for row in 0..grid.rows {
     for column in 0..grid.columns {
@@ -77,6 +83,8 @@ fn find_sites(area: Region, grid: Grid) -> List<Site> {
 
 // Returns none if a turbine couldn't stand there even with every parcel.
 fn parcels_needed(area: Region, point: Point) -> List<u16>? {
+  claim if result is some(found) { are_needed(found, area, point) }
+
   clearance = area.clearances.unleased
   if not area.tracts.any(tract => tract.outline.covers(point)) { return none }
   if not area.homes.all(home => point.is_clear_of(home, area.clearances.home)) { return none }
@@ -113,7 +121,75 @@ pub fn Survey.shadows_between(self, source_cell: Int, target_cell: Int) -> [Shad
 
 pub fn Site.is_open(self, land: Land) -> Bool { @needs.all(parcel => land[Int(parcel)]) }
 
+// The parcels that turbines on these sites need between them.
+pub fn Survey.needs_of(self, chosen: [Size]) -> List<u16> {
+  claim every land: Land { has_all(land, result) == @allows(land, chosen) }
+
+  var needs = Set<u16>()
+  for done, site in chosen {
+    invariant every earlier in chosen[..done] { earlier < @sites.size }
+    invariant every parcel: u16 {
+      needs.has(parcel) == any earlier in chosen[..done] { @sites[earlier].needs.has(parcel) }
+    }
+
+    needs.extend(@sites[site].needs)
+  }
+
+  all = needs.keys()
+  prove every parcel: u16 { all.has(parcel) == needs.has(parcel) }
+  prove every land: Land { has_all(land, all) == @allows(land, chosen) } by {
+    needs_add_up(self, chosen, all, land)
+  }
+
+  all
+}
+
 // Whether two sites are too near for both to have a turbine. A site crowds itself.
 pub fn Survey.crowds(self, a: Size, b: Size) -> Bool {
   not @sites[a].point.is_clear_of(@sites[b].point, @area.clearances.turbine)
+}
+
+// ## What the claims mean by needing a parcel
+
+// A turbine needs each parcel that has any ground within its clearance, and no other.
+spec fn are_needed(needs: [u16], area: Region, point: Point) -> Bool {
+  (every parcel in needs { parcel < area.tracts.size }) and every i, tract in area.tracts {
+    (any parcel in needs { parcel == i })
+      != is_ground_far(tract.outline.edges, point, area.clearances.unleased)
+  }
+}
+
+pub spec fn has_all(land: [Bool], parcels: [u16]) -> Bool {
+  every parcel in parcels { land.get(Int(parcel)) == true }
+}
+
+// Whether the land has every parcel that turbines on these sites need.
+pub spec fn Survey.allows(self, land: [Bool], chosen: [Size]) -> Bool {
+  every site in chosen { @allows_site(land, site) }
+}
+
+spec fn Survey.allows_site(self, land: [Bool], site: Size) -> Bool {
+  site < @sites.size and every i, tract in @area.tracts {
+    land.get(i) == true
+      or is_ground_far(tract.outline.edges, @sites[site].point, @area.clearances.unleased)
+  }
+}
+
+proof fn needs_add_up(ground: Survey, chosen: [Size], all: [u16], land: [Bool]) {
+  require every site in chosen { site < ground.sites.size }
+  require every parcel in all {
+    any site in chosen { ground.sites[site].needs.has(parcel) }
+  }
+
+  require every site in chosen {
+    every parcel in ground.sites[site].needs { all.has(parcel) }
+  }
+
+  claim has_all(land, all) == ground.allows(land, chosen)
+
+  prove every site in chosen {
+    has_all(land, ground.sites[site].needs) == ground.allows_site(land, site)
+  }
+
+  prove has_all(land, all) == every site in chosen { has_all(land, ground.sites[site].needs) }
 }

@@ -35,6 +35,7 @@ pub type Run {
   stages_done: Int = 0,
   stages_shared: Int = 0,
 }
+  claim @layouts.is_for(@surveyed.ground.value)
 
 pub fn Run.new(take given: Study) -> Run {
   Run { signed: given.signed_land(), surveyed: sharing.survey_for(given), given }
@@ -42,7 +43,25 @@ pub fn Run.new(take given: Study) -> Run {
 
 pub fn Run.energy(self, land: Land) -> WattHours { @layouts.best(land).energy }
 
-pub fn Run.gain(self, land: Land) -> WattHours { @energy(land) - @energy(@signed) }
+pub fn Run.gain(self, land: Land) -> WattHours {
+  claim if land.size == @signed.size and every i, is_signed in @signed {
+    if is_signed { land[i] }
+  } {
+    result >= 0
+  }
+
+  claim if land.size == @signed.size and every i, is_included in land {
+    if is_included { @signed[i] }
+  } {
+    result <= 0
+  }
+
+  claim if result > 0 {
+    not @surveyed.ground.allows(@signed, @layouts.best(land).sites)
+  }
+
+  @energy(land) - @energy(@signed)
+}
 
 // A difference under a fiftieth of one turbine's energy can be the search's luck.
 fn Run.noise(self) -> WattHours { @surveyed.ground.area.wakes.energy_alone() / 50 }
