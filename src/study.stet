@@ -118,8 +118,30 @@ pub data Choice { name: Name, is_included: Bool }
 pub fn Study.signed_land(self) -> Land { @parcels.map(parcel => parcel.is_signed) }
 
 pub fn Study.land_with(self, choices: [Choice]) -> Land {
+  // A parcel is included if it's signed, unless a choice says otherwise.
+  claim if succeeds {
+    result.size == @parcels.size and every i, parcel in @parcels {
+      result[i] == parcel.is_signed
+        or choices.has(Choice { name: parcel.name, is_included: result[i] })
+    }
+  }
+
+  claim if succeeds {
+    every choice in choices {
+      any i, parcel in @parcels {
+        parcel.name == choice.name and result[i] == choice.is_included
+      }
+    }
+  }
+
   var land = @signed_land(), named = Set<Size>()
-  for choice in choices {
+  for done, choice in choices {
+    invariant every earlier in choices[..done] {
+      any i, parcel in @parcels {
+        parcel.name == earlier.name and named.has(i) and land[i] == earlier.is_included
+      }
+    }
+
     index = @find_parcel(choice.name)
     if not named.add(index) { fail Refusal(:bad, "{choice.name} is named twice") }
     land[index] = choice.is_included
