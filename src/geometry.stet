@@ -78,7 +78,6 @@ pub fn Segment.cut_at(self, points: [Point]) -> List<Segment> {
   claim if @from != @to { are_pieces_of(result, self) }
 
   var cuts = points.filter(point => @has(point)) + [@from, @to]
-  prove every cut in cuts { lies_on(spot_at(cut), self) }
   cuts.sort_by(point => @progress(point))
   prove every cut in cuts { lies_on(spot_at(cut), self) }
   proof dedup_keeps_order(self, cuts)

@@ -190,6 +190,4 @@ proof fn needs_add_up(ground: Survey, chosen: [Size], all: [u16], land: [Bool]) 
   prove every site in chosen {
     has_all(land, ground.sites[site].needs) == ground.allows_site(land, site)
   }
-
-  prove has_all(land, all) == every site in chosen { has_all(land, ground.sites[site].needs) }
 }

@@ -43,14 +43,10 @@ proof fn cuts_make_pieces(line: Segment, cuts: [Point], pieces: [Segment]) {
     }
   } by {
     between_the_ends(line, spot)
-    prove every cut in cuts {
-      line.progress(cuts[0]) <= line.progress(cut) <= line.progress(cuts[cuts.size - 1])
-    }
 
     prove line.progress(cuts[0]) <= 0
       and line.progress(line.to) <= line.progress(cuts[cuts.size - 1])
     prove spot.scale * line.progress(cuts[0]) <= spot_progress(line, spot)
-    prove spot_progress(line, spot) <= spot.scale * line.progress(cuts[cuts.size - 1])
     some_piece_holds(line, pieces, spot)
   }
 }
@@ -63,7 +59,6 @@ proof fn forward_piece_is_part(line: Segment, piece: Segment) {
 
   (dx, dy) = (line.to.x - line.from.x, line.to.y - line.from.y)
   (x, y) = (piece.to.x - piece.from.x, piece.to.y - piece.from.y)
-  prove dx * y == dy * x and dx * x + dy * y >= 0
   sign_along_line(dx, dy, x, y)
 }
 
@@ -76,10 +71,6 @@ proof fn sign_along_line(dx: Int, dy: Int, x: Int, y: Int) {
   } else {
     x.sign() == dx.sign() and y.sign() == dy.sign()
   }
-
-  (product, length_squared) = (dx * x + dy * y, square(dx) + square(dy))
-  prove length_squared > 0
-  prove x * length_squared == dx * product and y * length_squared == dy * product
 }
 
 proof fn between_the_ends(line: Segment, spot: Spot) {
@@ -90,7 +81,6 @@ proof fn between_the_ends(line: Segment, spot: Spot) {
   (x, y) = (spot.x - spot.scale * line.from.x, spot.y - spot.scale * line.from.y)
   (dx, dy) = (line.to.x - line.from.x, line.to.y - line.from.y)
   prove dx * x >= 0 and dy * y >= 0
-  prove dx * (spot.scale * dx - x) >= 0 and dy * (spot.scale * dy - y) >= 0
 }
 
 proof fn some_piece_holds(line: Segment, pieces: [Segment], spot: Spot) {
@@ -119,8 +109,6 @@ proof fn piece_holds(line: Segment, piece: Segment, spot: Spot) {
   (dx, dy) = (line.to.x - line.from.x, line.to.y - line.from.y)
   (x, y) = (spot.x - spot.scale * piece.from.x, spot.y - spot.scale * piece.from.y)
   (rest_x, rest_y) = (spot.scale * piece.to.x - spot.x, spot.scale * piece.to.y - spot.y)
-  prove dx != 0 or dy != 0
-  prove dx * y == dy * x and dx * rest_y == dy * rest_x
   sign_along_line(dx, dy, x, y)
   sign_along_line(dx, dy, rest_x, rest_y)
   both_parallel(dx, dy, piece.to.x - piece.from.x, piece.to.y - piece.from.y, x, y)
@@ -131,8 +119,6 @@ proof fn both_parallel(dx: Int, dy: Int, x1: Int, y1: Int, x2: Int, y2: Int) {
   require dx != 0 or dy != 0, dx * y1 == dy * x1, dx * y2 == dy * x2
 
   claim x1 * y2 == y1 * x2
-
-  prove dx * (x1 * y2 - y1 * x2) == 0 and dy * (x1 * y2 - y1 * x2) == 0
 }
 
 pub proof fn part_is_on_line(piece: Segment, line: Segment, spot: Spot) {
@@ -160,8 +146,6 @@ pub proof fn shared_piece(piece: Segment, line: Segment, other: Segment, spot: S
   require is_part_of(piece, line), is_part_of(piece.reversed(), other), lies_on(spot, piece)
 
   claim lies_on(spot, other) and runs_with(line, other.reversed())
-
-  prove lies_on(spot, piece.reversed())
 
   part_is_on_line(piece.reversed(), other, spot)
   (dx, dy) = (piece.to.x - piece.from.x, piece.to.y - piece.from.y)

@@ -102,11 +102,8 @@ proof fn end_is_nearest(x: Int, y: Int, dx: Int, dy: Int, sx: Int, sy: Int, scal
 
   // The segment leads away from the point, so moving along it only adds to the distance.
   prove sx * dx >= 0 and sy * dy >= 0
-  prove (x * sx + y * sy) * (square(dx) + square(dy)) == (x * dx + y * dy) * (sx * dx + sy * dy)
-  prove x * sx + y * sy <= 0 by { cases dx == 0 and dy == 0 }
   prove scale * (x * sx + y * sy) <= 0
   prove square(scale) * (square(x) + square(y)) >= square(scale) * square(gap)
-  prove square(sx) + square(sy) >= 0
 }
 
 proof fn foot_is_nearest(x: Int, y: Int, dx: Int, dy: Int, sx: Int, sy: Int, scale: Int, gap: Int) {
@@ -117,7 +114,6 @@ proof fn foot_is_nearest(x: Int, y: Int, dx: Int, dy: Int, sx: Int, sy: Int, sca
 
   (east, north) = (scale * x - sx, scale * y - sy)
   length_squared = square(dx) + square(dy)
-  prove dx * north - dy * east == scale * (dx * y - dy * x)
   prove (square(east) + square(north)) * length_squared
     == square(scale) * square(dx * y - dy * x) + square(dx * east + dy * north)
   prove square(scale) * square(dx * y - dy * x) >= square(scale * gap) * length_squared

@@ -22,8 +22,6 @@ proof fn ring_is_closed(ring: [Point], sides: [Segment]) {
   claim is_closed(sides.filter(edge => edge.from != edge.to))
 
   if sides.size > 0 {
-    prove every i in 1..sides.size { sides[i - 1].to == sides[i].from }
-    prove sides[sides.size - 1].to == sides[0].from
     prove every corner: Point {
       surplus(sides.filter(edge => edge.from != edge.to), corner) == 0
     } by {
@@ -54,10 +52,6 @@ proof fn rings_stay_closed(edges: [Segment], ring: [Segment]) {
   claim is_closed(edges + ring.reversed().map(edge => edge.reversed()))
 
   turned = ring.reversed().map(edge => edge.reversed())
-  prove every corner: Point { surplus(turned, corner) == -surplus(ring, corner) }
-  prove every corner: Point {
-    surplus(edges + ring, corner) == surplus(edges, corner) + surplus(ring, corner)
-  }
 
   prove every corner: Point {
     surplus(edges + turned, corner) == surplus(edges, corner) + surplus(turned, corner)
@@ -70,9 +64,7 @@ proof fn closed_means_same_corners(edges: [Segment]) {
   claim is_permutation(edges.map(edge => edge.from), edges.map(edge => edge.to))
 
   (starts, ends) = (edges.map(edge => edge.from), edges.map(edge => edge.to))
-  prove every corner in starts + ends { starts.count_of(corner) == ends.count_of(corner) } by {
-    prove surplus(edges, corner) == 0
-  }
+  prove every corner in starts + ends { starts.count_of(corner) == ends.count_of(corner) }
 }
 
 // ## Inside and outside
@@ -139,7 +131,6 @@ proof fn far_from_bounds(shape: Outline, point: Point, clearance: Distance) {
 
   encloses_only_within_bounds(shape, point)
   prove every edge in shape.edges { is_all_far(edge, point, clearance) } by {
-    prove shape.bounds.has(edge.from) and shape.bounds.has(edge.to)
     geometry.far_from_rectangle(shape.bounds, edge, point, clearance)
   }
 }

@@ -26,7 +26,6 @@ proof fn unmatched_pieces_are_frontier(tracts: [Tract], pieces: [List<Segment>],
   claim has_whole_frontier(tracts[i], tracts)
 
   tract = tracts[i]
-  prove make_up(pieces[i], tract.outline.edges)
   prove every edge in tract.outline.edges {
     every spot: Spot {
       if lies_on(spot, edge) {
