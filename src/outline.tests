@@ -36,6 +36,13 @@ test "a hole isn't part of its parcel, and another parcel may fill it" {
   expect field.overlaps(Outline.of([box(30, 30, 61, 60)]))
 }
 
+// They have a square in common. No edges cross, and no corner or middle of an edge is inside.
+test "an overlap is found where each edge enters the other parcel at a corner" {
+  wide = Outline.of([ring([(0, 0), (30, 0), (10, 10), (-20, 10)])])
+  tall = Outline.of([ring([(10, 0), (10, 30), (0, 10), (0, -20)])])
+  expect wide.overlaps(tall) and tall.overlaps(wide)
+}
+
 type Small = Int where 0 <= it <= 4
 type Triangle = [(Small, Small); 3]
 

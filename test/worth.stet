@@ -199,6 +199,10 @@ fn main() {
       }
 
       pairs += check_compare(edit server, parcels)
+      for name in parcels.unsigned.first_items(6) {
+        confirm("adding land loses nothing", check_place(edit server, parcels, ["+{name}"]) >= 0)
+      }
+
       losses += check_leaving_out(edit server, parcels, edit rng)
       _ = server.ask("DELETE drawn")
     }
