@@ -44,23 +44,17 @@ pub fn Run.new(take given: Study) -> Run {
 pub fn Run.energy(self, land: Land) -> WattHours { @layouts.best(land).energy }
 
 pub fn Run.gain(self, land: Land) -> WattHours {
-  claim if land.size == @signed.size and every i, is_signed in @signed {
-    if is_signed { land[i] }
-  } {
-    result >= 0
-  }
-
-  claim if land.size == @signed.size and every i, is_included in land {
-    if is_included { @signed[i] }
-  } {
-    result <= 0
-  }
-
+  claim if includes(land, @signed) { result >= 0 }
+  claim if includes(@signed, land) { result <= 0 }
   claim if result > 0 {
     not @surveyed.ground.allows(@signed, @layouts.best(land).sites)
   }
 
   @energy(land) - @energy(@signed)
+}
+
+spec fn includes(more: [Bool], less: [Bool]) -> Bool {
+  more.size == less.size and every i in 0..less.size { more[i] or not less[i] }
 }
 
 // A difference under a fiftieth of one turbine's energy can be the search's luck.
