@@ -103,25 +103,48 @@ and a `COMPARE` of 100 parcels would take hours.
 
 ## What's proved
 
-- A layout is approved only if it's within the cap, and each turbine is inside an included parcel and
-  keeps its clearances from every home, every other turbine, the outline of every parcel that's left
-  out, and every border that has no parcel across it. A clearance holds for every spot along a border,
-  with no rounding. Telling whether a point is inside an outline, finding those borders, and that a
-  turbine which is far enough from a border is never refused, are only tested.
-- In each wind, a turbine makes just what it would if only the turbines upwind of it were there.
-  Turning a compass direction into that wind's heading is only tested.
-- Among the layouts that a request has found, more land never has a worse best one, and parcels get no
-  credit unless that best one needs them. Working out which parcels a layout needs is only tested.
+- **Where turbines stand.** A layout is approved exactly if it's within the cap, and each turbine is
+  on an included parcel and keeps its clearances from every home, every other turbine and the borders
+  of unleased land. A point is on a parcel if it's on the outline, or a walk due east from it crosses
+  the outline an odd number of times. Distances are exact, for every spot along a border.
+- **No border is missed.** Wherever an outline comes within an approved turbine's clearance, its parcel
+  is included, and an included parcel's outline runs back along it. That this means there's leased
+  ground on both sides is only tested. So is that a shared border never needs a clearance.
+- **Overlaps.** No command can leave a saved study with two parcels that fail the test for overlap.
+  That this test finds all common ground is only tested. Nothing checks a study again once it's saved.
+- **Wakes.** In an approved layout, a turbine's energy is the sum, over the wind rose's headings, of
+  what it would make if only the turbines upwind of it were there. Turning a compass direction into
+  those headings is only tested, as the prover can't follow a sine.
+- **Credit.** Among the layouts that one request has found, more land never has a worse best one. A
+  layout counts for exactly the land that has every parcel with ground inside a turbine's clearance.
+  So adding parcels never has a negative gain, leaving them out never has a positive one, and land has
+  a gain only if its layout needs a parcel that isn't signed. Writing those figures into a reply is
+  only tested, and none of this holds between replies.
+- **Saving.** A change gets its `OK` only after the store has said that it's on disk. The store's own
+  code is taken on trust, here and for overlaps, and that it saved the right change is only tested.
 
-The search itself isn't proved. Every layout is put through that approval before it's sent, and its
-energy is worked out again, so the siting rules are checked on every call.
+The proofs start from a study as it's saved. They cover the land that `PLACE` and `ESTIMATE` choose,
+and copying the study's outlines, homes, clearances, cap and wind rose for the approval. They don't
+cover the cache that holds that copy, or the land that `COMPARE` chooses.
+
+## What's checked at run time
+
+The search itself isn't proved. Every layout is put through the approval before it's sent, and its
+energy is worked out again, so the siting rules are checked on every call. An outline that's read from
+the disk is checked to be closed and within its bounds, which the proofs rely on.
 
 ## What's only tested
 
 - The size of a wake and the energy, against figures worked by hand and a plain model.
-- That parcels can't overlap, and that the search finds the very best layout on small parcels.
-- That the search uses the room on drawn small farms (test/room.stet), and the rate above.
-- The ranking, and the pairs.
+- The headings, for every exact direction and every width that can be given.
+- On drawn shapes with bays and holes: finding overlaps, which side of an edge its parcel is on, and
+  that the ground around an approved turbine is included. On examples: that an outline which touches
+  itself is refused.
+- That the search finds the very best layout on small parcels, that it uses the room on drawn small
+  farms (test/room.stet), and the rate above.
+- The ranking and the pairs. On drawn studies of 9 to 36 parcels, test/worth.stet checks `WORTH`,
+  `TOGETHER` and `PLACE`, with parcels added or left out, against the layouts that were sent.
 - That clients who work at once do each stage once, and get the answer that they would alone.
-- That a confirmed change survives a crash, a power failure or a bad disk.
+- That a confirmed change survives a crash, a power failure or a bad disk. A fault is tried at each
+  step of `PARCEL`, `REMOVE`, `UNSIGN` and `DELETE`, and of removing the homes or a sector.
 - Reading commands and writing replies, and the largest study (test/run.stet).
