@@ -125,6 +125,22 @@ test "a study is shown as the commands that made it, even after a power failure"
   })
 }
 
+// ## Which study a change reaches
+
+test "after an OPEN is refused, the commands that follow don't change the study before it" {
+  (name, reason) = each(("st.johns", "bad"), ("north ridge", "bad"), ("one-too-many", "full"))
+  with_server(() => {
+    others = List.filled_by(199, i => "OPEN other-{i}").join("\n")
+    expect send("ann", "{others}\nOPEN ridge\nHOMES 1,1").ends_with("OK revision=201")
+
+    [opened, changed] = send("ann", "OPEN {name}\nHOMES 5,5").lines() else panic("two were sent")
+    expect opened.starts_with("ERR {reason} ")
+    expect changed == "ERR missing OPEN a study first"
+    expect send("ann", "OPEN ridge\nSHOW")
+      == "OK revision=201\nHOMES 1,1\n{defaults}\nOK revision=201"
+  })
+}
+
 // ## Changes that take something away
 
 // What a new client is shown of each study, without the revisions.
