@@ -141,6 +141,44 @@ test "after an OPEN is refused, the commands that follow don't change the study 
   })
 }
 
+// Only the first two can be opened.
+const study_names: List<Text> = ["marsh", "ridge", "st.johns", "north ridge", "-ridge", ""]
+
+type Caller = Int where 0 <= it < 2
+type Named = Int where 0 <= it < 6
+type Step = open(Caller, Named) | set_cap(Caller) | bad_cap(Caller) | delete(Caller, Named)
+type Steps = List<Step> where it.size <= 12
+
+test "a change reaches the study that its client last asked for, and no other" (steps: Steps) {
+  with_server(() => {
+    // What SHOW should list for each study, and the name in each client's last OPEN.
+    var studies = Map<Text, Text>(), asked_for: List<Text> = ["", ""]
+    for i, step in [Step.open(0, 0), Step.open(1, 1)] + steps + [Step.set_cap(0), Step.set_cap(1)] {
+      match step {
+        :open(caller, named) => {
+          asked_for[caller] = study_names[named]
+          expect send("client-{caller}", "OPEN {asked_for[caller]}").starts_with("OK")
+            == (named < 2)
+          if named < 2 { _ = studies.get_or_insert(asked_for[caller], defaults) }
+        }
+        :set_cap(caller) => {
+          exists = studies.has(asked_for[caller])
+          expect send("client-{caller}", "CAP {i}").starts_with("OK") == exists
+          if exists { studies[asked_for[caller]] = "CAP {i}\n{defaults}" }
+        }
+        :bad_cap(caller) => expect send("client-{caller}", "CAP -1").starts_with("ERR bad")
+        :delete(caller, named) => {
+          _ = send("client-{caller}", "DELETE {study_names[named]}")
+          studies.swap_remove(study_names[named])
+        }
+      }
+    }
+
+    expected = studies.map((name, shown) => "STUDY {name}\n{shown}").sorted()
+    expect everything_saved("reader") == expected.join("\n")
+  })
+}
+
 // ## Changes that take something away
 
 // What a new client is shown of each study, without the revisions.
