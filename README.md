@@ -40,7 +40,7 @@ isn't a command or is too long. Positions are `x,y` in whole meters east and nor
 
 | Command | What it does |
 |-|-|
-| `STUDIES`, `OPEN study`, `DELETE study` | `OPEN` creates the study if it's new. The commands below apply to the open one |
+| `STUDIES`, `OPEN study`, `DELETE study` | `OPEN` creates the study if it's new, and leaves none open if it's refused. The commands below apply to the open one |
 | `SHOW` | Lists the study as commands |
 | `PARCEL name signed\|unsigned x,y x,y x,y ...` | Adds a parcel. After a `/` comes another ring, for a hole or a separate piece |
 | `REMOVE parcel`, `SIGN parcel`, `UNSIGN parcel` | |

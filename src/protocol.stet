@@ -78,6 +78,9 @@ pub fn parse(line: [u8]) -> Request {
   }
 }
 
+// Whether the line is an OPEN, even one that can't be parsed.
+pub fn asks_to_open(line: [u8]) -> Bool { line.utf8()?.words().first() == "OPEN" }
+
 fn not_a_command() -> Refusal { Refusal(:unknown, "that is not a command") }
 
 // ## Writing

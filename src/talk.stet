@@ -36,6 +36,9 @@ pub fn handle_connection(edit connection: listener.Connection) {
     line = connection.read_line(max_line_size)
     if line.trim().is_empty() { continue }
 
+    // Even if an OPEN is refused, the lines after it aren't meant for the study that was open.
+    if protocol.asks_to_open(line) { session.opened = none }
+
     reply = session.respond(edit connection, protocol.parse(line)) catch e {
       match e {
         Refusal(refusal) => {
