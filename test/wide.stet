@@ -1,5 +1,8 @@
 // Compares as many parcels as COMPARE takes. Each of these searches is tiny, so the time goes on
-// keeping track of their 5,050 lands, and that mustn't keep a STOP waiting.
+// keeping track of their 5,050 lands. That mustn't keep a STOP or another client waiting.
+import net
+import random
+import tasks
 import ./client { Client, confirm, start_server }
 
 const settings = """
@@ -10,27 +13,69 @@ const settings = """
   GRID 200
   """
 
-fn rectangle(name: Str, status: Str, west: Int, south: Int, width: Int) -> Text {
-  (east, north) = (west + width, south + 400)
-  "PARCEL {name} {status} {west},{south} {east},{south} {east},{north} {west},{north}"
+data Plot { status: Text, west: Int, south: Int, width: Int }
+
+// The farm stands on 400 signed strips, and needs them all. Each unsigned square has room for one
+// more turbine. Some are split into halves, which are useful only together.
+fn draw(split: Int, edit rng: random.Rng) -> List<Text> {
+  var plots = List.filled_by(400, i => Plot { status: "signed", west: 15 * i, south: 0, width: 15 })
+  for i in 0..100 - split {
+    width = if i < split { 200 } else { 400 }
+    for offset in 0..400 by width {
+      (west, south) = (1_000 * (i % 10) + offset, 1_000 * (1 + i / 10))
+      plots.push(Plot { status: "unsigned", west, south, width })
+    }
+  }
+
+  rng.shuffle(edit plots)
+  List.filled_by(plots.size, i => {
+    Plot { status, west, south, width } = plots[i]
+    (east, north) = (west + width, south + 400)
+    "PARCEL p{i} {status} {west},{south} {east},{south} {east},{north} {west},{north}"
+  })
+}
+
+// The server looks for a STOP before each layout, so it waits no longer than the gap between lines.
+fn compare(edit manager: Client, split: Int) {
+  manager.send("COMPARE")
+  var pairs = 0
+  loop {
+    began = Clock.monotonic()
+    line = manager.next_line()
+    confirm_prompt("the next line comes", began, 10s)
+    confirm("{line} is no refusal", not line.starts_with("ERR"))
+    if line.ends_with(" only") { pairs += 1 }
+    if line.starts_with("OK") { break }
+  }
+
+  confirm("each split square is named", pairs == split)
+}
+
+fn keep_asking(port: net.Port) {
+  var other = Client(port)
+  while tasks.sleep(100ms) is :woke {
+    began = Clock.monotonic()
+    _ = other.ask("STUDIES")
+    confirm_prompt("another client is answered", began, 2s)
+  }
+}
+
+fn confirm_prompt(what: Str, began: MonotonicTime, limit: Duration) {
+  waited = Clock.monotonic() - began
+  confirm("{what} within {limit}, as it took {waited}", waited < limit)
 }
 
 fn main() {
   (_server, port) = start_server()
-  var manager = Client(port)
-  for line in "OPEN wide\n{settings}".lines() { _ = manager.ask(line) }
-
-  // Ten turbines need all 400 of these strips between them. Each square has room for one more.
-  for i in 0..400 { _ = manager.ask(rectangle("s{i}", "signed", 15 * i, 0, 15)) }
-  for i in 0..100 {
-    _ = manager.ask(rectangle("u{i}", "unsigned", 1_000 * (i % 10), 1_000 * (1 + i / 10), 400))
+  var manager = Client(port), rng = random.new(1)
+  for split in [0, rng.between(1, 49), 50] {
+    for line in "OPEN split-{split}\n{settings}".lines() { _ = manager.ask(line) }
+    for line in draw(split, edit rng) { _ = manager.ask(line) }
+    tasks.cancel_when(
+      () => compare(edit manager, split),
+      () => {
+        keep_asking(port) catch e { confirm("the other client got no {e}", tasks.is_canceled()) }
+      },
+    )
   }
-
-  manager.send("COMPARE")
-  while not manager.next_line().starts_with("LAYOUT +u98,+u99 ") {}
-  sent_at = Clock.monotonic()
-  manager.send("STOP")
-  while manager.next_line() != "OK" {}
-  waited = Clock.monotonic() - sent_at
-  confirm("STOP is answered within ten seconds, as it took {waited}", waited < 10s)
 }
