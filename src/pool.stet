@@ -6,7 +6,7 @@ import ./survey { Survey }
 
 data Entry { found: Proposal, needs: List<u16> }
 
-pub type Pool { entries: List<Entry> }
+pub type Pool { signed: Land, entries: List<Entry> }
   // Any land allows the first entry, which has no turbines.
   claim @entries.size > 0 and @entries[0].needs.is_empty()
 
@@ -17,17 +17,21 @@ pub spec fn Pool.is_for(self, ground: Survey) -> Bool {
   }
 }
 
-pub fn Pool.new() -> Pool {
+pub fn Pool.new(take signed: Land) -> Pool {
   claim every ground: Survey { result.is_for(ground) }
 
-  Pool { entries: [Entry { found: Proposal { sites: [], energy: 0 }, needs: [] }] }
+  Pool { signed, entries: [Entry { found: Proposal { sites: [], energy: 0 }, needs: [] }] }
 }
 
 pub fn Pool.add(edit self, ground: Survey, take found: Proposal) {
   claim if (old self).is_for(ground) { @is_for(ground) }
   claim @entries.map(entry => entry.found) == (old @entries).map(entry => entry.found) + [old found]
 
-  @entries.push(Entry { needs: ground.needs_of(found.sites), found })
+  // Each of a comparison's thousands of lands is tested against every entry, and lacks only
+  // unsigned parcels. With those first, an entry is ruled out at once, however many signed ones it
+  // needs.
+  needs = ground.needs_of(found.sites).sorted_by(parcel => @signed[Int(parcel)])
+  @entries.push(Entry { needs, found })
 }
 
 fn Entry.fits(self, land: Land) -> Bool { @needs.all(parcel => land.get(Int(parcel)) == true) }

@@ -29,7 +29,7 @@ pub type Run {
   pub readonly given: Study,
   pub readonly signed: Land,
   surveyed: SharedSurvey,
-  pub readonly layouts: Pool = Pool.new(),
+  pub readonly layouts: Pool,
   baseline: WattHours = 0,  // what the signed land made when the latest trials started from it
   last_sent: Map<Land, WattHours> = Map(),
   stages_done: Int = 0,
@@ -38,7 +38,8 @@ pub type Run {
   claim @layouts.is_for(@surveyed.ground.value)
 
 pub fn Run.new(take given: Study) -> Run {
-  Run { signed: given.signed_land(), surveyed: sharing.survey_for(given), given }
+  signed = given.signed_land()
+  Run { layouts: Pool(signed), signed, surveyed: sharing.survey_for(given), given }
 }
 
 pub fn Run.energy(self, land: Land) -> WattHours { @layouts.best(land).energy }
