@@ -5,12 +5,12 @@ import net
 import settings
 import streams
 
-pub fn start_server() -> (exec.Child, net.Port) {
+pub fn start_server(variables: List<exec.EnvVar> = []) -> (exec.Child, net.Port) {
   program = Env.get("PROGRAM") else panic("PROGRAM isn't set")
   port = settings.port("PORT") else panic("PORT isn't set")
   command = exec.any_program(program, ["--listen", "127.0.0.1:{port}"])
-  :started(server) = exec.start(command, exec.Start { output: :pipe, error: :inherit })
-    else panic("the server didn't start")
+  options = exec.Start { output: :pipe, error: :inherit, settings: variables }
+  :started(server) = exec.start(command, options) else panic("the server didn't start")
   if Exec.stream(server, :output)?.next() is none { panic("the server didn't start") }
   (server, port)
 }
