@@ -4,6 +4,7 @@
 // has the protocol.
 import cli
 import net
+import runtime
 import system
 import tasks
 import server/listener
@@ -12,11 +13,18 @@ import ./sharing { Cache, Results }
 import ./state { database }
 import ./talk
 
-const cache_bytes = 256 << 20
+const max_cache_bytes = 256 << 20
 
 data Options is cli.Cli {
   listen: net.Address,  // where clients connect
   data: cli.File?,      // the folder that holds the studies (data by default)
+}
+
+// Shared work is kept until other work replaces it, so it has to leave most of the memory for the
+// studies and the searches that are under way.
+fn cache_bytes() -> Size {
+  limit = runtime.read(:memory_limit) else return max_cache_bytes
+  Size(min(limit / 8, max_cache_bytes))
 }
 
 fn serve(address: net.Address) {
@@ -36,7 +44,7 @@ fn main() {
   options = cli.read<Options>("parcels")
   folder: Path = options.data?.path() else "data"
   with saved_state.Store = database.open_in(folder, saved_state.Options {}),
-      Results = Cache(cache_bytes) {
+      Results = Cache(cache_bytes()) {
     database.upkeep().run(() => serve(options.listen))
   }
 }
