@@ -1,7 +1,11 @@
 # Notes
 
 ## Open questions about the spec
-None.
+1. **Should rule 8 cover finer grids?** I asked for it on farms with a 100 m grid. At `GRID 25`, even on 9 parcels, a parcel can miss a whole turbine and a pair get the credit (README.md has the rates). Covering those needs a stronger packing and more time.
+2. **Should the first `GRID` be finer than 100 m?** On 30 drawn studies of 9 parcels, `GRID 50` fitted 214 turbines on the signed land where 100 fitted 186, and changed `added` for 63 of 139 parcels. It takes three or four times as long, and a study can cover a quarter of the area.
+3. **Should `margin` be wider?** It's a fiftieth of one turbine's energy, plus any late gain on the signed land. A search is sometimes off by more, so a pair with a small `extra` can be false. A wider margin would hide some true pairs too.
+4. **Should a very thin gap between parcels be closed, or reported?** Today it's unleased land. A gap of 1 m between two strips takes their joint gain from 83,272.6 MWh to nothing, with no warning.
+5. **Should a new client take an idle one's place when the server is full?** Today it's refused. With 1 GB, seven idle connections shut everyone else out for up to an hour. The alternative is to close one that has been idle for five seconds.
 
 ## Rules that must always hold
 1. Every turbine stands on included land.
@@ -11,7 +15,7 @@ None.
 5. Within one reply, going by its last `LAYOUT` for each land, more land is never shown as worth less, and a parcel gets no credit for a layout that doesn't need it. This doesn't hold between replies, which come from separate searches: after I sign a parcel, `PLACE` can show a little less energy than it did before.
 6. My answer is the same whatever others are running, and whatever work was shared.
 7. A change that the server has confirmed is never lost.
-8. On a small farm, a parcel with room for another useful turbine gets credit for it, and a pair doesn't get that credit instead.
+8. On a small farm like those that README.md describes, with a 100 m grid, a parcel with room for another useful turbine gets credit for it, and a pair doesn't get that credit instead.
 
 ## Other rules
 - Candidate sites are the points of a square grid, so a legal spot between them is missed.
@@ -20,12 +24,14 @@ None.
 - Parcels may share borders but not ground, and an overlap is refused. A gap between neighbors, however thin, is unleased land. So where a corner meets a neighbor's slanting edge, give that corner in both outlines.
 - A turbine that's exactly at a clearance is far enough. A clearance is 1 to 10,000 m, and is measured from the tower.
 - Nothing is estimated until a study has its clearances, turbine, wind and cap, or while the turbine clearance is less than the rotor's diameter.
-- A turbine is stopped below its curve's first speed and above its last, and then makes no wake.
+- A turbine is stopped below its curve's first speed and above its last. It makes no wake if the free wind is outside those speeds, but one that's stopped only by other turbines' wakes still makes its own.
 - A sector's hours are spread evenly over its width, in steps of at most 5 degrees. A width of 0 is one exact direction. The sectors add up to at most 360 degrees and 8,784 hours, and the rest of the year is calm.
 - A speed and hours have up to two decimal places, a direction, a width and kilowatts one, and thrust and decay three. More are refused, and not rounded.
 - Below the cap, a search uses the room that the sites offer. On studies of 9 to 36 parcels like those that README.md describes, at most one land in a hundred may end a turbine short of what a separate search fits with more energy.
 - Energy decides. A turbine is left out if it would take more than it makes, and a fuller layout is passed over if it makes less.
 - A trial's `LAYOUT` gives its gain over the signed land's best layout at that moment, which can improve later. `PLACE` and `COMPARE` run different trials, so their figures for the same land can differ a little.
 - `STOP`, or a shutdown, takes effect between a search's stages, which last up to about ten seconds on the largest farms. A shutdown waits four seconds, and then resets the connection.
+- Shared work is kept in at most an eighth of the server's memory, and at most 256 MB. What doesn't fit is worked out again.
+- A search whose client has gone runs on until a layout can't be sent.
 - Revisions are counted across all studies, so one study's can skip. A connection that's idle for an hour is closed.
 - The size limits are 200 studies, and in each 500 parcels, 500 corners to a parcel and 20,000 in all, 10,000 homes, 500 turbines, 200 points on the curve, and 72 sectors of 100 speeds. A grid can have 250,000 points over the rectangle around the parcels, 40,000 usable sites and 6 million wakes between its points. `COMPARE` takes 100 parcels, and a line 256 KiB.

@@ -4,7 +4,8 @@ A server that tells a wind developer's land manager which unsigned parcels are w
 gives it parcel outlines, homes, clearances, a power curve and a wind rose. It places turbines,
 works out the wind that they take from one another, and streams better and better layouts. Then it
 ranks the parcels by the yearly energy that each adds, and names the pairs that are useful only
-together. Clients speak lines of text over TCP, and any number of them can work at once.
+together. Clients speak lines of text over TCP, and can work at once. The server takes about one
+connection for each 128 MB of its memory, and a further one gets `ERR full`.
 
 ## Try it
 
@@ -66,7 +67,8 @@ A search sends these lines. Energies are MWh a year, and a `gain` is over the si
   to. It ends in `only` if neither gains more than the margin alone.
 - `OK` gives the study's revision, and how many of the search's `stages` were `shared`, which means
   that another trial or client had worked them out. It ends in `stale` if the study changed
-  meanwhile. A gain that's under COMPARE's `margin` tells you nothing.
+  meanwhile. A gain that's under COMPARE's `margin` tells you nothing, but the margin is no limit on
+  the error.
 
 ## How far to trust the figures
 
@@ -97,6 +99,18 @@ larger farms or finer grids, where a gain can still be off by a whole turbine. T
 2,048 sites in one stretch is packed a piece at a time, and on a farm of over 100 turbines only the
 ground near an added parcel is packed again.
 
+A layout can also have enough turbines, but in worse places. This table compares `COMPARE`'s energy for
+the signed land and for each added parcel with what `PLACE` found once that land was signed. A land is
+low if it was behind by more than the margin, which is about 290 MWh here. A pair is false if those
+better figures leave it no extra. The studies were drawn as above, and measured once by hand.
+
+| Parcels | Grid | Turbine clearance | Low lands | Worst, in MWh | False pairs |
+|-:|-:|-:|-:|-:|-:|
+| 25 | 100 | 520 | 9 of 479 | 483 | 1 of 325 |
+| 16 | 100 | 390 | 18 of 516 | 2,712 | 1 of 326 |
+| 9 | 50 | 520 | 6 of 474 | 771 | 0 of 186 |
+| 9 | 25 | 520 | 5 of 164 | 11,305, a whole turbine | 4 of 51 |
+
 On four cores, comparing 17 parcels takes about 4 seconds around a farm of 30 turbines, and 15 to 35
 around one of 85. At the size limits in NOTES.md, a `PLACE` takes a minute or two and under 150 MB,
 and a `COMPARE` of 100 parcels would take hours.
@@ -118,14 +132,15 @@ and a `COMPARE` of 100 parcels would take hours.
 - **Credit.** Among the layouts that one request has found, more land never has a worse best one. A
   layout counts for exactly the land that has every parcel with ground inside a turbine's clearance.
   So adding parcels never has a negative gain, leaving them out never has a positive one, and land has
-  a gain only if its layout needs a parcel that isn't signed. Writing those figures into a reply is
-  only tested, and none of this holds between replies.
+  a gain only if its layout needs a parcel that isn't signed. That a gain is as large as it should be
+  is only tested, as is writing the figures into a reply. None of this holds between replies.
 - **Saving.** A change gets its `OK` only after the store has said that it's on disk. The store's own
   code is taken on trust, here and for overlaps, and that it saved the right change is only tested.
 
-The proofs start from a study as it's saved. They cover the land that `PLACE` and `ESTIMATE` choose,
-and copying the study's outlines, homes, clearances, cap and wind rose for the approval. They don't
-cover the cache that holds that copy, or the land that `COMPARE` chooses.
+The proofs start from a study as it's saved. They cover turning `+parcel` and `-parcel` into land, and
+copying the study's outlines, homes, clearances, cap and wind rose for the approval. They don't cover
+copying its turbine and decay, the cache that holds the copy, the land that `COMPARE` chooses, or that
+a command hands the approval the right study and land.
 
 ## What's checked at run time
 
@@ -147,4 +162,7 @@ the disk is checked to be closed and within its bounds, which the proofs rely on
 - That clients who work at once do each stage once, and get the answer that they would alone.
 - That a confirmed change survives a crash, a power failure or a bad disk. A fault is tried at each
   step of `PARCEL`, `REMOVE`, `UNSIGN` and `DELETE`, and of removing the homes or a sector.
+- That a change reaches only the study that its client last asked for, on drawn sessions.
+- That a `COMPARE` of 100 parcels keeps neither a `STOP` nor another client waiting (test/wide.stet),
+  and that shared work leaves room for more searches in as little as 256 MB (test/memory.stet).
 - Reading commands and writing replies, and the largest study (test/run.stet).
