@@ -1,11 +1,7 @@
 # Notes
 
 ## Open questions about the spec
-1. **Should rule 8 cover finer grids?** I asked for it on farms with a 100 m grid. At `GRID 25`, even on 9 parcels, a parcel can miss a whole turbine and a pair get the credit (README.md has the rates). Covering those needs a stronger packing and more time.
-2. **Should the first `GRID` be finer than 100 m?** On 30 drawn studies of 9 parcels, `GRID 50` fitted 214 turbines on the signed land where 100 fitted 186, and changed `added` for 63 of 139 parcels. It takes three or four times as long, and a study can cover a quarter of the area.
-3. **Should `margin` be wider?** It's a fiftieth of one turbine's energy, plus any late gain on the signed land. A search is sometimes off by more, so a pair with a small `extra` can be false. A wider margin would hide some true pairs too.
-4. **Should a very thin gap between parcels be closed, or reported?** Today it's unleased land. A gap of 1 m between two strips takes their joint gain from 83,272.6 MWh to nothing, with no warning.
-5. **Should a new client take an idle one's place when the server is full?** Today it's refused. With 1 GB, seven idle connections shut everyone else out for up to an hour. The alternative is to close one that has been idle for five seconds.
+None.
 
 ## Rules that must always hold
 1. Every turbine stands on included land.
@@ -15,13 +11,17 @@
 5. Within one reply, going by its last `LAYOUT` for each land, more land is never shown as worth less, and a parcel gets no credit for a layout that doesn't need it. This doesn't hold between replies, which come from separate searches: after I sign a parcel, `PLACE` can show a little less energy than it did before.
 6. My answer is the same whatever others are running, and whatever work was shared.
 7. A change that the server has confirmed is never lost.
-8. On a small farm like those that README.md describes, with a 100 m grid, a parcel with room for another useful turbine gets credit for it, and a pair doesn't get that credit instead.
+8. On a small farm like those that README.md describes, with a 100 m grid, a parcel with room for another useful turbine gets credit for it, and a pair doesn't get that credit instead. This doesn't cover finer grids.
+9. A reply to `PLACE` or `COMPARE` names every corner that's at a gap, and no other corner.
+10. A warning of a gap changes no layout and no figure. A gap is still unleased land, and every turbine keeps its clearance from it.
 
 ## Other rules
 - Candidate sites are the points of a square grid, so a legal spot between them is missed.
 - All ground outside the included parcels is unleased, whether or not a parcel was drawn there. A border between two included parcels needs no clearance.
 - A search finishes on the study as it was when the search began.
-- Parcels may share borders but not ground, and an overlap is refused. A gap between neighbors, however thin, is unleased land. So where a corner meets a neighbor's slanting edge, give that corner in both outlines.
+- Parcels may share borders but not ground, and an overlap is refused. A gap between neighbors, however thin, is unleased land.
+- A corner is at a gap with another parcel if any of that parcel's edges is within 5 m, and the spot halfway to that edge's nearest point is on neither parcel. It needn't be the nearest edge, so a corner that touches a parcel can also be at a gap with it.
+- Looking for gaps takes at most a few seconds at the size limits, and keeps no other client waiting. A search that's refused before it begins gets no `GAP` lines, and one that's stopped may not get them all.
 - A turbine that's exactly at a clearance is far enough. A clearance is 1 to 10,000 m, and is measured from the tower.
 - Nothing is estimated until a study has its clearances, turbine, wind and cap, or while the turbine clearance is less than the rotor's diameter.
 - A turbine is stopped below its curve's first speed and above its last. It makes no wake if the free wind is outside those speeds, but one that's stopped only by other turbines' wakes still makes its own.
@@ -33,5 +33,6 @@
 - `STOP`, or a shutdown, takes effect between a search's stages, which last up to about ten seconds on the largest farms. A shutdown waits four seconds, and then resets the connection.
 - Shared work is kept in at most an eighth of the server's memory, and at most 256 MB. What doesn't fit is worked out again.
 - A search whose client has gone runs on until a layout can't be sent.
+- A full server refuses a newcomer, and keeps its idle clients. Only a connection that has yet to send a request can lose its place.
 - Revisions are counted across all studies, so one study's can skip. A connection that's idle for an hour is closed.
 - The size limits are 200 studies, and in each 500 parcels, 500 corners to a parcel and 20,000 in all, 10,000 homes, 500 turbines, 200 points on the curve, and 72 sectors of 100 speeds. A grid can have 250,000 points over the rectangle around the parcels, 40,000 usable sites and 6 million wakes between its points. `COMPARE` takes 100 parcels, and a line 256 KiB.

@@ -73,9 +73,12 @@ A search sends these lines. Energies are MWh a year, and a `gain` is over the si
 ## How far to trust the figures
 
 Wakes follow Jensen's model, on flat ground, with thrust read at the free wind's speed (src/wakes.stet).
-No other losses are counted. The search anneals, and below the cap it then rearranges the turbines to
-fit more in, if that makes more energy. A layout is good but may not be the best. Three parcels that
-need one another aren't looked for, though `PLACE +a +b +c` tries them.
+No other losses are counted. Energy is smoothed where a faint wake takes the wind just below a curve's
+first speed, which on one farm of 29 turbines came to 5 MWh in 398,000 against a plain model.
+
+The search anneals, and below the cap it then rearranges the turbines to fit more in, if that makes
+more energy. A layout is good but may not be the best. Three parcels that need one another aren't
+looked for, though `PLACE +a +b +c` tries them.
 
 Compare figures within one reply. There, more land is never worth less, going by each land's last
 `LAYOUT`. Separate requests run separate searches, and one can be luckier. On drawn studies of 36
