@@ -88,6 +88,50 @@ pub fn Segment.cut_at(self, points: [Point]) -> List<Segment> {
   pieces
 }
 
+// ## Places between whole meters
+
+const max_scale = 16 * max_coordinate * max_coordinate  // twice the square of the map's diagonal
+
+type Scale = Int where 1 <= it <= max_scale
+type Scaled = i128 where -i128(max_scale) * max_coordinate <= it <= i128(max_scale) * max_coordinate
+
+// It's at (x / scale, y / scale).
+pub data Place { x: Scaled, y: Scaled, scale: Scale }
+
+// This is `side` for a place, so it's also multiplied by the place's scale.
+pub fn Segment.side_of(self, place: Place) -> i128 {
+  i128(@to.x - @from.x) * (place.y - i128(place.scale) * @from.y)
+    - i128(@to.y - @from.y) * (place.x - i128(place.scale) * @from.x)
+}
+
+pub fn Segment.has_place(self, place: Place) -> Bool {
+  scale = i128(place.scale)
+  scale * min(@from.x, @to.x) <= place.x <= scale * max(@from.x, @to.x)
+    and scale * min(@from.y, @to.y) <= place.y <= scale * max(@from.y, @to.y)
+    and @side_of(place) == 0
+}
+
+// Returns the place that's halfway from the point to the segment's nearest spot, or none if that
+// spot is farther away than `reach`.
+pub fn Segment.halfway_from(self, point: Point, reach: Distance) -> Place? {
+  (progress, length_squared) = (@progress(point), @progress(@to))
+  if progress <= 0 { return point.halfway_to(@from, reach) }
+  if progress >= length_squared { return point.halfway_to(@to, reach) }
+  side = i128(@side(point))
+  if side * side > i128(reach * reach) * length_squared { return none }
+  Place {
+    x: i128(length_squared) * (point.x + @from.x) + i128(progress) * (@to.x - @from.x),
+    y: i128(length_squared) * (point.y + @from.y) + i128(progress) * (@to.y - @from.y),
+    scale: 2 * length_squared,
+  }
+}
+
+fn Point.halfway_to(self, other: Point, reach: Distance) -> Place? {
+  (east, north) = (other.x - @x, other.y - @y)
+  if east * east + north * north > reach * reach { return none }
+  Place { x: @x + other.x, y: @y + other.y, scale: 2 }
+}
+
 // ## Rectangles
 
 // It includes its sides.
