@@ -11,7 +11,7 @@ data Band {
 }
 
 // No edge goes south. The bands are in order from the south, and nothing crosses the last.
-pub type Bands { edges: List<Segment>, bands: List<Band> }
+pub type Bands { pub readonly outline: Outline, edges: List<Segment>, bands: List<Band> }
 
 pub fn Bands.new(shape: Outline) -> Bands {
   edges = shape.edges.map(edge => if edge.from.y > edge.to.y { edge.reversed() } else { edge })
@@ -23,7 +23,7 @@ pub fn Bands.new(shape: Outline) -> Bands {
     ending: edges.filter(edge => edge.to.y == levels[i]),
   })
 
-  Bands { edges, bands }
+  Bands { outline: shape, edges, bands }
 }
 
 fn crossing(edges: [Segment], south: Coordinate, north: Coordinate) -> List<u16> {
