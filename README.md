@@ -59,6 +59,7 @@ isn't a command or is too long. Positions are `x,y` in whole meters east and nor
 
 A search sends these lines. Energies are MWh a year, and a `gain` is over the signed land.
 
+- `GAP a b at x,y ...` warns that two parcels leave a thin gap, as described below. These come first.
 - `LAYOUT land turbines= mwh= lost= gain= at x,y ...` is the best layout so far for `signed`, or for
   land such as `+berg,+olsen`. `lost` is what wakes take. A land's last one is its best.
 - `WORTH parcel gain= added=` ranks a parcel, and `added` counts turbines. The ranking uses the last
@@ -66,9 +67,30 @@ A search sends these lines. Energies are MWh a year, and a `gain` is over the si
 - `TOGETHER a b gain= added= extra=` is a pair that gains `extra` more than its parcels' gains add up
   to. It ends in `only` if neither gains more than the margin alone.
 - `OK` gives the study's revision, and how many of the search's `stages` were `shared`, which means
-  that another trial or client had worked them out. It ends in `stale` if the study changed
-  meanwhile. A gain that's under COMPARE's `margin` tells you nothing, but the margin is no limit on
-  the error.
+  that another trial or client had worked them out. If there were `GAP` lines, `gaps=` then counts
+  them. It ends in `stale` if the study changed meanwhile. A gain that's under COMPARE's `margin`
+  tells you nothing, but the margin is no limit on the error.
+
+## Gaps between parcels
+
+A gap is unleased land, however thin it is, so it pushes turbines away on both sides. Rounding a
+corner to whole meters is enough to make one. `PLACE` and `COMPARE` warn of gaps in the whole study as
+it was when the search began, signed or not, whichever parcels they name. A warning changes no layout
+and no figure.
+
+A corner of one parcel is **at a gap** with another if it's within 5 m of one of that parcel's edges,
+and the spot halfway from the corner to that edge's nearest point is on neither of the two. Exactly
+5 m counts, and a spot on a parcel's outline is on that parcel. Every ring counts, and third parcels
+make no difference. There's a `GAP` line for each pair that has such a corner, with the names and the
+lines in `SHOW`'s order. It gives those corners of both parcels, each once, in order of x and then y.
+
+**To correct a gap,** `REMOVE` one of the parcels, and give it again so that both outlines have the
+same corners along their border. Where a corner meets a neighbor's slanting edge, add that corner to
+the neighbor. So if `a` is `0,0 200,0 219,805 0,805`, and you get `GAP a b at 210,402`, give `a` as
+`0,0 200,0 210,402 219,805 0,805`. If the strip really is somebody else's land, leave it.
+
+**It's a warning with limits.** It can miss a gap that has no corner at it, such as a long wedge that
+opens to more than 5 m. It can also name two parcels that have a very thin third one between them.
 
 ## How far to trust the figures
 

@@ -559,6 +559,181 @@ test "the room that's found is the same whatever others run beside it or before 
   })
 }
 
+// ## Gaps between parcels
+
+const gap_settings = """
+  CLEARANCES 450 150 520
+  TURBINE 130 3:0:0.8 5:400:0.8 7:1200:0.8 9:2500:0.78 11:3400:0.6 25:3400:0.05
+  WIND 270 0 9:4000
+  CAP 10
+  """
+
+const strips = """
+  PARCEL b unsigned 201,0 400,0 400,1600 201,1600
+  PARCEL a unsigned 0,0 200,0 200,1600 0,1600
+  """
+
+const strips_gap = "GAP a b at 200,0 200,1600 201,0 201,1600"
+
+fn change(commands: Str) { expect not send("ann", commands).contains("ERR") }
+
+fn set_up_gaps(parcels: Str) { change("OPEN gaps\n{gap_settings}\n{parcels}") }
+
+// Expects just these GAP lines, before the first layout, and their number at the end of the OK.
+fn expect_gaps(reply: Str, expected: [Text]) {
+  expect reply.starts_with(expected.map(line => "{line}\n").join("") + "LAYOUT signed ")
+  expect reply.count("GAP") == expected.size
+
+  (_, after_count) = (last_line(reply).cut_text(" shared=").1 else panic("no OK")).cut(' ')
+  if expected.is_empty() {
+    expect after_count is none
+  } else {
+    expect after_count == "gaps={expected.size}"
+  }
+}
+
+test "two strips that are a meter apart are named, until the gap is corrected" {
+  with_server(() => {
+    set_up_gaps(strips)
+    apart = send("ann", "COMPARE")
+    expect_gaps(apart, [strips_gap])
+    expect ranking(apart) == [strips_gap, "WORTH a gain=0.0 added=0", "WORTH b gain=0.0 added=0"]
+
+    change("REMOVE b\nPARCEL b unsigned 200,0 400,0 400,1600 200,1600")
+    joined = send("ann", "COMPARE")
+    expect_gaps(joined, [])
+    expect line_for(joined, "TOGETHER") == "TOGETHER a b gain=30000.0 added=3 extra=30000.0 only"
+  })
+}
+
+test "a corner that's rounded off a slanting edge is named, until both outlines have it" {
+  with_server(() => {
+    set_up_gaps("""
+      PARCEL a signed 0,0 200,0 219,805 0,805
+      PARCEL b signed 200,0 500,0 500,402 210,402
+      PARCEL c signed 210,402 500,402 500,805 219,805
+      """)
+    apart = send("ann", "PLACE")
+    expect_gaps(apart, ["GAP a b at 210,402", "GAP a c at 210,402"])
+    expect last_line(apart).contains(" turbines=0 ")
+
+    change("REMOVE a\nPARCEL a signed 0,0 200,0 210,402 219,805 0,805")
+    joined = send("ann", "PLACE")
+    expect_gaps(joined, [])
+    expect last_line(joined).contains(" turbines=1 mwh=10000.0 ")
+  })
+}
+
+test "five meters is a gap and six isn't, on land that isn't searched" {
+  with_server(() => {
+    set_up_gaps("""
+      PARCEL a unsigned 0,0 400,0 400,400 0,400
+      PARCEL b unsigned 405,0 800,0 800,400 405,400
+      PARCEL c signed 806,0 1200,0 1200,400 806,400
+      """)
+    gap = "GAP a b at 400,0 400,400 405,0 405,400"
+    placed = send("ann", "PLACE")
+    expect_gaps(placed, [gap])
+    expect last_line(placed).contains(" turbines=1 mwh=10000.0 ")
+    expect_gaps(send("ann", "COMPARE b"), [gap])
+    expect send("ann", "PLACE +z") == "ERR missing there is no parcel named z"
+    expect send("ann", "ESTIMATE 1000,200") == """
+      AT 1000,200 mwh=10000.0 lost=0.0
+      OK revision=8 turbines=1 mwh=10000.0 lost=0.0
+      """
+  })
+}
+
+test "a corner that's near another parcel, or touches it, needn't be at a gap" {
+  with_server(() => {
+    set_up_gaps("""
+      PARCEL a signed 0,0 398,0 400,0 400,400 0,400
+      PARCEL b signed 400,0 800,0 800,400 400,400
+      PARCEL c signed 800,400 1200,400 1200,800 800,800
+      """)
+    reply = send("ann", "PLACE")
+    expect_gaps(reply, [])
+    expect last_line(reply).contains(" turbines=2 mwh=20000.0 ")
+  })
+}
+
+test "a gap is named though other parcels close its ends" {
+  with_server(() => {
+    set_up_gaps("""
+      PARCEL a signed 0,0 200,0 200,400 0,400
+      PARCEL b signed 202,0 400,0 400,400 202,400
+      PARCEL n signed 0,400 400,400 400,500 0,500
+      PARCEL s signed 0,-100 400,-100 400,0 0,0
+      """)
+    reply = send("ann", "PLACE")
+    expect_gaps(reply, ["GAP a b at 200,0 200,400 202,0 202,400"])
+    expect last_line(reply).contains(" turbines=0 ")
+  })
+}
+
+test "a parcel that doesn't quite fill a hole is named" {
+  with_server(() => {
+    set_up_gaps("""
+      PARCEL a signed 0,0 1000,0 1000,1000 0,1000 / 400,400 600,400 600,600 400,600
+      PARCEL b unsigned 401,401 599,401 599,599 401,599
+      """)
+    reply = send("ann", "COMPARE")
+    expect_gaps(reply, [
+      "GAP a b at 400,400 400,600 401,401 401,599 599,401 599,599 600,400 600,600",
+    ])
+    expect line_for(reply, "WORTH") == "WORTH b gain=0.0 added=0"
+  })
+}
+
+test "gaps come in SHOW's order, and a thin parcel between two others doesn't hide theirs" {
+  with_server(() => {
+    set_up_gaps(
+      [
+        rectangle("p9", "signed", -100, -10, -10, 9),
+        rectangle("p10", "unsigned", -9, -10, -7, 9),
+        rectangle("Q", "signed", -7, -10, 100, 9),
+      ].join("\n")
+    )
+    expect_gaps(send("ann", "PLACE -p9"), [
+      "GAP Q p9 at -10,-10 -10,9 -7,-10 -7,9",
+      "GAP p10 p9 at -10,-10 -10,9 -9,-10 -9,9",
+    ])
+  })
+}
+
+test "a search that's refused, or stopped before it begins, names no gap" {
+  (commands, request, reason) = each(
+    ("GRID 1", "PLACE", "full"),
+    ("WIND 270 0", "COMPARE", "unready"),
+    ("SIGN a", "COMPARE a", "bad"),
+    ("SIGN a", "PLACE\nSTOP", "stopped"),
+  )
+  with_server(() => {
+    set_up_gaps("{strips}\n{commands}")
+    expect send("ann", request).starts_with("ERR {reason} ")
+  })
+}
+
+test "the gaps are those of the study that a search began with, while another client closes them" {
+  delay = each(0s, 1s)  // With a delay, the removal comes first.
+  with_server(() => {
+    set_up_gaps(strips)
+    expect send("bo", "OPEN gaps") == "OK revision=7"
+    (placed, _) = simulate(only: [], () => {
+      tasks.all(
+        () => {
+          _ = tasks.sleep(delay)
+          stream("ann", "PLACE")
+        },
+        () => send("bo", "REMOVE b"),
+      )
+    })
+
+    had_gap = last_line(placed).starts_with("OK revision=7 ")
+    expect_gaps(placed.trim_suffix(" stale"), if had_gap { [strips_gap] } else { [] })
+  })
+}
+
 // ## The rules, as a client sees them
 
 type Plot = unowned | signed | unsigned

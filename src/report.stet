@@ -1,5 +1,6 @@
-// The lines that report layouts and their energy.
+// The lines that report layouts, their energy and the gaps between parcels.
 import ./decimals { Tenths }
+import ./gaps { Gap }
 import ./layout { Layout }
 import ./study { Land, Study }
 import ./wakes { WattHours }
@@ -25,6 +26,11 @@ pub fn turbine_lines(shown: Layout, alone: WattHours) -> List<Text> {
 pub fn layout_line(given: Study, shown: Layout, figures: Str) -> Text {
   positions = shown.turbines.map(tower => " {tower}").join("")
   "LAYOUT {land_name(given, shown.land)} {figures} at{positions}\n"
+}
+
+pub fn gap_line(given: Study, gap: Gap) -> Text {
+  positions = gap.corners.map(corner => " {corner}").join("")
+  "GAP {given.parcels[gap.first].name} {given.parcels[gap.second].name} at{positions}\n"
 }
 
 // Names land by how it differs from what's signed, as in "+oak,-elm".

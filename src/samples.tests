@@ -41,12 +41,20 @@ pub fn points(pairs: [(Coordinate, Coordinate)]) -> List<Point> {
 // Draws one or two rings whose corners are whole steps from the origin, until they make an outline.
 // On so coarse a grid, shapes often share a corner or a stretch of border, and often slant or turn
 // inward.
-pub fn draw_outline(edit rng: random.Rng, across: Int, step: Int = 1_000, origin: Point = Point { x: 0, y: 0 }) -> Outline {
+pub fn draw_outline(
+  edit rng: random.Rng,
+  across: Int,
+  step: Int = 1_000,
+  origin: Point = Point { x: 0, y: 0 },
+) -> Outline {
   ring_count = if rng.chance(0.3) { 2 } else { 1 }
   loop {
     rings = List.filled_by(ring_count, _ => {
       List.filled_by(rng.between(3, 5), _ => {
-        Point { x: origin.x + step * rng.between(0, across), y: origin.y + step * rng.between(0, across) }
+        Point {
+          x: origin.x + step * rng.between(0, across),
+          y: origin.y + step * rng.between(0, across),
+        }
       })
     })
 

@@ -103,6 +103,7 @@ fn Session.place(self, edit connection: listener.Connection, choices: [Choice]) 
   land = given.land_with(choices)
   connection.flush()
   var run = Run(given)
+  run.send_gaps(edit connection)
   run.try_signed_land(edit connection)
   if land != run.signed { run.try_lands(edit connection, [land], :each_stage) }
   @last_line(run, run.totals(run.approve_best(land)))
@@ -113,6 +114,7 @@ fn Session.compare(self, edit connection: listener.Connection, names: [Name]) ->
   candidates = comparison.candidates_in(given, names)
   connection.flush()
   var run = Run(given)
+  run.send_gaps(edit connection)
   ranking = comparison.compare(edit run, edit connection, candidates)
   (signed, margin) = (megawatt_hours(run.energy(run.signed)), megawatt_hours(run.margin()))
   (ranking + [@last_line(run, "signed={signed} margin={margin}")]).join("\n")
@@ -122,7 +124,7 @@ fn Session.compare(self, edit connection: listener.Connection, names: [Name]) ->
 fn Session.last_line(self, run: Run, figures: Str) -> Text {
   revision = run.given.revision
   is_stale = database.state().revision_of(@study_name()) != revision
-  "OK revision={revision} {figures} {run.work_summary()}{if is_stale { " stale" } else { "" }}"
+  "OK revision={revision} {figures} {run.summary()}{if is_stale { " stale" } else { "" }}"
 }
 
 fn estimate(given: Study, choices: [Choice], turbines: [Point]) -> Text {

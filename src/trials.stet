@@ -3,6 +3,8 @@
 import cores
 import tasks
 import server/listener { Connection }
+import ./bands { Bands }
+import ./gaps
 import ./layout { Layout }
 import ./pool { Pool }
 import ./refusal { Refusal }
@@ -34,6 +36,7 @@ pub type Run {
   last_sent: Map<Land, WattHours> = Map(),
   stages_done: Int = 0,
   stages_shared: Int = 0,
+  gaps_sent: Int = 0,
 }
   claim @layouts.is_for(@surveyed.ground.value)
 
@@ -70,7 +73,29 @@ pub fn Run.should_restart(self) -> Bool { @drift() > @noise() }
 // A gain or an extra that's no more than this tells nothing.
 pub fn Run.margin(self) -> WattHours { @noise() + @drift() }
 
-pub fn Run.work_summary(self) -> Text { "stages={@stages_done} shared={@stages_shared}" }
+pub fn Run.summary(self) -> Text {
+  work = "stages={@stages_done} shared={@stages_shared}"
+  if @gaps_sent == 0 { work } else { "{work} gaps={@gaps_sent}" }
+}
+
+// Sends a line for each pair of parcels that leaves a gap, in all of the study.
+pub fn Run.send_gaps(edit self, edit client: Connection) {
+  parcels = @given.parcels
+  shapes = sharing.compute(() => Frozen.of(parcels.map(parcel => Bands(parcel.outline))))
+  var start: Size = 0
+  while start < parcels.size {
+    check_still_wanted(edit client)
+    (lines, next) = sharing.compute(() => {
+      batch = gaps.find(shapes.value, start)
+      (batch.gaps.map(gap => report.gap_line(@given, gap)), batch.next)
+    })
+
+    client.send(lines.join(""))
+    client.flush()
+    @gaps_sent += lines.size
+    start = next
+  }
+}
 
 // ## Trials against the signed land
 
