@@ -8,24 +8,15 @@ const reach = 5  // meters
 // Two parcels, by their indexes, and the corners of either that are at a gap with the other.
 pub data Gap { first: Size, second: Size, corners: List<Point> }
 
-// The gaps of some parcels with all that come after them. `next` is the first parcel that's left.
-pub data Batch { gaps: List<Gap>, next: Size }
-
-// A study can have ten million corners to name, which are too many to hold at once. So this begins
-// with the parcel at `start`, and takes no more parcels once it has `enough` corners.
-pub fn find(shapes: [Bands], start: Size, enough: Size = 50_000) -> Batch {
-  var gaps = List<Gap>(), named = 0
-  for first in start..shapes.size {
-    for second in first + 1..shapes.size {
-      corners = corners_between(shapes[first], shapes[second])
-      named += corners.size
-      if not corners.is_empty() { gaps.push(Gap { first, second, corners }) }
-    }
-
-    if named >= enough { return Batch { gaps, next: first + 1 } }
+// Returns the gaps between one parcel and those that come after it.
+pub fn after(shapes: [Bands], first: Size) -> List<Gap> {
+  var gaps = List<Gap>()
+  for second in first + 1..shapes.size {
+    corners = corners_between(shapes[first], shapes[second])
+    if not corners.is_empty() { gaps.push(Gap { first, second, corners }) }
   }
 
-  Batch { gaps, next: shapes.size }
+  gaps
 }
 
 fn corners_between(a: Bands, b: Bands) -> List<Point> {

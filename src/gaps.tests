@@ -89,16 +89,10 @@ fn draw_neighbors(edit rng: random.Rng) -> List<Outline> {
   outlines
 }
 
-test "drawn parcels have the gaps that a plain model finds, in batches of any size" (seed: Int) {
+test "drawn parcels have the gaps that a plain model finds" (seed: Int) {
   var rng = random.new(seed)
   outlines = draw_neighbors(edit rng)
   shapes = outlines.map(each => Bands(each))
-  var found = List<Gap>(), next = 0
-  while next < shapes.size {
-    batch = find(shapes, next, rng.below(30))
-    found += batch.gaps
-    next = batch.next
-  }
-
-  expect found == plain_gaps(outlines)
+  expect List.filled_by(shapes.size, first => after(shapes, first)).flatten()
+    == plain_gaps(outlines)
 }

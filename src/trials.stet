@@ -18,6 +18,10 @@ import ./wakes { WattHours }
 // depend on the number of cores.
 const batch_size = 16
 
+// The gaps of this many parcels are found together. A whole study's lines can take 150 MB, which is
+// too much to hold.
+const gap_batch_size = 4
+
 pub const max_restarts = 3
 
 // It starts from the best layout for `earlier`, or from nothing. A challenge goes back to land
@@ -82,18 +86,20 @@ pub fn Run.summary(self) -> Text {
 pub fn Run.send_gaps(edit self, edit client: Connection) {
   parcels = @given.parcels
   shapes = sharing.compute(() => Frozen.of(parcels.map(parcel => Bands(parcel.outline))))
-  var start: Size = 0
-  while start < parcels.size {
+  for batch in List.filled_by(parcels.size, i => i).chunks(gap_batch_size) {
     check_still_wanted(edit client)
-    (lines, next) = sharing.compute(() => {
-      batch = gaps.find(shapes.value, start)
-      (batch.gaps.map(gap => report.gap_line(@given, gap)), batch.next)
+    found = tasks.map(batch, first => {
+      sharing.compute(
+        () => gaps.after(shapes.value, first).map(gap => report.gap_line(@given, gap))
+      )
     })
 
-    client.send(lines.join(""))
+    for lines in found {
+      client.send(lines.join(""))
+      @gaps_sent += lines.size
+    }
+
     client.flush()
-    @gaps_sent += lines.size
-    start = next
   }
 }
 
