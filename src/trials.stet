@@ -18,7 +18,7 @@ import ./wakes { WattHours }
 // depend on the number of cores.
 const batch_size = 16
 
-// The gaps of this many parcels are found together. A whole study's lines can take 150 MB, which is
+// The gaps of this many parcels are found together. A whole study's lines can take 160 MB, which is
 // too much to hold.
 const gap_batch_size = 4
 

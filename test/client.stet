@@ -4,6 +4,7 @@ import exec
 import net
 import settings
 import streams
+import tasks
 
 pub fn start_server(variables: List<exec.EnvVar> = []) -> (exec.Child, net.Port) {
   program = Env.get("PROGRAM") else panic("PROGRAM isn't set")
@@ -53,4 +54,25 @@ pub fn confirm(what: Str, holds: Bool) {
 pub fn figure(line: Str, label: Str) -> F64 {
   line.words().filter_map(word => word.strip_prefix(label)?.to_float()).first()
     else panic("no {label} in {line}")
+}
+
+// Confirms that a second client is answered promptly, for as long as the work lasts.
+pub fn while_another_asks<E>(port: net.Port, work: fn() fails E) {
+  tasks.cancel_when(work, () => {
+    keep_asking(port) catch e { confirm("the other client got no {e}", tasks.is_canceled()) }
+  })
+}
+
+fn keep_asking(port: net.Port) {
+  var other = Client(port)
+  while tasks.sleep(100ms) is :woke {
+    began = Clock.monotonic()
+    _ = other.ask("STUDIES")
+    confirm_prompt("another client is answered", began, 2s)
+  }
+}
+
+pub fn confirm_prompt(what: Str, began: MonotonicTime, limit: Duration) {
+  waited = Clock.monotonic() - began
+  confirm("{what} within {limit}, as it took {waited}", waited < limit)
 }

@@ -1,9 +1,7 @@
 // Compares as many parcels as COMPARE takes. Each of these searches is tiny, so the time goes on
 // keeping track of their 5,050 lands. That mustn't keep a STOP or another client waiting.
-import net
 import random
-import tasks
-import ./client { Client, confirm, start_server }
+import ./client { Client, confirm, confirm_prompt, start_server, while_another_asks }
 
 const settings = """
   CLEARANCES 450 200 520
@@ -51,31 +49,12 @@ fn compare(edit manager: Client, split: Int) {
   confirm("each split square is named", pairs == split)
 }
 
-fn keep_asking(port: net.Port) {
-  var other = Client(port)
-  while tasks.sleep(100ms) is :woke {
-    began = Clock.monotonic()
-    _ = other.ask("STUDIES")
-    confirm_prompt("another client is answered", began, 2s)
-  }
-}
-
-fn confirm_prompt(what: Str, began: MonotonicTime, limit: Duration) {
-  waited = Clock.monotonic() - began
-  confirm("{what} within {limit}, as it took {waited}", waited < limit)
-}
-
 fn main() {
   (_server, port) = start_server()
   var manager = Client(port), rng = random.new(1)
   for split in [0, rng.between(1, 49), 50] {
     for line in "OPEN split-{split}\n{settings}".lines() { _ = manager.ask(line) }
     for line in draw(split, edit rng) { _ = manager.ask(line) }
-    tasks.cancel_when(
-      () => compare(edit manager, split),
-      () => {
-        keep_asking(port) catch e { confirm("the other client got no {e}", tasks.is_canceled()) }
-      },
-    )
+    while_another_asks(port, () => compare(edit manager, split))
   }
 }
