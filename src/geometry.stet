@@ -100,11 +100,15 @@ pub data Place { x: Scaled, y: Scaled, scale: Scale }
 
 // This is `side` for a place, so it's also multiplied by the place's scale.
 pub fn Segment.side_of(self, place: Place) -> i128 {
+  claim result == spot_side(self, spot_of(place))
+
   i128(@to.x - @from.x) * (place.y - i128(place.scale) * @from.y)
     - i128(@to.y - @from.y) * (place.x - i128(place.scale) * @from.x)
 }
 
 pub fn Segment.has_place(self, place: Place) -> Bool {
+  claim result == lies_on(spot_of(place), self)
+
   scale = i128(place.scale)
   scale * min(@from.x, @to.x) <= place.x <= scale * max(@from.x, @to.x)
     and scale * min(@from.y, @to.y) <= place.y <= scale * max(@from.y, @to.y)
@@ -114,6 +118,12 @@ pub fn Segment.has_place(self, place: Place) -> Bool {
 // Returns the place that's halfway from the point to the segment's nearest spot, or none if that
 // spot is farther away than `reach`.
 pub fn Segment.halfway_from(self, point: Point, reach: Distance) -> Place? {
+  claim (result is not none) == is_within(nearest_spot(self, point), point, reach) by {
+    if 0 < @progress(point) < @progress(@to) { foot_distance(self, point, reach) }
+  }
+
+  claim if result is some(place) { spot_of(place) == halfway(point, nearest_spot(self, point)) }
+
   (progress, length_squared) = (@progress(point), @progress(@to))
   if progress <= 0 { return point.halfway_to(@from, reach) }
   if progress >= length_squared { return point.halfway_to(@to, reach) }
@@ -178,6 +188,13 @@ pub spec data Spot { x: Int, y: Int, scale: Int }
 
 pub spec fn spot_at(point: Point) -> Spot { Spot { x: point.x, y: point.y, scale: 1 } }
 
+pub spec fn spot_of(place: Place) -> Spot { Spot { x: place.x, y: place.y, scale: place.scale } }
+
+pub spec fn spot_side(line: Segment, spot: Spot) -> Int {
+  (line.to.x - line.from.x) * (spot.y - spot.scale * line.from.y)
+    - (line.to.y - line.from.y) * (spot.x - spot.scale * line.from.x)
+}
+
 pub spec fn lies_on(spot: Spot, line: Segment) -> Bool {
   (x, y) = (spot.x - spot.scale * line.from.x, spot.y - spot.scale * line.from.y)
   (dx, dy) = (line.to.x - line.from.x, line.to.y - line.from.y)
@@ -196,6 +213,31 @@ pub spec fn is_all_far(line: Segment, point: Point, clearance: Int) -> Bool {
   every spot: Spot {
     if lies_on(spot, line) { is_far(spot, point, clearance) }
   }
+}
+
+// `nearest_spot_is_nearest` proves that this lives up to its name.
+pub spec fn nearest_spot(line: Segment, point: Point) -> Spot {
+  (progress, length_squared) = (line.progress(point), line.progress(line.to))
+  if progress <= 0 { return spot_at(line.from) }
+  if progress >= length_squared { return spot_at(line.to) }
+  Spot {
+    x: length_squared * line.from.x + progress * (line.to.x - line.from.x),
+    y: length_squared * line.from.y + progress * (line.to.y - line.from.y),
+    scale: length_squared,
+  }
+}
+
+// The distance between them is multiplied by the spot's scale before it's squared.
+pub spec fn scaled_distance_squared(spot: Spot, point: Point) -> Int {
+  square(spot.scale * point.x - spot.x) + square(spot.scale * point.y - spot.y)
+}
+
+pub spec fn is_within(spot: Spot, point: Point, reach: Int) -> Bool {
+  scaled_distance_squared(spot, point) <= square(spot.scale * reach)
+}
+
+pub spec fn halfway(point: Point, spot: Spot) -> Spot {
+  Spot { x: spot.scale * point.x + spot.x, y: spot.scale * point.y + spot.y, scale: 2 * spot.scale }
 }
 
 // Whether they're parallel, and go the same way.

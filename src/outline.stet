@@ -1,6 +1,6 @@
 // The shape of a parcel: one or more rings of corners. A ring inside another is a hole.
 import bytes { Bytes }
-import ./geometry { Bounds, Distance, Point, Segment, is_all_far, lies_on, spot_at }
+import ./geometry { Bounds, Distance, Point, Segment, Spot, is_all_far, lies_on, spot_at }
 import ./refusal { Refusal }
 
 part proofs/outline
@@ -166,6 +166,30 @@ spec fn passes_east_of(edge: Segment, point: Point) -> Bool {
   rise = north.y - south.y
   south.y <= point.y < north.y
     and south.x * rise + (point.y - south.y) * (north.x - south.x) > point.x * rise
+}
+
+// This is `encloses` for any spot, even between whole meters.
+pub spec fn encloses_spot(edges: [Segment], spot: Spot) -> Bool {
+  (any edge in edges { lies_on(spot, edge) })
+    or edges.count(edge => passes_east_of_spot(edge, spot)) % 2 == 1
+}
+
+pub spec fn passes_east_of_spot(edge: Segment, spot: Spot) -> Bool {
+  (south, north) = if edge.from.y < edge.to.y { (edge.from, edge.to) } else { (edge.to, edge.from) }
+  rise = north.y - south.y
+  spot.scale * south.y <= spot.y < spot.scale * north.y
+    and spot.scale * south.x * rise + (spot.y - spot.scale * south.y) * (north.x - south.x)
+      > spot.x * rise
+}
+
+pub proof fn whole_meters_agree(edges: [Segment], point: Point) {
+  claim encloses_spot(edges, spot_at(point)) == encloses(edges, point)
+
+  count_same(
+    edges,
+    edge => passes_east_of_spot(edge, spot_at(point)),
+    edge => passes_east_of(edge, point),
+  )
 }
 
 pub spec fn is_ground_far(edges: [Segment], point: Point, clearance: Int) -> Bool {

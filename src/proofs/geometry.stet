@@ -3,17 +3,6 @@ part of geometry
 
 // ## Clearances
 
-spec fn nearest_spot(line: Segment, point: Point) -> Spot {
-  (progress, length_squared) = (line.progress(point), line.progress(line.to))
-  if progress <= 0 { return spot_at(line.from) }
-  if progress >= length_squared { return spot_at(line.to) }
-  Spot {
-    x: length_squared * line.from.x + progress * (line.to.x - line.from.x),
-    y: length_squared * line.from.y + progress * (line.to.y - line.from.y),
-    scale: length_squared,
-  }
-}
-
 spec fn is_nearest_far(line: Segment, point: Point, clearance: Int) -> Bool {
   (progress, length_squared) = (line.progress(point), line.progress(line.to))
   if progress <= 0 { return are_apart(point, line.from, clearance) }
@@ -145,4 +134,92 @@ proof fn far_along_one_axis(from: Int, to: Int, spot: Int, scale: Int, point: In
 
   prove if point + gap < min(from, to) { spot - scale * point >= scale * gap }
   prove if point - gap > max(from, to) { scale * point - spot >= scale * gap }
+}
+
+// ## The nearest spot
+
+proof fn foot_distance(line: Segment, point: Point, reach: Int) {
+  require 0 < line.progress(point) < line.progress(line.to)
+
+  claim is_within(nearest_spot(line, point), point, reach)
+    == (square(line.side(point)) <= square(reach) * line.progress(line.to))
+
+  whole = line.progress(line.to)
+  prove scaled_distance_squared(nearest_spot(line, point), point)
+    == whole * square(line.side(point))
+  multiplying_keeps_order(square(reach) * whole, square(line.side(point)), whole)
+}
+
+// The formula for the nearest spot gives a spot on the segment, and no other is nearer.
+pub proof fn nearest_spot_is_nearest(line: Segment, point: Point, other: Spot) {
+  require lies_on(other, line)
+
+  claim lies_on(nearest_spot(line, point), line)
+  claim square(other.scale) * scaled_distance_squared(nearest_spot(line, point), point)
+    <= square(nearest_spot(line, point).scale) * scaled_distance_squared(other, point)
+
+  scale = other.scale
+  (x, y) = (point.x - line.from.x, point.y - line.from.y)
+  (sx, sy) = (other.x - scale * line.from.x, other.y - scale * line.from.y)
+  (dx, dy) = (line.to.x - line.from.x, line.to.y - line.from.y)
+  (part, whole) = (line.progress(point), line.progress(line.to))
+  if part <= 0 {
+    none_beats_the_end(x, y, dx, dy, sx, sy, scale)
+  } else if part >= whole {
+    none_beats_the_end(x - dx, y - dy, -dx, -dy, sx - scale * dx, sy - scale * dy, scale)
+  } else {
+    foot_is_on_line(line, part, whole)
+    none_beats_the_foot(x, y, dx, dy, sx, sy, scale, whole, line.side(point))
+    prove scaled_distance_squared(nearest_spot(line, point), point)
+      == whole * square(line.side(point))
+    prove scaled_distance_squared(other, point) == square(scale * x - sx) + square(scale * y - sy)
+  }
+}
+
+proof fn foot_is_on_line(line: Segment, part: Int, whole: Int) {
+  require 0 < part < whole
+
+  claim lies_on(
+    Spot {
+      x: whole * line.from.x + part * (line.to.x - line.from.x),
+      y: whole * line.from.y + part * (line.to.y - line.from.y),
+      scale: whole,
+    },
+    line,
+  )
+}
+
+// These name their numbers as `end_is_nearest` does.
+proof fn none_beats_the_end(x: Int, y: Int, dx: Int, dy: Int, sx: Int, sy: Int, scale: Int) {
+  require scale > 0, dx * sy == dy * sx, x * dx + y * dy <= 0
+  require min(0, scale * dx) <= sx <= max(0, scale * dx),
+    min(0, scale * dy) <= sy <= max(0, scale * dy)
+
+  claim square(scale * x - sx) + square(scale * y - sy) >= square(scale) * (square(x) + square(y))
+
+  prove sx * dx >= 0 and sy * dy >= 0
+  prove scale * (x * sx + y * sy) <= 0
+}
+
+proof fn none_beats_the_foot(
+  x: Int,
+  y: Int,
+  dx: Int,
+  dy: Int,
+  sx: Int,
+  sy: Int,
+  scale: Int,
+  whole: Int,
+  side: Int,
+) {
+  require whole == square(dx) + square(dy), side == dx * y - dy * x, dx * sy == dy * sx
+
+  claim square(scale) * (whole * square(side))
+    <= square(whole) * (square(scale * x - sx) + square(scale * y - sy))
+
+  (east, north) = (scale * x - sx, scale * y - sy)
+  prove (square(east) + square(north)) * whole
+    == square(scale) * square(side) + square(dx * east + dy * north)
+  prove square(dx * east + dy * north) >= 0
+  scaling_keeps_order(square(scale) * square(side), (square(east) + square(north)) * whole, whole)
 }
