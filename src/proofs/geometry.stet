@@ -223,3 +223,34 @@ proof fn none_beats_the_foot(
   prove square(dx * east + dy * north) >= 0
   scaling_keeps_order(square(scale) * square(side), (square(east) + square(north)) * whole, whole)
 }
+
+pub proof fn beyond_rectangle(bounds: Bounds, line: Segment, point: Point, reach: Distance) {
+  require bounds.has(line.from), bounds.has(line.to), not bounds.is_near(point, reach)
+
+  claim not is_within(nearest_spot(line, point), point, reach)
+
+  nearest_spot_is_nearest(line, point, spot_at(line.from))
+  spot = nearest_spot(line, point)
+  beyond_along_one_axis(line.from.x, line.to.x, spot.x, spot.scale, point.x, reach)
+  beyond_along_one_axis(line.from.y, line.to.y, spot.y, spot.scale, point.y, reach)
+}
+
+proof fn beyond_along_one_axis(
+  from: Int,
+  to: Int,
+  spot: Int,
+  scale: Int,
+  point: Int,
+  reach: Distance,
+) {
+  require scale > 0
+  require min(0, scale * (to - from)) <= spot - scale * from <= max(0, scale * (to - from))
+
+  claim square(scale * point - spot) >= 0
+  claim if point + reach < min(from, to) or point - reach > max(from, to) {
+    square(scale * point - spot) > square(scale * reach)
+  }
+
+  prove if point + reach < min(from, to) { spot - scale * point > scale * reach }
+  prove if point - reach > max(from, to) { scale * point - spot > scale * reach }
+}
