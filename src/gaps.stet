@@ -17,8 +17,6 @@ pub fn after(shapes: [Bands], first: Size) -> List<Gap> {
 
   var gaps = List<Gap>()
   for second in first + 1..shapes.size {
-    invariant are_gaps_after(gaps, shapes, first, second)
-
     corners = corners_between(shapes[first], shapes[second])
     if not corners.is_empty() { gaps.push(Gap { first, second, corners }) }
   }

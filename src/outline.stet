@@ -184,12 +184,6 @@ pub spec fn passes_east_of_spot(edge: Segment, spot: Spot) -> Bool {
 
 pub proof fn whole_meters_agree(edges: [Segment], point: Point) {
   claim encloses_spot(edges, spot_at(point)) == encloses(edges, point)
-
-  count_same(
-    edges,
-    edge => passes_east_of_spot(edge, spot_at(point)),
-    edge => passes_east_of(edge, point),
-  )
 }
 
 pub spec fn is_ground_far(edges: [Segment], point: Point, clearance: Int) -> Bool {

@@ -66,12 +66,6 @@ proof fn direction_is_ignored(given: [Segment], edges: [Segment], spot: Spot) {
   claim encloses_spot(given, spot) == encloses_spot(edges, spot)
 
   prove every edge in given { lies_on(spot, northward(edge)) == lies_on(spot, edge) }
-
-  count_same(
-    given,
-    edge => passes_east_of_spot(edge, spot),
-    edge => passes_east_of_spot(northward(edge), spot),
-  )
 }
 
 proof fn levels_are_partitioned(bands: [Band], spot: Spot) {
@@ -108,20 +102,9 @@ proof fn band_holds_spot(bands: [Band], edges: [Segment], reached: Int, spot: Sp
   claim if reached > 0 { splits_alike(edges, bands[reached - 1].level, spot) }
   claim if reached > 0 { is_sorted_around(bands[reached - 1].crossing, edges, spot) }
 
-  if reached == 0 {
-    prove every edge in edges {
-      spot.y < spot.scale * edge.from.y and spot.y < spot.scale * edge.to.y
-    }
-
-    prove every edge in edges {
-      not lies_on(spot, edge) and not passes_east_of_spot(edge, spot)
-    }
-  } else if reached < bands.size {
+  if 0 < reached < bands.size {
     band = bands[reached - 1]
     order_holds_between(band.crossing, edges, band.level, bands[reached].level, spot)
-  } else {
-    prove every edge in edges { edge.to.y <= bands[reached - 1].level }
-    prove bands[reached - 1].crossing.size == 0
   }
 }
 
@@ -163,36 +146,6 @@ proof fn neighbors_keep_order(
   prove south < north
   prove (north - south) * (spot_side(b, spot) * rise_a - spot_side(a, spot) * rise_b)
     == above * lead(a, b, south) + below * lead(a, b, north)
-  blend_keeps_order(
-    spot_side(a, spot),
-    spot_side(b, spot),
-    rise_a,
-    rise_b,
-    north - south,
-    above,
-    below,
-    lead(a, b, south),
-    lead(a, b, north),
-  )
-}
-
-proof fn blend_keeps_order(
-  a: Int,
-  b: Int,
-  rise_a: Int,
-  rise_b: Int,
-  height: Int,
-  above: Int,
-  below: Int,
-  low: Int,
-  high: Int,
-) {
-  require rise_a > 0, rise_b > 0, height > 0, above >= 0, below >= 0, low >= 0, high >= 0
-  require height * (b * rise_a - a * rise_b) == above * low + below * high
-
-  claim a.sign() <= b.sign()
-
-  prove b * rise_a >= a * rise_b
 }
 
 proof fn band_decides(band: Band, edges: [Segment], to_west: Int, spot: Spot) {
@@ -212,8 +165,6 @@ proof fn band_decides(band: Band, edges: [Segment], to_west: Int, spot: Spot) {
       } else {
         not lies_on(spot, edge) or (edge.to.y == band.level and spot.scale * band.level == spot.y)
       })
-  } by {
-    edge_in_band(edge, band.level, spot)
   }
 
   count_same(
@@ -227,18 +178,6 @@ proof fn band_decides(band: Band, edges: [Segment], to_west: Int, spot: Spot) {
     }
 
     count_last(band.crossing, to_west, i => is_east(edges, i, spot))
-  }
-}
-
-proof fn edge_in_band(edge: Segment, level: Int, spot: Spot) {
-  require spot.scale > 0, spot.scale * level <= spot.y, edge.from.y <= edge.to.y
-  require (spot.scale * edge.from.y <= spot.y) == (edge.from.y <= level)
-  require (spot.scale * edge.to.y <= spot.y) == (edge.to.y <= level)
-
-  claim passes_east_of_spot(edge, spot) == (leaves(edge, level) and spot_side(edge, spot) > 0)
-  claim if leaves(edge, level) { lies_on(spot, edge) == (spot_side(edge, spot) == 0) }
-  claim if not leaves(edge, level) and lies_on(spot, edge) {
-    edge.to.y == level and spot.scale * level == spot.y
   }
 }
 

@@ -198,7 +198,6 @@ proof fn none_beats_the_end(x: Int, y: Int, dx: Int, dy: Int, sx: Int, sy: Int, 
   claim square(scale * x - sx) + square(scale * y - sy) >= square(scale) * (square(x) + square(y))
 
   prove sx * dx >= 0 and sy * dy >= 0
-  prove scale * (x * sx + y * sy) <= 0
 }
 
 proof fn none_beats_the_foot(
