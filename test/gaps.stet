@@ -55,6 +55,29 @@ fn place(edit manager: Client, pairs: Int, corners: Int) {
   confirm_prompt("the reply ends", began, 30s)
 }
 
+// These two use the last study. Its reply is so long that the server has to wait for it to be read.
+fn stop_partway(edit manager: Client) {
+  manager.send("PLACE")
+  _ = manager.next_line()
+  manager.send("STOP")
+  confirm("a STOP ends the list early", manager.reply("ERR stopped").size < 10_000)
+  _ = manager.reply("OK")
+}
+
+fn change_partway(edit manager: Client, take other: Client) {
+  manager.send("PLACE")
+  lines = [manager.next_line()]
+  _ = other.ask("OPEN hard-1")
+  _ = other.ask("REMOVE block9")
+
+  reply = lines + manager.reply()
+  confirm("its gaps are still named", reply.count(line => line.starts_with("GAP block9 ")) == 464)
+  confirm(
+    "the count comes before stale",
+    reply[reply.size - 1].ends_with(" gaps={reply.size - 2} stale"),
+  )
+}
+
 data Case { blocks: Int, near_side: Int, combs: Int, teeth: Int, corners: Int }
 
 fn main() {
@@ -73,9 +96,6 @@ fn main() {
     while_another_asks(port, () => place(edit manager, case.blocks * case.combs, case.corners))
   }
 
-  manager.send("PLACE")
-  _ = manager.next_line()
-  manager.send("STOP")
-  rest = manager.reply("ERR stopped")
-  confirm("a STOP ends the list early", rest.size < 36 * 464)
+  stop_partway(edit manager)
+  change_partway(edit manager, Client(port))
 }
