@@ -21,7 +21,7 @@ None.
 - A search finishes on the study as it was when the search began.
 - Parcels may share borders but not ground, and an overlap is refused. A gap between neighbors, however thin, is unleased land.
 - A corner is at a gap with another parcel if any of that parcel's edges is within 5 m, and the spot halfway to that edge's nearest point is on neither parcel. It needn't be the nearest edge, so a corner that touches a parcel can also be at a gap with it.
-- Looking for gaps takes at most a few seconds at the size limits, and keeps no other client waiting. A search that's refused before it begins gets no `GAP` lines, and one that's stopped may not get them all.
+- Looking for gaps takes at most a few seconds at the size limits, and keeps no other client waiting. A search that's refused before it begins gets no `GAP` lines, and one that's stopped may get only some, or none.
 - A turbine that's exactly at a clearance is far enough. A clearance is 1 to 10,000 m, and is measured from the tower.
 - Nothing is estimated until a study has its clearances, turbine, wind and cap, or while the turbine clearance is less than the rotor's diameter.
 - A turbine is stopped below its curve's first speed and above its last. It makes no wake if the free wind is outside those speeds, but one that's stopped only by other turbines' wakes still makes its own.

@@ -138,7 +138,8 @@ better figures leave it no extra. The studies were drawn as above, and measured 
 
 On four cores, comparing 17 parcels takes about 4 seconds around a farm of 30 turbines, and 15 to 35
 around one of 85. At the size limits in NOTES.md, a `PLACE` takes a minute or two and under 150 MB,
-and a `COMPARE` of 100 parcels would take hours.
+and a `COMPARE` of 100 parcels would take hours. Looking for gaps there adds about 20 ms, or up to 2
+seconds on studies that were shaped to make it hard.
 
 ## What's proved
 
@@ -159,6 +160,9 @@ and a `COMPARE` of 100 parcels would take hours.
   So adding parcels never has a negative gain, leaving them out never has a positive one, and land has
   a gain only if its layout needs a parcel that isn't signed. That a gain is as large as it should be
   is only tested, as is writing the figures into a reply. None of this holds between replies.
+- **Gaps.** Between a parcel and each later one, every corner that's at a gap is found, and no other,
+  each once and in order. Nothing is rounded, and being on a parcel means what it does above. Asking
+  this for every parcel of the study, and writing the answers into a reply, are only tested.
 - **Saving.** A change gets its `OK` only after the store has said that it's on disk. The store's own
   code is taken on trust, here and for overlaps, and that it saved the right change is only tested.
 
@@ -171,7 +175,8 @@ a command hands the approval the right study and land.
 
 The search itself isn't proved. Every layout is put through the approval before it's sent, and its
 energy is worked out again, so the siting rules are checked on every call. An outline that's read from
-the disk is checked to be closed and within its bounds, which the proofs rely on.
+the disk is checked to be closed and within its bounds, which the proofs rely on. The proof about gaps
+also relies on an outline's edges not crossing, which is checked each time that gaps are looked for.
 
 ## What's only tested
 
@@ -184,6 +189,8 @@ the disk is checked to be closed and within its bounds, which the proofs rely on
   farms (test/room.stet), and the rate above.
 - The ranking and the pairs. On drawn studies of 9 to 36 parcels, test/worth.stet checks `WORTH`,
   `TOGETHER` and `PLACE`, with parcels added or left out, against the layouts that were sent.
+- The `GAP` lines and their count, on examples. At the size limits, test/gaps.stet checks that they
+  come promptly, fit in 384 MB, can be stopped and keep no other client waiting.
 - That clients who work at once do each stage once, and get the answer that they would alone.
 - That a confirmed change survives a crash, a power failure or a bad disk. A fault is tried at each
   step of `PARCEL`, `REMOVE`, `UNSIGN` and `DELETE`, and of removing the homes or a sector.
