@@ -12,8 +12,11 @@ None.
 6. My answer is the same whatever others are running, and whatever work was shared.
 7. A change that the server has confirmed is never lost.
 8. On a small farm like those that README.md describes, with a 100 m grid, a parcel with room for another useful turbine gets credit for it, and a pair doesn't get that credit instead. This doesn't cover finer grids.
-9. A reply to `PLACE` or `COMPARE` names every corner that's at a gap, and no other corner.
+9. A reply to `PLACE`, `COMPARE` or `CHOOSE` names every corner that's at a gap, and no other corner.
 10. A warning of a gap changes no layout and no figure. A gap is still unleased land, and every turbine keeps its clearance from it.
+11. The set that `CHOOSE` chooses never costs more than my budget, has all that I insist on, and has nothing unpriced or ruled out.
+12. Unless I insist, I'm never told to lease a parcel that the chosen layout doesn't need, even a free one.
+13. Prices change no layout or figure of `ESTIMATE`, `PLACE` or `COMPARE`.
 
 ## Other rules
 - Candidate sites are the points of a square grid, so a legal spot between them is missed.
@@ -29,7 +32,10 @@ None.
 - A speed and hours have up to two decimal places, a direction, a width and kilowatts one, and thrust and decay three. More are refused, and not rounded.
 - Below the cap, a search uses the room that the sites offer. On studies of 9 to 36 parcels like those that README.md describes, at most one land in a hundred may end a turbine short of what a separate search fits with more energy.
 - Energy decides. A turbine is left out if it would take more than it makes, and a fuller layout is passed over if it makes less.
-- A trial's `LAYOUT` gives its gain over the signed land's best layout at that moment, which can improve later. `PLACE` and `COMPARE` run different trials, so their figures for the same land can differ a little.
+- `CHOOSE` goes by energies and the margin as its reply prints them, to a tenth of a MWh, so I can check the choice and each `adds` exactly. A lone parcel's `adds` can therefore differ by 0.1 from the `gain`, which is rounded by itself.
+- A parcel that I rule out isn't one of `CHOOSE`'s 100 candidates, but one that I insist on or can't afford is. Any parcel can have a price, even a signed one, and clearing a price that isn't there is still a change.
+- On drawn studies of 16 quarter sections, with a 100 m grid, up to 12 candidates and a budget for about two fifths of them, at most one `CHOOSE` in twenty may end over half a turbine's energy below what `PLACE` finds on the best qualifying set. Forty candidates around a farm of 30 turbines take a minute at most.
+- A trial's `LAYOUT` gives its gain over the signed land's best layout at that moment, which can improve later. `PLACE`, `COMPARE` and `CHOOSE` run different trials, so their figures for the same land can differ a little.
 - `STOP`, or a shutdown, takes effect between a search's stages, which last up to about ten seconds on the largest farms. A shutdown waits four seconds, and then resets the connection.
 - Shared work is kept in at most an eighth of the server's memory, and at most 256 MB. What doesn't fit is worked out again.
 - A search whose client has gone runs on until a layout can't be sent.
