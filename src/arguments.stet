@@ -3,7 +3,7 @@ import ./decimals { Hundredths, Tenths, Thousandths }
 import ./geometry { Coordinate, Distance, Point, max_coordinate, max_distance }
 import ./outline { Outline }
 import ./refusal { Refusal }
-import ./study { Cap, Choice, Name, max_turbines }
+import ./study { Amount, Cap, Choice, Name, max_amount, max_turbines }
 import ./turbine { CurvePoint, Diameter, Kilowatts, Speed, Thrust, Turbine }
 import ./wakes { Decay }
 import ./wind { Direction, Frequency, Hours, Sector, Width }
@@ -27,6 +27,10 @@ pub fn parse_choice(word: Str) -> Choice {
 
   name = word.strip_prefix("-") else fail bad("write +parcel or -parcel")
   Choice { name: parse_name(name), is_included: false }
+}
+
+pub fn parse_amount(word: Str) -> Amount {
+  Amount.of(whole(word)) else fail bad("a price or a budget is 0 to {max_amount}")
 }
 
 pub fn parse_cap(word: Str) -> Cap {

@@ -734,6 +734,69 @@ test "the gaps are those of the study that a search began with, while another cl
   })
 }
 
+// ## Prices
+
+const bargains = """
+  PARCEL home signed 0,0 400,0 400,400 0,400
+  PARCEL big unsigned 0,1000 400,1000 400,2600 0,2600
+  PARCEL small unsigned 0,3000 400,3000 400,3400 0,3400
+  PRICE home 999
+  PRICE big 45
+  PRICE small 10
+  """
+
+fn set_up_leases(commands: Str) { change("OPEN leases\n{gap_settings}\n{commands}") }
+
+fn prices_shown(connection: Str) -> List<Text> {
+  send(connection, "OPEN leases\nSHOW")
+    .lines()
+    .filter(line => line.starts_with("PRICE"))
+    .map(line => Text(line))
+}
+
+test "a price outlasts a restart and a signing, but not its parcel" {
+  with_server(() => {
+    set_up_leases(bargains)
+    power_loss()
+    start([])
+    expect send("later", "OPEN leases\nSHOW")
+      .contains("400,3400 0,3400\nPRICE big 45\nPRICE home 999\nPRICE small 10\nCLEARANCES ")
+
+    expect send("later", "SIGN big\nUNSIGN home\nPRICE small 1000000000").ends_with("revision=14")
+    expect prices_shown("later") == ["PRICE big 45", "PRICE home 999", "PRICE small 1000000000"]
+    expect send("later", "PRICE z 5") == "ERR missing there is no parcel named z"
+    expect send("later", "PRICE z") == "ERR missing there is no parcel named z"
+
+    expect send("later", "PRICE small\nPRICE home 0\nREMOVE big\n{bargains.lines()[1]}")
+      .ends_with("OK revision=18")
+    expect prices_shown("later") == ["PRICE home 0"]
+  })
+}
+
+// This runs each command with a crash, a power loss or a disk fault at each of its steps.
+test "whatever fails, a price that's confirmed to be set or cleared stays so" {
+  (command, after) = each(("PRICE oak 6", "PRICE oak 6"), ("PRICE oak", ""))
+  with_server(() => {
+    expect send("writer", "OPEN leases\nPARCEL oak signed 0,0 90,0 0,90\nPRICE oak 5")
+      .ends_with("OK revision=3")
+    reply = simulate(() => send("writer", command))
+
+    shown = prices_shown("reader").join("\n")
+    expect shown == after or (shown == "PRICE oak 5" and not reply.starts_with("OK"))
+  })
+}
+
+test "a price changes no layout and no figure, and no work is done again for it" {
+  request = each("ESTIMATE +big 200,200 200,1200", "PLACE +small", "COMPARE")
+  with_server(() => {
+    set_up_leases(bargains)
+    _ = send("ann", request)
+    before = send("ann", request)
+    change("PRICE big\nPRICE small 7")
+    expect send("ann", request) == before.replace("OK revision=11 ", "OK revision=13 ")
+  })
+}
+
 // ## The rules, as a client sees them
 
 type Plot = unowned | signed | unsigned

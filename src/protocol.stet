@@ -1,8 +1,8 @@
 // Parses a line into a request, and writes a study back as commands.
 // README.md describes the commands.
 import ./arguments {
-  parse_cap, parse_choice, parse_decay, parse_distance, parse_name, parse_outline, parse_point,
-  parse_sector, parse_turbine,
+  parse_amount, parse_cap, parse_choice, parse_decay, parse_distance, parse_name, parse_outline,
+  parse_point, parse_sector, parse_turbine,
 }
 import ./geometry { Point }
 import ./refusal { Refusal }
@@ -28,6 +28,7 @@ table usage(command: Str) -> Str? {
   "REMOVE"     => "REMOVE parcel"
   "SIGN"       => "SIGN parcel"
   "UNSIGN"     => "UNSIGN parcel"
+  "PRICE"      => "PRICE parcel [amount]"
   "HOMES"      => "HOMES x,y ..."
   "CLEARANCES" => "CLEARANCES home unleased turbine"
   "TURBINE"    => "TURBINE diameter speed:kilowatts:thrust ..."
@@ -54,6 +55,8 @@ pub fn parse(line: [u8]) -> Request {
     ["REMOVE", name] => :change(:remove_parcel(parse_name(name)))
     ["SIGN", name] => :change(:set_signed(parse_name(name), true))
     ["UNSIGN", name] => :change(:set_signed(parse_name(name), false))
+    ["PRICE", name] => :change(:set_price(parse_name(name), none))
+    ["PRICE", name, amount] => :change(:set_price(parse_name(name), parse_amount(amount)))
     ["HOMES", ..] => :change(:set_homes(words[1..].map(word => parse_point(word))))
     ["CLEARANCES", home, unleased, spacing] => :change(:set_clearances(Clearances {
       home: parse_distance(home),
@@ -91,6 +94,10 @@ pub fn commands_for(shown: Study) -> List<Text> {
   for parcel in shown.parcels {
     status = if parcel.is_signed { "signed" } else { "unsigned" }
     lines.push("PARCEL {parcel.name} {status} {parcel.outline}")
+  }
+
+  for parcel in shown.parcels {
+    if parcel.price is some(price) { lines.push("PRICE {parcel.name} {price}") }
   }
 
   if not shown.homes.is_empty() {

@@ -4,6 +4,11 @@ test "a value that's malformed or out of range is refused" {
     "PARCEL oak leased 0,0 9,0 0,9",
     "PARCEL oak signed 0,0 9,0 0,9 /",
     "PARCEL oak signed 0,0 9,0 0,10000001",
+    "PRICE",
+    "PRICE oak -1",
+    "PRICE oak 4.5",
+    "PRICE oak 1000000001",
+    "PRICE oak 4 5",
     "HOMES 1.5,2",
     "HOMES 1,2,3",
     "CLEARANCES 400 0 300",

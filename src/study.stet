@@ -10,6 +10,7 @@ const max_parcels = 500
 const max_corners_in_all = 20_000
 const max_homes = 10_000
 pub const max_turbines = 500
+pub const max_amount = 1_000_000_000
 
 pub type Name = Text where is_name(it)
 
@@ -20,7 +21,10 @@ fn is_name(text: Str) -> Bool {
     and text.bytes.all(c => c is 'a'..='z' | 'A'..='Z' | '0'..='9' | '-' | '_')
 }
 
-pub data Parcel { name: Name, outline: Outline, is_signed: Bool }
+// A price or a budget.
+pub type Amount = Int where 0 <= it <= max_amount
+
+pub data Parcel { name: Name, outline: Outline, is_signed: Bool, price: Amount? = none }
 
 // How far a turbine's tower has to be from each of these.
 pub data Clearances { home: Distance, unleased: Distance, turbine: Distance }
@@ -43,6 +47,7 @@ pub type Change =
   | add_parcel(Parcel)
   | remove_parcel(Name)
   | set_signed(Name, Bool)
+  | set_price(Name, Amount?)
   | set_homes(List<Point>)
   | set_clearances(Clearances)
   | set_turbine(Turbine)
@@ -60,6 +65,10 @@ pub fn Study.apply(edit self, change: Change) {
     :set_signed(name, is_signed) => {
       index = @find_parcel(name)
       @parcels[index].is_signed = is_signed
+    }
+    :set_price(name, price) => {
+      index = @find_parcel(name)
+      @parcels[index].price = price
     }
     :set_homes(homes) => {
       if homes.size > max_homes { fail Refusal(:full, "a study can have {max_homes} homes") }
