@@ -3,7 +3,7 @@ import server/listener { Connection }
 import ./refusal { Refusal }
 import ./report { megawatt_hours }
 import ./sharing
-import ./study { Land, Name, Study }
+import ./study { Land, Name, Study, with_parcel }
 import ./trials { Run, Trial, max_restarts }
 import ./wakes { WattHours }
 
@@ -34,11 +34,6 @@ pub fn candidates_in(given: Study, names: [Name]) -> List<Candidate> {
 
   if found.size > max_candidates { fail Refusal(:full, "name up to {max_candidates} parcels") }
   found
-}
-
-fn with_parcel(take land: Land, index: Size) -> Land {
-  land[index] = true
-  land
 }
 
 // Streams the trials' layouts, and returns the lines of the ranking.

@@ -797,6 +797,196 @@ test "a price changes no layout and no figure, and no work is done again for it"
   })
 }
 
+// ## Choosing parcels
+
+// Expects just these lines between the layouts and the OK, and these figures in it. Returns the
+// reply.
+fn expect_choice(request: Str, lines: [Text], figures: Str) -> Text {
+  reply = send("ann", request)
+  all = reply.lines()
+  last_layout = all.find_last_where(line => line.starts_with("LAYOUT ")) else panic("no layout")
+  expect all[last_layout + 1..all.size - 1].join("\n") == lines.join("\n")
+  expect last_line(reply).starts_with("OK revision=")
+  expect last_line(reply).contains(" {figures} margin=200.0 stages=")
+  reply
+}
+
+fn expect_big_alone() {
+  _ = expect_choice(
+    "CHOOSE 50",
+    ["LEASE big price=45 adds=30000.0"],
+    "cost=45 turbines=4 mwh=40000.0 gain=30000.0",
+  )
+}
+
+test "the best bargain isn't the best buy, and choosing signs nothing" {
+  with_server(() => {
+    set_up_leases(bargains)
+    before = send("ann", "SHOW")
+    expect_big_alone()
+    for request in ["CHOOSE 44", "CHOOSE 50 +small", "CHOOSE 55 -big"] {
+      _ = expect_choice(
+        request,
+        ["LEASE small price=10 adds=10000.0"],
+        "cost=10 turbines=2 mwh=20000.0 gain=10000.0",
+      )
+    }
+
+    _ = expect_choice("CHOOSE 9", [], "cost=0 turbines=1 mwh=10000.0 gain=0.0")
+    expect send("ann", "SHOW") == before
+  })
+}
+
+const three_strips = """
+  PARCEL a unsigned 0,0 120,0 120,1600 0,1600
+  PARCEL b unsigned 120,0 240,0 240,1600 120,1600
+  PARCEL c unsigned 240,0 360,0 360,1600 240,1600
+  PARCEL d unsigned 0,3000 400,3000 400,3400 0,3400
+  PRICE a 10
+  PRICE b 10
+  PRICE c 10
+  PRICE d 25
+  """
+
+fn lands_shown(reply: Str) -> Set<Text> {
+  Set.of(
+    reply.lines().filter_map(line => Text(try (try line.strip_prefix("LAYOUT ")).words().first()))
+  )
+}
+
+test "a strip that's no use without the others is leased only if I insist" {
+  with_server(() => {
+    set_up_leases(three_strips)
+    for request in ["CHOOSE 29", "CHOOSE 55 -b"] {
+      _ = expect_choice(
+        request,
+        ["LEASE d price=25 adds=10000.0"],
+        "cost=25 turbines=1 mwh=10000.0 gain=10000.0",
+      )
+    }
+
+    reply = expect_choice(
+      "CHOOSE 55 +a -b",
+      ["LEASE a price=10 adds=0.0", "LEASE d price=25 adds=10000.0"],
+      "cost=35 turbines=1 mwh=10000.0 gain=10000.0",
+    )
+    expect lands_shown(reply).has_all(Set.of(["signed", "+a", "+a,+c", "+a,+d", "+d"]))
+  })
+}
+
+test "at the cap, a gain within the margin isn't worth paying for" {
+  with_server(() => {
+    set_up_leases("""
+      CAP 2
+      PARCEL home signed 0,0 400,0 400,400 0,400
+      PARCEL near unsigned 2000,0 2400,0 2400,400 2000,400
+      PARCEL far unsigned 8000,0 8400,0 8400,400 8000,400
+      PARCEL side unsigned 0,2000 400,2000 400,2400 0,2400
+      PRICE near 5
+      PRICE far 10
+      PRICE side 20
+      """)
+    _ = expect_choice(
+      "CHOOSE 100",
+      ["LEASE far price=10 adds=9881.3"],
+      "cost=10 turbines=2 mwh=19881.3 gain=9881.3",
+    )
+    _ = expect_choice(
+      "CHOOSE 100 -far",
+      ["LEASE side price=20 adds=10000.0"],
+      "cost=20 turbines=2 mwh=20000.0 gain=10000.0",
+    )
+    _ = expect_choice(
+      "CHOOSE 9",
+      ["LEASE near price=5 adds=8864.4"],
+      "cost=5 turbines=2 mwh=18864.4 gain=8864.4",
+    )
+  })
+}
+
+test "a tie goes to the earlier name, a useless free parcel is left, and unpriced ones are named" {
+  (request, lines, figures) = each(
+    (
+      "CHOOSE 100",
+      "UNPRICED x y\nLEASE a price=7 adds=10000.0",
+      "cost=7 turbines=1 mwh=10000.0 gain=10000.0",
+    ),
+    (
+      "CHOOSE 100 -x -a",
+      "UNPRICED y\nLEASE b price=7 adds=10000.0",
+      "cost=7 turbines=1 mwh=10000.0 gain=10000.0",
+    ),
+    ("CHOOSE 0", "UNPRICED x y", "cost=0 turbines=0 mwh=0.0 gain=0.0"),
+  )
+  with_server(() => {
+    set_up_leases("""
+      CAP 1
+      PARCEL b unsigned 0,1000 400,1000 400,1400 0,1400
+      PARCEL a unsigned 0,0 400,0 400,400 0,400
+      PARCEL free unsigned 0,2000 100,2000 100,2100 0,2100
+      PARCEL x unsigned 102,2000 200,2000 200,2100 102,2100
+      PARCEL y unsigned 0,3000 400,3000 400,3400 0,3400
+      PRICE b 7
+      PRICE a 7
+      PRICE free 0
+      """)
+    expect_gaps(expect_choice(request, [lines], figures), [
+      "GAP free x at 100,2000 100,2100 102,2000 102,2100",
+    ])
+  })
+}
+
+test "a choice uses the prices that were kept, and a signed parcel costs nothing" {
+  with_server(() => {
+    expect not send("earlier", "OPEN leases\n{gap_settings}\n{bargains}").contains("ERR")
+    kill()
+    start([])
+    change("OPEN leases\nSIGN big")
+    _ = expect_choice(
+      "CHOOSE 10",
+      ["LEASE small price=10 adds=10000.0"],
+      "cost=10 turbines=5 mwh=50000.0 gain=10000.0",
+    )
+    change("UNSIGN big")
+    expect_big_alone()
+
+    change("PRICE small\nREMOVE big\n{bargains.lines()[1]}")
+    expect prices_shown("ann") == ["PRICE home 999"]
+    _ = expect_choice(
+      "CHOOSE 100",
+      ["UNPRICED big small"],
+      "cost=0 turbines=1 mwh=10000.0 gain=0.0",
+    )
+  })
+}
+
+fn expect_refused(reason: Str, requests: [Str]) {
+  before = send("ann", "SHOW")
+  for request in requests {
+    reply = send("ann", request)
+    expect reply.starts_with("ERR {reason} ") and reply.lines().size == 1
+  }
+
+  expect send("ann", "SHOW") == before
+}
+
+test "a price or a choice that's refused gets its ERR alone, and changes nothing" {
+  with_server(() => {
+    set_up_leases(bargains)
+    expect_refused("missing", ["PRICE z 5", "CHOOSE 50 +z", "CHOOSE 50 -z"])
+    expect_refused("bad", ["PRICE big -1", "PRICE big 4.5", "PRICE big 1000000001"])
+    expect_refused("bad", ["CHOOSE", "CHOOSE -1", "CHOOSE 1000000001", "CHOOSE 50 big"])
+    expect_refused("bad", ["CHOOSE 50 +home", "CHOOSE 50 -home", "CHOOSE 50 +big -big"])
+    expect_refused("bad", ["CHOOSE 54 +big +small"])
+    change("PRICE small")
+    expect_refused("bad", ["CHOOSE 50 +small"])
+    change("GRID 1")
+    expect_refused("full", ["CHOOSE 50"])
+    change("OPEN empty")
+    expect_refused("unready", ["CHOOSE 50"])
+  })
+}
+
 // ## The rules, as a client sees them
 
 type Plot = unowned | signed | unsigned

@@ -6,7 +6,7 @@ import ./arguments {
 }
 import ./geometry { Point }
 import ./refusal { Refusal }
-import ./study { Change, Choice, Clearances, Name, Parcel, Study }
+import ./study { Amount, Change, Choice, Clearances, Name, Parcel, Study }
 
 pub type Request =
   | studies
@@ -17,6 +17,7 @@ pub type Request =
   | estimate(choices: List<Choice>, turbines: List<Point>)
   | place(List<Choice>)
   | compare(List<Name>)
+  | choose(budget: Amount, choices: List<Choice>)
   | stop
 
 table usage(command: Str) -> Str? {
@@ -36,6 +37,7 @@ table usage(command: Str) -> Str? {
   "CAP"        => "CAP turbines"
   "GRID"       => "GRID meters"
   "DECAY"      => "DECAY constant"
+  "CHOOSE"     => "CHOOSE budget [+parcel] [-parcel] ..."
   "STOP"       => "STOP"
   else         => none
 }
@@ -75,6 +77,8 @@ pub fn parse(line: [u8]) -> Request {
     )
     ["PLACE", ..] => :place(words[1..].map(word => parse_choice(word)))
     ["COMPARE", ..] => :compare(words[1..].map(word => parse_name(word)))
+    ["CHOOSE", budget, ..] =>
+      :choose(parse_amount(budget), words[2..].map(word => parse_choice(word)))
     ["STOP"] => :stop
     [command, ..] if usage(command) is some(form) => fail Refusal(:bad, "write {form}")
     else => fail not_a_command()

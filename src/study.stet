@@ -121,6 +121,16 @@ pub spec fn are_separate(parcels: [Parcel]) -> Bool {
 // For each of a study's parcels, whether a trial includes it.
 pub type Land = List<Bool>
 
+pub fn with_parcel(take land: Land, index: Size) -> Land {
+  land[index] = true
+  land
+}
+
+pub fn without_parcel(take land: Land, index: Size) -> Land {
+  land[index] = false
+  land
+}
+
 // A parcel that a trial includes or leaves out, whether or not it's signed.
 pub data Choice { name: Name, is_included: Bool }
 

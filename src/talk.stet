@@ -5,15 +5,17 @@ import net
 import tasks
 import server/listener
 import server/saved_state
+import ./choosing
 import ./comparison
 import ./geometry { Point }
 import ./layout { Layout }
+import ./lease { Shortlist }
 import ./protocol { Request }
 import ./refusal { Refusal }
 import ./report { megawatt_hours }
 import ./sharing
 import ./state { database }
-import ./study { Choice, Name, Study }
+import ./study { Amount, Choice, Name, Study }
 import ./trials { Run }
 
 const max_line_size = 256 << 10
@@ -90,6 +92,7 @@ fn Session.respond(edit self, edit connection: listener.Connection, request: Req
     :estimate(choices, turbines) => estimate(@study(), choices, turbines)
     :place(choices) => @place(edit connection, choices)
     :compare(names) => @compare(edit connection, names)
+    :choose(budget, choices) => @choose(edit connection, budget, choices)
     :stop => "OK"  // The request before it has ended by now, one way or another.
   }
 }
@@ -118,6 +121,23 @@ fn Session.compare(self, edit connection: listener.Connection, names: [Name]) ->
   ranking = comparison.compare(edit run, edit connection, candidates)
   (signed, margin) = (megawatt_hours(run.energy(run.signed)), megawatt_hours(run.margin()))
   (ranking + [@last_line(run, "signed={signed} margin={margin}")]).join("\n")
+}
+
+fn Session.choose(
+  self,
+  edit connection: listener.Connection,
+  budget: Amount,
+  choices: [Choice],
+) -> Text {
+  given = @study()
+  wanted = Shortlist.of(given, budget, choices)
+  connection.flush()
+  var run = Run(given), lines = List<Text>()
+  run.send_gaps(edit connection)
+  chosen = choosing.choose(edit run, edit connection, wanted)
+  if choosing.unpriced_line(run.given, choices) is some(line) { lines.push(line) }
+  lines += choosing.lease_lines(run, wanted, chosen)
+  (lines + [@last_line(run, choosing.figures(run, wanted, chosen))]).join("\n")
 }
 
 // It says whether someone changed or deleted the study while the run was under way.

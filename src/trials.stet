@@ -37,7 +37,7 @@ pub type Run {
   surveyed: SharedSurvey,
   pub readonly layouts: Pool,
   baseline: WattHours = 0,  // what the signed land made when the latest trials started from it
-  last_sent: Map<Land, WattHours> = Map(),
+  pub readonly last_sent: Map<Land, WattHours> = Map(),
   stages_done: Int = 0,
   stages_shared: Int = 0,
   gaps_sent: Int = 0,
