@@ -4,10 +4,23 @@ import server/listener { Connection }
 import ./decimals { Tenths }
 import ./lease { Option, Shortlist, added }
 import ./report { megawatt_hours }
+import ./scout { Lead, Outing }
 import ./sharing
 import ./study { Choice, Land, Study, with_parcel, without_parcel }
 import ./trials { Run, Trial, max_restarts }
 import ./wakes { WattHours }
+
+// The scouts go out twice, so that they can build on what the trials make of their first leads. In
+// each round of an expedition, a scout accepts a step that loses about this share of one turbine's
+// energy.
+const expeditions = [[0.4, 0.3, 0.2], [0.2, 0.1, 0.05]]
+
+// Each scout values money at this share of the energy that it buys on the land where they start.
+// There's a fixed number of them, so that the answer doesn't depend on the number of cores.
+const thrifts = [0.0, 0.1, 0.3, 0.6]
+
+// The chosen land is tried without this many of its parcels before the choice is made again.
+const tests_at_once = 8
 
 // Streams the trials' layouts, and returns the chosen land.
 pub fn choose(edit run: Run, edit client: Connection, wanted: Shortlist) -> Land {
@@ -16,6 +29,13 @@ pub fn choose(edit run: Run, edit client: Connection, wanted: Shortlist) -> Land
     .filter(land => wanted.qualifies(land))
   run.try_signed_land(edit client)
   try_additions(edit run, edit client, wanted.least, singles)
+
+  bargains = by_bargains(run, wanted)
+  run.run(edit client, [Trial { land: bargains, earlier: wanted.least }], :at_end)
+  for tolerances in expeditions {
+    leads = find_leads(edit run, edit client, wanted, tolerances)
+    try_leads(edit run, edit client, wanted, leads)
+  }
 
   var chosen = settle(edit run, edit client, wanted)
   for _ in 0..max_restarts {
@@ -33,21 +53,109 @@ fn try_additions(edit run: Run, edit client: Connection, least: Land, lands: [La
   run.run(edit client, lands.map(land => Trial { land, earlier: least }), :at_end)
 }
 
-// Tries the chosen land without each of its parcels. That can change the choice, so it goes on
-// until the chosen layout is one that has been through it.
-fn settle(edit run: Run, edit client: Connection, wanted: Shortlist) -> Land {
-  var tested = Set<(Land, WattHours)>()
-  loop {
-    run.send_improved(edit client)
-    chosen = sharing.compute(() => choice_so_far(run, wanted))
-    if not tested.add((chosen, run.energy(chosen))) { return chosen }
+// ## Finding sets to try
 
-    trials = added(chosen, run.signed)
-      .map(parcel => Trial { land: without_parcel(chosen, parcel), earlier: chosen })
+// Adds the parcels that gain the most for their price, each as if it were alone.
+fn by_bargains(run: Run, wanted: Shortlist) -> Land {
+  gains = added(wanted.most, wanted.least).map(parcel => {
+    (parcel, run.energy(with_parcel(copy wanted.least, parcel)) - run.energy(wanted.least))
+  })
 
-    run.run(edit client, trials, :at_end)
-    run.challenge(edit client, [chosen])
+  useful = gains.filter(((_, gain)) => gain > 0)
+  var land = copy wanted.least
+  for (parcel, _) in useful.sorted_by(((i, gain)) => F64(wanted.prices[i]) / F64(gain)) {
+    if wanted.cost(land) + wanted.prices[parcel] <= wanted.budget { land[parcel] = true }
   }
+
+  land
+}
+
+// Sends the scouts out from the choice so far, and returns the best that they find.
+fn find_leads(
+  edit run: Run,
+  edit client: Connection,
+  wanted: Shortlist,
+  tolerances: [F64],
+) -> List<Lead> {
+  (from, _) = latest_choice(edit run, edit client, wanted)
+  ground = run.surveyed.ground
+  one_turbine = F64(ground.area.wakes.energy_alone())
+  value = F64(run.energy(from) - run.energy(wanted.least))
+    / F64(wanted.cost(from) - wanted.cost(wanted.least) + 1)
+  var starts = List.filled(thrifts.size, run.layouts.best(from).sites), leads = List<Lead>()
+  for round, tolerance in tolerances {
+    outings = List.filled_by(thrifts.size, i => Outing {
+      wanted,
+      start: starts[i],
+      seed: round * thrifts.size + i,
+      tolerance: tolerance * one_turbine,
+      thrift: thrifts[i] * value,
+    })
+
+    found = run.scout(edit client, outings)
+    starts = found.map(each => each.current)
+    for each in found { leads.extend(each.leads) }
+  }
+
+  scout.best_leads(ground.value, wanted, leads)
+}
+
+// Tries each lead, and then shows just the part of it that its layout needs.
+fn try_leads(edit run: Run, edit client: Connection, wanted: Shortlist, leads: [Lead]) {
+  for lead in leads { run.add_layout(lead.found) }
+  whole = leads.map(lead => Trial { land: lead.land, earlier: wanted.least, is_scouted: true })
+  run.run(edit client, whole, :at_end)
+
+  trimmed = leads.map(lead => Trial {
+    land: scout.land_needed(run.surveyed.ground.value, wanted, run.layouts.best(lead.land).sites),
+    earlier: lead.land,
+  })
+
+  run.run(edit client, trimmed, :at_end)
+}
+
+// ## Settling the choice
+
+// Finding what a chosen parcel adds can show a cheaper set or a better layout, which then has to be
+// tested in its turn.
+fn settle(edit run: Run, edit client: Connection, wanted: Shortlist) -> Land {
+  loop {
+    (chosen, energy) = latest_choice(edit run, edit client, wanted)
+    if stands(edit run, edit client, wanted, chosen, energy) { return chosen }
+
+    // It may have lost only to luck elsewhere on the farm, which it can have too.
+    (winner, _) = latest_choice(edit run, edit client, wanted)
+    run.run(edit client, [Trial { land: chosen, earlier: winner }], :at_end)
+  }
+}
+
+// Tries the land without each of its parcels, dearest first, and then without them all. Returns
+// false as soon as that changes the choice or its energy.
+fn stands(
+  edit run: Run,
+  edit client: Connection,
+  wanted: Shortlist,
+  chosen: Land,
+  energy: WattHours,
+) -> Bool {
+  trials = added(chosen, run.signed)
+    .sorted_by(parcel => -wanted.prices[parcel])
+    .map(parcel => Trial { land: without_parcel(copy chosen, parcel), earlier: chosen })
+
+  for batch in trials.chunks(tests_at_once) {
+    run.run(edit client, batch, :at_end)
+    if latest_choice(edit run, edit client, wanted) != (copy chosen, energy) { return false }
+  }
+
+  run.challenge(edit client, [chosen])
+  latest_choice(edit run, edit client, wanted) == (chosen, energy)
+}
+
+// Brings every land's LAYOUT up to date, and returns the choice among them and its energy.
+fn latest_choice(edit run: Run, edit client: Connection, wanted: Shortlist) -> (Land, WattHours) {
+  run.send_improved(edit client)
+  chosen = sharing.compute(() => choice_so_far(run, wanted))
+  (chosen, run.energy(chosen))
 }
 
 // It goes by the figures as they're printed, so that a client can check it.

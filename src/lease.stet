@@ -1,5 +1,6 @@
 // The rules of a CHOOSE: which sets of parcels qualify, and which of them is chosen. A set is given
 // as land, so it includes the signed parcels.
+import bytes { Bytes }
 import ./decimals { Tenths }
 import ./refusal { Refusal }
 import ./study { Amount, Choice, Land, Study }
@@ -13,6 +14,8 @@ pub data Shortlist {
   most: Land,            // the signed land, with every candidate
   prices: List<Amount>,  // for each parcel, and 0 for one that's signed
 }
+
+pub Shortlist is Bytes
 
 pub fn Shortlist.of(given: Study, budget: Amount, choices: [Choice]) -> Shortlist {
   least = given.land_with(choices)

@@ -832,6 +832,11 @@ test "the best bargain isn't the best buy, and choosing signs nothing" {
       )
     }
 
+    _ = expect_choice(
+      "CHOOSE 55",
+      ["LEASE big price=45 adds=30000.0", "LEASE small price=10 adds=10000.0"],
+      "cost=55 turbines=5 mwh=50000.0 gain=40000.0",
+    )
     _ = expect_choice("CHOOSE 9", [], "cost=0 turbines=1 mwh=10000.0 gain=0.0")
     expect send("ann", "SHOW") == before
   })
@@ -852,6 +857,21 @@ fn lands_shown(reply: Str) -> Set<Text> {
   Set.of(
     reply.lines().filter_map(line => Text(try (try line.strip_prefix("LAYOUT ")).words().first()))
   )
+}
+
+test "three strips that need one another are leased together, and each adds all of their energy" {
+  with_server(() => {
+    set_up_leases(three_strips)
+    reply = expect_choice(
+      "CHOOSE 30",
+      ["a", "b", "c"].map(name => "LEASE {name} price=10 adds=30000.0"),
+      "cost=30 turbines=3 mwh=30000.0 gain=30000.0",
+    )
+    expect figure(line_for(reply, "LAYOUT +a,+b,+c"), "turbines=") == 3.0
+    for land in ["+a,+b", "+a,+c", "+b,+c"] {
+      expect figure(line_for(reply, "LAYOUT {land}"), "turbines=") == 0.0
+    }
+  })
 }
 
 test "a strip that's no use without the others is leased only if I insist" {
@@ -900,6 +920,48 @@ test "at the cap, a gain within the margin isn't worth paying for" {
       "CHOOSE 9",
       ["LEASE near price=5 adds=8864.4"],
       "cost=5 turbines=2 mwh=18864.4 gain=8864.4",
+    )
+  })
+}
+
+test "at the cap, three cheap parcels are chosen over a dear one that does no better" {
+  with_server(() => {
+    set_up_leases("""
+      CAP 4
+      {bargains}
+      PARCEL tiny unsigned 0,4000 400,4000 400,4400 0,4400
+      PARCEL wee unsigned 0,5000 400,5000 400,5400 0,5400
+      PRICE tiny 10
+      PRICE wee 10
+      PRICE big 31
+      """)
+    _ = expect_choice(
+      "CHOOSE 1000000000",
+      ["small", "tiny", "wee"].map(name => "LEASE {name} price=10 adds=10000.0"),
+      "cost=30 turbines=4 mwh=40000.0 gain=30000.0",
+    )
+  })
+}
+
+// Each plot has one site, which crowds the next one's. The two signed turbines make way for three
+// only if all the other plots are leased. Any of the decoys gains a turbine by itself.
+test "three parcels that don't touch are found among many, if they're useful only together" {
+  plots = List.filled_by(5, i => {
+    status = if i % 2 == 0 { "unsigned" } else { "signed" }
+    "{rectangle("p{i}", status, -20, 400 * i - 20, 20, 400 * i + 20)}\nPRICE p{i} 10"
+  })
+
+  decoys = List.filled_by(12, i => {
+    "{rectangle("q{i}", "unsigned", -20, 3000 + 600 * i - 20, 20, 3000 + 600 * i + 20)}\nPRICE q{i} {45 + i}"
+  })
+
+  with_server(() => {
+    set_up_leases("CLEARANCES 450 10 520\n{(plots + decoys).join("\n")}")
+    _ = expect_choice(
+      "CHOOSE 75",
+      ["p0", "p2", "p4"].map(name => "LEASE {name} price=10 adds=10000.0")
+        + ["LEASE q0 price=45 adds=10000.0"],
+      "cost=75 turbines=4 mwh=40000.0 gain=20000.0",
     )
   })
 }

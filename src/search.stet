@@ -48,6 +48,7 @@ const stages: List<Stage> = searching + settling
 // nothing better by more than 0.02%.
 const scratch_effort = 128
 const trial_effort = 32
+const sketch_effort = 3
 const min_moves = 200
 const max_sweeps = 8
 
@@ -87,9 +88,15 @@ pub fn Plan.from_scratch(ground: Survey, land: Land) -> Plan {
 
 // Starts from a layout that was found for other land, and works only where the two differ. That's
 // quicker than starting over, and a difference in energy then comes from the land and not from luck
-// elsewhere on the farm.
-pub fn Plan.from_earlier(ground: Survey, land: Land, earlier_land: Land, earlier: [Size]) -> Plan {
-  var open = List<Size>(), opened = List<Size>()
+// elsewhere on the farm. It also works around any `rough` sites, as if they were newly open.
+pub fn Plan.from_earlier(
+  ground: Survey,
+  land: Land,
+  earlier_land: Land,
+  earlier: [Size],
+  rough: [Size] = [],
+) -> Plan {
+  var open = List<Size>(), opened = copy rough
   for i, site in ground.sites {
     if not site.is_open(land) { continue }
     open.push(i)
@@ -113,6 +120,19 @@ pub fn Plan.from_earlier(ground: Survey, land: Land, earlier_land: Land, earlier
   }
 
   Plan { start, zone, swept: zone, usable, focus: opened }
+}
+
+// Starts from a sketch, and works wherever that has strayed from the layout for a part of the land.
+pub fn Plan.from_sketch(
+  ground: Survey,
+  land: Land,
+  sketched: [Size],
+  earlier_land: Land,
+  earlier: [Size],
+) -> Plan {
+  strayed =
+    sketched.filter(site => not earlier.has(site)) + earlier.filter(site => not sketched.has(site))
+  Plan.from_earlier(ground, land, earlier_land, sketched, rough: strayed)
 }
 
 // How many stages there are, going by the latest one's progress.
@@ -152,6 +172,35 @@ pub fn Plan.run_stage(self, ground: Survey, stage: Size, before: Progress?) -> P
 
   Progress { current: walk.built.sites(), best: walk.best, packed }
 }
+
+// A quick and rough search of the zone, for telling good land from bad.
+pub fn sketch(ground: Survey, start: [Size], zone: [Size], seed: Int) -> Proposal {
+  built = Farm(ground, start)
+  best = Proposal { sites: copy start, energy: built.energy }
+  if zone.is_empty() { return best }
+
+  var walk = Walk {
+    built,
+    best,
+    rng: random.new(seed),
+    max_visits: sketch_effort * visits_per_effort,
+  }
+
+  for share in [0.06, 0.02, 0.005] {
+    walk.anneal(
+      ground,
+      zone,
+      sketch_effort * zone.size,
+      share * F64(ground.area.wakes.energy_alone()),
+    )
+  }
+
+  walk.sweep(ground, zone)
+  walk.best
+}
+
+// A difference under a fiftieth of one turbine's energy can be the search's luck.
+pub fn noise(ground: Survey) -> WattHours { ground.area.wakes.energy_alone() / 50 }
 
 type Walk { built: Farm, best: Proposal, rng: random.Rng, max_visits: Int }
 

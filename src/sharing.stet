@@ -7,6 +7,7 @@ import sha256
 import tasks
 import ./refusal { Refusal }
 import ./region { Region, Terms }
+import ./scout { Findings, Outing }
 import ./search { Plan, Progress }
 import ./study { Study }
 import ./survey { Survey }
@@ -74,9 +75,17 @@ pub fn Search.advance(edit self, surveyed: SharedSurvey) {
   if was_shared { @stages_shared += 1 }
 }
 
+// Returns what a scout finds, and whether some other request worked that out.
+pub fn findings_for(surveyed: SharedSurvey, outing: Outing) -> (Findings, Bool) {
+  key = fingerprint(("outing", surveyed.key, outing))
+  (:outing(findings), was_shared) =
+    once(key, () => :outing(outing.run(surveyed.ground.value))) else panic("not an outing")
+  (findings, was_shared)
+}
+
 // ## Doing each piece once
 
-pub type Work = region(Frozen<Region>) | survey(Frozen<Survey>) | stage(Progress)
+pub type Work = region(Frozen<Region>) | survey(Frozen<Survey>) | stage(Progress) | outing(Findings)
 
 fn Work.approximate_bytes(self) -> Int {
   match self {
@@ -84,6 +93,9 @@ fn Work.approximate_bytes(self) -> Int {
     :survey(ground) => ground.approximate_bytes()
     :stage(progress) =>
       256 + 8 * (progress.current.size + progress.best.sites.size + progress.packed.size)
+    :outing(findings) => 256
+      + 8 * findings.current.size
+      + findings.leads.sum(lead => 128 + lead.land.size + 8 * lead.found.sites.size)
   }
 }
 

@@ -9,7 +9,8 @@ import ./layout { Layout }
 import ./pool { Pool }
 import ./refusal { Refusal }
 import ./report
-import ./search { Plan }
+import ./scout { Findings, Outing }
+import ./search { Plan, Proposal }
 import ./sharing { Search, SharedSurvey }
 import ./study { Land, Study }
 import ./wakes { WattHours }
@@ -25,8 +26,9 @@ const gap_batch_size = 4
 pub const max_restarts = 3
 
 // It starts from the best layout for `earlier`, or from nothing. A challenge goes back to land
-// that another trial has packed already, so it leaves that out.
-pub data Trial { land: Land, earlier: Land?, is_challenge: Bool = false }
+// that another trial has packed already, so it leaves that out. A scouted trial adds to `earlier`,
+// but starts from the best layout for its own land, which is only a sketch.
+pub data Trial { land: Land, earlier: Land?, is_challenge: Bool = false, is_scouted: Bool = false }
 
 // When a trial's layouts are sent.
 pub type Streaming = each_stage | at_end | silent
@@ -34,7 +36,7 @@ pub type Streaming = each_stage | at_end | silent
 pub type Run {
   pub readonly given: Study,
   pub readonly signed: Land,
-  surveyed: SharedSurvey,
+  pub readonly surveyed: SharedSurvey,
   pub readonly layouts: Pool,
   baseline: WattHours = 0,  // what the signed land made when the latest trials started from it
   pub readonly last_sent: Map<Land, WattHours> = Map(),
@@ -65,8 +67,7 @@ spec fn includes(more: [Bool], less: [Bool]) -> Bool {
   more.size == less.size and every i in 0..less.size { more[i] or not less[i] }
 }
 
-// A difference under a fiftieth of one turbine's energy can be the search's luck.
-fn Run.noise(self) -> WattHours { @surveyed.ground.area.wakes.energy_alone() / 50 }
+fn Run.noise(self) -> WattHours { search.noise(@surveyed.ground.value) }
 
 // How much better the signed land has got since the trials started from it. Their gains are too low
 // by up to that much, and so a pair's extra is too high.
@@ -134,6 +135,20 @@ pub fn Run.challenge(edit self, edit client: Connection, lands: [Land]) {
   @send_best(edit client, [@signed])
 }
 
+// ## Scouting
+
+// Each outing counts as a stage.
+pub fn Run.scout(edit self, edit client: Connection, outings: [Outing]) -> List<Findings> {
+  check_still_wanted(edit client)
+  results =
+    tasks.map(outings, max_tasks: cores.count(), outing => sharing.findings_for(@surveyed, outing))
+  @stages_done += results.size
+  @stages_shared += results.count(((_, was_shared)) => was_shared)
+  results.map(((findings, _)) => findings)
+}
+
+pub fn Run.add_layout(edit self, found: Proposal) { @layouts.add(@surveyed.ground.value, found) }
+
 // ## Running and streaming
 
 pub fn Run.run(edit self, edit client: Connection, trials: [Trial], streaming: Streaming) {
@@ -164,7 +179,12 @@ pub fn Run.run(edit self, edit client: Connection, trials: [Trial], streaming: S
 fn Run.plan(self, trial: Trial) -> Plan {
   ground = @surveyed.ground.value
   earlier = trial.earlier else return Plan.from_scratch(ground, trial.land)
-  plan = Plan.from_earlier(ground, trial.land, earlier, @layouts.best(earlier).sites)
+  start = @layouts.best(earlier).sites
+  if trial.is_scouted {
+    return Plan.from_sketch(ground, trial.land, @layouts.best(trial.land).sites, earlier, start)
+  }
+
+  plan = Plan.from_earlier(ground, trial.land, earlier, start)
   if trial.is_challenge { Plan { ..plan, usable: [], focus: [] } } else { plan }
 }
 

@@ -1,0 +1,40 @@
+import ./layout { Layout }
+import ./region { Region, Terms }
+import ./samples { rectangle, study_of }
+
+type Plot = signed | unpriced | free | cheap | dear
+type Plots = [Plot; 6]  // Two rows of three, each 300 m wide and 150 m deep.
+type Budget = Int where 0 <= it <= 12
+type SmallCap = Int where 0 <= it <= 4
+
+table price_line(plot: Plot) -> Str {
+  :signed or :unpriced => ""
+  :free                => "0"
+  :cheap               => "2"
+  :dear                => "5"
+}
+
+test "every lead qualifies, and its sketch keeps the rules" (
+  plots: Plots,
+  budget: Budget,
+  cap: SmallCap,
+  seed: u8,
+) {
+  given = study_of(
+    ["CAP {cap}"] + List.filled_by(6, i => {
+      (west, south) = (300 * (i % 3), 150 * (i / 3))
+      status = if plots[i] is :signed { "signed" } else { "unsigned" }
+      "{rectangle("p{i}", status, west, south, west + 300, south + 150)}\nPRICE p{i} {price_line(plots[i])}"
+    })
+  )
+
+  ground = Survey(Region(Terms.of(given)), given.pitch)
+  wanted = Shortlist.of(given, budget, [])
+  findings = Outing { wanted, start: [], seed, tolerance: 500_000_000.0, thrift: 1.0 }.run(ground)
+  expect wanted.qualifies(land_needed(ground, wanted, findings.current))
+  for lead in findings.leads {
+    expect wanted.qualifies(lead.land)
+    turbines = lead.found.sites.map(site => ground.sites[site].point)
+    expect Layout.approve(ground.area, lead.land, turbines).energy() == lead.found.energy
+  }
+}
