@@ -1022,6 +1022,70 @@ test "a choice uses the prices that were kept, and a signed parcel costs nothing
   })
 }
 
+test "a choice can be stopped, and asking again does no work twice" {
+  with_server(() => {
+    set_up_leases(three_strips)
+    expect send("ann", "CHOOSE 30\nSTOP") == "ERR stopped you sent STOP\nOK"
+
+    first = send("ann", "CHOOSE 30")
+    again = send("ann", "CHOOSE 30")
+    expect again.cut_text(" shared=").0 == first.cut_text(" shared=").0
+    expect figure(last_line(again), "shared=") == figure(last_line(again), "stages=")
+
+    // The scouts' work at the old prices mustn't be used.
+    change("PRICE c 11")
+    _ = expect_choice(
+      "CHOOSE 30",
+      ["LEASE d price=25 adds=10000.0"],
+      "cost=25 turbines=1 mwh=10000.0 gain=10000.0",
+    )
+  })
+}
+
+test "clients that choose at once get the answers that they would alone" {
+  requests = ["CHOOSE 55", "CHOOSE 55", "CHOOSE 50 +small"]
+  with_server(() => {
+    set_up_leases(bargains)
+    for i in 0..3 { expect send("client-{i}", "OPEN leases").starts_with("OK") }
+    replies = simulate(only: [], () => tasks.map_index(3, i => stream("client-{i}", requests[i])))
+
+    for i in 1..3 {
+      kill()
+      start([])
+      expect send("alone-{i}", "OPEN leases").starts_with("OK")
+      alone = send("alone-{i}", requests[i]).cut_text(" shared=").0
+      expect alone.contains("LEASE small")
+      for j, reply in replies {
+        if requests[j] == requests[i] { expect reply.cut_text(" shared=").0 == alone }
+      }
+    }
+  })
+}
+
+test "a choice keeps to the prices that it began with, while another client raises one" {
+  delay = each(0s, 1s)  // With a delay, the new price comes first.
+  with_server(() => {
+    set_up_leases(bargains)
+    expect send("bo", "OPEN leases") == "OK revision=11"
+    (reply, _) = simulate(only: [], () => {
+      tasks.all(
+        () => {
+          _ = tasks.sleep(delay)
+          stream("ann", "CHOOSE 50")
+        },
+        () => send("bo", "PRICE big 51"),
+      )
+    })
+
+    if last_line(reply).starts_with("OK revision=11 cost=45 ") {
+      expect ranking(reply) == ["LEASE big price=45 adds=30000.0"]
+    } else {
+      expect last_line(reply).starts_with("OK revision=12 cost=10 ") and not reply.contains("stale")
+      expect ranking(reply) == ["LEASE small price=10 adds=10000.0"]
+    }
+  })
+}
+
 fn expect_refused(reason: Str, requests: [Str]) {
   before = send("ann", "SHOW")
   for request in requests {

@@ -1,7 +1,8 @@
 // Compares as many parcels as COMPARE takes. Each of these searches is tiny, so the time goes on
-// keeping track of their 5,050 lands. That mustn't keep a STOP or another client waiting.
+// keeping track of their 5,050 lands. That mustn't keep a STOP or another client waiting. Then
+// it chooses among them, as they're also the most candidates that CHOOSE takes.
 import random
-import ./client { Client, confirm, confirm_prompt, start_server, while_another_asks }
+import ./client { Client, confirm, confirm_prompt, figure, start_server, while_another_asks }
 
 const settings = """
   CLEARANCES 450 200 520
@@ -30,7 +31,7 @@ fn draw(split: Int, edit rng: random.Rng) -> List<Text> {
     Plot { status, west, south, width } = plots[i]
     (east, north) = (west + width, south + 400)
     "PARCEL p{i} {status} {west},{south} {east},{south} {east},{north} {west},{north}"
-  })
+  }) + List.filled_by(plots.size, i => "PRICE p{i} {plots[i].width / 200}")
 }
 
 // The server looks for a STOP before each layout, so it waits no longer than the gap between lines.
@@ -49,6 +50,25 @@ fn compare(edit manager: Client, split: Int) {
   confirm("each split square is named", pairs == split)
 }
 
+// Every square costs 2, whole or split, so the budget buys 40 more turbines. Wakes decide which.
+fn choose(edit manager: Client) {
+  manager.send("CHOOSE 80")
+  var line = ""
+  while not line.starts_with("OK") {
+    began = Clock.monotonic()
+    line = manager.next_line()
+    confirm_prompt("the next line comes", began, 30s)
+    confirm("{line} is no refusal", not line.starts_with("ERR"))
+  }
+
+  confirm("{line} spends the budget", figure(line, "cost=") == 80.0)
+  signed = manager.ask("PLACE").last() else panic("a reply has an OK")
+  confirm(
+    "{line} adds 40 turbines",
+    figure(line, "turbines=") == figure(signed, "turbines=") + 40.0,
+  )
+}
+
 fn main() {
   (_server, port) = start_server()
   var manager = Client(port), rng = random.new(1)
@@ -56,5 +76,6 @@ fn main() {
     for line in "OPEN split-{split}\n{settings}".lines() { _ = manager.ask(line) }
     for line in draw(split, edit rng) { _ = manager.ask(line) }
     while_another_asks(port, () => compare(edit manager, split))
+    while_another_asks(port, () => choose(edit manager))
   }
 }
