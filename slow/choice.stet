@@ -1,0 +1,50 @@
+// Measures the figures that README.md gives for CHOOSE, and expects the limits in NOTES.md. It
+// takes about a quarter of an hour on four cores.
+//
+//     stet build && stet build slow/choice.stet -o tmp/choice
+//     cd "$(mktemp -d)" && PROGRAM="$OLDPWD/tmp/main" PORT=9001 "$OLDPWD/tmp/choice"
+import net
+import ../test/client { Client, confirm, confirm_prompt, figure, start_server }
+import ../test/priced { Priced, last_line }
+
+// Each study has 8 to 12 candidates among its 16 parcels.
+fn measure_shortfalls(port: net.Port, cap: Int, studies: Int) {
+  shortfalls = List.filled_by(studies, seed => {
+    study = priced.draw(4, 8 + seed % 5, seed)
+    priced.shortfall(port, Priced { ..study, commands: study.commands + ["CAP {cap}"] })
+  })
+
+  missed = shortfalls.count(short => short > 0.5)
+  worst = shortfalls.max() else panic("there are studies")
+  Console.print(
+    "cap {cap}: {missed} of {studies} are over half a turbine short, {worst.to_fixed(2)} at worst"
+  )
+  confirm("at most one study in twenty is", 20 * missed <= studies)
+}
+
+// The 24 signed parcels hold 30 turbines or a few more.
+fn time_forty_candidates(port: net.Port, cap: Int) {
+  var server = Client(port)
+  for seed in 0..5 {
+    study = priced.draw(8, 40, seed)
+    for command in ["OPEN forty"] + study.commands + ["CAP {cap}"] { _ = server.ask(command) }
+    began = Clock.monotonic()
+    chosen = last_line(edit server, "CHOOSE {study.budget}")
+    took = Clock.monotonic() - began
+    confirm_prompt("forty candidates are done", began, 1m)
+
+    (before, after) =
+      (figure(last_line(edit server, "PLACE"), "turbines="), figure(chosen, "turbines="))
+    Console.print(
+      "cap {cap}: from {before} turbines to {after} in {took.float_seconds().to_fixed(1)} s"
+    )
+    _ = server.ask("DELETE forty")
+  }
+}
+
+fn main() {
+  (_server, port) = start_server()
+  for cap in [100, 45, 30] { time_forty_candidates(port, cap) }
+  measure_shortfalls(port, 100, 100)
+  measure_shortfalls(port, 12, 20)
+}

@@ -1,0 +1,12 @@
+// On a few drawn studies of 16 parcels, CHOOSE does about as well as PLACE on the best set that
+// qualifies. slow/choice.stet measures that on many more, with more candidates.
+import ./client { confirm, start_server }
+import ./priced
+
+fn main() {
+  (_server, port) = start_server()
+  for seed in 0..4 {
+    short = priced.shortfall(port, priced.draw(4, 5 + seed, seed))
+    confirm("study {seed} is within half a turbine, as it's short by {short}", short <= 0.5)
+  }
+}
