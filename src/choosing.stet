@@ -24,6 +24,8 @@ const tests_at_once = 8
 
 // Streams the trials' layouts, and returns the chosen land.
 pub fn choose(edit run: Run, edit client: Connection, wanted: Shortlist) -> Land {
+  claim if succeeds { wanted.allows(result) }
+
   singles = added(wanted.most, wanted.least)
     .map(parcel => with_parcel(wanted.least, parcel))
     .filter(land => wanted.qualifies(land))
@@ -119,6 +121,8 @@ fn try_leads(edit run: Run, edit client: Connection, wanted: Shortlist, leads: [
 // Finding what a chosen parcel adds can show a cheaper set or a better layout, which then has to be
 // tested in its turn.
 fn settle(edit run: Run, edit client: Connection, wanted: Shortlist) -> Land {
+  claim if succeeds { wanted.allows(result) }
+
   loop {
     (chosen, energy) = latest_choice(edit run, edit client, wanted)
     if stands(edit run, edit client, wanted, chosen, energy) { return chosen }
@@ -153,6 +157,8 @@ fn stands(
 
 // Brings every land's LAYOUT up to date, and returns the choice among them and its energy.
 fn latest_choice(edit run: Run, edit client: Connection, wanted: Shortlist) -> (Land, WattHours) {
+  claim if succeeds { wanted.allows(result.0) }
+
   run.send_improved(edit client)
   chosen = sharing.compute(() => choice_so_far(run, wanted))
   (chosen, run.energy(chosen))
@@ -160,6 +166,8 @@ fn latest_choice(edit run: Run, edit client: Connection, wanted: Shortlist) -> (
 
 // It goes by the figures as they're printed, so that a client can check it.
 fn choice_so_far(run: Run, wanted: Shortlist) -> Land {
+  claim wanted.allows(result)
+
   options =
     run.last_sent.keys().map(land => Option { land, energy: megawatt_hours(run.energy(land)) })
 

@@ -3,7 +3,7 @@
 import bytes { Bytes }
 import ./decimals { Tenths }
 import ./refusal { Refusal }
-import ./study { Amount, Choice, Land, Study }
+import ./study { Amount, Choice, Land, Parcel, Study }
 
 const max_candidates = 100
 
@@ -12,47 +12,66 @@ pub data Shortlist {
   budget: Amount,
   least: Land,           // the signed land, with the parcels that she insists on
   most: Land,            // the signed land, with every candidate
-  prices: List<Amount>,  // for each parcel, and 0 for one that's signed
+  prices: List<Amount>,  // for each parcel, and 0 if it's signed or unpriced
 }
 
 pub Shortlist is Bytes
 
 pub fn Shortlist.of(given: Study, budget: Amount, choices: [Choice]) -> Shortlist {
-  least = given.land_with(choices)
-  var most = Land(), prices = List<Amount>(), candidates = 0
+  claim if succeeds {
+    every land: Land {
+      result.allows(land) == meets_wishes(given.parcels, budget, choices, land)
+    }
+  }
+
+  _ = given.land_with(choices)  // This refuses a parcel that's unknown or named twice.
   for parcel in given.parcels {
-    is_insisted = choices.has(Choice { name: parcel.name, is_included: true })
-    is_ruled_out = choices.has(Choice { name: parcel.name, is_included: false })
-    if parcel.is_signed and (is_insisted or is_ruled_out) {
+    if parcel.is_signed and choices.any(choice => choice.name == parcel.name) {
       fail Refusal(:bad, "{parcel.name} is already signed")
     }
 
-    if is_insisted and parcel.price is none { fail Refusal(:bad, "{parcel.name} has no PRICE") }
-    is_candidate = not parcel.is_signed and not is_ruled_out and parcel.price is not none
-    if is_candidate { candidates += 1 }
-    most.push(parcel.is_signed or is_candidate)
-    prices.push(if is_candidate and parcel.price is some(price) { price } else { 0 })
+    if parcel.price is none and is_named(choices, parcel, true) {
+      fail Refusal(:bad, "{parcel.name} has no PRICE")
+    }
   }
 
-  made = Shortlist { budget, least, most, prices }
-  if made.cost(least) > budget { fail Refusal(:bad, "what you insist on is over the budget") }
-  if candidates > max_candidates {
+  made = Shortlist {
+    budget,
+    least: given.parcels.map(parcel => parcel.is_signed or is_named(choices, parcel, true)),
+    most: given.parcels.map(parcel => {
+      parcel.is_signed or (parcel.price is not none and not is_named(choices, parcel, false))
+    }),
+    prices: given.parcels.map(parcel => if parcel.is_signed { 0 } else { parcel.price else 0 }),
+  }
+
+  if made.cost(made.least) > budget { fail Refusal(:bad, "what you insist on is over the budget") }
+  if added(made.most, given.signed_land()).size > max_candidates {
     fail Refusal(:full, "there can be {max_candidates} candidates, so rule some out")
   }
 
   made
 }
 
+fn is_named(choices: [Choice], parcel: Parcel, is_included: Bool) -> Bool {
+  choices.has(Choice { name: parcel.name, is_included })
+}
+
 pub fn Shortlist.cost(self, land: Land) -> Int {
-  var total = 0
+  claim result == total(@prices, land, @prices.size)
+
+  var sum = 0
   for i, price in @prices {
-    if land[i] { total += price }
+    invariant sum == total(@prices, land, i)
+
+    if land[i] { sum += price }
   }
 
-  total
+  sum
 }
 
 pub fn Shortlist.qualifies(self, land: Land) -> Bool {
+  claim result == @allows(land)
+
   includes(land, @least) and includes(@most, land) and @cost(land) <= @budget
 }
 
@@ -73,10 +92,76 @@ pub data Option { land: Land, energy: Tenths }
 // Returns the cheapest qualifying option that's within the margin of the best, or none if no option
 // qualifies.
 pub fn Shortlist.choose(self, options: [Option], margin: Tenths) -> Option? {
+  require margin >= 0
+
+  claim (result is none) == every option in options { not @allows(option.land) }
+  claim if result is some(chosen) {
+    options.has(chosen) and @is_contender(options, margin, chosen)
+  }
+
+  claim if result is some(chosen) {
+    every rival in options {
+      if @is_contender(options, margin, rival) { not @is_preferred(rival, chosen) }
+    }
+  }
+
   qualifying = options.filter(option => @qualifies(option.land))
   best = try qualifying.max_by(option => option.energy)
   qualifying.filter(option => best.energy - option.energy <= margin).min_by(option => {
-    parcels = added(option.land, @least)
-    (@cost(option.land), parcels.size, -option.energy, parcels)
+    (@cost(option.land), option.land.count(has => has), -option.energy, added(option.land, @least))
   })
+}
+
+spec fn Shortlist.is_contender(self, options: [Option], margin: Tenths, option: Option) -> Bool {
+  @allows(option.land) and every other in options {
+    if @allows(other.land) { other.energy.units - option.energy.units <= margin.units }
+  }
+}
+
+// The cheaper is preferred, then the one with fewer parcels, and then the one with more energy.
+spec fn Shortlist.is_preferred(self, a: Option, b: Option) -> Bool {
+  (cost_a, cost_b) = (total(@prices, a.land, @prices.size), total(@prices, b.land, @prices.size))
+  (size_a, size_b) = (a.land.count(has => has), b.land.count(has => has))
+  cost_a < cost_b
+    or (cost_a == cost_b and (size_a < size_b or (size_a == size_b and a.energy > b.energy)))
+}
+
+// ## What the claims mean by qualifying
+
+// The land has every signed parcel and all that she insists on, has nothing that's unpriced or
+// ruled out, and is within her budget.
+pub spec fn meets_wishes(parcels: [Parcel], budget: Int, choices: [Choice], land: [Bool]) -> Bool {
+  land.size == parcels.size and bill(parcels, land) <= budget and every i, parcel in parcels {
+    if parcel.is_signed {
+      land[i]
+    } else if land[i] {
+      parcel.price is not none and not choices.has(Choice { name: parcel.name, is_included: false })
+    } else {
+      not choices.has(Choice { name: parcel.name, is_included: true })
+    }
+  }
+}
+
+spec fn bill(parcels: [Parcel], land: [Bool]) -> Int {
+  range_list(0, parcels.size).sum(i => {
+    if land.get(i) == true and parcels.get(i) is some(parcel) and not parcel.is_signed {
+      parcel.price else 0
+    } else {
+      0
+    }
+  })
+}
+
+pub spec fn Shortlist.allows(self, land: [Bool]) -> Bool {
+  land.size == @least.size
+    and land.size == @most.size
+    and total(@prices, land, @prices.size) <= @budget
+    and every i, has in land {
+      if has { @most[i] } else { not @least[i] }
+    }
+}
+
+// What the land's parcels cost, among the first `count`.
+spec fn total(prices: [Amount], land: [Bool], count: Int) -> Int {
+  range_list(0, count).sum(i => if land.get(i) == true { prices.get(i) else 0 } else { 0 })
 }
