@@ -24,7 +24,7 @@ const tests_at_once = 8
 
 // Streams the trials' layouts, and returns the chosen land.
 pub fn choose(edit run: Run, edit client: Connection, wanted: Shortlist) -> Land {
-  claim if succeeds { wanted.allows(result) }
+  claim if succeeds { wanted.allows(result) and needs_all_of(run, wanted, result) }
 
   singles = added(wanted.most, wanted.least)
     .map(parcel => with_parcel(wanted.least, parcel))
@@ -121,7 +121,7 @@ fn try_leads(edit run: Run, edit client: Connection, wanted: Shortlist, leads: [
 // Finding what a chosen parcel adds can show a cheaper set or a better layout, which then has to be
 // tested in its turn.
 fn settle(edit run: Run, edit client: Connection, wanted: Shortlist) -> Land {
-  claim if succeeds { wanted.allows(result) }
+  claim if succeeds { wanted.allows(result) and needs_all_of(run, wanted, result) }
 
   loop {
     (chosen, energy) = latest_choice(edit run, edit client, wanted)
@@ -142,6 +142,8 @@ fn stands(
   chosen: Land,
   energy: WattHours,
 ) -> Bool {
+  claim if succeeds and result { needs_all_of(run, wanted, chosen) }
+
   trials = added(chosen, run.signed)
     .sorted_by(parcel => -wanted.prices[parcel])
     .map(parcel => Trial { land: without_parcel(copy chosen, parcel), earlier: chosen })
@@ -157,7 +159,9 @@ fn stands(
 
 // Brings every land's LAYOUT up to date, and returns the choice among them and its energy.
 fn latest_choice(edit run: Run, edit client: Connection, wanted: Shortlist) -> (Land, WattHours) {
-  claim if succeeds { wanted.allows(result.0) }
+  claim if succeeds {
+    wanted.allows(result.0) and needs_all_of(run, wanted, result.0)
+  }
 
   run.send_improved(edit client)
   chosen = sharing.compute(() => choice_so_far(run, wanted))
@@ -166,13 +170,30 @@ fn latest_choice(edit run: Run, edit client: Connection, wanted: Shortlist) -> (
 
 // It goes by the figures as they're printed, so that a client can check it.
 fn choice_so_far(run: Run, wanted: Shortlist) -> Land {
-  claim wanted.allows(result)
+  claim wanted.allows(result) and needs_all_of(run, wanted, result)
 
   options =
     run.last_sent.keys().map(land => Option { land, energy: megawatt_hours(run.energy(land)) })
+  margin = megawatt_hours(run.margin())
+  chosen = wanted.choose(options, margin) else panic("what's insisted on qualifies, and was sent")
+  prove every rival in options {
+    if wanted.can_cut(chosen.land, rival.land) { rival.energy < chosen.energy }
+  } by {
+    if wanted.can_cut(chosen.land, rival.land) {
+      lease.nothing_is_spare(wanted, options, margin, chosen, rival)
+    }
+  }
 
-  wanted.choose(options, megawatt_hours(run.margin()))?.land
-    else panic("what's insisted on qualifies, and was sent")
+  chosen.land
+}
+
+// Of the lands that were sent, none that's cut down from the chosen one allows its layout.
+spec fn needs_all_of(run: Run, wanted: Shortlist, chosen: Land) -> Bool {
+  every smaller, _ in run.last_sent {
+    if wanted.can_cut(chosen, smaller) {
+      not run.surveyed.ground.allows(smaller, run.layouts.best(chosen).sites)
+    }
+  }
 }
 
 // ## The lines after the layouts

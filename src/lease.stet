@@ -95,21 +95,46 @@ pub fn Shortlist.choose(self, options: [Option], margin: Tenths) -> Option? {
   require margin >= 0
 
   claim (result is none) == every option in options { not @allows(option.land) }
-  claim if result is some(chosen) {
-    options.has(chosen) and @is_contender(options, margin, chosen)
-  }
-
-  claim if result is some(chosen) {
-    every rival in options {
-      if @is_contender(options, margin, rival) { not @is_preferred(rival, chosen) }
-    }
-  }
+  claim if result is some(chosen) { @is_choice(options, margin, chosen) }
 
   qualifying = options.filter(option => @qualifies(option.land))
   best = try qualifying.max_by(option => option.energy)
   qualifying.filter(option => best.energy - option.energy <= margin).min_by(option => {
     (@cost(option.land), option.land.count(has => has), -option.energy, added(option.land, @least))
   })
+}
+
+// She never pays for parcels if land without them was shown to make as much.
+pub proof fn nothing_is_spare(
+  wanted: Shortlist,
+  options: [Option],
+  margin: Tenths,
+  chosen: Option,
+  rival: Option,
+) {
+  require wanted.is_choice(options, margin, chosen), options.has(rival)
+  require wanted.can_cut(chosen.land, rival.land)
+
+  claim rival.energy < chosen.energy
+
+  prove total(wanted.prices, rival.land, wanted.prices.size)
+    <= total(wanted.prices, chosen.land, wanted.prices.size)
+  prove rival.land.count(has => has) < chosen.land.count(has => has)
+  prove wanted.allows(rival.land)
+  prove wanted.is_preferred(rival, chosen)
+}
+
+// The smaller land lacks some of the other's parcels, but none that's signed or insisted on.
+pub spec fn Shortlist.can_cut(self, land: [Bool], smaller: [Bool]) -> Bool {
+  smaller.size == land.size and smaller != land and every i, has in smaller {
+    if has { land[i] } else { @least.get(i) == false }
+  }
+}
+
+pub spec fn Shortlist.is_choice(self, options: [Option], margin: Tenths, chosen: Option) -> Bool {
+  options.has(chosen) and @is_contender(options, margin, chosen) and every rival in options {
+    if @is_contender(options, margin, rival) { not @is_preferred(rival, chosen) }
+  }
 }
 
 spec fn Shortlist.is_contender(self, options: [Option], margin: Tenths, option: Option) -> Bool {
