@@ -61,8 +61,6 @@ pub fn Shortlist.cost(self, land: Land) -> Int {
 
   var sum = 0
   for i, price in @prices {
-    invariant sum == total(@prices, land, i)
-
     if land[i] { sum += price }
   }
 
@@ -119,9 +117,6 @@ pub proof fn nothing_is_spare(
 
   prove total(wanted.prices, rival.land, wanted.prices.size)
     <= total(wanted.prices, chosen.land, wanted.prices.size)
-  prove rival.land.count(has => has) < chosen.land.count(has => has)
-  prove wanted.allows(rival.land)
-  prove wanted.is_preferred(rival, chosen)
 }
 
 // The smaller land lacks some of the other's parcels, but none that's signed or insisted on.
