@@ -1,10 +1,32 @@
 // On a few drawn studies of 16 parcels, CHOOSE does about as well as PLACE on the best set that
 // qualifies. slow/choice.stet measures that on many more, with more candidates.
-import ./client { confirm, start_server }
+import net
+import ./client { Client, confirm, start_server }
 import ./priced
+
+// A search here takes real time, which it doesn't in a simulation.
+fn choose_while_prices_change(port: net.Port) {
+  var manager = Client(port), other = Client(port)
+  study = priced.draw(4, 12, 0)
+  for command in ["OPEN changing"] + study.commands { _ = manager.ask(command) }
+  _ = other.ask("OPEN changing")
+
+  manager.send("CHOOSE {study.budget}")
+  _ = manager.next_line()
+  _ = other.ask("PRICE {study.prices[0].0} 0")
+  last = manager.reply().last() else panic("a reply has an OK")
+  confirm("the price changed during the search", last.ends_with(" stale"))
+
+  _ = other.ask("PRICE {study.prices[0].0} {study.prices[0].1}")
+  again = priced.last_line(edit manager, "CHOOSE {study.budget}")
+  confirm("{last} is for the old prices", figures(last) == figures(again))
+}
+
+fn figures(last: Str) -> Str? { last.cut_text(" shared=").0.cut_text(" cost=").1 }
 
 fn main() {
   (_server, port) = start_server()
+  choose_while_prices_change(port)
   for seed in 0..4 {
     short = priced.shortfall(port, priced.draw(4, 5 + seed, seed))
     confirm("study {seed} is within half a turbine, as it's short by {short}", short <= 0.5)
