@@ -34,11 +34,11 @@ None.
 - Energy decides. A turbine is left out if it would take more than it makes, and a fuller layout is passed over if it makes less.
 - `CHOOSE` goes by energies and the margin as its reply prints them, to a tenth of a MWh, so I can check the choice and each `adds` exactly. A lone parcel's `adds` can therefore differ by 0.1 from the `gain`, which is rounded by itself.
 - A parcel that I rule out isn't one of `CHOOSE`'s 100 candidates, but one that I insist on or can't afford is. Any parcel can have a price, even a signed one, and clearing a price that isn't there is still a change.
-- On drawn studies of 16 quarter sections, with a 100 m grid, up to 12 candidates and a budget for about two fifths of them, at most one `CHOOSE` in twenty may end over half a turbine's energy below what `PLACE` finds on the best qualifying set. Forty candidates around a farm of 30 turbines take a minute at most.
+- On drawn studies of 16 quarter sections, with a 100 m grid, up to 12 candidates and a budget for about two fifths of them, at most one `CHOOSE` in twenty may end over half a turbine's energy below what `PLACE` finds on the best qualifying set. Forty candidates around a farm of 30 turbines, on that grid, take a minute at most.
 - A trial's `LAYOUT` gives its gain over the signed land's best layout at that moment, which can improve later. `PLACE`, `COMPARE` and `CHOOSE` run different trials, so their figures for the same land can differ a little.
 - `STOP`, or a shutdown, takes effect between a search's stages, which last up to about ten seconds on the largest farms. A shutdown waits four seconds, and then resets the connection.
 - Shared work is kept in at most an eighth of the server's memory, and at most 256 MB. What doesn't fit is worked out again.
 - A search whose client has gone runs on until a layout can't be sent.
 - A full server refuses a newcomer, and keeps its idle clients. Only a connection that has yet to send a request can lose its place.
 - Revisions are counted across all studies, so one study's can skip. A connection that's idle for an hour is closed.
-- The size limits are 200 studies, and in each 500 parcels, 500 corners to a parcel and 20,000 in all, 10,000 homes, 500 turbines, 200 points on the curve, and 72 sectors of 100 speeds. A grid can have 250,000 points over the rectangle around the parcels, 40,000 usable sites and 6 million wakes between its points. `COMPARE` takes 100 parcels, and a line 256 KiB.
+- The size limits are 200 studies, and in each 500 parcels, 500 corners to a parcel and 20,000 in all, 10,000 homes, 500 turbines, 200 points on the curve, and 72 sectors of 100 speeds. A grid can have 250,000 points over the rectangle around the parcels, 40,000 usable sites and 6 million wakes between its points. `COMPARE` takes 100 parcels, `CHOOSE` 100 candidates, and a line 256 KiB.

@@ -4,7 +4,7 @@ A server that tells a wind developer's land manager which unsigned parcels are w
 gives it parcel outlines, homes, clearances, a power curve and a wind rose. It places turbines,
 works out the wind that they take from one another, and streams better and better layouts. Then it
 ranks the parcels by the yearly energy that each adds, and names the pairs that are useful only
-together. Clients speak lines of text over TCP, and can work at once. The server takes about one
+together. Given prices and a budget, it chooses the parcels to lease. Clients speak lines of text over TCP, and can work at once. The server takes about one
 connection for each 128 MB of its memory, and a further one gets `ERR full`.
 
 ## Try it
@@ -56,7 +56,8 @@ isn't a command or is too long. Positions are `x,y` in whole meters east and nor
 | `ESTIMATE [+parcel] [-parcel] x,y ...` | Checks your own layout, and gives an `AT x,y mwh= lost=` line for each turbine |
 | `PLACE [+parcel] [-parcel] ...` | Searches the signed land, and then that land with these parcels added or left out |
 | `COMPARE [parcel ...]` | Tries these unsigned parcels, or all of them, alone and in every pair |
-| `STOP` | If it's the next line after a `PLACE` or a `COMPARE`, ends that with `ERR stopped`. Its own reply is `OK` |
+| `CHOOSE budget [+parcel] [-parcel] ...` | Finds the priced parcels to add for that budget, as described below. It signs nothing |
+| `STOP` | If it's the next line after a `PLACE`, a `COMPARE` or a `CHOOSE`, ends that with `ERR stopped`. Its own reply is `OK` |
 
 A search sends these lines. Energies are MWh a year, and a `gain` is over the signed land.
 
@@ -69,13 +70,50 @@ A search sends these lines. Energies are MWh a year, and a `gain` is over the si
   to. It ends in `only` if neither gains more than the margin alone.
 - `OK` gives the study's revision, and how many of the search's `stages` were `shared`, which means
   that another trial or client had worked them out. If there were `GAP` lines, `gaps=` then counts
-  them. It ends in `stale` if the study changed meanwhile. A gain that's under COMPARE's `margin`
+  them. It ends in `stale` if the study changed meanwhile. A gain that's under the `margin`
   tells you nothing, but the margin is no limit on the error.
+
+## Choosing parcels for a budget
+
+The **candidates** are the unsigned parcels that have a price, and there can be 100. `+parcel` insists
+on one, and `-parcel` rules an unsigned parcel out. A set **qualifies** if it has only candidates, has
+all that you insist on, and costs at most the budget. Signed parcels cost nothing, and prices are as
+they were when the search began. You get `ERR bad` if you name a signed parcel or name one twice, or
+insist on an unpriced parcel or on more than the budget buys.
+
+`CHOOSE` looks for the qualifying set with the most energy, including three or more parcels that are
+useful only together. It sends a `LAYOUT` for the signed land, for what you insist on, for that with
+each other candidate that fits the budget, and for the more promising sets.
+
+It won't pay for luck. Of the qualifying sets that it showed, going by each one's last `LAYOUT`, it
+takes those that are at most `margin` below the best, and chooses the cheapest. Ties go to fewer
+parcels, then more energy, then the earlier names. These lines follow the layouts:
+
+- `UNPRICED a b ...` names any unsigned parcels that have no price and weren't ruled out.
+- `LEASE parcel price= adds=` is a chosen parcel. `adds` is the energy that the chosen land loses
+  without it, and there's a `LAYOUT` for both lands. These needn't add up to the gain.
+- `OK revision= cost= turbines= mwh= gain= margin=`, and then the usual, gives the chosen land's
+  figures. Choosing nothing is an answer, with `cost=0`.
+
+**The set may not be the very best,** as there are too many to try them all. Nor need it be the
+cheapest of all that are as good. slow/choice.stet compared it with the best that `PLACE` found on any
+qualifying set that had no room in the budget for another parcel. The drawn studies had 16 parcels of
+about 805 m square, a 100 m grid, 8 to 12 candidates, and a budget of two fifths of their total price.
+
+| Cap | Studies | Over half a turbine's energy short | Worst, in turbines |
+|-|-:|-:|-:|
+| Not reached | 100 | 1 | 0.69 |
+| 12 | 20 | 0 | 0.03 |
+
+That rate doesn't cover more candidates, where the set can be a turbine or two short. On four cores,
+40 candidates around a farm of 30 to 38 turbines took 8 to 14 seconds, in 15 runs with a 100 m grid. A
+finer grid is slower: one run took 44 seconds at 50 m. At the size limits in NOTES.md, 100 candidates
+took 11 minutes and under 50 MB.
 
 ## Gaps between parcels
 
 A gap is unleased land, however thin it is, so it pushes turbines away on both sides. Rounding a
-corner to whole meters is enough to make one. `PLACE` and `COMPARE` warn of gaps in the whole study as
+corner to whole meters is enough to make one. `PLACE`, `COMPARE` and `CHOOSE` warn of gaps in the whole study as
 it was when the search began, signed or not, whichever parcels they name. A warning changes no layout
 and no figure.
 
@@ -100,8 +138,8 @@ No other losses are counted. Energy is smoothed where a faint wake takes the win
 first speed, which on one farm of 29 turbines came to 5 MWh in 398,000 against a plain model.
 
 The search anneals, and below the cap it then rearranges the turbines to fit more in, if that makes
-more energy. A layout is good but may not be the best. Three parcels that need one another aren't
-looked for, though `PLACE +a +b +c` tries them.
+more energy. A layout is good but may not be the best. `COMPARE` doesn't look for three parcels
+that need one another, though `CHOOSE` does, and `PLACE +a +b +c` tries them.
 
 Compare figures within one reply. There, more land is never worth less, going by each land's last
 `LAYOUT`. Separate requests run separate searches, and one can be luckier. On drawn studies of 36
@@ -164,6 +202,12 @@ seconds on studies that were shaped to make it hard.
 - **Gaps.** Between a parcel and each later one, every corner that's at a gap is found, and no other,
   each once and in order. Nothing is rounded, and being on a parcel means what it does above. Asking
   this for every parcel of the study, and writing the answers into a reply, are only tested.
+- **Choosing.** The chosen set is within the budget, has all that you insist on, and has nothing
+  unpriced or ruled out. If a `LAYOUT` was sent for that set less any parcels that you didn't insist
+  on, the chosen layout needs one of them. Among the sets and energies that it's given, the rule picks
+  one within the margin of the best that qualifies, by price, then fewer parcels, then more energy.
+  The tie between names is only tested. So are which requests are refused, that the rule is given the
+  figures that were sent, and writing the choice into the reply.
 - **Saving.** A change gets its `OK` only after the store has said that it's on disk. The store's own
   code is taken on trust, here and for overlaps, and that it saved the right change is only tested.
 
@@ -178,6 +222,8 @@ The search itself isn't proved. Every layout is put through the approval before 
 energy is worked out again, so the siting rules are checked on every call. An outline that's read from
 the disk is checked to be closed and within its bounds, which the proofs rely on. The proof about gaps
 also relies on an outline's edges not crossing, which is checked each time that gaps are looked for.
+`CHOOSE` checks that it has sent a `LAYOUT` for the chosen land without each of its parcels, so that
+the proof above covers every `LEASE` line.
 
 ## What's only tested
 
@@ -190,12 +236,16 @@ also relies on an outline's edges not crossing, which is checked each time that 
   farms (test/room.stet), and the rate above.
 - The ranking and the pairs. On drawn studies of 9 to 36 parcels, test/worth.stet checks `WORTH`,
   `TOGETHER` and `PLACE`, with parcels added or left out, against the layouts that were sent.
+- `CHOOSE`'s reply. On drawn studies, test/worth.stet makes the choice again from the layouts that were
+  sent, and checks each line. How good the set is, on examples and a few drawn studies
+  (test/choice.stet), and the rate above.
 - The `GAP` lines and their count, on examples. At the size limits, test/gaps.stet checks that they
   come promptly, fit in 384 MB, can be stopped and keep no other client waiting.
 - That clients who work at once do each stage once, and get the answer that they would alone.
 - That a confirmed change survives a crash, a power failure or a bad disk. A fault is tried at each
-  step of `PARCEL`, `REMOVE`, `UNSIGN` and `DELETE`, and of removing the homes or a sector.
+  step of `PARCEL`, `REMOVE`, `UNSIGN`, `PRICE` and `DELETE`, and of removing the homes or a sector.
 - That a change reaches only the study that its client last asked for, on drawn sessions.
-- That a `COMPARE` of 100 parcels keeps neither a `STOP` nor another client waiting (test/wide.stet),
-  and that shared work leaves room for more searches in as little as 256 MB (test/memory.stet).
+- That a `COMPARE` of 100 parcels keeps neither a `STOP` nor another client waiting, and a `CHOOSE`
+  among 100 doesn't hold up another client (test/wide.stet). And
+  that shared work leaves room for more searches in as little as 256 MB (test/memory.stet).
 - Reading commands and writing replies, and the largest study (test/run.stet).

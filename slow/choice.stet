@@ -1,5 +1,5 @@
 // Measures the figures that README.md gives for CHOOSE, and expects the limits in NOTES.md. It
-// takes about a quarter of an hour on four cores.
+// takes about ten minutes on four cores.
 //
 //     stet build && stet build slow/choice.stet -o tmp/choice
 //     cd "$(mktemp -d)" && PROGRAM="$OLDPWD/tmp/main" PORT=9001 "$OLDPWD/tmp/choice"
