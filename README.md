@@ -1,11 +1,12 @@
 # What Each Parcel Adds
 
 A server that tells a wind developer's land manager which unsigned parcels are worth pursuing. She
-gives it parcel outlines, homes, clearances, a power curve and a wind rose. It places turbines,
-works out the wind that they take from one another, and streams better and better layouts. Then it
-ranks the parcels by the yearly energy that each adds, and names the pairs that are useful only
-together. Given prices and a budget, it chooses the parcels to lease. Clients speak lines of text over TCP, and can work at once. The server takes about one
-connection for each 128 MB of its memory, and a further one gets `ERR full`.
+gives it parcel outlines, homes, clearances, a power curve and a wind rose. It places turbines, works
+out the wind that they take from one another, and streams better and better layouts. Then it ranks the
+parcels by the yearly energy that each adds, and names the pairs that are useful only together. Given
+prices and a budget, it chooses the parcels to lease. Clients speak lines of text over TCP, and can
+work at once. The server takes about one connection for each 128 MB of its memory, and a further one
+gets `ERR full`.
 
 ## Try it
 
@@ -113,9 +114,9 @@ took 11 minutes and under 50 MB.
 ## Gaps between parcels
 
 A gap is unleased land, however thin it is, so it pushes turbines away on both sides. Rounding a
-corner to whole meters is enough to make one. `PLACE`, `COMPARE` and `CHOOSE` warn of gaps in the whole study as
-it was when the search began, signed or not, whichever parcels they name. A warning changes no layout
-and no figure.
+corner to whole meters is enough to make one. `PLACE`, `COMPARE` and `CHOOSE` warn of gaps in the
+whole study as it was when the search began, signed or not, whichever parcels they name. A warning
+changes no layout and no figure.
 
 A corner of one parcel is **at a gap** with another if it's within 5 m of one of that parcel's edges,
 and the spot halfway from the corner to that edge's nearest point is on neither of the two. Exactly
@@ -246,6 +247,6 @@ the proof above covers every `LEASE` line.
   step of `PARCEL`, `REMOVE`, `UNSIGN`, `PRICE` and `DELETE`, and of removing the homes or a sector.
 - That a change reaches only the study that its client last asked for, on drawn sessions.
 - That a `COMPARE` of 100 parcels keeps neither a `STOP` nor another client waiting, and a `CHOOSE`
-  among 100 doesn't hold up another client (test/wide.stet). And
-  that shared work leaves room for more searches in as little as 256 MB (test/memory.stet).
+  among 100 doesn't hold up another client (test/wide.stet).
+- That shared work leaves room for more searches in as little as 256 MB (test/memory.stet).
 - Reading commands and writing replies, and the largest study (test/run.stet).
