@@ -1,11 +1,11 @@
 # Notes
 
 ## Open questions about the spec
-None.
+- **May a reply show that a parcel loses energy?** A setback can be longer than the home clearance, and leasing its parcel can then cost more turbines than it adds. The ticket for `SETBACK` asks for that land's layout like any other, but rule 5 forbids showing it, and the ticket doesn't name rule 5. So rule 5 stands: the setback is saved and kept in full, and only a land that would break the rule is withheld, as README.md describes. If you'd rather see a negative gain, rule 5 needs an exception.
 
 ## Rules that must always hold
 1. Every turbine stands on included land.
-2. Every turbine keeps my clearances from homes, from unleased land and from other turbines.
+2. Every turbine keeps my clearances from unleased land and from other turbines. It's never nearer to a home than the distance that applies on its layout's land: an included parcel's setback for a home on that parcel, and otherwise my home clearance. A home on several parcels gets the largest of the distances that they would each give it.
 3. There are never more turbines than my cap.
 4. A turbine never loses wind to one that is downwind of it.
 5. Within one reply, going by its last `LAYOUT` for each land, more land is never shown as worth less, and a parcel gets no credit for a layout that doesn't need it. This doesn't hold between replies, which come from separate searches: after I sign a parcel, `PLACE` can show a little less energy than it did before.
@@ -17,6 +17,7 @@ None.
 11. The set that `CHOOSE` chooses never costs more than my budget, has all that I insist on, and has nothing unpriced or ruled out.
 12. Unless I insist, I'm never told to lease a parcel that the chosen layout doesn't need, even a free one.
 13. Prices change no layout or figure of `ESTIMATE`, `PLACE` or `COMPARE`.
+14. A study with no setbacks gets the same answers as it did before there were setbacks, as quickly.
 
 ## Other rules
 - Candidate sites are the points of a square grid, so a legal spot between them is missed.
@@ -25,7 +26,8 @@ None.
 - Parcels may share borders but not ground, and an overlap is refused. A gap between neighbors, however thin, is unleased land.
 - A corner is at a gap with another parcel if any of that parcel's edges is within 5 m, and the spot halfway to that edge's nearest point is on neither parcel. It needn't be the nearest edge, so a corner that touches a parcel can also be at a gap with it.
 - Looking for gaps takes at most a few seconds at the size limits, and keeps no other client waiting. A search that's refused before it begins gets no `GAP` lines, and one that's stopped may get only some, or none.
-- A turbine that's exactly at a clearance is far enough. A clearance is 1 to 10,000 m, and is measured from the tower.
+- A turbine that's exactly at a clearance or a setback is far enough. Each is 1 to 10,000 m, and is measured from the tower.
+- A home in a parcel's hole isn't on that parcel. A setback can be saved before there are homes or clearances, and clearing one that isn't there is still a change.
 - Nothing is estimated until a study has its clearances, turbine, wind and cap, or while the turbine clearance is less than the rotor's diameter.
 - A turbine is stopped below its curve's first speed and above its last. It makes no wake if the free wind is outside those speeds, but one that's stopped only by other turbines' wakes still makes its own.
 - A sector's hours are spread evenly over its width, in steps of at most 5 degrees. A width of 0 is one exact direction. The sectors add up to at most 360 degrees and 8,784 hours, and the rest of the year is calm.
