@@ -47,6 +47,7 @@ isn't a command or is too long. Positions are `x,y` in whole meters east and nor
 | `PARCEL name signed\|unsigned x,y x,y x,y ...` | Adds a parcel. After a `/` comes another ring, for a hole or a separate piece |
 | `REMOVE parcel`, `SIGN parcel`, `UNSIGN parcel` | |
 | `PRICE parcel [amount]` | Sets a parcel's price, from 0 to 1,000,000,000, or clears it. `SIGN` and `UNSIGN` keep it, and `REMOVE` drops it |
+| `SETBACK parcel [meters]` | Sets a parcel's own distance from the homes on it, or clears it. `SIGN`, `UNSIGN` and `HOMES` keep it, and `REMOVE` drops it |
 | `HOMES x,y ...` | Replaces all the homes |
 | `CLEARANCES home unleased turbine` | The meters from a tower to each of those |
 | `TURBINE diameter speed:kW:thrust ...` | The rotor, and its power and thrust coefficient at each speed in m/s |

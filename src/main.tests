@@ -1113,6 +1113,65 @@ test "a price or a choice that's refused gets its ERR alone, and changes nothing
   })
 }
 
+// ## Setbacks
+
+// The farm's only site is 350 m from the home.
+const neighbors = """
+  PARCEL farm signed 0,0 400,0 400,400 0,400
+  PARCEL yard unsigned 500,150 600,150 600,250 500,250
+  HOMES 550,200
+  PRICE yard 5
+  SETBACK yard 300
+  """
+
+fn setbacks_shown(connection: Str) -> List<Text> {
+  send(connection, "OPEN leases\nSHOW")
+    .lines()
+    .filter(line => line.starts_with("SETBACK"))
+    .map(line => Text(line))
+}
+
+test "a setback outlasts a restart, a signing and new homes, but not its parcel" {
+  with_server(() => {
+    expect not send("earlier", "OPEN leases\n{neighbors}\nSETBACK farm 400").contains("ERR")
+    power_loss()
+    start([])
+    expect send("ann", "OPEN leases\nSHOW")
+      .contains("500,250\nPRICE yard 5\nSETBACK farm 400\nSETBACK yard 300\nHOMES ")
+
+    change("SIGN yard\nUNSIGN farm\nHOMES")
+    expect setbacks_shown("ann") == ["SETBACK farm 400", "SETBACK yard 300"]
+    change("REMOVE yard\n{neighbors.lines()[1]}")
+    expect setbacks_shown("ann") == ["SETBACK farm 400"]
+    change("SETBACK farm 1\nSETBACK yard 10000")
+    expect setbacks_shown("ann") == ["SETBACK farm 1", "SETBACK yard 10000"]
+    expect send("ann", "SETBACK farm\nSETBACK farm") == "OK revision=15\nOK revision=16"
+    expect setbacks_shown("ann") == ["SETBACK yard 10000"]
+  })
+}
+
+// This runs each command with a crash, a power loss or a disk fault at each of its steps.
+test "whatever fails, a setback that's confirmed to be set or cleared stays so" {
+  (command, after) = each(("SETBACK oak 6", "SETBACK oak 6"), ("SETBACK oak", ""))
+  with_server(() => {
+    expect send("writer", "OPEN leases\nPARCEL oak signed 0,0 90,0 0,90\nSETBACK oak 5")
+      .ends_with("OK revision=3")
+    reply = simulate(() => send("writer", command))
+
+    shown = setbacks_shown("reader").join("\n")
+    expect shown == after or (shown == "SETBACK oak 5" and not reply.starts_with("OK"))
+  })
+}
+
+test "a setback that's refused gets its ERR alone, and changes nothing" {
+  with_server(() => {
+    set_up_leases(neighbors)
+    expect_refused("missing", ["SETBACK z 300", "SETBACK z"])
+    expect_refused("bad", ["SETBACK", "SETBACK yard 0", "SETBACK yard 10001"])
+    expect_refused("bad", ["SETBACK yard 300.5", "SETBACK yard 300 200"])
+  })
+}
+
 // ## The rules, as a client sees them
 
 type Plot = unowned | signed | unsigned

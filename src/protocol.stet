@@ -30,6 +30,7 @@ table usage(command: Str) -> Str? {
   "SIGN"       => "SIGN parcel"
   "UNSIGN"     => "UNSIGN parcel"
   "PRICE"      => "PRICE parcel [amount]"
+  "SETBACK"    => "SETBACK parcel [meters]"
   "HOMES"      => "HOMES x,y ..."
   "CLEARANCES" => "CLEARANCES home unleased turbine"
   "TURBINE"    => "TURBINE diameter speed:kilowatts:thrust ..."
@@ -59,6 +60,8 @@ pub fn parse(line: [u8]) -> Request {
     ["UNSIGN", name] => :change(:set_signed(parse_name(name), false))
     ["PRICE", name] => :change(:set_price(parse_name(name), none))
     ["PRICE", name, amount] => :change(:set_price(parse_name(name), parse_amount(amount)))
+    ["SETBACK", name] => :change(:set_setback(parse_name(name), none))
+    ["SETBACK", name, meters] => :change(:set_setback(parse_name(name), parse_distance(meters)))
     ["HOMES", ..] => :change(:set_homes(words[1..].map(word => parse_point(word))))
     ["CLEARANCES", home, unleased, spacing] => :change(:set_clearances(Clearances {
       home: parse_distance(home),
@@ -102,6 +105,10 @@ pub fn commands_for(shown: Study) -> List<Text> {
 
   for parcel in shown.parcels {
     if parcel.price is some(price) { lines.push("PRICE {parcel.name} {price}") }
+  }
+
+  for parcel in shown.parcels {
+    if parcel.setback is some(setback) { lines.push("SETBACK {parcel.name} {setback}") }
   }
 
   if not shown.homes.is_empty() {

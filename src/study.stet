@@ -24,7 +24,13 @@ fn is_name(text: Str) -> Bool {
 // A price or a budget.
 pub type Amount = Int where 0 <= it <= max_amount
 
-pub data Parcel { name: Name, outline: Outline, is_signed: Bool, price: Amount? = none }
+pub data Parcel {
+  name: Name,
+  outline: Outline,
+  is_signed: Bool,
+  price: Amount? = none,
+  setback: Distance? = none,  // Where it's included, its homes get this and not the home clearance.
+}
 
 // How far a turbine's tower has to be from each of these.
 pub data Clearances { home: Distance, unleased: Distance, turbine: Distance }
@@ -48,6 +54,7 @@ pub type Change =
   | remove_parcel(Name)
   | set_signed(Name, Bool)
   | set_price(Name, Amount?)
+  | set_setback(Name, Distance?)
   | set_homes(List<Point>)
   | set_clearances(Clearances)
   | set_turbine(Turbine)
@@ -69,6 +76,10 @@ pub fn Study.apply(edit self, change: Change) {
     :set_price(name, price) => {
       index = @find_parcel(name)
       @parcels[index].price = price
+    }
+    :set_setback(name, setback) => {
+      index = @find_parcel(name)
+      @parcels[index].setback = setback
     }
     :set_homes(homes) => {
       if homes.size > max_homes { fail Refusal(:full, "a study can have {max_homes} homes") }
