@@ -1,6 +1,7 @@
 // The rules for where turbines may stand. Only `Layout.approve` makes a Layout, and the server
 // reports nothing else, so neither a search nor its cache has to be trusted to keep them.
 import ./geometry { Distance, Point, Spot, are_apart, is_all_far, is_far, lies_on }
+import ./homes { Buffer }
 import ./outline { encloses }
 import ./refusal { Refusal }
 import ./region { Region, Tract, is_across }
@@ -37,10 +38,7 @@ pub fn Layout.approve(area: Region, land: Land, turbines: [Point]) -> Layout {
   if turbines.size > area.cap { fail Refusal(:illegal, "the cap is {area.cap} turbines") }
   for i, tower in turbines {
     check_ground(area.tracts, land, tower, area.clearances.unleased)
-    if too_near(area.homes, tower, area.clearances.home) is some(home) {
-      fail Refusal(:illegal, "{tower} is too near the home at {home}")
-    }
-
+    check_homes(area.buffers, land, tower)
     if too_near(turbines[..i], tower, area.clearances.turbine) is some(other) {
       fail Refusal(:illegal, "{tower} is too near the turbine at {other}")
     }
@@ -53,6 +51,14 @@ fn too_near(others: [Point], tower: Point, clearance: Distance) -> Point? {
   claim (result is none) == every other in others { are_apart(tower, other, clearance) }
 
   others.first_where(other => not tower.is_clear_of(other, clearance))
+}
+
+fn check_homes(buffers: [Buffer], land: Land, tower: Point) {
+  for buffer in buffers {
+    if buffer.applies_on(land) and too_near(buffer.homes, tower, buffer.distance) is some(home) {
+      fail Refusal(:illegal, "{tower} is too near the home at {home}")
+    }
+  }
 }
 
 fn check_ground(tracts: [Tract], land: Land, tower: Point, clearance: Distance) {
@@ -81,7 +87,7 @@ spec fn keeps_the_rules(area: Region, land: [Bool], turbines: [Point]) -> Bool {
   turbines.size <= area.cap and every i, tower in turbines {
     is_on_land(area.tracts, land, tower)
       and is_clear_of_unleased(area.tracts, land, tower, area.clearances.unleased)
-      and (every home in area.homes { are_apart(tower, home, area.clearances.home) })
+      and area.is_clear_of_homes(land, tower)
       and (every other in turbines[..i] { are_apart(tower, other, area.clearances.turbine) })
   }
 }

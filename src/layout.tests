@@ -32,6 +32,33 @@ test "a slanting border needs no clearance, as far as there's an included parcel
   expect verdict(area, [true, true], [(1400, 1350)]) == "1400,1350 is too near unleased land"
 }
 
+test "a home gets the largest distance that its parcels give it, to the meter" {
+  (commands, land, distance) = each(
+    ("SETBACK yard 250", [true, false, true], 250),
+    ("SETBACK yard 250", [true, false, false], 400),
+    ("SETBACK yard 600", [true, false, true], 600),
+    ("SETBACK yard 600", [true, false, false], 400),
+    ("SETBACK farm 250\nSETBACK lane 600", [true, true, true], 400),
+    ("SETBACK yard 250\nHOMES 1100,500", [true, true, true], 400),
+    ("SETBACK yard 250\nSETBACK lane 300\nHOMES 1100,500", [true, true, true], 300),
+    ("SETBACK yard 250\nSETBACK lane 300\nHOMES 1100,500", [true, false, true], 400),
+    ("SETBACK yard 600\nSETBACK lane 300\nHOMES 1100,500", [true, true, true], 600),
+    ("SETBACK lane 250\nHOMES 1200,500", [true, true, true], 250),
+    ("SETBACK lane 250\nHOMES 1201,500", [true, true, true], 400),
+    ("SETBACK lane 250\nHOMES 1150,500", [true, true, true], 400),  // It's in the hole.
+  )
+  area = region_of([
+    rectangle("farm", "signed", 0, 0, 1050, 1000),
+    "PARCEL lane signed 1100,400 1200,400 1200,600 1100,600 / 1140,490 1160,490 1150,510",
+    rectangle("yard", "signed", 1050, 490, 1100, 510),
+    "CLEARANCES 400 50 300\nHOMES 1075,500\n{commands}",
+  ])
+  home = area.homes[0]
+  expect verdict(area, copy land[..], [(home.x - distance, 500)]) == "ok"
+  expect verdict(area, copy land[..], [(home.x - distance + 1, 500)])
+    .ends_with("too near the home at {home}")
+}
+
 // ## Against a map of square cells
 
 type Cell = empty | left_out | included

@@ -1172,6 +1172,30 @@ test "a setback that's refused gets its ERR alone, and changes nothing" {
   })
 }
 
+const homestead = """
+  PARCEL farm signed 0,0 400,0 400,600 0,600
+  HOMES 200,50
+  """
+
+fn is_refused(request: Str, reason: Str) -> Bool {
+  last_line(send("ann", request)).starts_with("ERR {reason} ")
+}
+
+test "an estimate keeps a setback in place of the home clearance, where its parcel is included" {
+  with_server(() => {
+    set_up_leases(neighbors)
+    expect is_refused("ESTIMATE 200,200", "illegal")
+    expect last_line(send("ann", "ESTIMATE +yard 200,200"))
+      == "OK revision=10 turbines=1 mwh=10000.0 lost=0.0"
+
+    change("DELETE leases")
+    set_up_leases(homestead)
+    expect is_refused("ESTIMATE 200,400", "illegal")
+    change("SETBACK farm 350\nESTIMATE 200,400")
+    expect is_refused("ESTIMATE 200,399", "illegal")
+  })
+}
+
 // ## The rules, as a client sees them
 
 type Plot = unowned | signed | unsigned

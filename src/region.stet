@@ -1,8 +1,11 @@
 // A complete study, made ready for judging layouts. It doesn't say which parcels are signed, so one
 // Region serves every trial, and signing a parcel doesn't change it.
 import bytes { Bytes }
-import ./geometry { Point, Segment, Spot, are_pieces_of, is_part_of, lies_on, runs_with }
-import ./outline { Outline }
+import ./geometry {
+  Distance, Point, Segment, Spot, are_apart, are_pieces_of, is_part_of, lies_on, runs_with,
+}
+import ./homes { Buffer, buffers_around }
+import ./outline { Outline, encloses }
 import ./refusal { Refusal }
 import ./study { Cap, Clearances, Study }
 import ./turbine { Turbine }
@@ -20,6 +23,7 @@ pub data Terms {
   turbine: Turbine,
   rose: Rose,
   decay: Decay,
+  setbacks: List<Distance> = [],  // for each parcel, and the home clearance if it has none
 }
 
 pub Terms is Bytes
@@ -31,6 +35,7 @@ pub fn Terms.of(given: Study) -> Terms {
         and given.clearances == result.clearances
         and given.cap == result.cap)
       and result.rose == given.rose
+      and result.setbacks == given.parcels.map(parcel => parcel.setback else result.clearances.home)
   }
 
   clearances = given.clearances else fail lacks("CLEARANCES")
@@ -50,6 +55,7 @@ pub fn Terms.of(given: Study) -> Terms {
     turbine: model,
     rose: given.rose,
     decay: given.decay,
+    setbacks: given.parcels.map(parcel => parcel.setback else clearances.home),
   }
 }
 
@@ -63,6 +69,8 @@ pub data Tract { outline: Outline, frontier: List<Segment> }
 pub type Region {
   pub readonly tracts: List<Tract>,
   pub readonly homes: List<Point>,
+  pub readonly setbacks: List<Distance>,
+  pub readonly buffers: List<Buffer>,
   pub readonly clearances: Clearances,
   pub readonly cap: Cap,
   pub readonly wakes: Wakes,
@@ -72,6 +80,7 @@ pub type Region {
 pub fn Region.new(terms: Terms) -> Region {
   claim result.tracts.map(tract => tract.outline) == terms.outlines
   claim result.homes == terms.homes
+    and result.setbacks == terms.setbacks
     and result.clearances == terms.clearances
     and result.cap == terms.cap
   claim result.wakes.headings() == terms.rose.sectors.flat_map(sector => sector.headings())
@@ -79,6 +88,8 @@ pub fn Region.new(terms: Terms) -> Region {
   Region {
     tracts: find_frontiers(terms.outlines),
     homes: terms.homes,
+    setbacks: terms.setbacks,
+    buffers: buffers_around(terms.homes, terms.clearances.home, terms.outlines, terms.setbacks),
     clearances: terms.clearances,
     cap: terms.cap,
     wakes: Wakes(terms.turbine, terms.rose, terms.decay),
@@ -87,7 +98,8 @@ pub fn Region.new(terms: Terms) -> Region {
 
 pub fn Region.approximate_bytes(self) -> Int {
   segments = @tracts.sum(tract => tract.outline.edges.size + tract.frontier.size)
-  32 * segments + 16 * @homes.size + @wakes.approximate_bytes()
+  points = @homes.size + @buffers.sum(buffer => buffer.homes.size)
+  32 * segments + 16 * points + @wakes.approximate_bytes()
 }
 
 // Once each edge is cut at its neighbors' corners, a shared border is the same piece in both
@@ -118,6 +130,22 @@ fn cut_at_neighbors(shape: Outline, outlines: [Outline]) -> List<Segment> {
   })
 
   shape.edges.flat_map(edge => edge.cut_at(corners))
+}
+
+// ## What the claims mean by keeping away from homes
+
+// The tower keeps the distance that each parcel gives a home that's on it, and so the largest of
+// them. It keeps the home clearance from a home that's on no parcel.
+pub spec fn Region.is_clear_of_homes(self, land: [Bool], tower: Point) -> Bool {
+  every home in @homes {
+    (every i, tract in @tracts {
+      if encloses(tract.outline.edges, home) {
+        are_apart(tower, home, if land.get(i) == true { @setbacks[i] } else { @clearances.home })
+      }
+    })
+      and (are_apart(tower, home, @clearances.home)
+        or any tract in @tracts { encloses(tract.outline.edges, home) })
+  }
 }
 
 // ## What the claims mean by a frontier

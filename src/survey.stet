@@ -87,7 +87,7 @@ fn parcels_needed(area: Region, point: Point) -> List<u16>? {
 
   clearance = area.clearances.unleased
   if not area.tracts.any(tract => tract.outline.covers(point)) { return none }
-  if not area.homes.all(home => point.is_clear_of(home, area.clearances.home)) { return none }
+  if not area.buffers.all(buffer => buffer.is_clear_of(point)) { return none }
 
   var needs = List<u16>()
   for i, tract in area.tracts {
