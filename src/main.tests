@@ -1196,6 +1196,110 @@ test "an estimate keeps a setback in place of the home clearance, where its parc
   })
 }
 
+// Sends the commands, of which the last is a search, and returns how many turbines it ends with.
+fn placed(commands: Str) -> F64 {
+  reply = send("ann", commands)
+  expect not reply.contains("ERR")
+  figure(last_line(reply), "turbines=")
+}
+
+test "a setback makes room near the owner's own home" {
+  with_server(() => {
+    set_up_leases(homestead)
+    expect placed("PLACE") == 0.0
+    expect line_for(send("ann", "SETBACK farm 350\nPLACE"), "LAYOUT")
+      == "LAYOUT signed turbines=1 mwh=10000.0 lost=0.0 gain=0.0 at 200,400"
+    expect placed("SETBACK farm 351\nPLACE") == 0.0
+    expect placed("SETBACK farm 350\nSETBACK farm\nPLACE") == 0.0
+  })
+}
+
+test "a parcel is worth leasing for its home alone" {
+  with_server(() => {
+    set_up_leases(neighbors)
+    expect placed("PLACE") == 0.0
+    expect last_line(send("ann", "PLACE +yard"))
+      .starts_with("OK revision=10 turbines=1 mwh=10000.0 lost=0.0 gain=10000.0 ")
+    expect ranking(send("ann", "COMPARE")) == ["WORTH yard gain=10000.0 added=1"]
+    _ = expect_choice(
+      "CHOOSE 5",
+      ["LEASE yard price=5 adds=10000.0"],
+      "cost=5 turbines=1 mwh=10000.0 gain=10000.0",
+    )
+    _ = expect_choice("CHOOSE 4", [], "cost=0 turbines=0 mwh=0.0 gain=0.0")
+
+    expect ranking(send("ann", "SETBACK yard\nSETBACK farm 300\nCOMPARE"))
+      == ["WORTH yard gain=0.0 added=0"]
+  })
+}
+
+test "two neighbors' homes are useful only together, and a home on no parcel keeps the clearance" {
+  with_server(() => {
+    set_up_leases("""
+      {neighbors}
+      PARCEL barn unsigned -200,150 -100,150 -100,250 -200,250
+      HOMES 550,200 -150,200
+      SETBACK barn 300
+      """)
+    expect ranking(send("ann", "COMPARE")) == [
+      "WORTH barn gain=0.0 added=0",
+      "WORTH yard gain=0.0 added=0",
+      "TOGETHER barn yard gain=10000.0 added=1 extra=10000.0 only",
+    ]
+    expect placed("HOMES 550,200 -150,200 200,600\nPLACE +barn +yard") == 0.0
+  })
+}
+
+test "a home on a border needs both parcels' setbacks" {
+  with_server(() => {
+    set_up_leases("""
+      PARCEL farm signed 0,0 400,0 400,400 0,400
+      PARCEL yard unsigned 500,150 550,150 550,250 500,250
+      PARCEL lane unsigned 550,150 600,150 600,250 550,250
+      HOMES 550,200
+      SETBACK yard 300
+      SETBACK lane 300
+      """)
+    expect placed("PLACE +yard") == 0.0 and placed("PLACE +lane") == 0.0
+    expect placed("PLACE +lane +yard") == 1.0
+    expect placed("SETBACK lane 400\nPLACE +lane +yard") == 0.0
+    expect placed("SETBACK lane\nPLACE +lane +yard") == 0.0
+  })
+}
+
+test "a search uses the setbacks that were kept" {
+  with_server(() => {
+    expect not send("earlier", "OPEN leases\n{gap_settings}\n{neighbors}\nSETBACK farm 400")
+      .contains("ERR")
+    kill()
+    start([])
+    expect placed("OPEN leases\nSIGN yard\nPLACE") == 1.0
+    expect ranking(send("ann", "UNSIGN yard\nCOMPARE")) == ["WORTH yard gain=10000.0 added=1"]
+    expect placed("REMOVE yard\n{neighbors.lines()[1]}\nPLACE +yard") == 0.0
+  })
+}
+
+test "a search keeps to the setbacks that it began with, while another client clears one" {
+  delay = each(0s, 1s)  // With a delay, the clearing comes first.
+  with_server(() => {
+    set_up_leases(neighbors)
+    expect send("bo", "OPEN leases") == "OK revision=10"
+    (reply, _) = simulate(only: [], () => {
+      tasks.all(
+        () => {
+          _ = tasks.sleep(delay)
+          stream("ann", "PLACE +yard")
+        },
+        () => send("bo", "SETBACK yard"),
+      )
+    })
+
+    last = last_line(reply)
+    expect last.starts_with("OK revision=10 turbines=1 ")
+      or (last.starts_with("OK revision=11 turbines=0 ") and not last.contains("stale"))
+  })
+}
+
 // ## The rules, as a client sees them
 
 type Plot = unowned | signed | unsigned

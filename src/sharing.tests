@@ -38,6 +38,15 @@ test "a changed study gets the answer that it would with no cache" {
   }
 }
 
+test "a changed setback gets the answer that it would with no cache" {
+  (before, after) = (strip(["HOMES 0,0"]), strip(["HOMES 0,0", "SETBACK a 100"]))
+  uncached = with Results = Cache(0) { run_search(after) }
+  with Results = Cache(1 << 20) {
+    expect run_search(before).progress != uncached.progress
+    expect run_search(after).progress == uncached.progress
+  }
+}
+
 test "signing a parcel keeps the work that was done" with Results = Cache(1 << 20) {
   _ = run_search(strip(["UNSIGN a"]))
   again = run_search(strip([]))

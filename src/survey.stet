@@ -11,8 +11,8 @@ const max_sites = 40_000
 const max_shadows = 6_000_000
 
 // A grid point where a turbine may stand, in any trial that includes the parcels that it needs.
-// Those are the ones within its clearance. The difference of two sites' cells identifies the step
-// from one to the other.
+// Those are the ones within its clearance, and those whose setbacks let it be so near their homes.
+// The difference of two sites' cells identifies the step from one to the other.
 pub data Site { point: Point, cell: Int, needs: List<u16> }
 
 pub data Shadow { breeze: u32, shade: u32 }
@@ -87,13 +87,18 @@ fn parcels_needed(area: Region, point: Point) -> List<u16>? {
 
   clearance = area.clearances.unleased
   if not area.tracts.any(tract => tract.outline.covers(point)) { return none }
-  if not area.buffers.all(buffer => buffer.is_clear_of(point)) { return none }
 
   var needs = List<u16>()
+  for buffer in area.buffers {
+    if buffer.is_clear_of(point) { continue }
+    :left_out(parcel) = buffer.condition else return none
+    needs.push(u16(parcel))
+  }
+
   for i, tract in area.tracts {
     if tract.outline.is_clear_of(point, clearance) { continue }
     if not tract.frontier.all(border => border.is_clear_of(point, clearance)) { return none }
-    needs.push(u16(i))
+    _ = needs.push_unique(u16(i))
   }
 
   needs

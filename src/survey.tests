@@ -21,11 +21,7 @@ fn patchwork() -> List<Text> {
   ]
 }
 
-type Setback = Int where 1 <= it <= 250
-
-test "a site is open exactly if a turbine there is approved" (chosen: [Bool; 3], setback: Setback) {
-  area = region_of(patchwork() + ["CLEARANCES 400 {setback} 300"])
-  land: Land = copy chosen[..]
+fn approved_points(area: Region, land: Land) -> List<Point> {
   var approved = List<Point>()
   for y in -500..=500 by 100 {
     for x in -500..=1000 by 100 {
@@ -34,7 +30,31 @@ test "a site is open exactly if a turbine there is approved" (chosen: [Bool; 3],
     }
   }
 
-  expect open_points(Survey(area, 100), land) == approved
+  approved
+}
+
+type Setback = Int where 1 <= it <= 250
+
+test "a site is open exactly if a turbine there is approved" (chosen: [Bool; 3], setback: Setback) {
+  area = region_of(patchwork() + ["CLEARANCES 400 {setback} 300"])
+  land: Land = copy chosen[..]
+  expect open_points(Survey(area, 100), land) == approved_points(area, land)
+}
+
+// The homes are on a, on the border of a and c, in c's hole, on b, and on no parcel.
+const scattered_homes = "HOMES 300,-350 400,250 610,10 -250,400 0,-600"
+
+type HomeDistance = Int where 1 <= it <= 400
+
+test "with setbacks too, a site is open exactly if a turbine there is approved" (
+  chosen: [Bool; 3],
+  distances: [HomeDistance?; 3],
+) {
+  setbacks =
+    List.filled_by(3, i => "SETBACK {"abc"[i..i + 1]} {distances[i].map(d => "{d}") else ""}")
+  area = region_of(patchwork() + setbacks + ["CLEARANCES 400 30 300", scattered_homes])
+  land: Land = copy chosen[..]
+  expect open_points(Survey(area, 100), land) == approved_points(area, land)
 }
 
 test "a grid that's too fine is refused" {
