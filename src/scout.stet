@@ -189,13 +189,18 @@ fn Scout.make_way(
   }
 }
 
-// The sites on the new land that are within a turbine clearance of a parcel that came or went.
+// The sites on the new land that are within a turbine clearance of a parcel that came or went, or
+// of the ground that its setback can affect.
 fn zone_between(ground: Survey, before: Land, land: Land) -> List<Size> {
-  changed =
-    (added(land, before) + added(before, land)).map(i => ground.area.tracts[i].outline.bounds)
-  reach = ground.area.clearances.turbine
+  area = ground.area
+  changed = (added(land, before) + added(before, land)).map(i => {
+    (setback, clearance) = (area.setbacks[i], area.clearances.home)
+    affected = if setback == clearance { 0 } else { max(setback, clearance) }
+    (area.tracts[i].outline.bounds, affected + area.clearances.turbine)
+  })
+
   List.filled_by(ground.sites.size, i => Size(i)).filter(i => {
     site = ground.sites[i]
-    site.is_open(land) and changed.any(bounds => bounds.is_near(site.point, reach))
+    site.is_open(land) and changed.any(((bounds, reach)) => bounds.is_near(site.point, reach))
   })
 }

@@ -38,3 +38,21 @@ test "every lead qualifies, and its sketch keeps the rules" (
     expect Layout.approve(ground.area, lead.land, turbines).energy() == lead.found.energy
   }
 }
+
+test "a scout finds the room that setbacks open far from their parcels" {
+  yards = List.filled_by(3, i => {
+    "{rectangle("y{i}", "unsigned", 2000, 100 * i, 2050, 100 * i + 50)}\nPRICE y{i} 1\nSETBACK y{i} 300"
+  })
+
+  given = study_of(
+    yards + [
+      rectangle("farm", "signed", 0, 0, 200, 1100),
+      "CLEARANCES 3000 100 300\nHOMES 2000,0 2000,100 2000,200",
+    ]
+  )
+  ground = Survey(Region(Terms.of(given)), given.pitch)
+  wanted = Shortlist.of(given, 3, [])
+  findings = Outing { wanted, start: [], seed: 0, tolerance: 1.0, thrift: 0.0 }.run(ground)
+  expect findings.leads[0].land == [true, true, true, true]
+  expect findings.leads[0].found.sites.size == 4
+}
