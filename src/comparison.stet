@@ -6,6 +6,7 @@ import ./sharing
 import ./study { Land, Name, Study, with_parcel }
 import ./trials { Run, Trial, max_restarts }
 import ./wakes { WattHours }
+import ./withholding
 
 const max_candidates = 100  // Every pair is tried, so this is 4,950 trials.
 
@@ -49,7 +50,9 @@ pub fn compare(edit run: Run, edit client: Connection, candidates: [Candidate]) 
   }
 
   run.send_improved(edit client)
-  candidates.sorted_by(candidate => -run.gain(candidate.land)).map(each => worth_line(run, each))
+  withheld = withholding.send_held(run, edit client)
+  ranked = candidates.filter(candidate => not withheld.has(candidate.land))
+  ranked.sorted_by(candidate => -run.gain(candidate.land)).map(each => worth_line(run, each))
     + find_partners(run, pairs).map(pair => together_line(run, pair))
 }
 
@@ -88,9 +91,10 @@ fn try_pairs(edit run: Run, edit client: Connection, pairs: [Pair]) {
   run.run(edit client, apart, :silent)
 }
 
-// What the pair adds, beyond the sum of what its parcels add alone.
+// What the pair adds, beyond the sum of what its parcels add alone. One that loses energy alone
+// adds nothing, or the pair would get credit just for making up that loss.
 fn extra(run: Run, pair: Pair) -> WattHours {
-  run.gain(pair.land) - run.gain(pair.first.land) - run.gain(pair.second.land)
+  run.gain(pair.land) - max(run.gain(pair.first.land), 0) - max(run.gain(pair.second.land), 0)
 }
 
 // Returns the pairs that are worth more together, with the largest extra first.

@@ -4,11 +4,11 @@ import ./search { Proposal }
 import ./study { Land }
 import ./survey { Survey }
 
-data Entry { found: Proposal, needs: List<u16> }
+data Entry { found: Proposal, needs: List<u16>, bars: List<u16> }
 
 pub type Pool { signed: Land, entries: List<Entry> }
   // Any land allows the first entry, which has no turbines.
-  claim @entries.size > 0 and @entries[0].needs.is_empty()
+  claim @entries.size > 0 and @entries[0].needs.is_empty() and @entries[0].bars.is_empty()
 
 // Whether each layout counts for just the land that has the parcels it needs in this survey.
 pub spec fn Pool.is_for(self, ground: Survey) -> Bool {
@@ -20,7 +20,10 @@ pub spec fn Pool.is_for(self, ground: Survey) -> Bool {
 pub fn Pool.new(take signed: Land) -> Pool {
   claim every ground: Survey { result.is_for(ground) }
 
-  Pool { signed, entries: [Entry { found: Proposal { sites: [], energy: 0 }, needs: [] }] }
+  Pool {
+    signed,
+    entries: [Entry { found: Proposal { sites: [], energy: 0 }, needs: [], bars: [] }],
+  }
 }
 
 pub fn Pool.add(edit self, ground: Survey, take found: Proposal) {
@@ -31,10 +34,13 @@ pub fn Pool.add(edit self, ground: Survey, take found: Proposal) {
   // unsigned parcels. With those first, an entry is ruled out at once, however many signed ones it
   // needs.
   needs = ground.needs_of(found.sites).sorted_by(parcel => @signed[Int(parcel)])
-  @entries.push(Entry { needs, found })
+  @entries.push(Entry { needs, bars: ground.bars_of(found.sites), found })
 }
 
-fn Entry.fits(self, land: Land) -> Bool { @needs.all(parcel => land.get(Int(parcel)) == true) }
+fn Entry.fits(self, land: Land) -> Bool {
+  @needs.all(parcel => land.get(Int(parcel)) == true)
+    and @bars.all(parcel => land.get(Int(parcel)) != true)
+}
 
 // Of equal layouts, it returns the one that was found first.
 pub fn Pool.best(self, land: Land) -> Proposal { @entries[@find_best(land)].found }

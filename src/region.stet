@@ -96,6 +96,9 @@ pub fn Region.new(terms: Terms) -> Region {
   }
 }
 
+// Whether including the parcel can push turbines farther from a home.
+pub fn Region.has_long_setback(self, parcel: Size) -> Bool { @setbacks[parcel] > @clearances.home }
+
 pub fn Region.approximate_bytes(self) -> Int {
   segments = @tracts.sum(tract => tract.outline.edges.size + tract.frontier.size)
   points = @homes.size + @buffers.sum(buffer => buffer.homes.size)

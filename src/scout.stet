@@ -104,7 +104,8 @@ fn bundles_in(ground: Survey, wanted: Shortlist) -> List<Bundle> {
   var sites = Map<List<u16>, List<Size>>()
   for i, site in ground.sites {
     lacking = site.needs.filter(parcel => not wanted.least[Int(parcel)])
-    if not lacking.is_empty() { sites.get_or_insert(lacking, []).push(i) }
+    if lacking.is_empty() or site.is_barred(wanted.least) { continue }
+    sites.get_or_insert(lacking, []).push(i)
   }
 
   sites
@@ -139,8 +140,11 @@ fn Scout.step(edit self, ground: Survey, turbines: [Size]) -> Lead {
     }
   }
 
+  start.retain(site => not ground.sites[site].is_barred(land))
+
   // Annealing never moves two turbines out of the way at once, so sometimes this does.
-  if newcomers.first() is some(site) and start.size < ground.area.cap and @rng.chance(0.25) {
+  newcomer = newcomers.first_where(site => not ground.sites[site].is_barred(land))
+  if newcomer is some(site) and start.size < ground.area.cap and @rng.chance(0.25) {
     start = start.filter(turbine => not ground.crowds(turbine, site)) + [site]
   }
 

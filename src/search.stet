@@ -130,8 +130,8 @@ pub fn Plan.from_sketch(
   earlier_land: Land,
   earlier: [Size],
 ) -> Plan {
-  strayed =
-    sketched.filter(site => not earlier.has(site)) + earlier.filter(site => not sketched.has(site))
+  vacated = earlier.filter(site => not sketched.has(site) and ground.sites[site].is_open(land))
+  strayed = sketched.filter(site => not earlier.has(site)) + vacated
   Plan.from_earlier(ground, land, earlier_land, sketched, rough: strayed)
 }
 

@@ -12,8 +12,9 @@ const max_shadows = 6_000_000
 
 // A grid point where a turbine may stand, in any trial that includes the parcels that it needs.
 // Those are the ones within its clearance, and those whose setbacks let it be so near their homes.
-// The difference of two sites' cells identifies the step from one to the other.
-pub data Site { point: Point, cell: Int, needs: List<u16> }
+// The trial must also lack those in `bars`, whose setbacks keep it farther off. The difference of
+// two sites' cells identifies the step from one to the other.
+pub data Site { point: Point, cell: Int, needs: List<u16>, bars: List<u16> }
 
 pub data Shadow { breeze: u32, shade: u32 }
 
@@ -71,28 +72,30 @@ fn find_sites(area: Region, grid: Grid) -> List<Site> {
       // The first row and column can be off the map, where there are no parcels.
       x = geometry.Coordinate.of((grid.first_column + column) * grid.pitch) else continue
       y = geometry.Coordinate.of((grid.first_row + row) * grid.pitch) else continue
-      point = Point { x, y }
-      needs = parcels_needed(area, point) else continue
+      site = site_at(area, Point { x, y }, row * (2 * grid.columns - 1) + column) else continue
       if sites.size >= max_sites { fail too_fine("{max_sites} sites") }
-      sites.push(Site { point, cell: row * (2 * grid.columns - 1) + column, needs })
+      sites.push(site)
     }
   }
 
   sites
 }
 
-// Returns none if a turbine couldn't stand there even with every parcel.
-fn parcels_needed(area: Region, point: Point) -> List<u16>? {
-  claim if result is some(found) { are_needed(found, area, point) }
+// Returns none if a turbine couldn't stand there on any land.
+fn site_at(area: Region, point: Point, cell: Int) -> Site? {
+  claim if result is some(site) { are_needed(site.needs, area, site.point) }
 
   clearance = area.clearances.unleased
   if not area.tracts.any(tract => tract.outline.covers(point)) { return none }
 
-  var needs = List<u16>()
+  var needs = List<u16>(), bars = List<u16>()
   for buffer in area.buffers {
     if buffer.is_clear_of(point) { continue }
-    :left_out(parcel) = buffer.condition else return none
-    needs.push(u16(parcel))
+    match buffer.condition {
+      :always => return none
+      :included(parcel) => bars.push(u16(parcel))
+      :left_out(parcel) => needs.push(u16(parcel))
+    }
   }
 
   for i, tract in area.tracts {
@@ -101,7 +104,8 @@ fn parcels_needed(area: Region, point: Point) -> List<u16>? {
     _ = needs.push_unique(u16(i))
   }
 
-  needs
+  if bars.any(parcel => needs.has(parcel)) { return none }
+  Site { point, cell, needs, bars }
 }
 
 fn add_shadows(edit shadows: List<Shadow>, area: Region, east: Int, north: Int) {
@@ -115,7 +119,9 @@ fn add_shadows(edit shadows: List<Shadow>, area: Region, east: Int, north: Int) 
 
 pub fn Survey.approximate_bytes(self) -> Int {
   tables = 4 * @starts.size + 8 * @shadows.size
-  tables + @sites.sum(site => 64 + 2 * site.needs.size) + @area.approximate_bytes()
+  tables
+    + @sites.sum(site => 88 + 2 * (site.needs.size + site.bars.size))
+    + @area.approximate_bytes()
 }
 
 // What a turbine in one cell casts on a turbine in another, in order of breeze.
@@ -124,7 +130,11 @@ pub fn Survey.shadows_between(self, source_cell: Int, target_cell: Int) -> [Shad
   @shadows[Int(@starts[step])..Int(@starts[step + 1])]
 }
 
-pub fn Site.is_open(self, land: Land) -> Bool { @needs.all(parcel => land[Int(parcel)]) }
+pub fn Site.is_open(self, land: Land) -> Bool {
+  @needs.all(parcel => land[Int(parcel)]) and not @is_barred(land)
+}
+
+pub fn Site.is_barred(self, land: Land) -> Bool { @bars.any(parcel => land[Int(parcel)]) }
 
 // The parcels that turbines on these sites need between them.
 pub fn Survey.needs_of(self, chosen: [Size]) -> List<u16> {
@@ -147,6 +157,11 @@ pub fn Survey.needs_of(self, chosen: [Size]) -> List<u16> {
   }
 
   all
+}
+
+// The parcels that would bar any of these sites.
+pub fn Survey.bars_of(self, chosen: [Size]) -> List<u16> {
+  Set.of(chosen.flat_map(site => @sites[site].bars)).keys()
 }
 
 // Whether two sites are too near for both to have a turbine. A site crowds itself.

@@ -44,7 +44,7 @@ test "a site is open exactly if a turbine there is approved" (chosen: [Bool; 3],
 // The homes are on a, on the border of a and c, in c's hole, on b, and on no parcel.
 const scattered_homes = "HOMES 300,-350 400,250 610,10 -250,400 0,-600"
 
-type HomeDistance = Int where 1 <= it <= 400
+type HomeDistance = Int where 1 <= it <= 800  // The home clearance is 400.
 
 test "with setbacks too, a site is open exactly if a turbine there is approved" (
   chosen: [Bool; 3],

@@ -39,7 +39,7 @@ pub type Run {
   pub readonly surveyed: SharedSurvey,
   pub readonly layouts: Pool,
   baseline: WattHours = 0,  // what the signed land made when the latest trials started from it
-  pub readonly last_sent: Map<Land, WattHours> = Map(),
+  pub readonly last_sent: Map<Land, WattHours> = Map(),  // with those that are held back
   stages_done: Int = 0,
   stages_shared: Int = 0,
   gaps_sent: Int = 0,
@@ -188,16 +188,28 @@ fn Run.plan(self, trial: Trial) -> Plan {
   if trial.is_challenge { Plan { ..plan, usable: [], focus: [] } } else { plan }
 }
 
-// Sends the best layout for each land, unless the client has it already.
+// Sends the best layout for each land, unless the client has it already or it's held back.
 fn Run.send_best(edit self, edit client: Connection, lands: [Land]) {
   for land in lands {
     if @last_sent.get(land) == @energy(land) { continue }
-    check_still_wanted(edit client)
     @last_sent[land] = @energy(land)
-    approved = @approve_best(land)
-    client.send(report.layout_line(@given, approved, @totals(approved)))
-    client.flush()
+    if not @is_held(land) { @send_layout(edit client, land) }
   }
+}
+
+// Whether the land adds or leaves out a parcel that has a long setback. withholding.stet decides
+// at the end whether its layout can be shown.
+pub fn Run.is_held(self, land: Land) -> Bool {
+  any i, has in land {
+    has != @signed[i] and @surveyed.ground.area.has_long_setback(i)
+  }
+}
+
+pub fn Run.send_layout(self, edit client: Connection, land: Land) {
+  check_still_wanted(edit client)
+  approved = @approve_best(land)
+  client.send(report.layout_line(@given, approved, @totals(approved)))
+  client.flush()
 }
 
 // A later trial can find a better layout for land that was sent earlier. Unless it's sent again,
