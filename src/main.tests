@@ -1,4 +1,5 @@
 // These tests run the real main on a simulated network, disk and clock.
+import random
 import tasks
 import server/scenarios {
   checkpoint, kill, power_loss, send_sigterm, start, write_bytes, write_bytes_until,
@@ -1476,5 +1477,65 @@ test "every layout that's sent keeps the rules" (plots: Plots, setback: Setback,
         expect towers[..i].all(other => is_apart(tower, other, 200))
       }
     }
+  })
+}
+
+type Setbacks = List<Int?>  // for each plot
+
+// The distance to keep from a home, when the home clearance is 150 m.
+fn distance_from(spot: (Int, Int), plots: [Plot], setbacks: Setbacks, trial: Str) -> Int {
+  var given = List<Int>()
+  for i, plot in plots {
+    (east, north) = (spot.0 - 200 * (i % 3), spot.1 - 200 * (i / 3))
+    if plot is :unowned or not (0 <= east <= 200 and 0 <= north <= 200) { continue }
+    is_included = plot is :signed or trial.contains("+p{i}")
+    given.push(if is_included { setbacks[i] else 150 } else { 150 })
+  }
+
+  given.max() else 150
+}
+
+// Homes are at multiples of 50 m, so they're often on a border or a corner. Returns COMPARE's
+// reply.
+fn check_drawn_setbacks(edit rng: random.Rng) -> Text {
+  plots = List.filled_by(6, i => Plot.all[rng.between(if i == 0 { 1 } else { 0 }, 2)])
+  setbacks: Setbacks = plots.map(_ => if rng.chance(0.7) { rng.between(1, 400) } else { none })
+  spots = List.filled_by(3, _ => (50 * rng.between(-1, 13), 50 * rng.between(-1, 9)))
+  var commands: List<Text> = [
+    "CLEARANCES 150 40 200\nCAP {rng.between(1, 5)}",
+    "HOMES {spots.map(((x, y)) => "{x},{y}").join(" ")}",
+  ]
+  for i, plot in plots {
+    (west, south) = (200 * (i % 3), 200 * (i / 3))
+    if plot is :unowned { continue }
+    commands.push(rectangle("p{i}", plot.name, west, south, west + 200, south + 200))
+    if setbacks[i] is some(meters) { commands.push("SETBACK p{i} {meters}") }
+  }
+
+  set_up(commands)
+  reply = send("ann", "COMPARE")
+  change("DELETE ridge")
+  expect last_line(reply).starts_with("OK") and not reply.contains("gain=-")
+  for line in reply.lines() {
+    ["LAYOUT", trial, ..] = line.words().list() else continue
+    for tower in towers_in(line) {
+      expect spots.all(spot => is_apart(tower, spot, distance_from(spot, plots, setbacks, trial)))
+    }
+
+    energy = figure(line_for(reply, "LAYOUT {trial}"), "mwh=")
+    for less in lands_shown(reply) {
+      if less != "signed" and not trial.contains(less) { continue }
+      expect energy >= figure(line_for(reply, "LAYOUT {less}"), "mwh=")
+    }
+  }
+
+  reply
+}
+
+test "with any setbacks, layouts keep away from homes, and more land is never worth less" {
+  with_server(() => {
+    var rng = random.new(1)
+    replies = List.filled_by(100, _ => check_drawn_setbacks(edit rng))
+    expect replies.count(reply => reply.contains("WITHHELD")) >= 10
   })
 }

@@ -1,10 +1,12 @@
 import ./layout { Layout }
 import ./region { Region, Terms }
 import ./samples { rectangle, study_of }
+import ./study { Study }
 
 type Plot = signed | unpriced | free | cheap | dear
 type Plots = [Plot; 6]  // Two rows of three, each 300 m wide and 150 m deep.
 type Budget = Int where 0 <= it <= 12
+type HomeDistance = Int where 1 <= it <= 400
 type SmallCap = Int where 0 <= it <= 4
 
 table price_line(plot: Plot) -> Str {
@@ -20,14 +22,29 @@ test "every lead qualifies, and its sketch keeps the rules" (
   cap: SmallCap,
   seed: u8,
 ) {
-  given = study_of(
-    ["CAP {cap}"] + List.filled_by(6, i => {
-      (west, south) = (300 * (i % 3), 150 * (i / 3))
-      status = if plots[i] is :signed { "signed" } else { "unsigned" }
-      "{rectangle("p{i}", status, west, south, west + 300, south + 150)}\nPRICE p{i} {price_line(plots[i])}"
-    })
-  )
+  check_leads(study_of(["CAP {cap}"] + parcels_for(plots)), budget, seed)
+}
 
+test "with any setbacks, every lead qualifies, and its sketch keeps the rules" (
+  plots: Plots,
+  setbacks: [HomeDistance; 6],
+  budget: Budget,
+  seed: u8,
+) {
+  leases = List.filled_by(6, i => "SETBACK p{i} {setbacks[i]}")
+  homes = "CLEARANCES 200 50 200\nHOMES 0,0 300,300 880,20"
+  check_leads(study_of(parcels_for(plots) + leases + [homes]), budget, seed)
+}
+
+fn parcels_for(plots: Plots) -> List<Text> {
+  List.filled_by(6, i => {
+    (west, south) = (300 * (i % 3), 150 * (i / 3))
+    status = if plots[i] is :signed { "signed" } else { "unsigned" }
+    "{rectangle("p{i}", status, west, south, west + 300, south + 150)}\nPRICE p{i} {price_line(plots[i])}"
+  })
+}
+
+fn check_leads(given: Study, budget: Budget, seed: u8) {
   ground = Survey(Region(Terms.of(given)), given.pitch)
   wanted = Shortlist.of(given, budget, [])
   findings = Outing { wanted, start: [], seed, tolerance: 500_000_000.0, thrift: 1.0 }.run(ground)

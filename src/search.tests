@@ -79,6 +79,20 @@ test "a parcel that opens no site leaves the layout as it was" {
   expect finish(ground, [true, true], plan).sites == [3]
 }
 
+test "a trial from a sketch doesn't go back to a site that its land bars" {
+  ground = Survey(
+    region_of([
+      rectangle("a", "signed", 0, 0, 200, 200),
+      rectangle("b", "signed", 0, 1000, 200, 1200),
+      "HOMES 0,1000\nCLEARANCES 100 100 300\nSETBACK b 1000",
+      rectangle("c", "signed", 0, 3000, 200, 3200),
+    ]),
+    100,
+  )
+  (less, more): (Land, Land) = ([true, false, true], [true, true, true])
+  expect finish(ground, more, Plan.from_sketch(ground, more, [], less, [0, 1])).sites == [1]
+}
+
 test "a wind that makes no power places no turbines" {
   ground = Survey(region_of([rectangle("a", "signed", 0, 0, 900, 200), "WIND 270 0 2:8000"]), 100)
   expect finish(ground, [true], Plan.from_scratch(ground, [true])).sites.is_empty()

@@ -36,6 +36,13 @@ pub fn draw(across: Int, seed: Int) -> List<Text> {
   commands + ["HOMES {homes.join(" ")}"]
 }
 
+// Gives half of the study's parcels a setback, which is from 250 m to the longest.
+pub fn draw_setbacks(commands: [Text], longest: Int, seed: Int) -> List<Text> {
+  var rng = random.stream(seed, longest)
+  names = study_of(commands).parcels.map(parcel => parcel.name)
+  rng.sample(names, names.size / 2).map(name => "SETBACK {name} {rng.between(250, longest)}")
+}
+
 pub fn study_of(commands: [Text]) -> Study {
   var made = Study {}
   for line in commands {

@@ -279,6 +279,72 @@ fn check_choose(edit server: Client, parcels: Parcels, wishes: Wishes) -> Int {
   chosen.size
 }
 
+// ## Setbacks
+
+// A long setback can make land worth less than a part of it. Each land is then either shown, in
+// order, or withheld. Returns how many were withheld.
+fn check_withholding(edit server: Client, parcels: Parcels, long: [Text], request: Str) -> Int {
+  reply = server.ask(request)
+  layouts = last_layouts(reply)
+  check_layouts(edit server, parcels, layouts)
+  withheld = reply.filter_map(line => Text(try line.strip_prefix("WITHHELD ")))
+  for land in withheld {
+    confirm("{land} isn't shown too", not layouts.has(land))
+    confirm("{land} adds a long setback", long.any(name => land.contains("+{name}")))
+  }
+
+  if request == "COMPARE" {
+    ranked = parcels.unsigned.filter(name => not withheld.has("+{name}"))
+    check_ranking(reply, Parcels { ..parcels, unsigned: ranked }, layouts)
+    count = parcels.unsigned.size
+    confirm("each land is tried", layouts.size + withheld.size == 1 + count * (count + 1) / 2)
+    return withheld.size
+  }
+
+  chosen = reply.filter_map(line => Text(try (try line.strip_prefix("LEASE ")).words().first()))
+  sent = sent_for(layouts, land_with(chosen))
+  confirm("the choice has its energy", tenths(reply[reply.size - 1], "mwh=") == sent.energy)
+  for name in chosen {
+    without = land_with(chosen.filter(other => other != name))
+    confirm("{name} is needed", estimate(edit server, without, sent) is none)
+  }
+
+  withheld.size
+}
+
+fn check_setbacks(edit server: Client) {
+  var rng = random.new(3), withheld = 0
+  for seed in 0..6 {
+    commands = drawn.draw(4, seed) + ["CAP {if seed % 2 == 0 { 100 } else { 10 }}"]
+    parcels = open_study(edit server, commands + drawn.draw_setbacks(commands, 450, seed))
+    _ = check_compare(edit server, parcels)
+    _ = check_leaving_out(edit server, parcels, edit rng)
+    _ = check_choose(edit server, parcels, draw_wishes(edit server, parcels, edit rng))
+
+    setbacks = drawn.draw_setbacks(commands, 1_500, seed)
+    for command in setbacks { _ = server.ask(command) }
+    long = drawn.study_of(commands + setbacks).parcels
+      .filter(parcel => (parcel.setback else 450) > 450)
+      .map(parcel => Text(parcel.name))
+    for request in ["COMPARE", "CHOOSE 8"] {
+      withheld += check_withholding(edit server, parcels, long, request)
+    }
+
+    _ = server.ask("DELETE drawn")
+  }
+
+  confirm("some land was withheld", withheld > 0)
+}
+
+fn open_study(edit server: Client, commands: [Text]) -> Parcels {
+  for command in ["OPEN drawn"] + commands { _ = server.ask(command) }
+  all = drawn.study_of(commands).parcels
+  Parcels {
+    signed: all.filter(parcel => parcel.is_signed).map(parcel => parcel.name),
+    unsigned: all.filter(parcel => not parcel.is_signed).map(parcel => parcel.name),
+  }
+}
+
 fn main() {
   (_running, port) = start_server()
   var server = Client(port), rng = random.new(1), pairs = 0, losses = 0
@@ -287,14 +353,7 @@ fn main() {
   // Each has the parcels along a side, a cap that may or may not be reached, and how many to draw.
   for (across, cap, studies) in [(3, 100, 10), (3, 5, 10), (4, 100, 3), (4, 10, 6), (6, 20, 2)] {
     for seed in 0..studies {
-      commands = drawn.draw(across, seed) + ["CAP {cap}"]
-      for command in ["OPEN drawn"] + commands { _ = server.ask(command) }
-      all = drawn.study_of(commands).parcels
-      parcels = Parcels {
-        signed: all.filter(parcel => parcel.is_signed).map(parcel => parcel.name),
-        unsigned: all.filter(parcel => not parcel.is_signed).map(parcel => parcel.name),
-      }
-
+      parcels = open_study(edit server, drawn.draw(across, seed) + ["CAP {cap}"])
       pairs += check_compare(edit server, parcels)
       for name in parcels.unsigned.first_items(6) {
         confirm("adding land loses nothing", check_place(edit server, parcels, ["+{name}"]) >= 0)
@@ -312,4 +371,5 @@ fn main() {
 
   confirm("some pairs were named, and some land was missed", pairs > 0 and losses > 0)
   confirm("some parcels were leased", leases > 0)
+  check_setbacks(edit server)
 }
