@@ -1,0 +1,12 @@
+// Searches the largest study with a setback on every parcel. Some are shorter than the home
+// clearance, and some longer.
+import ./client { Client, start_server }
+import ./largest
+
+fn main() {
+  (_server, port) = start_server()
+  var manager = Client(port)
+  largest.load(edit manager)
+  for i in 0..500 { _ = manager.ask("SETBACK p{i % 25}-{i / 25} {10 + i % 50}") }
+  largest.search(edit manager, setbacks: 500)
+}
