@@ -1,7 +1,7 @@
 // The rules for where turbines may stand. Only `Layout.approve` makes a Layout, and the server
 // reports nothing else, so neither a search nor its cache has to be trusted to keep them.
 import ./geometry { Distance, Point, Spot, are_apart, is_all_far, is_far, lies_on }
-import ./homes { Buffer }
+import ./homes { Buffer, keeps_out_of }
 import ./outline { encloses }
 import ./refusal { Refusal }
 import ./region { Region, Tract, is_across }
@@ -54,6 +54,8 @@ fn too_near(others: [Point], tower: Point, clearance: Distance) -> Point? {
 }
 
 fn check_homes(buffers: [Buffer], land: Land, tower: Point) {
+  claim succeeds == keeps_out_of(buffers, land, tower)
+
   for buffer in buffers {
     if buffer.applies_on(land) and too_near(buffer.homes, tower, buffer.distance) is some(home) {
       fail Refusal(:illegal, "{tower} is too near the home at {home}")

@@ -30,11 +30,12 @@ pub fn Pool.add(edit self, ground: Survey, take found: Proposal) {
   claim if (old self).is_for(ground) { @is_for(ground) }
   claim @entries.map(entry => entry.found) == (old @entries).map(entry => entry.found) + [old found]
 
+  (needs, bars) = ground.needs_and_bars(found.sites)
+
   // Each of a comparison's thousands of lands is tested against every entry, and lacks only
   // unsigned parcels. With those first, an entry is ruled out at once, however many signed ones it
   // needs.
-  needs = ground.needs_of(found.sites).sorted_by(parcel => @signed[Int(parcel)])
-  @entries.push(Entry { needs, bars: ground.bars_of(found.sites), found })
+  @entries.push(Entry { needs: needs.sorted_by(parcel => @signed[Int(parcel)]), bars, found })
 }
 
 fn Entry.fits(self, land: Land) -> Bool {
@@ -59,11 +60,9 @@ fn Pool.find_best(self, land: Land) -> Size {
   best
 }
 
-pub proof fn more_land_is_never_worth_less(pool: Pool, less: Land, more: Land) {
-  require less.size == more.size,
-    every i in 0..less.size {
-      if less[i] { more[i] }
-    }
+// withholding.stet deals with land that adds a long setback.
+pub proof fn more_land_is_never_worth_less(pool: Pool, ground: Survey, less: Land, more: Land) {
+  require pool.is_for(ground), ground.area.only_loosens(less, more)
 
   claim pool.best(more).energy >= pool.best(less).energy
 
@@ -71,10 +70,12 @@ pub proof fn more_land_is_never_worth_less(pool: Pool, less: Land, more: Land) {
   claim if pool.entries[pool.find_best(more)].fits(less) {
     pool.best(more).energy == pool.best(less).energy
   }
+
+  survey.more_land_allows_more(ground, less, more, pool.best(less).sites)
 }
 
 // The best layout for some land has all the parcels that it needs. If it beats the best for other
-// land, it needs a parcel that the other lacks.
+// land, the other doesn't allow it.
 pub proof fn credit_is_needed(pool: Pool, ground: Survey, land: Land, other: Land) {
   require pool.is_for(ground)
 

@@ -1,11 +1,9 @@
 // A complete study, made ready for judging layouts. It doesn't say which parcels are signed, so one
 // Region serves every trial, and signing a parcel doesn't change it.
 import bytes { Bytes }
-import ./geometry {
-  Distance, Point, Segment, Spot, are_apart, are_pieces_of, is_part_of, lies_on, runs_with,
-}
-import ./homes { Buffer, buffers_around }
-import ./outline { Outline, encloses }
+import ./geometry { Distance, Point, Segment, Spot, are_pieces_of, is_part_of, lies_on, runs_with }
+import ./homes { Buffer, are_exact, buffers_around, is_far_enough }
+import ./outline { Outline }
 import ./refusal { Refusal }
 import ./study { Cap, Clearances, Study }
 import ./turbine { Turbine }
@@ -76,6 +74,7 @@ pub type Region {
   pub readonly wakes: Wakes,
 }
   claim every tract in @tracts { has_whole_frontier(tract, @tracts) }
+  claim are_exact(@buffers, @homes, @clearances.home, outlines_of(@tracts), @setbacks)
 
 pub fn Region.new(terms: Terms) -> Region {
   claim result.tracts.map(tract => tract.outline) == terms.outlines
@@ -137,17 +136,19 @@ fn cut_at_neighbors(shape: Outline, outlines: [Outline]) -> List<Segment> {
 
 // ## What the claims mean by keeping away from homes
 
-// The tower keeps the distance that each parcel gives a home that's on it, and so the largest of
-// them. It keeps the home clearance from a home that's on no parcel.
 pub spec fn Region.is_clear_of_homes(self, land: [Bool], tower: Point) -> Bool {
+  outlines = outlines_of(@tracts)
   every home in @homes {
-    (every i, tract in @tracts {
-      if encloses(tract.outline.edges, home) {
-        are_apart(tower, home, if land.get(i) == true { @setbacks[i] } else { @clearances.home })
-      }
-    })
-      and (are_apart(tower, home, @clearances.home)
-        or any tract in @tracts { encloses(tract.outline.edges, home) })
+    is_far_enough(tower, home, land, @clearances.home, outlines, @setbacks)
+  }
+}
+
+spec fn outlines_of(tracts: [Tract]) -> [Outline] { tracts.map(tract => tract.outline) }
+
+// The larger land has all of the smaller, and none of its other parcels has a long setback.
+pub spec fn Region.only_loosens(self, less: [Bool], more: [Bool]) -> Bool {
+  less.size == more.size and every i in 0..less.size {
+    less[i] == more[i] or (more[i] and (@setbacks.get(i) else 0) <= @clearances.home)
   }
 }
 

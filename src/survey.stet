@@ -1,10 +1,13 @@
 // The work that all of a study's trials share: where a turbine could stand, which parcels it would
 // need there, and the shade that it would cast on every other site.
 import ./geometry { Bounds, Distance, Point }
+import ./homes { Buffer, is_outside, keeps_out_of }
 import ./outline { is_ground_far }
 import ./refusal { Refusal }
 import ./region { Region }
 import ./study { Land }
+
+part proofs/survey
 
 const max_grid_points = 250_000
 const max_sites = 40_000
@@ -26,7 +29,7 @@ pub type Survey {
   starts: List<u32>,
   shadows: List<Shadow>,
 }
-  claim every site in @sites { are_needed(site.needs, @area, site.point) }
+  claim every site in @sites { is_surveyed(site, @area) }
 
 // Grid points are at multiples of the pitch, so they don't move when a parcel is added.
 data Grid { pitch: Distance, first_column: Int, first_row: Int, columns: Int, rows: Int }
@@ -63,7 +66,7 @@ pub fn Survey.new(take area: Region, pitch: Distance) -> Survey {
 
 fn find_sites(area: Region, grid: Grid) -> List<Site> {
   claim if succeeds {
-    every site in result { are_needed(site.needs, area, site.point) }
+    every site in result { is_surveyed(site, area) }
   }
 
   var sites = List<Site>()
@@ -83,13 +86,19 @@ fn find_sites(area: Region, grid: Grid) -> List<Site> {
 
 // Returns none if a turbine couldn't stand there on any land.
 fn site_at(area: Region, point: Point, cell: Int) -> Site? {
-  claim if result is some(site) { are_needed(site.needs, area, site.point) }
+  claim if result is some(site) { is_surveyed(site, area) }
 
   clearance = area.clearances.unleased
   if not area.tracts.any(tract => tract.outline.covers(point)) { return none }
 
   var needs = List<u16>(), bars = List<u16>()
-  for buffer in area.buffers {
+  for done, buffer in area.buffers {
+    invariant every parcel in needs { is_needed_by(area.buffers, point, parcel) }
+    invariant every parcel in bars { is_barred_by(area.buffers, point, parcel) }
+    invariant every earlier in area.buffers[..done] {
+      is_outside(earlier, point) or is_listed(earlier, needs, bars)
+    }
+
     if buffer.is_clear_of(point) { continue }
     match buffer.condition {
       :always => return none
@@ -99,6 +108,20 @@ fn site_at(area: Region, point: Point, cell: Int) -> Site? {
   }
 
   for i, tract in area.tracts {
+    invariant every parcel in needs {
+      is_needed_by(area.buffers, point, parcel) or is_too_near(area, point, parcel)
+    }
+
+    invariant every buffer in area.buffers {
+      is_outside(buffer, point) or is_listed(buffer, needs, bars)
+    }
+
+    invariant every earlier in 0..i {
+      if is_too_near(area, point, earlier) {
+        any parcel in needs { parcel == earlier }
+      }
+    }
+
     if tract.outline.is_clear_of(point, clearance) { continue }
     if not tract.frontier.all(border => border.is_clear_of(point, clearance)) { return none }
     _ = needs.push_unique(u16(i))
@@ -136,32 +159,33 @@ pub fn Site.is_open(self, land: Land) -> Bool {
 
 pub fn Site.is_barred(self, land: Land) -> Bool { @bars.any(parcel => land[Int(parcel)]) }
 
-// The parcels that turbines on these sites need between them.
-pub fn Survey.needs_of(self, chosen: [Size]) -> List<u16> {
-  claim every land: Land { has_all(land, result) == @allows(land, chosen) }
+// The parcels that turbines on these sites need between them, and those that would bar any of them.
+pub fn Survey.needs_and_bars(self, chosen: [Size]) -> (List<u16>, List<u16>) {
+  claim every land: Land { meets(land, result.0, result.1) == @allows(land, chosen) }
 
-  var needs = Set<u16>()
+  var needs = Set<u16>(), bars = Set<u16>()
   for done, site in chosen {
     invariant every earlier in chosen[..done] { earlier < @sites.size }
     invariant every parcel: u16 {
       needs.has(parcel) == any earlier in chosen[..done] { @sites[earlier].needs.has(parcel) }
     }
 
+    invariant every parcel: u16 {
+      bars.has(parcel) == any earlier in chosen[..done] { @sites[earlier].bars.has(parcel) }
+    }
+
     needs.extend(@sites[site].needs)
+    bars.extend(@sites[site].bars)
   }
 
-  all = needs.keys()
-  prove every parcel: u16 { all.has(parcel) == needs.has(parcel) }
-  prove every land: Land { has_all(land, all) == @allows(land, chosen) } by {
-    needs_add_up(self, chosen, all, land)
+  (all_needs, all_bars) = (needs.keys(), bars.keys())
+  prove every parcel: u16 { all_needs.has(parcel) == needs.has(parcel) }
+  prove every parcel: u16 { all_bars.has(parcel) == bars.has(parcel) }
+  prove every land: Land { meets(land, all_needs, all_bars) == @allows(land, chosen) } by {
+    needs_add_up(self, chosen, all_needs, all_bars, land)
   }
 
-  all
-}
-
-// The parcels that would bar any of these sites.
-pub fn Survey.bars_of(self, chosen: [Size]) -> List<u16> {
-  Set.of(chosen.flat_map(site => @sites[site].bars)).keys()
+  (all_needs, all_bars)
 }
 
 // Whether two sites are too near for both to have a turbine. A site crowds itself.
@@ -171,43 +195,30 @@ pub fn Survey.crowds(self, a: Size, b: Size) -> Bool {
 
 // ## What the claims mean by needing a parcel
 
-// A turbine needs each parcel that has any ground within its clearance, and no other.
-spec fn are_needed(needs: [u16], area: Region, point: Point) -> Bool {
-  (every parcel in needs { parcel < area.tracts.size }) and every i, tract in area.tracts {
-    (any parcel in needs { parcel == i })
-      != is_ground_far(tract.outline.edges, point, area.clearances.unleased)
-  }
+pub spec fn meets(land: [Bool], needs: [u16], bars: [u16]) -> Bool {
+  (every parcel in needs { land.get(Int(parcel)) == true })
+    and every parcel in bars { land.get(Int(parcel)) != true }
 }
 
-pub spec fn has_all(land: [Bool], parcels: [u16]) -> Bool {
-  every parcel in parcels { land.get(Int(parcel)) == true }
-}
-
-// Whether the land has every parcel that turbines on these sites need.
+// Whether the land has every parcel that turbines on these sites need, and none that bars them.
 pub spec fn Survey.allows(self, land: [Bool], chosen: [Size]) -> Bool {
-  every site in chosen { @allows_site(land, site) }
-}
-
-spec fn Survey.allows_site(self, land: [Bool], site: Size) -> Bool {
-  site < @sites.size and every i, tract in @area.tracts {
-    land.get(i) == true
-      or is_ground_far(tract.outline.edges, @sites[site].point, @area.clearances.unleased)
+  every site in chosen {
+    site < @sites.size and allows_point(@area, land, @sites[site].point)
   }
 }
 
-proof fn needs_add_up(ground: Survey, chosen: [Size], all: [u16], land: [Bool]) {
-  require every site in chosen { site < ground.sites.size }
-  require every parcel in all {
-    any site in chosen { ground.sites[site].needs.has(parcel) }
-  }
+// The land has each parcel with any ground within the clearance, and leaves no home too near.
+spec fn allows_point(area: Region, land: [Bool], point: Point) -> Bool {
+  opaque
 
-  require every site in chosen {
-    every parcel in ground.sites[site].needs { all.has(parcel) }
+  area.is_clear_of_homes(land, point) and every i, tract in area.tracts {
+    land.get(i) == true or is_ground_far(tract.outline.edges, point, area.clearances.unleased)
   }
+}
 
-  claim has_all(land, all) == ground.allows(land, chosen)
+// More land allows all that less does, unless it adds a parcel that has a long setback.
+pub proof fn more_land_allows_more(ground: Survey, less: Land, more: Land, chosen: [Size]) {
+  require ground.area.only_loosens(less, more), ground.allows(less, chosen)
 
-  prove every site in chosen {
-    has_all(land, ground.sites[site].needs) == ground.allows_site(land, site)
-  }
+  claim ground.allows(more, chosen)
 }

@@ -54,17 +54,19 @@ pub fn Run.new(take given: Study) -> Run {
 pub fn Run.energy(self, land: Land) -> WattHours { @layouts.best(land).energy }
 
 pub fn Run.gain(self, land: Land) -> WattHours {
-  claim if includes(land, @signed) { result >= 0 }
-  claim if includes(@signed, land) { result <= 0 }
+  claim if @surveyed.ground.area.only_loosens(@signed, land) { result >= 0 } by {
+    pool.more_land_is_never_worth_less(@layouts, @surveyed.ground.value, @signed, land)
+  }
+
+  claim if @surveyed.ground.area.only_loosens(land, @signed) { result <= 0 } by {
+    pool.more_land_is_never_worth_less(@layouts, @surveyed.ground.value, land, @signed)
+  }
+
   claim if result > 0 {
     not @surveyed.ground.allows(@signed, @layouts.best(land).sites)
   }
 
   @energy(land) - @energy(@signed)
-}
-
-spec fn includes(more: [Bool], less: [Bool]) -> Bool {
-  more.size == less.size and every i in 0..less.size { more[i] or not less[i] }
 }
 
 fn Run.noise(self) -> WattHours { search.noise(@surveyed.ground.value) }
@@ -200,8 +202,17 @@ fn Run.send_best(edit self, edit client: Connection, lands: [Land]) {
 // Whether the land adds or leaves out a parcel that has a long setback. withholding.stet decides
 // at the end whether its layout can be shown.
 pub fn Run.is_held(self, land: Land) -> Bool {
+  claim result == not @has_signed_long_setbacks(land)
+
   any i, has in land {
     has != @signed[i] and @surveyed.ground.area.has_long_setback(i)
+  }
+}
+
+pub spec fn Run.has_signed_long_setbacks(self, land: [Bool]) -> Bool {
+  area = @surveyed.ground.area
+  every i, has in land {
+    @signed.get(i) == has or (area.setbacks.get(i) else 0) <= area.clearances.home
   }
 }
 
