@@ -164,8 +164,14 @@ fn latest_choice(edit run: Run, edit client: Connection, wanted: Shortlist) -> (
   }
 
   run.send_improved(edit client)
-  chosen = sharing.compute(() => choice_so_far(run, wanted))
+  chosen = compute_choice(run, wanted)
   (chosen, run.energy(chosen))
+}
+
+fn compute_choice(run: Run, wanted: Shortlist) -> Land {
+  claim if succeeds { wanted.allows(result) and needs_all_of(run, wanted, result) }
+
+  sharing.compute(() => choice_so_far(run, wanted))
 }
 
 // It goes by the figures as they're printed, so that a client can check it.
@@ -184,11 +190,17 @@ fn choice_so_far(run: Run, wanted: Shortlist) -> Land {
     }
   }
 
+  prove every smaller, _ in run.last_sent {
+    if wanted.can_cut(chosen.land, smaller) { run.energy(smaller) < run.energy(chosen.land) }
+  }
+
   chosen.land
 }
 
 // Of the lands that were sent, none that's cut down from the chosen one allows its layout.
 spec fn needs_all_of(run: Run, wanted: Shortlist, chosen: Land) -> Bool {
+  opaque
+
   every smaller, _ in run.last_sent {
     if wanted.can_cut(chosen, smaller) {
       not run.surveyed.ground.allows(smaller, run.layouts.best(chosen).sites)

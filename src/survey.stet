@@ -202,6 +202,8 @@ pub spec fn meets(land: [Bool], needs: [u16], bars: [u16]) -> Bool {
 
 // Whether the land has every parcel that turbines on these sites need, and none that bars them.
 pub spec fn Survey.allows(self, land: [Bool], chosen: [Size]) -> Bool {
+  opaque
+
   every site in chosen {
     site < @sites.size and allows_point(@area, land, @sites[site].point)
   }
