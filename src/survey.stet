@@ -93,6 +93,7 @@ fn site_at(area: Region, point: Point, cell: Int) -> Site? {
 
   var needs = List<u16>(), bars = List<u16>()
   for done, buffer in area.buffers {
+    // So far, the lists have just the parcels that the buffers call for.
     invariant every parcel in needs { is_needed_by(area.buffers, point, parcel) }
     invariant every parcel in bars { is_barred_by(area.buffers, point, parcel) }
     invariant every earlier in area.buffers[..done] {
@@ -179,8 +180,6 @@ pub fn Survey.needs_and_bars(self, chosen: [Size]) -> (List<u16>, List<u16>) {
   }
 
   (all_needs, all_bars) = (needs.keys(), bars.keys())
-  prove every parcel: u16 { all_needs.has(parcel) == needs.has(parcel) }
-  prove every parcel: u16 { all_bars.has(parcel) == bars.has(parcel) }
   prove every land: Land { meets(land, all_needs, all_bars) == @allows(land, chosen) } by {
     needs_add_up(self, chosen, all_needs, all_bars, land)
   }

@@ -59,6 +59,7 @@ pub fn Run.gain(self, land: Land) -> WattHours {
   }
 
   claim if @surveyed.ground.area.only_loosens(land, @signed) { result <= 0 } by {
+    // This time it's the signed land that has more.
     pool.more_land_is_never_worth_less(@layouts, @surveyed.ground.value, land, @signed)
   }
 

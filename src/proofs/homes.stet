@@ -68,26 +68,5 @@ proof fn buffers_are_exact(
     if keeps_out_of(buffers, land, tower) {
       is_far_enough(tower, home, land, clearance, outlines, setbacks)
     }
-  } by {
-    prove if keeps_out_of(buffers, land, tower) and is_usual(home, clearance, outlines, setbacks) {
-      are_apart(tower, home, clearance)
-    }
-
-    prove every i in 0..outlines.size {
-      if keeps_out_of(buffers, land, tower)
-          and is_on(outlines, i, home)
-          and setbacks[i] != clearance {
-        are_apart(tower, home, if land.get(i) == true { setbacks[i] } else { clearance })
-      }
-    }
-  }
-
-  prove every buffer in buffers {
-    every home in buffer.homes {
-      if is_met(buffer.condition, land)
-          and is_far_enough(tower, home, land, clearance, outlines, setbacks) {
-        are_apart(tower, home, buffer.distance)
-      }
-    }
   }
 }

@@ -53,7 +53,6 @@ proof fn lists_decide(ground: Survey, site: Site, land: Land) {
   area = ground.area
   prove is_surveyed(site, area)
   prove keeps_out_of(area.buffers, land, site.point) == area.is_clear_of_homes(land, site.point)
-  prove if meets(land, site.needs, site.bars) { keeps_out_of(area.buffers, land, site.point) }
 }
 
 proof fn needs_add_up(ground: Survey, chosen: [Size], needs: [u16], bars: [u16], land: Land) {
