@@ -47,7 +47,7 @@ isn't a command or is too long. Positions are `x,y` in whole meters east and nor
 | `PARCEL name signed\|unsigned x,y x,y x,y ...` | Adds a parcel. After a `/` comes another ring, for a hole or a separate piece |
 | `REMOVE parcel`, `SIGN parcel`, `UNSIGN parcel` | |
 | `PRICE parcel [amount]` | Sets a parcel's price, from 0 to 1,000,000,000, or clears it. `SIGN` and `UNSIGN` keep it, and `REMOVE` drops it |
-| `SETBACK parcel [meters]` | Sets a parcel's own distance from the homes on it, or clears it. `SIGN`, `UNSIGN` and `HOMES` keep it, and `REMOVE` drops it |
+| `SETBACK parcel [meters]` | Sets how far turbines keep from the homes on a parcel, as described below, or clears that. `SIGN`, `UNSIGN` and `HOMES` keep it, and `REMOVE` drops it |
 | `HOMES x,y ...` | Replaces all the homes |
 | `CLEARANCES home unleased turbine` | The meters from a tower to each of those |
 | `TURBINE diameter speed:kW:thrust ...` | The rotor, and its power and thrust coefficient at each speed in m/s |
@@ -66,6 +66,7 @@ A search sends these lines. Energies are MWh a year, and a `gain` is over the si
 - `GAP a b at x,y ...` warns that two parcels leave a thin gap, as described below. These come first.
 - `LAYOUT land turbines= mwh= lost= gain= at x,y ...` is the best layout so far for `signed`, or for
   land such as `+berg,+olsen`. `lost` is what wakes take. A land's last one is its best.
+- `WITHHELD land` stands in for a layout that a long setback makes worse, as described below.
 - `WORTH parcel gain= added=` ranks a parcel, and `added` counts turbines. The ranking uses the last
   `LAYOUT` for each land that it names.
 - `TOGETHER a b gain= added= extra=` is a pair that gains `extra` more than its parcels' gains add up
@@ -111,6 +112,33 @@ That rate doesn't cover more candidates, where the set can be a turbine or two s
 40 candidates around a farm of 30 to 38 turbines took 8 to 14 seconds, in 15 runs with a 100 m grid. A
 finer grid is slower: one run took 44 seconds at 50 m. At the size limits in NOTES.md, 100 candidates
 took 11 minutes and under 50 MB.
+
+## Setbacks from homes
+
+Where a parcel is included, turbines on any parcel keep its **setback** from each home on it, in place
+of the home clearance. So a parcel can be worth leasing for its home alone. A home keeps the home
+clearance if its parcel is left out or has no setback, or if it's on no parcel. A home on an outline is
+on that parcel, and one that's on several gets the largest of the distances that they would each give
+it. `ESTIMATE`, `PLACE`, `COMPARE` and `CHOOSE` follow this for each land that they try.
+
+A setback is **long** if it's over the home clearance. It's kept in full, so adding its parcel can
+lose energy. But a reply never shows more land as worth less, and so:
+
+- Land that adds or leaves out a parcel with a long setback gets just one `LAYOUT`, once the search
+  is over. That can be a long wait.
+- If it makes less than a part of it that was tried, it gets `WITHHELD land` instead. So does land
+  that makes more than the signed land just by leaving parcels out. These lines follow the layouts.
+- `COMPARE` gives a withheld parcel no `WORTH` line. It can still be in a `TOGETHER`, where it counts
+  as gaining nothing alone.
+- `CHOOSE` counts a withheld land among those that it showed, so an `adds` can be measured against one.
+- `PLACE` ends with `ERR withheld` if the land that you asked for is withheld. So does `CHOOSE` if the
+  land that it would choose is, which takes insisting on a parcel. To see such land's layout, `SIGN`
+  or `UNSIGN` its parcels and send `PLACE`.
+
+Measured once by hand, on 80 drawn studies of 16 parcels with 8 candidates and setbacks from 250 to
+900 m, `CHOOSE` was never more than 0.02 of a turbine short of `PLACE` on the best qualifying set.
+With a setback on every parcel, 40 candidates took 23 to 31 seconds. The other rates and times in this
+file are for studies with no setbacks.
 
 ## Gaps between parcels
 
@@ -185,9 +213,10 @@ seconds on studies that were shaped to make it hard.
 ## What's proved
 
 - **Where turbines stand.** A layout is approved exactly if it's within the cap, and each turbine is
-  on an included parcel and keeps its clearances from every home, every other turbine and the borders
-  of unleased land. A point is on a parcel if it's on the outline, or a walk due east from it crosses
-  the outline an odd number of times. Distances are exact, for every spot along a border.
+  on an included parcel, keeps the distance that applies on that land from every home, and keeps its
+  clearances from every other turbine and the borders of unleased land. A turbine or a home is on a
+  parcel if it's on the outline, or a walk due east from it crosses the outline an odd number of
+  times. Distances are exact, for every spot along a border.
 - **No border is missed.** Wherever an outline comes within an approved turbine's clearance, its parcel
   is included, and an included parcel's outline runs back along it. That this means there's leased
   ground on both sides is only tested. So is that a shared border never needs a clearance.
@@ -196,27 +225,31 @@ seconds on studies that were shaped to make it hard.
 - **Wakes.** In an approved layout, a turbine's energy is the sum, over the wind rose's headings, of
   what it would make if only the turbines upwind of it were there. Turning a compass direction into
   those headings is only tested, as the prover can't follow a sine.
-- **Credit.** Among the layouts that one request has found, more land never has a worse best one. A
-  layout counts for exactly the land that has every parcel with ground inside a turbine's clearance.
-  So adding parcels never has a negative gain, leaving them out never has a positive one, and land has
-  a gain only if its layout needs a parcel that isn't signed. That a gain is as large as it should be
-  is only tested, as is writing the figures into a reply. None of this holds between replies.
+- **Credit.** A layout counts for exactly the land that has every parcel with ground inside a
+  turbine's clearance, and that leaves no home too near. Among the layouts that one request has found,
+  more land never has a worse best one, unless it adds a long setback. Apart from parcels with those,
+  adding parcels never has a negative gain, and leaving them out never has a positive one. Land has a
+  gain only if the signed land doesn't allow its layout. That a gain is as large as it should be is
+  only tested, as is writing the figures into a reply. None of this holds between replies.
+- **Withholding.** Among a request's lands that aren't withheld, more is never worth less, whatever
+  the setbacks. Land is withheld only if it adds or leaves out a long setback, and is out of order
+  with other land that was tried. That the reply leaves out just those layouts is only tested.
 - **Gaps.** Between a parcel and each later one, every corner that's at a gap is found, and no other,
   each once and in order. Nothing is rounded, and being on a parcel means what it does above. Asking
   this for every parcel of the study, and writing the answers into a reply, are only tested.
 - **Choosing.** The chosen set is within the budget, has all that you insist on, and has nothing
-  unpriced or ruled out. If a `LAYOUT` was sent for that set less any parcels that you didn't insist
-  on, the chosen layout needs one of them. Among the sets and energies that it's given, the rule picks
-  one within the margin of the best that qualifies, by price, then fewer parcels, then more energy.
-  The tie between names is only tested. So are which requests are refused, that the rule is given the
-  figures that were sent, and writing the choice into the reply.
+  unpriced or ruled out. If a `LAYOUT` was sent or withheld for that set less any parcels that you
+  didn't insist on, the chosen layout needs one of them. Among the sets and energies that it's given,
+  the rule picks one within the margin of the best that qualifies, by price, then fewer parcels, then
+  more energy. The tie between names is only tested. So are which requests are refused, that the rule
+  is given the figures that were sent, and writing the choice into the reply.
 - **Saving.** A change gets its `OK` only after the store has said that it's on disk. The store's own
   code is taken on trust, here and for overlaps, and that it saved the right change is only tested.
 
 The proofs start from a study as it's saved. They cover turning `+parcel` and `-parcel` into land, and
-copying the study's outlines, homes, clearances, cap and wind rose for the approval. They don't cover
-copying its turbine and decay, the cache that holds the copy, the land that `COMPARE` chooses, or that
-a command hands the approval the right study and land.
+copying the study's outlines, homes, setbacks, clearances, cap and wind rose for the approval. They
+don't cover copying its turbine and decay, the cache that holds the copy, the land that `COMPARE`
+chooses, or that a command hands the approval the right study and land.
 
 ## What's checked at run time
 
@@ -224,8 +257,8 @@ The search itself isn't proved. Every layout is put through the approval before 
 energy is worked out again, so the siting rules are checked on every call. An outline that's read from
 the disk is checked to be closed and within its bounds, which the proofs rely on. The proof about gaps
 also relies on an outline's edges not crossing, which is checked each time that gaps are looked for.
-`CHOOSE` checks that it has sent a `LAYOUT` for the chosen land without each of its parcels, so that
-the proof above covers every `LEASE` line.
+`CHOOSE` checks that it has tried the chosen land without each of its parcels, so that the proof above
+covers every `LEASE` line.
 
 ## What's only tested
 
@@ -241,11 +274,15 @@ the proof above covers every `LEASE` line.
 - `CHOOSE`'s reply. On drawn studies, test/worth.stet makes the choice again from the layouts that were
   sent, and checks each line. How good the set is, on examples and a few drawn studies
   (test/choice.stet), and the rate above.
+- That searches use the room that setbacks open, on examples, and the replies that have `WITHHELD`
+  lines, on examples and drawn studies. test/setbacks.stet searches the largest study with 500
+  setbacks.
 - The `GAP` lines and their count, on examples. At the size limits, test/gaps.stet checks that they
   come promptly, fit in 384 MB, can be stopped and keep no other client waiting.
 - That clients who work at once do each stage once, and get the answer that they would alone.
 - That a confirmed change survives a crash, a power failure or a bad disk. A fault is tried at each
-  step of `PARCEL`, `REMOVE`, `UNSIGN`, `PRICE` and `DELETE`, and of removing the homes or a sector.
+  step of `PARCEL`, `REMOVE`, `UNSIGN`, `PRICE`, `SETBACK` and `DELETE`, and of removing the homes or
+  a sector.
 - That a change reaches only the study that its client last asked for, on drawn sessions.
 - That a `COMPARE` of 100 parcels keeps neither a `STOP` nor another client waiting, and a `CHOOSE`
   among 100 doesn't hold up another client (test/wide.stet).
