@@ -212,58 +212,67 @@ seconds on studies that were shaped to make it hard.
 
 ## What's proved
 
-- **Where turbines stand.** A layout is approved exactly if it's within the cap, and each turbine is
-  on an included parcel, keeps the distance that applies on that land from every home, and keeps its
-  clearances from every other turbine and the borders of unleased land. A turbine or a home is on a
-  parcel if it's on the outline, or a walk due east from it crosses the outline an odd number of
-  times. Distances are exact, for every spot along a border.
-- **No border is missed.** Wherever an outline comes within an approved turbine's clearance, its parcel
-  is included, and an included parcel's outline runs back along it. That this means there's leased
-  ground on both sides is only tested. So is that a shared border never needs a clearance.
+- **Where turbines stand.** Every layout needs an approval before it's sent. It gets that exactly if
+  it's within the cap, and each turbine is on an included parcel and far enough from every home, every
+  other turbine and the borders of unleased land. For a home, that's the setback or clearance that
+  applies on that land. Distances are exact, for every spot along a border. A turbine or a home is on a
+  parcel if it's on the outline, or a walk due east from it crosses the outline an odd number of times.
+- **No border is missed.** An outline comes within an approved turbine's clearance only where two
+  included parcels share it. That they lie on opposite sides of it is only tested. So is that a shared
+  border never needs a clearance.
 - **Overlaps.** No command can leave a saved study with two parcels that fail the test for overlap.
   That this test finds all common ground is only tested. Nothing checks a study again once it's saved.
-- **Wakes.** In an approved layout, a turbine's energy is the sum, over the wind rose's headings, of
-  what it would make if only the turbines upwind of it were there. Turning a compass direction into
-  those headings is only tested, as the prover can't follow a sine.
-- **Credit.** A layout counts for exactly the land that has every parcel with ground inside a
-  turbine's clearance, and that leaves no home too near. Among the layouts that one request has found,
-  more land never has a worse best one, unless it adds a long setback. Apart from parcels with those,
-  adding parcels never has a negative gain, and leaving them out never has a positive one. Land has a
-  gain only if the signed land doesn't allow its layout. That a gain is as large as it should be is
-  only tested, as is writing the figures into a reply. None of this holds between replies.
+- **Wakes.** A turbine never loses wind to one that's downwind of it: in each direction of the wind,
+  it makes what it would if only the turbines upwind of it were there. How much that is, and turning
+  your compass directions into the ones that are used, are only tested.
+- **Credit.** Each land is credited with the best layout that it allows, among those that the request
+  has found. It allows a layout if it has every parcel within a turbine's clearance, and leaves no home
+  too near. So land has a gain only if the signed land doesn't allow its layout. Long setbacks aside,
+  more land is never worth less: adding parcels never loses energy, and leaving them out never gains
+  any. None of this holds between replies. A gain can still be too high or too low, since how good the
+  layouts are is only tested.
 - **Withholding.** Among a request's lands that aren't withheld, more is never worth less, whatever
-  the setbacks. Land is withheld only if it adds or leaves out a long setback, and is out of order
-  with other land that was tried. That the reply leaves out just those layouts is only tested.
-- **Gaps.** Between a parcel and each later one, every corner that's at a gap is found, and no other,
-  each once and in order. Nothing is rounded, and being on a parcel means what it does above. Asking
-  this for every parcel of the study, and writing the answers into a reply, are only tested.
+  the setbacks. Land is withheld only if it adds or leaves out a long setback, and showing it beside
+  another land that was tried would make more look worth less.
+- **Gaps.** Between a parcel and each later one in `SHOW`, every corner that's at a gap is found, and
+  no other, each once and in order. Nothing is rounded, and being on a parcel means what it does above.
+  That this is done for every parcel of the study is only tested.
 - **Choosing.** The chosen set is within the budget, has all that you insist on, and has nothing
-  unpriced or ruled out. If a `LAYOUT` was sent or withheld for that set less any parcels that you
-  didn't insist on, the chosen layout needs one of them. Among the sets and energies that it's given,
-  the rule picks one within the margin of the best that qualifies, by price, then fewer parcels, then
-  more energy. The tie between names is only tested. So are which requests are refused, that the rule
-  is given the figures that were sent, and writing the choice into the reply.
+  unpriced or ruled out. Its layout doesn't fit any smaller part of it that was tried, as long as that
+  part keeps what you insist on. Of the qualifying sets within the margin of the best, the rule picks
+  the cheapest, then the one with fewer parcels, then more energy. That the rule is given the figures
+  and margin that were sent is only tested. So are the tie between names, and which requests are
+  refused.
 - **Saving.** A change gets its `OK` only after the store has said that it's on disk. The store's own
   code is taken on trust, here and for overlaps, and that it saved the right change is only tested.
 
-The proofs start from a study as it's saved. They cover turning `+parcel` and `-parcel` into land, and
-copying the study's outlines, homes, setbacks, clearances, cap and wind rose for the approval. They
-don't cover copying its turbine and decay, the cache that holds the copy, the land that `COMPARE`
-chooses, or that a command hands the approval the right study and land.
+**These are proved of what the server works out, and not of the lines that it sends.** It's only tested
+that a reply gives those figures and corners, that each land's last `LAYOUT` is its best, and that just
+the withheld layouts are left out.
+
+The proofs about layouts start from the study as it's saved. They cover what `+parcel` and `-parcel`
+mean, and that the approval's copy of the study has your outlines, homes, setbacks, clearances and cap.
+It's only tested that the energy uses your turbine, decay, wind speeds and hours, that `COMPARE` tries
+the right lands, and that each approval is handed the right land and the right copy, which comes from
+a cache.
 
 ## What's checked at run time
 
 The search itself isn't proved. Every layout is put through the approval before it's sent, and its
-energy is worked out again, so the siting rules are checked on every call. An outline that's read from
-the disk is checked to be closed and within its bounds, which the proofs rely on. The proof about gaps
-also relies on an outline's edges not crossing, which is checked each time that gaps are looked for.
-`CHOOSE` checks that it has tried the chosen land without each of its parcels, so that the proof above
-covers every `LEASE` line.
+energy is worked out again, so the siting rules are checked on every call. A withheld layout isn't
+sent, so an `adds` that's measured against one rests on the search's own figure.
+
+An outline that's read from the disk is checked to be closed and within its bounds, which the proofs
+rely on. The proof about gaps also relies on an outline's edges not crossing, which is checked each
+time that gaps are looked for.
+
+`CHOOSE` checks that it has tried the chosen land without each of its parcels. So the chosen layout
+needs every parcel in a `LEASE` line, unless you insisted on it.
 
 ## What's only tested
 
 - The size of a wake and the energy, against figures worked by hand and a plain model.
-- The headings, for every exact direction and every width that can be given.
+- The wind directions that are used, for every exact direction and every width that can be given.
 - On drawn shapes with bays and holes: finding overlaps, which side of an edge its parcel is on, and
   that the ground around an approved turbine is included. On examples: that an outline which touches
   itself is refused.
