@@ -79,6 +79,9 @@ All of it ran against the built server, and none of it showed a bug.
 - **`CHOOSE`.** It matched or beat hand-picked blocks among up to 100 narrow strips or small squares. It
   found planted pairs among up to 98 useful decoys, beside farms of up to 359 turbines. Forty candidates
   around 30 turbines took at most 36 s, with small and large budgets and with free parcels.
+- **The largest `CHOOSE`.** With 500 parcels that all have setbacks, 100 candidates and a cap of 500, it
+  took 27 minutes and 75 MB, and chose the cheapest set shown within the margin. Another client's small
+  requests meanwhile took at most 0.3 s. A `COMPARE` of all 100 still hasn't been run to its end.
 - **Rules 6, 13 and 14.** On 27 studies, the replies and times matched the build from before setbacks.
   On 6 of them, `COMPARE` and `PLACE` were the same on one core, in 256 MB and without prices.
 - **Wind steps.** Turning an even rose by under 5 degrees changed four farms' energy by under 0.5%.
