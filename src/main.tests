@@ -1301,6 +1301,22 @@ test "a search keeps to the setbacks that it began with, while another client cl
   })
 }
 
+// ## Correcting an outline
+
+const farmstead = "PARCEL farm signed 0,0 400,0 400,700 0,700"
+
+test "REMOVE gives the price and the setback that it dropped" {
+  with_server(() => {
+    set_up_leases("{farmstead}\nHOMES 200,50\nPRICE farm 7\nSETBACK farm 600")
+    expect send("ann", "REMOVE farm") == "OK revision=10 price=7 setback=600"
+    expect last_line(send("ann", "{farmstead}\nREMOVE farm")) == "OK revision=12"
+    expect last_line(send("ann", "{farmstead}\nPRICE farm 0\nREMOVE farm"))
+      == "OK revision=15 price=0"
+    expect last_line(send("ann", "{farmstead}\nSETBACK farm 300\nREMOVE farm"))
+      == "OK revision=18 setback=300"
+  })
+}
+
 // ## Setbacks that are longer than the home clearance
 
 // The farm's only site is 500 m from the yard's home, and far has room for a turbine of its own.
