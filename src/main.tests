@@ -4,7 +4,9 @@ import tasks
 import server/scenarios {
   checkpoint, kill, power_loss, send_sigterm, start, write_bytes, write_bytes_until,
 }
+import ./geometry
 import ./samples { rectangle }
+import ./study
 
 with scenarios
 
@@ -1314,6 +1316,48 @@ test "REMOVE gives the price and the setback that it dropped" {
       == "OK revision=15 price=0"
     expect last_line(send("ann", "{farmstead}\nSETBACK farm 300\nREMOVE farm"))
       == "OK revision=18 setback=300"
+  })
+}
+
+type Lease { is_signed: Bool, price: study.Amount?, setback: geometry.Distance? }
+
+test "README.md's steps for correcting an outline lose nothing" (leases: [Lease; 3]) {
+  outlines = List.filled_by(3, i => {
+    status = if leases[i].is_signed { "signed" } else { "unsigned" }
+    rectangle("p{i}", status, 400 * i, 0, 400 * i + 400, 400)
+  })
+
+  with_server(() => {
+    set_up_leases(outlines.join("\n"))
+    for i, lease in leases {
+      if lease.price is some(price) { change("PRICE p{i} {price}") }
+      if lease.setback is some(setback) { change("SETBACK p{i} {setback}") }
+    }
+
+    before = everything_saved("reader")
+    for i, outline in outlines {
+      reply = send("ann", "REMOVE p{i}")
+      change(outline)
+      for word in reply.words().list()[2..] {
+        (label, value) = word.cut('=')
+        change("{label.upper_ascii()} p{i} {value else panic("no figure in {word}")}")
+      }
+
+      expect everything_saved("reader") == before
+    }
+  })
+}
+
+test "REMOVE gives a setback that another client sets at the same time, unless that's refused" {
+  with_server(() => {
+    set_up_leases(farmstead)
+    expect send("bo", "OPEN leases") == "OK revision=6"
+    replies = simulate(only: [], () => {
+      tasks.all(() => send("bo", "SETBACK farm 600"), () => send("ann", "REMOVE farm"))
+    })
+
+    expect replies == ("OK revision=7", "OK revision=8 setback=600")
+      or replies == ("ERR missing there is no parcel named farm", "OK revision=7")
   })
 }
 
