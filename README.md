@@ -45,7 +45,8 @@ isn't a command or is too long. Positions are `x,y` in whole meters east and nor
 | `STUDIES`, `OPEN study`, `DELETE study` | `OPEN` creates the study if it's new, and leaves none open if it's refused. The commands below apply to the open one |
 | `SHOW` | Lists the study as commands |
 | `PARCEL name signed\|unsigned x,y x,y x,y ...` | Adds a parcel. After a `/` comes another ring, for a hole or a separate piece |
-| `REMOVE parcel`, `SIGN parcel`, `UNSIGN parcel` | |
+| `REMOVE parcel` | Its `OK` ends with `price=` and then `setback=`, each only if the parcel had one, since those go with it |
+| `SIGN parcel`, `UNSIGN parcel` | |
 | `PRICE parcel [amount]` | Sets a parcel's price, from 0 to 1,000,000,000, or clears it. `SIGN` and `UNSIGN` keep it, and `REMOVE` drops it |
 | `SETBACK parcel [meters]` | Sets how far turbines keep from the homes on a parcel, as described below, or clears that. `SIGN`, `UNSIGN` and `HOMES` keep it, and `REMOVE` drops it |
 | `HOMES x,y ...` | Replaces all the homes |
@@ -156,7 +157,8 @@ lines in `SHOW`'s order. It gives those corners of both parcels, each once, in o
 **To correct a gap,** `REMOVE` one of the parcels, and give it again so that both outlines have the
 same corners along their border. Where a corner meets a neighbor's slanting edge, add that corner to
 the neighbor. So if `a` is `0,0 200,0 219,805 0,805`, and you get `GAP a b at 210,402`, give `a` as
-`0,0 200,0 210,402 219,805 0,805`. If the strip really is somebody else's land, leave it.
+`0,0 200,0 210,402 219,805 0,805`. **Then send its `PRICE` and `SETBACK` again,** if `REMOVE`'s `OK`
+gave a `price=` or a `setback=`. If the strip really is somebody else's land, leave it.
 
 **It's a warning with limits.** It can miss a gap that has no corner at it, such as a long wedge that
 opens to more than 5 m. It can also name two parcels that have a very thin third one between them.

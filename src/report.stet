@@ -2,7 +2,7 @@
 import ./decimals { Tenths }
 import ./gaps { Gap }
 import ./layout { Layout }
-import ./study { Land, Study }
+import ./study { Land, Parcel, Study }
 import ./wakes { WattHours }
 
 pub fn megawatt_hours(energy: WattHours) -> Tenths {
@@ -33,6 +33,12 @@ pub fn withheld_line(given: Study, land: Land) -> Text { "WITHHELD {land_name(gi
 pub fn gap_line(given: Study, gap: Gap) -> Text {
   positions = gap.corners.map(corner => " {corner}").join("")
   "GAP {given.parcels[gap.first].name} {given.parcels[gap.second].name} at{positions}\n"
+}
+
+// What a parcel has that its PARCEL line doesn't give. Each figure comes after a space.
+pub fn lease_terms(parcel: Parcel) -> Text {
+  (parcel.price.map(price => " price={price}") else "")
+    + (parcel.setback.map(setback => " setback={setback}") else "")
 }
 
 // Names land by how it differs from what's signed, as in "+oak,-elm".

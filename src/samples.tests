@@ -24,7 +24,7 @@ pub fn study_of(commands: [Text]) -> Study {
   var made = Study {}
   for line in "{settings}\n{commands.join("\n")}".trim().lines() {
     :change(change) = protocol.parse(line) else panic("that isn't a change")
-    made.apply(change)
+    _ = made.apply(change)
   }
 
   made

@@ -3,7 +3,7 @@ import server/rules
 import server/saved_state
 import server/store
 import ./refusal { Refusal }
-import ./study { Change, Name, Study, are_separate }
+import ./study { Change, Name, Parcel, Study, are_separate }
 
 const max_studies = 200
 
@@ -50,14 +50,14 @@ pub fn State.open(edit self, name: Name) -> Int {
   @last_revision
 }
 
-// Returns the study's new revision.
-pub fn State.apply(edit self, name: Name, study_change: Change) -> Int {
+// Returns the study's new revision, and any parcel that was removed.
+pub fn State.apply(edit self, name: Name, study_change: Change) -> (Int, Parcel?) {
   var changed = @study(name)
-  changed.apply(study_change)
+  removed = changed.apply(study_change)
   @last_revision += 1
   changed.revision = @last_revision
   @studies.put(name, changed)
-  @last_revision
+  (@last_revision, removed)
 }
 
 pub fn State.delete(edit self, name: Name) {

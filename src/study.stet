@@ -63,12 +63,13 @@ pub type Change =
   | set_pitch(Distance)
   | set_decay(Decay)
 
-pub fn Study.apply(edit self, change: Change) {
+// Returns the parcel that the change removed, if any.
+pub fn Study.apply(edit self, change: Change) -> Parcel? {
   claim if are_separate(old @parcels) { are_separate(@parcels) }
 
   match change {
     :add_parcel(parcel) => @add_parcel(parcel)
-    :remove_parcel(name) => _ = @parcels.remove(@find_parcel(name))
+    :remove_parcel(name) => return @parcels.remove(@find_parcel(name))
     :set_signed(name, is_signed) => {
       index = @find_parcel(name)
       @parcels[index].is_signed = is_signed
@@ -92,6 +93,8 @@ pub fn Study.apply(edit self, change: Change) {
     :set_pitch(pitch) => @pitch = pitch
     :set_decay(decay) => @decay = decay
   }
+
+  none
 }
 
 fn Study.find_parcel(self, name: Name) -> Size {

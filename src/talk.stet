@@ -88,7 +88,8 @@ fn Session.respond(edit self, edit connection: listener.Connection, request: Req
     }
     :change(change) => {
       name = @study_name()
-      "OK revision={state.change(draft => draft.apply(name, change))}"
+      (revision, removed) = state.change(draft => draft.apply(name, change))
+      "OK revision={revision}{removed.map(parcel => report.lease_terms(parcel)) else ""}"
     }
     :estimate(choices, turbines) => estimate(@study(), choices, turbines)
     :place(choices) => @place(edit connection, choices)

@@ -47,7 +47,7 @@ pub fn study_of(commands: [Text]) -> Study {
   var made = Study {}
   for line in commands {
     :change(change) = protocol.parse(line) else panic("that isn't a change")
-    made.apply(change)
+    _ = made.apply(change)
   }
 
   made
