@@ -1475,6 +1475,46 @@ test "a pair gets no credit for making up what one of its parcels would lose" {
   })
 }
 
+// ## Long setbacks that reach no home
+
+// Expects the reply to begin with just these lines and then a layout, and to have no other NOHOME.
+fn expect_warnings(reply: Str, lines: [Text]) {
+  expect reply.starts_with(lines.map(line => "{line}\n").join("") + "LAYOUT signed ")
+  expect reply.count("NOHOME") == lines.count(line => line.starts_with("NOHOME"))
+}
+
+test "a search names the long setbacks whose homes are off the outline or in a hole" {
+  with_server(() => {
+    set_up_leases("""
+      CLEARANCES 450 200 520
+      {farmstead}
+      PARCEL barn unsigned 2000,0 2100,0 2100,100 2000,100 / 2040,40 2060,40 2060,60 2040,60
+      HOMES 200,-1 2050,50
+      SETBACK farm 600
+      SETBACK barn 451
+      """)
+    for request in ["PLACE", "COMPARE", "CHOOSE 0"] {
+      expect_warnings(send("ann", request), ["NOHOME barn farm"])
+    }
+
+    expect last_line(send("ann", "PLACE")).contains(" turbines=1 mwh=10000.0 ")
+    change("SETBACK barn 450")
+    expect_warnings(send("ann", "PLACE"), ["NOHOME farm"])
+    change("HOMES 200,0 2050,50")
+    expect_warnings(send("ann", "PLACE"), [])
+    expect placed("PLACE") == 0.0
+  })
+}
+
+test "setbacks are named after the gaps, and a search that's refused or stopped names none" {
+  with_server(() => {
+    set_up_gaps("{strips}\nSETBACK b 451")
+    expect_warnings(send("ann", "PLACE"), [strips_gap, "NOHOME b"])
+    expect send("ann", "PLACE\nSTOP") == "ERR stopped you sent STOP\nOK"
+    expect_refused("missing", ["PLACE +z", "COMPARE z", "CHOOSE 0 +z"])
+  })
+}
+
 // ## The rules, as a client sees them
 
 type Plot = unowned | signed | unsigned
