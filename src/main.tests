@@ -1582,12 +1582,15 @@ test "every layout that's sent keeps the rules" (plots: Plots, setback: Setback,
 
 type Setbacks = List<Int?>  // for each plot
 
+fn is_on_plot(spot: (Int, Int), i: Size) -> Bool {
+  0 <= spot.0 - 200 * (i % 3) <= 200 and 0 <= spot.1 - 200 * (i / 3) <= 200
+}
+
 // The distance to keep from a home, when the home clearance is 150 m.
 fn distance_from(spot: (Int, Int), plots: [Plot], setbacks: Setbacks, trial: Str) -> Int {
   var given = List<Int>()
   for i, plot in plots {
-    (east, north) = (spot.0 - 200 * (i % 3), spot.1 - 200 * (i / 3))
-    if plot is :unowned or not (0 <= east <= 200 and 0 <= north <= 200) { continue }
+    if plot is :unowned or not is_on_plot(spot, i) { continue }
     is_included = plot is :signed or trial.contains("+p{i}")
     given.push(if is_included { setbacks[i] else 150 } else { 150 })
   }
@@ -1595,9 +1598,11 @@ fn distance_from(spot: (Int, Int), plots: [Plot], setbacks: Setbacks, trial: Str
   given.max() else 150
 }
 
-// Homes are at multiples of 50 m, so they're often on a border or a corner. Returns COMPARE's
-// reply.
-fn check_drawn_setbacks(edit rng: random.Rng) -> Text {
+data Hamlet { plots: List<Plot>, setbacks: Setbacks, spots: List<(Int, Int)> }
+
+// Draws a study, and leaves it open for ann. Its homes are at multiples of 50 m, so they're often
+// on a border or a corner.
+fn set_up_hamlet(edit rng: random.Rng) -> Hamlet {
   plots = List.filled_by(6, i => Plot.all[rng.between(if i == 0 { 1 } else { 0 }, 2)])
   setbacks: Setbacks = plots.map(_ => if rng.chance(0.7) { rng.between(1, 400) } else { none })
   spots = List.filled_by(3, _ => (50 * rng.between(-1, 13), 50 * rng.between(-1, 9)))
@@ -1613,6 +1618,12 @@ fn check_drawn_setbacks(edit rng: random.Rng) -> Text {
   }
 
   set_up(commands)
+  Hamlet { plots, setbacks, spots }
+}
+
+// Returns COMPARE's reply.
+fn check_drawn_setbacks(edit rng: random.Rng) -> Text {
+  Hamlet { plots, setbacks, spots } = set_up_hamlet(edit rng)
   reply = send("ann", "COMPARE")
   change("DELETE ridge")
   expect last_line(reply).starts_with("OK") and not reply.contains("gain=-")
@@ -1637,5 +1648,29 @@ test "with any setbacks, layouts keep away from homes, and more land is never wo
     var rng = random.new(1)
     replies = List.filled_by(100, _ => check_drawn_setbacks(edit rng))
     expect replies.count(reply => reply.contains("WITHHELD")) >= 10
+  })
+}
+
+test "every search names each parcel whose long setback reaches no home, and no other" {
+  with_server(() => {
+    var rng = random.new(2), counts = Set<Int>()
+    for _ in 0..40 {
+      Hamlet { plots, setbacks, spots } = set_up_hamlet(edit rng)
+      var names = List<Text>()
+      for i, plot in plots {
+        is_long = plot is not :unowned and (setbacks[i] else 150) > 150
+        if is_long and not spots.any(spot => is_on_plot(spot, i)) { names.push("p{i}") }
+      }
+
+      counts.add(names.size)
+      expected: List<Text> = if names.is_empty() { [] } else { ["NOHOME {names.join(" ")}"] }
+      for request in ["PLACE -p0", "COMPARE", "CHOOSE 0"] {
+        expect_warnings(send("ann", request), expected)
+      }
+
+      change("DELETE ridge")
+    }
+
+    expect counts.has_all(Set.of([0, 1, 2]))
   })
 }
