@@ -18,6 +18,7 @@
 12. Unless I insist, I'm never told to lease a parcel that the chosen layout doesn't need, even a free one.
 13. Prices change no layout or figure of `ESTIMATE`, `PLACE` or `COMPARE`.
 14. A study with no setbacks gets the same answers as it did before there were setbacks, as quickly.
+15. A search names every parcel whose long setback reaches no home, and no other.
 
 ## Other rules
 - Candidate sites are the points of a square grid, so a legal spot between them is missed.
@@ -25,7 +26,7 @@
 - A search finishes on the study as it was when the search began.
 - Parcels may share borders but not ground, and an overlap is refused. A gap between neighbors, however thin, is unleased land.
 - A corner is at a gap with another parcel if any of that parcel's edges is within 5 m, and the spot halfway to that edge's nearest point is on neither parcel. It needn't be the nearest edge, so a corner that touches a parcel can also be at a gap with it.
-- Looking for gaps takes at most a few seconds at the size limits, and keeps no other client waiting. A search that's refused before it begins gets no `GAP` lines, and one that's stopped may get only some, or none.
+- Looking for gaps takes at most a few seconds at the size limits, and keeps no other client waiting. A search that's refused before it begins gets no `GAP` or `NOHOME` lines, and one that's stopped may get only some, or none.
 - A turbine that's exactly at a clearance or a setback is far enough. Each is 1 to 10,000 m, and is measured from the tower.
 - A home in a parcel's hole isn't on that parcel. A setback can be saved before there are homes or clearances, and clearing one that isn't there is still a change.
 - Nothing is estimated until a study has its clearances, turbine, wind and cap, or while the turbine clearance is less than the rotor's diameter.

@@ -65,6 +65,7 @@ isn't a command or is too long. Positions are `x,y` in whole meters east and nor
 A search sends these lines. Energies are MWh a year, and a `gain` is over the signed land.
 
 - `GAP a b at x,y ...` warns that two parcels leave a thin gap, as described below. These come first.
+- `NOHOME a b ...` comes next, if some long setbacks reach no home, as described below.
 - `LAYOUT land turbines= mwh= lost= gain= at x,y ...` is the best layout so far for `signed`, or for
   land such as `+berg,+olsen`. `lost` is what wakes take. A land's last one is its best.
 - `WITHHELD land` stands in for a layout that a long setback makes worse, as described below.
@@ -135,6 +136,11 @@ lose energy. But a reply never shows more land as worth less, and so:
 - `PLACE` ends with `ERR withheld` if the land that you asked for is withheld. So does `CHOOSE` if the
   land that it would choose is, which takes insisting on a parcel. To see such land's layout, `SIGN`
   or `UNSIGN` its parcels and send `PLACE`.
+
+**A long setback with no home on its parcel does nothing.** A home that's a meter off the outline, or
+in a hole, keeps only the home clearance. So `PLACE`, `COMPARE` and `CHOOSE` name every such parcel of
+the study in one `NOHOME` line, in `SHOW`'s order. It changes no layout and no figure. It's a warning
+with a limit: a parcel with one home on it and another just off it isn't named.
 
 Measured once by hand, on 80 drawn studies of 16 parcels with 8 candidates and setbacks from 250 to
 900 m, `CHOOSE` was never more than 0.02 of a turbine short of `PLACE` on the best qualifying set.

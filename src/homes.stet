@@ -2,7 +2,7 @@
 // setback takes the place of the home clearance for the homes that are on it.
 import ./geometry { Distance, Point, are_apart }
 import ./outline { Outline, encloses }
-import ./study { Land }
+import ./study { Land, Study }
 
 part proofs/homes
 
@@ -95,6 +95,22 @@ pub fn buffers_around(
   }
 
   buffers
+}
+
+// The parcels whose setbacks are over the home clearance, but which have no home on them.
+pub fn find_homeless(given: Study, clearance: Distance) -> List<Size> {
+  claim every i: Size {
+    result.has(i)
+      == (i < given.parcels.size
+        and (given.parcels[i].setback is some(meters) and meters > clearance)
+        and every home in given.homes { not encloses(given.parcels[i].outline.edges, home) })
+  }
+
+  List.filled_by(given.parcels.size, i => Size(i)).filter(i => {
+    parcel = given.parcels[i]
+    (parcel.setback else clearance) > clearance
+      and not given.homes.any(home => parcel.outline.covers(home))
+  })
 }
 
 // ## What the claims mean by keeping away from a home

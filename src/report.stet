@@ -1,4 +1,4 @@
-// The lines that report layouts, their energy and the gaps between parcels.
+// The lines that report layouts and their energy, and that warn of mistakes in a study.
 import ./decimals { Tenths }
 import ./gaps { Gap }
 import ./layout { Layout }
@@ -33,6 +33,10 @@ pub fn withheld_line(given: Study, land: Land) -> Text { "WITHHELD {land_name(gi
 pub fn gap_line(given: Study, gap: Gap) -> Text {
   positions = gap.corners.map(corner => " {corner}").join("")
   "GAP {given.parcels[gap.first].name} {given.parcels[gap.second].name} at{positions}\n"
+}
+
+pub fn no_home_line(given: Study, parcels: [Size]) -> Text {
+  "NOHOME{parcels.map(i => " {given.parcels[i].name}").join("")}\n"
 }
 
 // What a parcel has that its PARCEL line doesn't give. Each figure comes after a space.

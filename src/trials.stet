@@ -5,6 +5,7 @@ import tasks
 import server/listener { Connection }
 import ./bands { Bands }
 import ./gaps
+import ./homes
 import ./layout { Layout }
 import ./pool { Pool }
 import ./refusal { Refusal }
@@ -86,8 +87,20 @@ pub fn Run.summary(self) -> Text {
   if @gaps_sent == 0 { work } else { "{work} gaps={@gaps_sent}" }
 }
 
-// Sends a line for each pair of parcels that leaves a gap, in all of the study.
-pub fn Run.send_gaps(edit self, edit client: Connection) {
+// ## Warnings
+
+// They're about all of the study, whichever land is tried.
+pub fn Run.send_warnings(edit self, edit client: Connection) {
+  @send_gaps(edit client)
+  homeless =
+    sharing.compute(() => homes.find_homeless(@given, @surveyed.ground.area.clearances.home))
+  if homeless.is_empty() { return }
+  client.send(report.no_home_line(@given, homeless))
+  client.flush()
+}
+
+// Sends a line for each pair of parcels that leaves a gap.
+fn Run.send_gaps(edit self, edit client: Connection) {
   parcels = @given.parcels
   shapes = sharing.compute(() => Frozen.of(parcels.map(parcel => Bands(parcel.outline))))
   for batch in List.filled_by(parcels.size, i => i).chunks(gap_batch_size) {
