@@ -1475,6 +1475,28 @@ test "a pair gets no credit for making up what one of its parcels would lose" {
   })
 }
 
+// ## Land that has to wait
+
+test "land whose layout has to wait is pending, until it's shown or withheld" {
+  signed = "LAYOUT signed turbines=1 mwh=10000.0 lost=0.0 gain=0.0 at 200,200"
+  added = signed.replace("signed", "+yard")
+  with_server(() => {
+    set_up_leases("""
+      CLEARANCES 450 200 520
+      PARCEL farm signed 0,0 400,0 400,400 0,400
+      PARCEL yard unsigned 650,150 750,150 750,250 650,250
+      HOMES 700,200
+      SETBACK yard 600
+      """)
+    expect send("ann", "PLACE +yard")
+      .starts_with("{signed}\nPENDING +yard\nWITHHELD +yard\nERR withheld ")
+    change("SETBACK yard 500")
+    expect send("ann", "PLACE +yard").starts_with("{signed}\nPENDING +yard\n{added}\nOK ")
+    change("SETBACK yard 450")
+    expect send("ann", "PLACE +yard").starts_with("{signed}\n{added}\nOK ")
+  })
+}
+
 // ## Long setbacks that reach no home
 
 // Expects the reply to begin with just these lines and then a layout, and to have no other NOHOME.

@@ -16,7 +16,7 @@ pub fn start_server(variables: List<exec.EnvVar> = []) -> (exec.Child, net.Port)
   (server, port)
 }
 
-pub unique type Client { socket: net.Conn, lines: streams.LineReader }
+pub unique type Client { pub readonly socket: net.Conn, lines: streams.LineReader }
 
 pub fn Client.new(port: net.Port) -> Client {
   Client { socket: net.connect("127.0.0.1", port), lines: streams.LineReader.new(1 << 20) }
