@@ -1696,3 +1696,47 @@ test "every search names each parcel whose long setback reaches no home, and no 
     expect counts.has_all(Set.of([0, 1, 2]))
   })
 }
+
+// Expects the reply to tell of each land as it's tried: by a layout, or else by one PENDING, which
+// one layout or WITHHELD follows once every land has been tried. Returns how many were pending.
+fn expect_no_silence(reply: Str, setbacks: Setbacks) -> Int {
+  var told = Map<Text, List<Text>>(), is_over = false
+  for line in reply.lines() {
+    [kind, land, ..] = line.words().list() else continue
+    if kind is not "LAYOUT" | "PENDING" | "WITHHELD" { continue }
+    if kind == "PENDING" { expect line == "PENDING {land}" and not is_over }
+    if told.get(land)?.first() == "PENDING" { is_over = true }
+    told.get_or_insert(land, []).push(kind)
+  }
+
+  for land, kinds in told {
+    must_wait = any i, setback in setbacks { land.contains("p{i}") and (setback else 150) > 150 }
+    if must_wait {
+      expect kinds.join(" ") is "PENDING LAYOUT" | "PENDING WITHHELD"
+    } else {
+      expect kinds.all(kind => kind == "LAYOUT")
+    }
+  }
+
+  reply.count("PENDING")
+}
+
+test "every search tells of each land when it's tried, even if its layout has to wait" {
+  with_server(() => {
+    var rng = random.new(3), pending = 0
+    for _ in 0..40 {
+      Hamlet { plots, setbacks, .. } = set_up_hamlet(edit rng)
+      for i, plot in plots {
+        if plot is :unsigned { change("PRICE p{i} 1") }
+      }
+
+      for request in ["PLACE +p0", "PLACE -p0", "COMPARE", "CHOOSE 2"] {
+        pending += expect_no_silence(send("ann", request), setbacks)
+      }
+
+      change("DELETE ridge")
+    }
+
+    expect pending >= 100
+  })
+}
