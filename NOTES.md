@@ -19,6 +19,7 @@
 13. Prices change no layout or figure of `ESTIMATE`, `PLACE` or `COMPARE`.
 14. A study with no setbacks gets the same answers as it did before there were setbacks, as quickly.
 15. A search names every parcel whose long setback reaches no home, and no other.
+16. `NOHOME` and `PENDING` change no layout or figure.
 
 ## Other rules
 - Candidate sites are the points of a square grid, so a legal spot between them is missed.
@@ -41,7 +42,7 @@
 - A trial's `LAYOUT` gives its gain over the signed land's best layout at that moment, which can improve later. `PLACE`, `COMPARE` and `CHOOSE` run different trials, so their figures for the same land can differ a little.
 - `STOP`, or a shutdown, takes effect between a search's stages, which last up to about ten seconds on the largest farms. A shutdown waits four seconds, and then resets the connection.
 - Shared work is kept in at most an eighth of the server's memory, and at most 256 MB. What doesn't fit is worked out again.
-- A search whose client has gone runs on until a layout can't be sent.
+- A search whose client has gone runs on until a line can't be sent, and land that's tried again gets no second `PENDING`. A client that has only closed its sending side gets its whole reply.
 - A full server refuses a newcomer, and keeps its idle clients. Only a connection that has yet to send a request can lose its place.
 - Revisions are counted across all studies, so one study's can skip. A connection that's idle for an hour is closed.
 - The size limits are 200 studies, and in each 500 parcels, 500 corners to a parcel and 20,000 in all, 10,000 homes, 500 turbines, 200 points on the curve, and 72 sectors of 100 speeds. A grid can have 250,000 points over the rectangle around the parcels, 40,000 usable sites and 6 million wakes between its points. `COMPARE` takes 100 parcels, `CHOOSE` 100 candidates, and a line 256 KiB.

@@ -68,6 +68,7 @@ A search sends these lines. Energies are MWh a year, and a `gain` is over the si
 - `NOHOME a b ...` comes next, if some long setbacks reach no home, as described below.
 - `LAYOUT land turbines= mwh= lost= gain= at x,y ...` is the best layout so far for `signed`, or for
   land such as `+berg,+olsen`. `lost` is what wakes take. A land's last one is its best.
+- `PENDING land` says that land has been tried, but a long setback makes its `LAYOUT` wait.
 - `WITHHELD land` stands in for a layout that a long setback makes worse, as described below.
 - `WORTH parcel gain= added=` ranks a parcel, and `added` counts turbines. The ranking uses the last
   `LAYOUT` for each land that it names.
@@ -127,7 +128,8 @@ A setback is **long** if it's over the home clearance. It's kept in full, so add
 lose energy. But a reply never shows more land as worth less, and so:
 
 - Land that adds or leaves out a parcel with a long setback gets just one `LAYOUT`, once the search
-  is over. That can be a long wait.
+  is over. That can be a long wait, so it gets one `PENDING land` line, with no figures, when it would
+  otherwise have had its first `LAYOUT`.
 - If it makes less than a part of it that was tried, it gets `WITHHELD land` instead. So does land
   that makes more than the signed land just by leaving parcels out. These lines follow the layouts.
 - `COMPARE` gives a withheld parcel no `WORTH` line. It can still be in a `TOGETHER`, where it counts

@@ -1411,11 +1411,16 @@ test "a parcel that would lose energy isn't ranked or chosen, but the others are
     set_up_leases(wary_neighbor)
     reply = send("ann", "COMPARE")
     expect lands_shown(reply) == Set.of(["signed", "+far"])
-    expect ranking(reply)
-      == ["WITHHELD +yard", "WITHHELD +far,+yard", "WORTH far gain=10000.0 added=1"]
+    expect ranking(reply) == [
+      "PENDING +yard",
+      "PENDING +far,+yard",
+      "WITHHELD +yard",
+      "WITHHELD +far,+yard",
+      "WORTH far gain=10000.0 added=1",
+    ]
     _ = expect_choice(
       "CHOOSE 5",
-      ["WITHHELD +yard", "LEASE far price=5 adds=10000.0"],
+      ["PENDING +yard", "WITHHELD +yard", "LEASE far price=5 adds=10000.0"],
       "cost=5 turbines=2 mwh=20000.0 gain=10000.0",
     )
   })
@@ -1432,8 +1437,12 @@ test "a parcel that adds more than its long setback takes is credited with the d
       """)
     expect last_line(send("ann", "PLACE +yard"))
       .contains(" turbines=3 mwh=30000.0 lost=0.0 gain=20000.0 ")
-    expect ranking(send("ann", "COMPARE"))
-      == ["WORTH yard gain=20000.0 added=2", "WORTH far gain=10000.0 added=1"]
+    expect ranking(send("ann", "COMPARE")) == [
+      "PENDING +yard",
+      "PENDING +far,+yard",
+      "WORTH yard gain=20000.0 added=2",
+      "WORTH far gain=10000.0 added=1",
+    ]
     _ = expect_choice(
       "CHOOSE 5",
       ["LEASE yard price=5 adds=20000.0"],
@@ -1454,6 +1463,8 @@ test "a strip that would lose energy alone is still useful together with another
       SETBACK a 501
       """)
     expect ranking(send("ann", "COMPARE")) == [
+      "PENDING +a",
+      "PENDING +a,+b",
       "WITHHELD +a",
       "WORTH b gain=0.0 added=0",
       "TOGETHER a b gain=20000.0 added=2 extra=20000.0 only",
@@ -1471,7 +1482,8 @@ test "a pair gets no credit for making up what one of its parcels would lose" {
     set_up_leases("{wary_neighbor}\nCAP 1")
     reply = send("ann", "COMPARE")
     expect figure(line_for(reply, "LAYOUT +far,+yard"), "mwh=") == 10_000.0
-    expect ranking(reply) == ["WITHHELD +yard", "WORTH far gain=0.0 added=0"]
+    expect ranking(reply)
+      == ["PENDING +yard", "PENDING +far,+yard", "WITHHELD +yard", "WORTH far gain=0.0 added=0"]
   })
 }
 

@@ -28,6 +28,8 @@ pub fn layout_line(given: Study, shown: Layout, figures: Str) -> Text {
   "LAYOUT {land_name(given, shown.land)} {figures} at{positions}\n"
 }
 
+pub fn pending_line(given: Study, land: Land) -> Text { "PENDING {land_name(given, land)}\n" }
+
 pub fn withheld_line(given: Study, land: Land) -> Text { "WITHHELD {land_name(given, land)}\n" }
 
 pub fn gap_line(given: Study, gap: Gap) -> Text {

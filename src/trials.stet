@@ -204,13 +204,25 @@ fn Run.plan(self, trial: Trial) -> Plan {
   if trial.is_challenge { Plan { ..plan, usable: [], focus: [] } } else { plan }
 }
 
-// Sends the best layout for each land, unless the client has it already or it's held back.
+// Sends the best layout for each land, unless the client has it already. Land that's held back is
+// only named, once, since it takes a send to find out that a client has gone.
 fn Run.send_best(edit self, edit client: Connection, lands: [Land]) {
   for land in lands {
-    if @last_sent.get(land) == @energy(land) { continue }
+    earlier = @last_sent.get(land)
+    if earlier == @energy(land) { continue }
     @last_sent[land] = @energy(land)
-    if not @is_held(land) { @send_layout(edit client, land) }
+    if not @is_held(land) {
+      @send_layout(edit client, land)
+    } else if earlier is none {
+      @send_pending(edit client, land)
+    }
   }
+}
+
+fn Run.send_pending(self, edit client: Connection, land: Land) {
+  check_still_wanted(edit client)
+  client.send(report.pending_line(@given, land))
+  client.flush()
 }
 
 // Whether the land adds or leaves out a parcel that has a long setback. withholding.stet decides
