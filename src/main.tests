@@ -562,6 +562,93 @@ test "the room that's found is the same whatever others run beside it or before 
   })
 }
 
+// ## A prevailing wind
+
+// The prairie's turbine and clearances, without its wind.
+fn set_up_windy(commands: Str) {
+  calm = prairie.lines().filter(line => not line.starts_with("WIND")).join("\n")
+  change("OPEN windy\n{calm}\n{commands}")
+}
+
+test "in a narrow wind, a parcel gets credit for a useful turbine, and a pair doesn't" {
+  with_server(() => {
+    set_up_windy("""
+      WIND 270 30 9:4000
+      PARCEL a unsigned 0,0 805,0 805,805 0,805
+      PARCEL b signed 805,0 1610,0 1610,805 805,805
+      PARCEL c unsigned 1610,0 2415,0 2415,805 1610,805
+      PARCEL d unsigned 0,805 805,805 805,1610 0,1610
+      PARCEL e signed 805,805 1610,805 1610,1610 805,1610
+      PARCEL f signed 1610,805 2415,805 2415,1610 1610,1610
+      PARCEL g signed 0,1610 805,1610 805,2415 0,2415
+      PARCEL h unsigned 805,1610 1610,1610 1610,2415 805,2415
+      PARCEL i signed 1610,1610 2415,1610 2415,2415 1610,2415
+      HOMES 100,1600 900,100
+      PRICE a 5
+      PRICE c 5
+      PRICE d 5
+      PRICE h 5
+      """)
+    compared = send("ann", "COMPARE")
+    for reply in [compared, send("ann", "PLACE +h")] {
+      found = line_for(reply, "LAYOUT +h")
+      expect figure(found, "turbines=") == 11.0 and figure(found, "mwh=") >= 99_000.0
+    }
+
+    expect ranking(compared)[0].starts_with("WORTH h ")
+      and ranking(compared)[0].ends_with(" added=3")
+    expect not compared.contains("TOGETHER a h") and not compared.contains("TOGETHER d h")
+    expect line_for(send("ann", "CHOOSE 5"), "LEASE").starts_with("LEASE h ")
+  })
+}
+
+test "in a wind from one exact direction, PLACE uses the room on the signed land" {
+  with_server(() => {
+    set_up_windy("""
+      CLEARANCES 450 100 390
+      WIND 270 0 9:4000
+      PARCEL farm signed 400,0 1000,0 1000,1405 600,1405 600,805 400,805
+      HOMES 177,1000
+      """)
+    last = last_line(send("ann", "PLACE"))
+    expect figure(last, "turbines=") >= 6.0 and figure(last, "mwh=") >= 55_000.0
+  })
+}
+
+// Expects each search to find this much energy with the northern strip.
+fn expect_north_to_make(least: F64) {
+  for request in ["COMPARE", "PLACE +north"] {
+    expect figure(line_for(send("ann", request), "LAYOUT +north"), "mwh=") >= least
+  }
+
+  expect figure(last_line(send("ann", "SIGN north\nPLACE")), "mwh=") >= least
+}
+
+test "a strip gets its worth, though the whole farm has to be laid out again" {
+  with_server(() => {
+    set_up_windy("""
+      WIND 270 30 9:4000
+      PARCEL farm signed 0,0 1500,0 1500,2300 0,2300
+      PARCEL north unsigned 0,2300 1500,2300 1500,2800 0,2800
+      """)
+    expect_north_to_make(131_400.0)
+  })
+}
+
+test "a strip gets its worth in a full rose with a prevailing wind" {
+  hours = [80, 80, 80, 150, 80, 80, 100, 150, 500, 2200, 500, 150]
+  rose = List.filled_by(12, i => "WIND {30 * i} 30 7:{hours[i]} 10:{hours[i]}")
+  with_server(() => {
+    set_up_windy("""
+      {rose.join("\n")}
+      PARCEL farm signed 0,0 2400,0 2400,2100 0,2100
+      PARCEL north unsigned 0,2100 2400,2100 2400,2500 0,2500
+      PARCEL east unsigned 2400,0 3200,0 3200,2100 2400,2100
+      """)
+    expect_north_to_make(304_300.0)
+  })
+}
+
 // ## Gaps between parcels
 
 const gap_settings = """
