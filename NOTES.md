@@ -11,13 +11,13 @@
 5. Within one reply, going by its last `LAYOUT` for each land, more land is never shown as worth less, and a parcel gets no credit for a layout that doesn't need it. This doesn't hold between replies, which come from separate searches: after I sign a parcel, `PLACE` can show a little less energy than it did before.
 6. My answer is the same whatever others are running, and whatever work was shared.
 7. A change that the server has confirmed is never lost.
-8. On a small farm like those that README.md describes, with a 100 m grid, a parcel with room for another useful turbine gets credit for it, and a pair doesn't get that credit instead. This doesn't cover finer grids.
+8. On a small farm like those that README.md describes, with a 100 m grid, whatever the wind, a parcel with room for another useful turbine gets credit for it, and a pair doesn't get that credit instead. This doesn't cover finer grids.
 9. A reply to `PLACE`, `COMPARE` or `CHOOSE` names every corner that's at a gap, and no other corner.
 10. A warning of a gap changes no layout and no figure. A gap is still unleased land, and every turbine keeps its clearance from it.
 11. The set that `CHOOSE` chooses never costs more than my budget, has all that I insist on, and has nothing unpriced or ruled out.
 12. Unless I insist, I'm never told to lease a parcel that the chosen layout doesn't need, even a free one.
 13. Prices change no layout or figure of `ESTIMATE`, `PLACE` or `COMPARE`.
-14. A study with no setbacks gets the same answers as it did before there were setbacks, as quickly.
+14. A study with no setbacks gets the same answers as it would if the server had no such thing, as quickly.
 15. A search names every parcel whose long setback reaches no home, and no other.
 16. `NOHOME` and `PENDING` change no layout or figure.
 
@@ -35,6 +35,7 @@
 - A sector's hours are spread evenly over its width, in steps of at most 5 degrees. A width of 0 is one exact direction. The sectors add up to at most 360 degrees and 8,784 hours, and the rest of the year is calm.
 - A speed and hours have up to two decimal places, a direction, a width and kilowatts one, and thrust and decay three. More are refused, and not rounded.
 - Below the cap, a search uses the room that the sites offer. On studies of 9 to 36 parcels like those that README.md describes, at most one land in a hundred may end a turbine short of what a separate search fits with more energy.
+- On drawn farms of up to 30 turbines, with a 100 m grid and the cap not reached, at most one parcel in a hundred may end over a quarter of a turbine's energy below what `PLACE` finds once it's signed. That holds for quarter sections and for rectangles, in one sector, two opposite ones and a full rose with a prevailing wind.
 - Energy decides. A turbine is left out if it would take more than it makes, and a fuller layout is passed over if it makes less.
 - `CHOOSE` goes by energies and the margin as its reply prints them, to a tenth of a MWh, so I can check the choice and each `adds` exactly. A lone parcel's `adds` can therefore differ by 0.1 from the `gain`, which is rounded by itself.
 - A parcel that I rule out isn't one of `CHOOSE`'s 100 candidates, but one that I insist on or can't afford is. Any parcel can have a price, even a signed one, and clearing a price that isn't there is still a change.

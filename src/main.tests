@@ -301,13 +301,13 @@ test "a trial streams its layouts and its gain, and reuses another client's work
     set_up([signed_strip(), rectangle("far", "unsigned", 0, 1000, 200, 1200)])
     expect send("ann", "PLACE") == """
       LAYOUT signed turbines=2 mwh=2444.5 lost=555.5 gain=0.0 at 100,100 600,100
-      OK revision=8 turbines=2 mwh=2444.5 lost=555.5 gain=0.0 stages=12 shared=0
+      OK revision=8 turbines=2 mwh=2444.5 lost=555.5 gain=0.0 stages=13 shared=0
       """
     expect send("bo", "OPEN ridge\nPLACE +far") == """
       OK revision=8
       LAYOUT signed turbines=2 mwh=2444.5 lost=555.5 gain=0.0 at 100,100 600,100
       LAYOUT +far turbines=3 mwh=3944.5 lost=555.5 gain=1500.0 at 100,100 600,100 100,1100
-      OK revision=8 turbines=3 mwh=3944.5 lost=555.5 gain=1500.0 stages=36 shared=12
+      OK revision=8 turbines=3 mwh=3944.5 lost=555.5 gain=1500.0 stages=39 shared=13
       """
     expect last_line(send("ann", "PLACE -home +far"))
       .starts_with("OK revision=8 turbines=1 mwh=1500.0 lost=0.0 gain=-944.5 ")

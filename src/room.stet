@@ -21,16 +21,9 @@ pub fn fill(
   focus: [Size],
   take turbines: List<Size>,
 ) -> List<Size> {
-  var tried = BitSet(), firsts = List<Size>()
-  for first in focus {
+  if turbines.size == ground.area.cap { return turbines }
+  for patch in patches(ground, usable, focus) {
     if turbines.size == ground.area.cap { break }
-
-    // On a very fine grid a patch is smaller than a clearance, and there would be thousands.
-    if tried.has(first) or firsts.any(other => ground.crowds(other, first)) { continue }
-    firsts.push(first)
-    patch = patch_from(ground, usable, first)
-    tried.add_all(patch)
-
     outside = turbines.filter(site => not patch.has(site))
     free = patch.list().filter(site => not outside.any(other => ground.crowds(other, site)))
     points = free.map(site => ground.sites[site].point)
@@ -42,6 +35,22 @@ pub fn fill(
   }
 
   turbines
+}
+
+// Covers the focus with patches of the usable sites. One that's under `max_patch` is a whole
+// stretch of land.
+pub fn patches(ground: Survey, usable: [Size], focus: [Size]) -> List<BitSet> {
+  var found = List<BitSet>(), covered = BitSet(), firsts = List<Size>()
+  for first in focus {
+    // On a very fine grid a patch is smaller than a clearance, and there would be thousands.
+    if covered.has(first) or firsts.any(other => ground.crowds(other, first)) { continue }
+    firsts.push(first)
+    patch = patch_from(ground, usable, first)
+    covered.add_all(patch)
+    found.push(patch)
+  }
+
+  found
 }
 
 // The nearest sites that are linked to the first by a chain in which each crowds the next. Turbines

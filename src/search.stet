@@ -1,10 +1,11 @@
-// Looks for the layout with the most energy, by simulated annealing and then by packing. A search
+// Looks for the layout with the most energy, by simulated annealing, melting and packing. A search
 // runs in stages, so that it can be streamed, stopped and shared. Each stage depends only on the
 // survey and the plan.
 import bytes { Bytes }
 import random
 import ./farm { Farm }
 import ./geometry { Bounds }
+import ./melting
 import ./room
 import ./study { Land }
 import ./survey { Survey }
@@ -13,7 +14,9 @@ import ./wakes { WattHours }
 type Stage =
   | sweep        // tries every site in turn, and takes only gains
   | anneal(F64)  // accepts a move that loses about this share of one turbine's energy
+  | melt         // lays a small farm out afresh
   | pack         // fits more turbines in, by their spacing alone
+  | melt_fuller  // melts again, for one more turbine where packing found room
 
 const searching: List<Stage> = [
   :sweep,
@@ -21,6 +24,7 @@ const searching: List<Stage> = [
   :anneal(0.04),
   :anneal(0.03),
   :anneal(0.02),
+  :melt,
   :anneal(0.01),
   :anneal(0.004),
   :anneal(0.0015),
@@ -33,6 +37,7 @@ const searching: List<Stage> = [
 // If packing found room, these follow, around the turbines that it moved. The fuller layout becomes
 // the best only if it makes more.
 const settling: List<Stage> = [
+  :melt_fuller,
   :anneal(0.03),
   :anneal(0.01),
   :anneal(0.004),
@@ -64,6 +69,15 @@ const reach = 2
 // gain by luck, and each time all the trials would have to start again.
 const max_repacked = 100
 
+// On larger land, melting seldom comes to the same layout twice, so it too would gain by luck.
+const max_melted_turbines = 40
+const max_melted_sites = 1_536
+
+// A trial that starts from the signed land melts just as a search from scratch does, so a parcel
+// gets about what it would once it's signed. Other trials, such as pairs, are too many for that.
+const full_melting_effort = 16
+pub const quick_melting_effort = 5
+
 // Turbines, as indexes of a survey's sites.
 pub data Proposal { sites: List<Size>, energy: WattHours }
 
@@ -75,9 +89,10 @@ pub data Plan {
   start: List<Size>,        // the sites that have turbines at first
   zone: List<Size> = [],    // those that it anneals on
   swept: List<Size> = [],   // those that it sweeps
-  usable: List<Size> = [],  // those that packing may use
-  focus: List<Size> = [],   // those where it looks for room
+  usable: List<Size> = [],  // those that melting and packing may use
+  focus: List<Size> = [],   // those whose land it melts and packs
   effort: Int = trial_effort,
+  melting_effort: Int = full_melting_effort,
 }
 
 pub Plan is Bytes
@@ -142,12 +157,20 @@ pub fn Plan.stage_count(self, latest: Progress?) -> Size {
   searching.size
 }
 
+// Whether a farm with this many turbines is melted. One that's at its cap is seldom jammed.
+fn Plan.melts(self, ground: Survey, turbines: Size) -> Bool {
+  0 < turbines < ground.area.cap
+    and turbines <= max_melted_turbines
+    and @usable.size <= max_melted_sites
+    and not @focus.is_empty()
+}
+
 // Runs one stage. `before` is what the previous one returned, and is none for the first.
 pub fn Plan.run_stage(self, ground: Survey, stage: Size, before: Progress?) -> Progress {
   best_sites = before?.best.sites else @start
   from = match stages[stage] {
     :sweep => best_sites
-    :anneal(_) => before?.current else @start
+    :anneal(_) | :melt | :melt_fuller => before?.current else @start
     :pack if best_sites.is_empty() => best_sites  // Not even one turbine was worth placing.
     :pack => room.fill(ground, @usable, @focus, best_sites)
   }
@@ -158,11 +181,30 @@ pub fn Plan.run_stage(self, ground: Survey, stage: Size, before: Progress?) -> P
   var packed: List<Size> = before?.packed else []
   unsettled = @usable.filter(site => packed.any(turbine => ground.crowds(turbine, site)))
   zone = if packed.is_empty() { @zone[..] } else { unsettled[..] }
+  is_melted = @melts(ground, best_sites.size)
   match stages[stage] {
     :sweep => walk.sweep(ground, if packed.is_empty() { @swept[..] } else { zone })
     :anneal(share) => if not zone.is_empty() {
-      moves = max(@effort * zone.size, min_moves)
+      // Melting does most of this work, and does it better.
+      effort = if is_melted and packed.is_empty() { @effort / 4 } else { @effort }
+      moves = max(effort * zone.size, min_moves)
       walk.anneal(ground, zone, moves, share * F64(ground.area.wakes.energy_alone()))
+    }
+    :melt => if is_melted {
+      for stretch in room.patches(ground, @usable, @focus) {
+        walk.melt(ground, stretch.list(), @melting_effort)
+      }
+
+      walk.built = Farm(ground, walk.best.sites)
+    }
+    :melt_fuller => if is_melted {
+      for stretch in room.patches(ground, @usable, packed) {
+        (had, fitted) =
+          (best_sites.count(site => stretch.has(site)), from.count(site => stretch.has(site)))
+        walk.melt(ground, stretch.list(), @melting_effort, goal: min(had + 1, fitted))
+      }
+
+      walk.built = Farm(ground, from)
     }
     :pack => {
       packed = from.filter(site => not best_sites.has(site))
@@ -186,16 +228,7 @@ pub fn sketch(ground: Survey, start: [Size], zone: [Size], seed: Int) -> Proposa
     max_visits: sketch_effort * visits_per_effort,
   }
 
-  for share in [0.06, 0.02, 0.005] {
-    walk.anneal(
-      ground,
-      zone,
-      sketch_effort * zone.size,
-      share * F64(ground.area.wakes.energy_alone()),
-    )
-  }
-
-  walk.sweep(ground, zone)
+  walk.sketch(ground, zone, [0.06, 0.02, 0.005])
   walk.best
 }
 
@@ -219,6 +252,33 @@ fn Walk.anneal(edit self, ground: Survey, zone: [Size], moves: Int, temperature:
     tolerance = -temperature * (1.0 - @rng.float()).ln()
     @try_site(ground, zone[@rng.below(zone.size)], tolerance)
   }
+}
+
+// Tries fresh layouts for a whole stretch of land, beside the rest of the best layout. Melting
+// judges energy roughly, so the best few are annealed a little before any is ruled out.
+fn Walk.melt(edit self, ground: Survey, stretch: [Size], effort: Int, goal: Size? = none) {
+  fixed = @best.sites.filter(site => not stretch.has(site))
+  var ranked = melting.melt(ground, stretch, fixed, effort, goal).map(turbines => {
+    sites = copy fixed + turbines
+    Proposal { energy: Farm(ground, sites).energy, sites }
+  })
+
+  ranked.sort_by(each => -each.energy)
+  ranked.dedup_by(each => each.energy)
+  for each in ranked.first_items(4) {
+    @built = Farm(ground, each.sites)
+    @keep_if_best()
+    @sketch(ground, stretch, [0.02, 0.005])
+  }
+}
+
+// Anneals briefly at each of these shares of one turbine's energy, and then sweeps.
+fn Walk.sketch(edit self, ground: Survey, zone: [Size], shares: [F64]) {
+  for share in shares {
+    @anneal(ground, zone, sketch_effort * zone.size, share * F64(ground.area.wakes.energy_alone()))
+  }
+
+  @sweep(ground, zone)
 }
 
 // Puts a turbine on the site, moving one there if it has to, unless that loses more than the

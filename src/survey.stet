@@ -6,12 +6,16 @@ import ./outline { is_ground_far }
 import ./refusal { Refusal }
 import ./region { Region }
 import ./study { Land }
+import ./wakes { Wakes, usual_shade }
 
 part proofs/survey
 
 const max_grid_points = 250_000
 const max_sites = 40_000
 const max_shadows = 6_000_000
+
+// Pair losses are in units of which a lone turbine makes this many.
+pub const turbine_worth = 1_024
 
 // A grid point where a turbine may stand, in any trial that includes the parcels that it needs.
 // Those are the ones within its clearance, and those whose setbacks let it be so near their homes.
@@ -22,12 +26,13 @@ pub data Site { point: Point, cell: Int, needs: List<u16>, bars: List<u16> }
 pub data Shadow { breeze: u32, shade: u32 }
 
 // Shade depends only on the step between two sites, and most breezes cast none. So each step has a
-// short run of `shadows`, and `starts` says where that begins.
+// short run of `shadows`, and `starts` says where that begins. Each step also has a pair loss.
 pub type Survey {
   pub readonly area: Region,
   pub readonly sites: List<Site>,
   starts: List<u32>,
   shadows: List<Shadow>,
+  pair_losses: List<i16>,
 }
   claim every site in @sites { is_surveyed(site, @area) }
 
@@ -61,7 +66,26 @@ pub fn Survey.new(take area: Region, pitch: Distance) -> Survey {
     }
   }
 
-  Survey { area, sites, starts, shadows }
+  pair_losses = find_pair_losses(area.wakes, starts, shadows)
+  Survey { area, sites, starts, shadows, pair_losses }
+}
+
+// The opposite of each step is as far from the other end of the list. Wakes take less together than
+// they would apart, so each is weighed on top of the shade that's usual in a farm.
+fn find_pair_losses(wind: Wakes, starts: [u32], shadows: [Shadow]) -> List<i16> {
+  one_way = List.filled_by(starts.size - 1, step => {
+    shadows[Int(starts[step])..Int(starts[step + 1])].sum(shadow => {
+      wind.energy_in_shade(shadow.breeze, usual_shade)
+        - wind.energy_in_shade(shadow.breeze, usual_shade + shadow.shade)
+    })
+  })
+
+  // An odd power curve can make far more in a wake than alone, but this is only for proposing.
+  alone = F64(wind.energy_alone())
+  List.filled_by(one_way.size, step => {
+    share = F64(one_way[step] + one_way[one_way.size - 1 - step]) / alone
+    i16((share * F64(turbine_worth)).round().to_int_clamped(-2 * turbine_worth, 2 * turbine_worth))
+  })
 }
 
 fn find_sites(area: Region, grid: Grid) -> List<Site> {
@@ -142,7 +166,7 @@ fn add_shadows(edit shadows: List<Shadow>, area: Region, east: Int, north: Int) 
 }
 
 pub fn Survey.approximate_bytes(self) -> Int {
-  tables = 4 * @starts.size + 8 * @shadows.size
+  tables = 4 * @starts.size + 2 * @pair_losses.size + 8 * @shadows.size
   tables
     + @sites.sum(site => 88 + 2 * (site.needs.size + site.bars.size))
     + @area.approximate_bytes()
@@ -152,6 +176,11 @@ pub fn Survey.approximate_bytes(self) -> Int {
 pub fn Survey.shadows_between(self, source_cell: Int, target_cell: Int) -> [Shadow] {
   step = (@starts.size - 1) / 2 + target_cell - source_cell
   @shadows[Int(@starts[step])..Int(@starts[step + 1])]
+}
+
+// Roughly what turbines in two cells of a farm take from each other.
+pub fn Survey.pair_loss(self, a_cell: Int, b_cell: Int) -> i16 {
+  @pair_losses[@pair_losses.size / 2 + b_cell - a_cell]
 }
 
 pub fn Site.is_open(self, land: Land) -> Bool {

@@ -200,7 +200,8 @@ fn Run.plan(self, trial: Trial) -> Plan {
     return Plan.from_sketch(ground, trial.land, @layouts.best(trial.land).sites, earlier, start)
   }
 
-  plan = Plan.from_earlier(ground, trial.land, earlier, start)
+  var plan = Plan.from_earlier(ground, trial.land, earlier, start)
+  if earlier != @signed { plan.melting_effort = search.quick_melting_effort }
   if trial.is_challenge { Plan { ..plan, usable: [], focus: [] } } else { plan }
 }
 

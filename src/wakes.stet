@@ -11,7 +11,8 @@ import ./geometry { Point }
 import ./turbine { Turbine }
 import ./wind { Heading, Rose, Sector, heading_length }
 
-const full_shade = 1 << 30  // This is w = 1, directly behind a rotor.
+const full_shade = 1 << 30               // This is w = 1, directly behind a rotor.
+pub const usual_shade = full_shade / 14  // This is w = 0.27, as in a full farm.
 
 // Energy is tabulated at this many steps of w, and interpolated between them.
 const steps = 1 << 10

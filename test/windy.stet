@@ -43,7 +43,9 @@ fn draw(shape: Shape, wind: Wind, seed: Int) -> List<Text> {
     not line.starts_with("WIND") and (shape is :quarters or not is_land)
   })
 
-  commands + draw_wind(wind, edit rng) + if shape is :quarters { [] } else { draw_rectangles(edit rng) }
+  commands
+    + draw_wind(wind, edit rng)
+    + if shape is :quarters { [] } else { draw_rectangles(edit rng) }
 }
 
 // The same farm in the same wind, turned half around. It has the same layouts, but the server comes
@@ -54,7 +56,10 @@ fn turned(command: Str) -> Text {
     else => Text(word)
   })
 
-  if words[0] == "WIND" { words[1] = "{((words[1].to_int() else panic("no direction")) + 180) % 360}" }
+  if words[0] == "WIND" {
+    words[1] = "{((words[1].to_int() else panic("no direction")) + 180) % 360}"
+  }
+
   words.join(" ")
 }
 
@@ -95,7 +100,8 @@ fn search(port: net.Port, name: Str, commands: [Text]) -> List<(Text, Text, Text
   var other = open(port, "{name}-turned", commands.map(command => turned(command)))
   reply = server.ask("COMPARE")
   found = drawn.study_of(commands).parcels.filter(parcel => not parcel.is_signed).map(parcel => {
-    compared = reply.last_where(line => line.starts_with("LAYOUT +{parcel.name} ")) else panic("no layout")
+    compared =
+      reply.last_where(line => line.starts_with("LAYOUT +{parcel.name} ")) else panic("no layout")
     (compared, place_signed(edit server, parcel.name), place_signed(edit other, parcel.name))
   })
 
@@ -109,7 +115,10 @@ pub fn measure(port: net.Port, shape: Shape, wind: Wind, studies: Size) -> Tally
   })
 
   var tally = Tally {}
-  for (compared, placed, placed_turned) in found.flatten() { tally.count(compared, placed, placed_turned) }
+  for (compared, placed, placed_turned) in found.flatten() {
+    tally.count(compared, placed, placed_turned)
+  }
+
   Console.print(
     "{shape.name}, {wind.name}: of {tally.parcels} parcels, {tally.short} are short, and {tally.low} low by up to {tally.worst.to_fixed(2)}"
   )
