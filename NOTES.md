@@ -1,7 +1,7 @@
 # Notes
 
 ## Open questions about the spec
-- **May a reply show that a parcel loses energy?** A setback can be longer than the home clearance, and leasing its parcel can then cost more turbines than it adds. The ticket for `SETBACK` asks for that land's layout like any other, but rule 5 forbids showing it, and the ticket doesn't name rule 5. So rule 5 stands: the setback is saved and kept in full, and only a land that would break the rule is withheld, as README.md describes. If you'd rather see a negative gain, rule 5 needs an exception.
+None.
 
 ## Rules that must always hold
 1. Every turbine stands on included land.
@@ -29,6 +29,7 @@
 - A corner is at a gap with another parcel if any of that parcel's edges is within 5 m, and the spot halfway to that edge's nearest point is on neither parcel. It needn't be the nearest edge, so a corner that touches a parcel can also be at a gap with it.
 - Looking for gaps takes at most a few seconds at the size limits, and keeps no other client waiting. A search that's refused before it begins gets no `GAP` or `NOHOME` lines, and one that's stopped may get only some, or none.
 - A turbine that's exactly at a clearance or a setback is far enough. Each is 1 to 10,000 m, and is measured from the tower.
+- Land is withheld even for a loss that's under the margin.
 - A home in a parcel's hole isn't on that parcel. A setback can be saved before there are homes or clearances, and clearing one that isn't there is still a change.
 - Nothing is estimated until a study has its clearances, turbine, wind and cap, or while the turbine clearance is less than the rotor's diameter.
 - A turbine is stopped below its curve's first speed and above its last. It makes no wake if the free wind is outside those speeds, but one that's stopped only by other turbines' wakes still makes its own.
@@ -37,7 +38,7 @@
 - Below the cap, a search uses the room that the sites offer. On studies of 9 to 36 parcels like those that README.md describes, at most one land in a hundred may end a turbine short of what a separate search fits with more energy.
 - On drawn farms of up to 30 turbines, with a 100 m grid and the cap not reached, at most one parcel in a hundred may end over a quarter of a turbine's energy below what `PLACE` finds once it's signed. That holds for quarter sections and for rectangles, in one sector, two opposite ones and a full rose with a prevailing wind.
 - Energy decides. A turbine is left out if it would take more than it makes, and a fuller layout is passed over if it makes less.
-- `CHOOSE` goes by energies and the margin as its reply prints them, to a tenth of a MWh, so I can check the choice and each `adds` exactly. A lone parcel's `adds` can therefore differ by 0.1 from the `gain`, which is rounded by itself.
+- `CHOOSE` goes by energies and the margin as its reply prints them, to a tenth of a MWh, so I can check the choice and each `adds` exactly, unless that's against withheld land. A lone parcel's `adds` can therefore differ by 0.1 from the `gain`, which is rounded by itself.
 - A parcel that I rule out isn't one of `CHOOSE`'s 100 candidates, but one that I insist on or can't afford is. Any parcel can have a price, even a signed one, and clearing a price that isn't there is still a change.
 - On drawn studies of 16 quarter sections, with a 100 m grid, up to 12 candidates and a budget for about two fifths of them, at most one `CHOOSE` in twenty may end over half a turbine's energy below what `PLACE` finds on the best qualifying set. Forty candidates around a farm of 30 turbines, on that grid, take a minute at most.
 - A trial's `LAYOUT` gives its gain over the signed land's best layout at that moment, which can improve later. `PLACE`, `COMPARE` and `CHOOSE` run different trials, so their figures for the same land can differ a little.

@@ -22,13 +22,13 @@ Then, in bash, from this folder (`nc 127.0.0.1 9000` does as well):
 After the layouts comes the ranking, in megawatt-hours a year. The strips `berg` and `olsen` are each
 too narrow for a turbine, and `village` is too near its homes.
 
-    WORTH orchard gain=61796.7 added=5
-    WORTH verge gain=12683.6 added=1
+    WORTH orchard gain=62252.4 added=5
+    WORTH verge gain=12773.3 added=1
     WORTH berg gain=0.0 added=0
     WORTH olsen gain=0.0 added=0
     WORTH village gain=0.0 added=0
-    TOGETHER berg olsen gain=41005.8 added=3 extra=41005.8 only
-    OK revision=17 signed=145467.2 margin=286.5 stages=155 shared=44
+    TOGETHER berg olsen gain=40997.7 added=3 extra=40997.7 only
+    OK revision=17 signed=145377.6 margin=286.5 stages=154 shared=46
 
 There's no sign-in and no encryption, so listen only where every caller may see and change every
 study.
@@ -67,7 +67,8 @@ A search sends these lines. Energies are MWh a year, and a `gain` is over the si
 - `GAP a b at x,y ...` warns that two parcels leave a thin gap, as described below. These come first.
 - `NOHOME a b ...` comes next, if some long setbacks reach no home, as described below.
 - `LAYOUT land turbines= mwh= lost= gain= at x,y ...` is the best layout so far for `signed`, or for
-  land such as `+berg,+olsen`. `lost` is what wakes take. A land's last one is its best.
+  land such as `+berg,+olsen`. `lost` is what wakes take, which can be negative where a power curve
+  falls in high wind. A land's last one is its best.
 - `PENDING land` says that land has been tried, but a long setback makes its `LAYOUT` wait.
 - `WITHHELD land` stands in for a layout that a long setback makes worse, as described below.
 - `WORTH parcel gain= added=` ranks a parcel, and `added` counts turbines. The ranking uses the last
@@ -102,17 +103,21 @@ parcels, then more energy, then the earlier names. These lines follow the layout
   figures. Choosing nothing is an answer, with `cost=0`.
 
 **The set may not be the very best,** as there are too many to try them all. Nor need it be the
-cheapest of all that are as good. slow/choice.stet compared it with the best that `PLACE` found on any
-qualifying set that had no room in the budget for another parcel. The drawn studies had 16 parcels of
-about 805 m square, a 100 m grid, 8 to 12 candidates, and a budget of two fifths of their total price.
+cheapest of all that are as good: **at the cap, a smaller budget can buy nearly as much energy, and is
+worth trying.**
+
+slow/choice.stet compared the set with the best that `PLACE` found on any qualifying set that had no
+room in the budget for another parcel. The drawn studies had 16 parcels of about 805 m square, the
+broad rose (described below), a 100 m grid, 8 to 12 candidates, and a budget of two fifths of their
+total price.
 
 | Cap | Studies | Over half a turbine's energy short | Worst, in turbines |
 |-|-:|-:|-:|
-| Not reached | 100 | 1 | 0.69 |
+| Not reached | 100 | 1 | 0.68 |
 | 12 | 20 | 0 | 0.03 |
 
 That rate doesn't cover more candidates, where the set can be a turbine or two short. On four cores,
-40 candidates around a farm of 30 to 38 turbines took 8 to 14 seconds, in 15 runs with a 100 m grid. A
+40 candidates around a farm of 30 to 38 turbines took 9 to 18 seconds, in 15 runs with a 100 m grid. A
 finer grid is slower: one run took 44 seconds at 50 m. At the size limits in NOTES.md, 100 candidates
 took 11 minutes and under 50 MB.
 
@@ -135,6 +140,7 @@ lose energy. But a reply never shows more land as worth less, and so:
 - `COMPARE` gives a withheld parcel no `WORTH` line. It can still be in a `TOGETHER`, where it counts
   as gaining nothing alone.
 - `CHOOSE` counts a withheld land among those that it showed, so an `adds` can be measured against one.
+  Such an `adds` can't be checked from the reply.
 - `PLACE` ends with `ERR withheld` if the land that you asked for is withheld. So does `CHOOSE` if the
   land that it would choose is, which takes insisting on a parcel. To see such land's layout, `SIGN`
   or `UNSIGN` its parcels and send `PLACE`.
@@ -177,14 +183,45 @@ Wakes follow Jensen's model, on flat ground, with thrust read at the free wind's
 No other losses are counted. Energy is smoothed where a faint wake takes the wind just below a curve's
 first speed, which on one farm of 29 turbines came to 5 MWh in 398,000 against a plain model.
 
-The search anneals, and below the cap it then rearranges the turbines to fit more in, if that makes
-more energy. A layout is good but may not be the best. `COMPARE` doesn't look for three parcels
-that need one another, though `CHOOSE` does, and `PLACE +a +b +c` tries them.
+The search anneals. Below the cap, it also lays a small farm out afresh, and rearranges the turbines
+of any farm to fit more in, if that makes more energy. Land is small if it has up to 40 turbines and
+1,536 sites, which is about 25 quarter sections on a 100 m grid. A layout is good but may not be the
+best. `COMPARE` doesn't look for three parcels that need one another, though `CHOOSE` does, and
+`PLACE +a +b +c` tries them.
+
+### In a prevailing wind
+
+slow/winds.stet checked `COMPARE`'s layout for each parcel against what `PLACE` found once that parcel
+was signed. The drawn farms had up to 30 turbines, a 100 m grid and a turbine clearance of 520 m, and
+the cap wasn't reached. They were 9 to 25 quarter sections, or a rectangle with a strip on two sides.
+
+A parcel is low if it was behind by over a quarter of a turbine's energy. It's short if it had fewer
+turbines and less energy than that `PLACE`, or than one on the same farm turned half around. A sector
+is 30 degrees wide, and the full rose has 12 of them, with half of its hours in one.
+
+| Wind | Farms | Parcels | Low | Worst, in turbines | Short |
+|-|-|-:|-:|-:|-:|
+| One sector | Quarter sections | 537 | 0 | 0.05 | 0 |
+| One sector | Rectangles | 500 | 0 | 0.08 | 1 |
+| Two opposite sectors | Quarter sections | 537 | 0 | 0.05 | 0 |
+| Two opposite sectors | Rectangles | 500 | 0 | 0.02 | 0 |
+| A full rose | Quarter sections | 537 | 0 | 0.03 | 0 |
+| A full rose | Rectangles | 500 | 0 | 0.03 | 0 |
+| One exact direction | Quarter sections | 537 | 0 | 0.24 | 1 |
+| One exact direction | Rectangles | 500 | 0 | 0.01 | 1 |
+
+These rates don't cover a pair, which gets a quicker search. Nor do they cover land that isn't small,
+or a farm at its cap, where a prevailing wind can still leave a gain well short.
+
+### In a broad rose
+
+**All the other rates in this file are for one broad rose,** which has four sectors of 90 degrees and
+nearly half of its hours from the west (test/prairie.txt).
 
 Compare figures within one reply. There, more land is never worth less, going by each land's last
-`LAYOUT`. Separate requests run separate searches, and one can be luckier. On drawn studies of 36
-parcels at a cap of 20, `PLACE` showed less energy after 7 of 72 signings than it had before them, by
-200.8 MWh at worst in about 283,000. That's a measurement, and not a limit.
+`LAYOUT`. Separate requests run separate searches, and one can be luckier. So `PLACE` can show a
+little less energy after a signing than it did before. On drawn studies of 36 parcels at a cap of 20,
+that happened after none of 72 signings in one run by hand, but that's a measurement, and not a limit.
 
 slow/room.stet measured how often `COMPARE` or `PLACE` ends with fewer turbines than a separate search
 fits, whatever their energy. It tried the signed land, each added parcel and each pair, on drawn
@@ -205,15 +242,15 @@ ground near an added parcel is packed again.
 
 A layout can also have enough turbines, but in worse places. This table compares `COMPARE`'s energy for
 the signed land and for each added parcel with what `PLACE` found once that land was signed. A land is
-low if it was behind by more than the margin, which is about 290 MWh here. A pair is false if those
+low if it was behind by more than the margin, which is 287 MWh or a little more here. A pair is false if those
 better figures leave it no extra. The studies were drawn as above, and measured once by hand.
 
 | Parcels | Grid | Turbine clearance | Low lands | Worst, in MWh | False pairs |
 |-:|-:|-:|-:|-:|-:|
-| 25 | 100 | 520 | 9 of 479 | 483 | 1 of 325 |
-| 16 | 100 | 390 | 18 of 516 | 2,712 | 1 of 326 |
-| 9 | 50 | 520 | 6 of 474 | 771 | 0 of 186 |
-| 9 | 25 | 520 | 5 of 164 | 11,305, a whole turbine | 4 of 51 |
+| 25 | 100 | 520 | 0 of 301 | 308 | 0 of 172 |
+| 16 | 100 | 390 | 0 of 267 | 137 | 0 of 157 |
+| 9 | 50 | 520 | 0 of 244 | 96 | 0 of 81 |
+| 9 | 25 | 520 | 3 of 101 | 11,514, a whole turbine | 0 of 41 |
 
 On four cores, comparing 17 parcels takes about 4 seconds around a farm of 30 turbines, and 15 to 35
 around one of 85. At the size limits in NOTES.md, a `PLACE` takes a minute or two and under 150 MB,
@@ -247,6 +284,9 @@ seconds on studies that were shaped to make it hard.
 - **Gaps.** Between a parcel and each later one in `SHOW`, every corner that's at a gap is found, and
   no other, each once and in order. Nothing is rounded, and being on a parcel means what it does above.
   That this is done for every parcel of the study is only tested.
+- **Setbacks with no home.** Every parcel of the study that has a long setback and no home on it is
+  found, and no other. That it's judged by your home clearance, and that every search sends those names
+  in `SHOW`'s order, are only tested.
 - **Choosing.** The chosen set is within the budget, has all that you insist on, and has nothing
   unpriced or ruled out. Its layout doesn't fit any smaller part of it that was tried, as long as that
   part keeps what you insist on. Of the qualifying sets within the margin of the best, the rule picks
@@ -287,7 +327,8 @@ needs every parcel in a `LEASE` line, unless you insisted on it.
   that the ground around an approved turbine is included. On examples: that an outline which touches
   itself is refused.
 - That the search finds the very best layout on small parcels, that it uses the room on drawn small
-  farms (test/room.stet), and the rate above.
+  farms (test/room.stet), that it does as well for a parcel as signing it would in a prevailing wind
+  (test/winds.stet), and the rates above.
 - The ranking and the pairs. On drawn studies of 9 to 36 parcels, test/worth.stet checks `WORTH`,
   `TOGETHER` and `PLACE`, with parcels added or left out, against the layouts that were sent.
 - `CHOOSE`'s reply. On drawn studies, test/worth.stet makes the choice again from the layouts that were
@@ -296,6 +337,9 @@ needs every parcel in a `LEASE` line, unless you insisted on it.
 - That searches use the room that setbacks open, on examples, and the replies that have `WITHHELD`
   lines, on examples and drawn studies. test/setbacks.stet searches the largest study with 500
   setbacks.
+- The `NOHOME` and `PENDING` lines, on examples and drawn studies. test/gone.stet checks that a search
+  with long setbacks ends once its client has gone, but not if that has only closed its sending side.
+- That `REMOVE` gives all that's needed to put a parcel back, on drawn prices and setbacks.
 - The `GAP` lines and their count, on examples. At the size limits, test/gaps.stet checks that they
   come promptly, fit in 384 MB, can be stopped and keep no other client waiting.
 - That clients who work at once do each stage once, and get the answer that they would alone.
