@@ -240,10 +240,11 @@ larger farms or finer grids, where a gain can still be off by a whole turbine. T
 2,048 sites in one stretch is packed a piece at a time, and on a farm of over 100 turbines only the
 ground near an added parcel is packed again.
 
-A layout can also have enough turbines, but in worse places. This table compares `COMPARE`'s energy for
-the signed land and for each added parcel with what `PLACE` found once that land was signed. A land is
-low if it was behind by more than the margin, which is 287 MWh or a little more here. A pair is false if those
-better figures leave it no extra. The studies were drawn as above, and measured once by hand.
+A layout can also have enough turbines, but in worse places. This table compares `COMPARE`'s energy
+for the signed land and for each added parcel with what `PLACE` found once that land was signed. A
+land is low if it was behind by more than the margin, which is 287 MWh or a little more here. A pair
+is false if those better figures leave it no extra. The studies were drawn as above, and measured once
+by hand.
 
 | Parcels | Grid | Turbine clearance | Low lands | Worst, in MWh | False pairs |
 |-:|-:|-:|-:|-:|-:|
