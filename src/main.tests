@@ -1839,3 +1839,135 @@ test "every search tells of each land when it's tried, even if its layout has to
     expect pending >= 100
   })
 }
+
+// ## Whole replies, and the edges of the protocol
+
+const steady_settings = """
+  CLEARANCES 450 200 520
+  TURBINE 130 3:0:0.8 5:400:0.8 7:1200:0.8 9:2500:0.78 11:3400:0.6 15:3400:0.22 25:3400:0.05
+  WIND 270 0 9:4000
+  CAP 100
+  """
+
+const small_farm = "PARCEL farm signed 0,0 400,0 400,400 0,400"
+
+fn set_up_steady(commands: Str) { change("OPEN steady\n{steady_settings}\n{commands}") }
+
+test "one CHOOSE can have every kind of line, and they come in order" {
+  with_server(() => {
+    set_up_steady("""
+      {small_farm}
+      PARCEL far unsigned 0,3000 400,3000 400,3400 0,3400
+      PARCEL lot unsigned 402,3000 500,3000 500,3400 402,3400
+      PARCEL yard unsigned 650,150 750,150 750,250 650,250
+      HOMES 700,200
+      PRICE far 5
+      PRICE yard 0
+      SETBACK yard 600
+      SETBACK lot 500
+      """)
+    (lines, last) = send("ann", "CHOOSE 5").cut_last('\n')
+    expect lines == """
+      GAP far lot at 400,3000 400,3400 402,3000 402,3400
+      NOHOME lot
+      LAYOUT signed turbines=1 mwh=10000.0 lost=0.0 gain=0.0 at 200,200
+      LAYOUT +far turbines=2 mwh=20000.0 lost=0.0 gain=10000.0 at 200,200 200,3200
+      PENDING +yard
+      WITHHELD +yard
+      UNPRICED lot
+      LEASE far price=5 adds=10000.0
+      """
+    expect last is some(ok)
+      and ok.starts_with("OK revision=14 cost=5 turbines=2 mwh=20000.0 gain=10000.0 margin=200.0 ")
+      and ok.ends_with(" gaps=1")
+  })
+}
+
+test "a loss that's under the margin is still withheld" {
+  with_server(() => {
+    set_up_steady("""
+      CLEARANCES 450 150 520
+      WIND 270 0
+      WIND 0 360 9:4000
+      CAP 2
+      PARCEL farm signed 0,0 400,0 400,1400 0,1400
+      PARCEL yard unsigned 150,1600 250,1600 250,1800 150,1800
+      HOMES 200,1700
+      SETBACK yard 550
+      """)
+    expect figure(last_line(send("ann", "ESTIMATE +yard 200,200 200,1100")), "mwh=") == 19_735.2
+
+    reply = send("ann", "COMPARE")
+    expect lands_shown(reply) == Set.of(["signed"])
+    expect ranking(reply) == ["PENDING +yard", "WITHHELD +yard"]
+    expect last_line(reply).starts_with("OK revision=13 signed=19770.7 margin=200.0 ")
+  })
+}
+
+test "a wake can help, where the power curve falls in high wind" {
+  with_server(() => {
+    set_up_steady("""
+      TURBINE 130 3:0:0.8 11:3400:0.6 20:3400:0.3 28:500:0.2
+      WIND 270 0 26:1000
+      PARCEL farm signed 0,0 1000,0 1000,400 0,400
+      """)
+    expect send("ann", "ESTIMATE 200,200 800,200") == """
+      AT 200,200 mwh=1225.0 lost=0.0
+      AT 800,200 mwh=1618.8 lost=-393.8
+      OK revision=8 turbines=2 mwh=2843.8 lost=-393.8
+      """
+  })
+}
+
+test "with nothing to add, a search sends only the signed land's layout" {
+  with_server(() => {
+    set_up_steady(small_farm)
+    for request in ["COMPARE", "CHOOSE 0", "PLACE +farm"] {
+      [layout, last] = send("ann", request).lines() else panic("there should be two lines")
+      expect layout == "LAYOUT signed turbines=1 mwh=10000.0 lost=0.0 gain=0.0 at 200,200"
+      expect last.starts_with("OK ")
+    }
+  })
+}
+
+test "a cap of none allows only an empty layout" {
+  with_server(() => {
+    set_up_steady("{small_farm}\nCAP 0")
+    expect send("ann", "ESTIMATE") == "OK revision=7 turbines=0 mwh=0.0 lost=0.0"
+    expect send("ann", "ESTIMATE 200,200") == "ERR illegal the cap is 0 turbines"
+  })
+}
+
+test "COMPARE refuses over 100 parcels or one that's named twice, and breaks a tie by name" {
+  with_server(() => {
+    set_up_steady(small_farm)
+    for i in 0..101 {
+      change(rectangle("p{i}", "unsigned", 20 * i, 1000, 20 * i + 10, 1010))
+    }
+
+    expect send("ann", "COMPARE") == "ERR full name up to 100 parcels"
+    expect send("ann", "COMPARE p7 p7") == "ERR bad p7 is named twice"
+    expect ranking(send("ann", "COMPARE p7 p10"))
+      == ["WORTH p10 gain=0.0 added=0", "WORTH p7 gain=0.0 added=0"]
+  })
+}
+
+test "lines from a Windows file are understood, and so is a closed ring that runs clockwise" {
+  with_server(() => {
+    set_up_steady("")
+    expect send("ann", "PARCEL farm signed 0,0 0,400 400,400 400,0 0,0\r\nSHOW\r")
+      .starts_with("OK revision=6\nPARCEL farm signed 0,0 400,0 400,400 0,400\n")
+  })
+}
+
+test "a line can have 256 KiB, and a longer one closes the connection" {
+  with_server(() => {
+    set_up_steady("")
+    expect send("ann", "CAP 7".pad_end(262_144)) == "OK revision=6"
+
+    reply = write_bytes("ann", "{"CAP 8".pad_end(262_145)}\n", 10s)
+    expect reply.bytes() == "ERR full a line can have 262144 bytes\n"
+    expect reply.is_closed()
+    expect send("bo", "OPEN steady\nSHOW").contains("\nCAP 7\n")
+  })
+}
