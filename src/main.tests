@@ -20,6 +20,37 @@ fn send(connection: Str, request: Str) -> Text {
   write_bytes(connection, "{request}\n", 10s).bytes().utf8_lossy().trim_end()
 }
 
+// Sends ann's commands, and expects none to be refused.
+fn change(commands: Str) { expect not send("ann", commands).contains("ERR") }
+
+// Makes the study "ridge" from the settings and then the commands, and leaves it open for ann.
+fn set_up(settings: Str, commands: Str) { change("OPEN ridge\n{settings}\n{commands}") }
+
+// ## Settings for `set_up`, besides those in samples.tests
+
+// A lone turbine makes 10,000 MWh, from a wind that's always from the west.
+const west_wind = """
+  CLEARANCES 450 150 520
+  TURBINE 130 3:0:0.8 5:400:0.8 7:1200:0.8 9:2500:0.78 11:3400:0.6 25:3400:0.05
+  WIND 270 0 9:4000
+  CAP 10
+  """
+
+// The broad rose that the scripts use too.
+const prairie: Str = embed "../test/prairie.txt"
+
+const windless_prairie = prairie.lines().filter(line => not line.starts_with("WIND")).join("\n")
+
+// The prairie's clearances, turbine and cap, with the west wind.
+const westerly_prairie = """
+  CLEARANCES 450 200 520
+  TURBINE 130 3:0:0.8 5:400:0.8 7:1200:0.8 9:2500:0.78 11:3400:0.6 15:3400:0.22 25:3400:0.05
+  WIND 270 0 9:4000
+  CAP 100
+  """
+
+// ## Studies and connections
+
 test "studies are opened, listed and deleted, and survive a power failure" {
   with_server(() => {
     expect send("ann", "OPEN ridge") == "OK revision=1"
@@ -227,14 +258,12 @@ test "whatever fails, what's confirmed to be gone stays gone, and the rest is ke
 
 // ## Estimates
 
-// Makes a study from the sample settings and these commands, and leaves it open for ann.
-fn set_up(commands: [Text]) {
-  expect not send("ann", "OPEN ridge\n{samples.settings}\n{commands.join("\n")}").contains("ERR")
-}
-
 test "an estimate gives each turbine's energy and loss, if the layout keeps the rules" {
   with_server(() => {
-    set_up([rectangle("a", "signed", -600, 0, 0, 200), rectangle("b", "unsigned", 0, 0, 600, 200)])
+    set_up(samples.settings, """
+      {rectangle("a", "signed", -600, 0, 0, 200)}
+      {rectangle("b", "unsigned", 0, 0, 600, 200)}
+      """)
     expect send("ann", "ESTIMATE +b -500,100 500,100") == """
       AT -500,100 mwh=1500.0 lost=0.0
       AT 500,100 mwh=1187.5 lost=312.5
@@ -260,11 +289,11 @@ test "from any point of the compass, only the turbine that the wind reaches seco
   )
   width = each(0, 30)
   with_server(() => {
-    set_up([
-      rectangle("a", "signed", -600, -600, 600, 600),
-      "WIND 270 0",
-      "WIND {direction} {width} 10:1000",
-    ])
+    set_up(samples.settings, """
+      {rectangle("a", "signed", -600, -600, 600, 600)}
+      WIND 270 0
+      WIND {direction} {width} 10:1000
+      """)
     [behind, ahead, _] = send("ann", "ESTIMATE 0,0 {upwind}").lines() else panic("no estimate")
     expect ahead == "AT {upwind} mwh=1500.0 lost=0.0"
     expect behind.starts_with("AT 0,0 ") and figure(behind, "lost=") > 100.0
@@ -274,7 +303,7 @@ test "from any point of the compass, only the turbine that the wind reaches seco
 test "nothing is estimated from a study that's incomplete, or whose rotors could touch" {
   with_server(() => {
     expect send("ann", "OPEN ridge\nESTIMATE").ends_with("ERR unready the study has no CLEARANCES")
-    set_up(["CLEARANCES 400 100 99"])
+    set_up(samples.settings, "CLEARANCES 400 100 99")
     expect send("ann", "ESTIMATE").starts_with("ERR unready rotors could touch")
     expect send("ann", "WIND 270 0\nESTIMATE").ends_with("ERR unready the study has no WIND")
   })
@@ -283,7 +312,7 @@ test "nothing is estimated from a study that's incomplete, or whose rotors could
 // ## Placing turbines
 
 // The wind is along this strip, which has room for two turbines.
-fn signed_strip() -> Text { rectangle("home", "signed", 0, 0, 700, 200) }
+const signed_strip = rectangle("home", "signed", 0, 0, 700, 200)
 
 fn last_line(reply: Str) -> Text { reply.lines().last() else "" }
 
@@ -298,7 +327,7 @@ fn stream(connection: Str, request: Str) -> Text {
 
 test "a trial streams its layouts and its gain, and reuses another client's work" {
   with_server(() => {
-    set_up([signed_strip(), rectangle("far", "unsigned", 0, 1000, 200, 1200)])
+    set_up(samples.settings, "{signed_strip}\n{rectangle("far", "unsigned", 0, 1000, 200, 1200)}")
     expect send("ann", "PLACE") == """
       LAYOUT signed turbines=2 mwh=2444.5 lost=555.5 gain=0.0 at 100,100 600,100
       OK revision=8 turbines=2 mwh=2444.5 lost=555.5 gain=0.0 stages=13 shared=0
@@ -316,7 +345,7 @@ test "a trial streams its layouts and its gain, and reuses another client's work
 
 test "STOP ends the search before it, but another command waits its turn" {
   with_server(() => {
-    set_up([signed_strip()])
+    set_up(samples.settings, signed_strip)
     expect send("ann", "PLACE\nSTOP") == "ERR stopped you sent STOP\nOK"
     expect send("ann", "PLACE\nSTUDIES\nSTOP").ends_with("shared=0\nSTUDY ridge\nOK\nOK")
   })
@@ -325,7 +354,7 @@ test "STOP ends the search before it, but another command waits its turn" {
 test "a search keeps to the study that it began with, while another client removes a parcel" {
   delay = each(0s, 1s)  // With a delay, the removal comes first.
   with_server(() => {
-    set_up([signed_strip(), rectangle("far", "signed", 0, 1000, 200, 1200)])
+    set_up(samples.settings, "{signed_strip}\n{rectangle("far", "signed", 0, 1000, 200, 1200)}")
     expect send("bo", "OPEN ridge") == "OK revision=8"
     (placed, removed) = simulate(only: [], () => {
       tasks.all(
@@ -358,19 +387,17 @@ fn ranking(reply: Str) -> List<Text> {
 // The two strips are each too narrow for the clearance. The verge is too, but it widens the signed
 // land enough for a turbine to step almost out of a wake. By hand, at 300 m behind the other
 // turbine and 100 m aside, w is 0.0429, and it loses 53.6 MWh in place of 555.5.
-fn neighborhood() -> List<Text> {
-  [
-    signed_strip(),
-    rectangle("verge", "unsigned", 0, 200, 700, 300),
-    rectangle("far", "unsigned", 0, 1000, 200, 1200),
-    rectangle("left", "unsigned", 0, 2000, 100, 2200),
-    rectangle("right", "unsigned", 100, 2000, 200, 2200),
-  ]
-}
+const neighborhood = """
+  {signed_strip}
+  {rectangle("verge", "unsigned", 0, 200, 700, 300)}
+  {rectangle("far", "unsigned", 0, 1000, 200, 1200)}
+  {rectangle("left", "unsigned", 0, 2000, 100, 2200)}
+  {rectangle("right", "unsigned", 100, 2000, 200, 2200)}
+  """
 
 test "parcels are ranked, and two narrow strips are useful only together" {
   with_server(() => {
-    set_up(neighborhood())
+    set_up(samples.settings, neighborhood)
     reply = send("ann", "COMPARE")
     expect ranking(reply) == [
       "WORTH far gain=1500.0 added=1",
@@ -391,12 +418,12 @@ test "parcels are ranked, and two narrow strips are useful only together" {
 
 test "two parcels that don't touch are useful only together, if each crowds out a signed site" {
   with_server(() => {
-    set_up([
-      "CLEARANCES 400 10 300",
-      rectangle("middle", "signed", -20, -20, 20, 20),
-      rectangle("north", "unsigned", -20, 180, 20, 220),
-      rectangle("south", "unsigned", -20, -220, 20, -180),
-    ])
+    set_up(samples.settings, """
+      CLEARANCES 400 10 300
+      {rectangle("middle", "signed", -20, -20, 20, 20)}
+      {rectangle("north", "unsigned", -20, 180, 20, 220)}
+      {rectangle("south", "unsigned", -20, -220, 20, -180)}
+      """)
     expect ranking(send("ann", "COMPARE")) == [
       "WORTH north gain=0.0 added=0",
       "WORTH south gain=0.0 added=0",
@@ -407,7 +434,7 @@ test "two parcels that don't touch are useful only together, if each crowds out 
 
 test "at the cap, a parcel is worth only the wake that it avoids" {
   with_server(() => {
-    set_up(neighborhood() + ["CAP 2"])
+    set_up(samples.settings, "{neighborhood}\nCAP 2")
     expect ranking(send("ann", "COMPARE far")) == ["WORTH far gain=555.5 added=0"]
     expect ranking(send("ann", "CAP 1\nCOMPARE far")) == ["WORTH far gain=0.0 added=0"]
   })
@@ -415,7 +442,7 @@ test "at the cap, a parcel is worth only the wake that it avoids" {
 
 test "clients that compare at once get the same answer as one that's alone" {
   with_server(() => {
-    set_up(neighborhood())
+    set_up(samples.settings, neighborhood)
     for i in 0..3 { expect send("client-{i}", "OPEN ridge") == "OK revision=11" }
     replies =
       simulate(only: [], () => tasks.map_index(3, i => stream("client-{i}", "COMPARE verge far")))
@@ -430,12 +457,6 @@ test "clients that compare at once get the same answer as one that's alone" {
 }
 
 // ## Room for another turbine
-
-const prairie: Str = embed "../test/prairie.txt"
-
-fn set_up_prairie(parcels: Str) {
-  expect not send("ann", "OPEN prairie\n{prairie}{parcels}").contains("ERR")
-}
 
 fn figure(line: Str, label: Str) -> F64 {
   line.words().filter_map(word => word.strip_prefix(label)?.to_float()).first()
@@ -456,7 +477,7 @@ fn expect_as_good(reply: Str, land: Str, turbines: Str) {
 
 test "a parcel gets credit for the turbine that it has room for, and a pair doesn't" {
   with_server(() => {
-    set_up_prairie("""
+    set_up(prairie, """
       PARCEL a unsigned -4,-3 807,0 817,815 -4,791
       PARCEL b unsigned -4,791 817,815 807,1600 -4,1622
       PARCEL c signed -4,1622 807,1600 789,2430 9,2421
@@ -493,7 +514,7 @@ test "a parcel gets credit for the turbine that it has room for, and a pair does
 
 test "no false pair is named on a farm of three turbines" {
   with_server(() => {
-    set_up_prairie("""
+    set_up(prairie, """
       PARCEL c signed -14,1603 800,1616 816,2420 9,2411
       PARCEL f unsigned 800,1616 1617,1597 1607,2405 816,2420
       PARCEL g signed 1620,-5 2411,-7 2428,807 1605,812
@@ -510,7 +531,7 @@ test "no false pair is named on a farm of three turbines" {
 
 test "PLACE uses the room on the signed land" {
   with_server(() => {
-    set_up_prairie("""
+    set_up(prairie, """
       PARCEL a signed -11,-16 791,-12 816,803 6,808
       PARCEL b signed 6,808 816,803 789,1622 -2,1599
       PARCEL c signed -2,1599 789,1622 791,2401 -11,2399
@@ -538,7 +559,7 @@ const corners = """
 
 test "PLACE uses the room that a parcel adds" {
   with_server(() => {
-    set_up_prairie(corners)
+    set_up(prairie, corners)
     reply = send("ann", "PLACE +i")
     expect_as_good(reply, "+i", "200,2200 300,300 700,1900 1200,2200 1700,1900 2200,2200")
   })
@@ -546,14 +567,14 @@ test "PLACE uses the room that a parcel adds" {
 
 test "the room that's found is the same whatever others run beside it or before it" {
   with_server(() => {
-    set_up_prairie(corners)
+    set_up(prairie, corners)
     alone = send("ann", "PLACE +i").cut_text(" shared=").0
 
     kill()
     start([])
     requests = ["PLACE +i -a", "COMPARE", "PLACE +i"]
     replies = tasks.map_index(3, i => {
-      expect send("client-{i}", "OPEN prairie").starts_with("OK")
+      expect send("client-{i}", "OPEN ridge").starts_with("OK")
       stream("client-{i}", requests[i])
     })
 
@@ -564,15 +585,9 @@ test "the room that's found is the same whatever others run beside it or before 
 
 // ## A prevailing wind
 
-// The prairie's turbine and clearances, without its wind.
-fn set_up_windy(commands: Str) {
-  calm = prairie.lines().filter(line => not line.starts_with("WIND")).join("\n")
-  change("OPEN windy\n{calm}\n{commands}")
-}
-
 test "in a narrow wind, a parcel gets credit for a useful turbine, and a pair doesn't" {
   with_server(() => {
-    set_up_windy("""
+    set_up(windless_prairie, """
       WIND 270 30 9:4000
       PARCEL a unsigned 0,0 805,0 805,805 0,805
       PARCEL b signed 805,0 1610,0 1610,805 805,805
@@ -604,7 +619,7 @@ test "in a narrow wind, a parcel gets credit for a useful turbine, and a pair do
 
 test "in a wind from one exact direction, PLACE uses the room on the signed land" {
   with_server(() => {
-    set_up_windy("""
+    set_up(windless_prairie, """
       CLEARANCES 450 100 390
       WIND 270 0 9:4000
       PARCEL farm signed 400,0 1000,0 1000,1405 600,1405 600,805 400,805
@@ -626,7 +641,7 @@ fn expect_north_to_make(least: F64) {
 
 test "a strip gets its worth, though the whole farm has to be laid out again" {
   with_server(() => {
-    set_up_windy("""
+    set_up(windless_prairie, """
       WIND 270 30 9:4000
       PARCEL farm signed 0,0 1500,0 1500,2300 0,2300
       PARCEL north unsigned 0,2300 1500,2300 1500,2800 0,2800
@@ -639,7 +654,7 @@ test "a strip gets its worth in a full rose with a prevailing wind" {
   hours = [80, 80, 80, 150, 80, 80, 100, 150, 500, 2200, 500, 150]
   rose = List.filled_by(12, i => "WIND {30 * i} 30 7:{hours[i]} 10:{hours[i]}")
   with_server(() => {
-    set_up_windy("""
+    set_up(windless_prairie, """
       {rose.join("\n")}
       PARCEL farm signed 0,0 2400,0 2400,2100 0,2100
       PARCEL north unsigned 0,2100 2400,2100 2400,2500 0,2500
@@ -651,23 +666,12 @@ test "a strip gets its worth in a full rose with a prevailing wind" {
 
 // ## Gaps between parcels
 
-const gap_settings = """
-  CLEARANCES 450 150 520
-  TURBINE 130 3:0:0.8 5:400:0.8 7:1200:0.8 9:2500:0.78 11:3400:0.6 25:3400:0.05
-  WIND 270 0 9:4000
-  CAP 10
-  """
-
 const strips = """
   PARCEL b unsigned 201,0 400,0 400,1600 201,1600
   PARCEL a unsigned 0,0 200,0 200,1600 0,1600
   """
 
 const strips_gap = "GAP a b at 200,0 200,1600 201,0 201,1600"
-
-fn change(commands: Str) { expect not send("ann", commands).contains("ERR") }
-
-fn set_up_gaps(parcels: Str) { change("OPEN gaps\n{gap_settings}\n{parcels}") }
 
 // Expects just these GAP lines, before the first layout, and their number at the end of the OK.
 fn expect_gaps(reply: Str, expected: [Text]) {
@@ -684,7 +688,7 @@ fn expect_gaps(reply: Str, expected: [Text]) {
 
 test "two strips that are a meter apart are named, until the gap is corrected" {
   with_server(() => {
-    set_up_gaps(strips)
+    set_up(west_wind, strips)
     apart = send("ann", "COMPARE")
     expect_gaps(apart, [strips_gap])
     expect ranking(apart) == [strips_gap, "WORTH a gain=0.0 added=0", "WORTH b gain=0.0 added=0"]
@@ -698,7 +702,7 @@ test "two strips that are a meter apart are named, until the gap is corrected" {
 
 test "a corner that's rounded off a slanting edge is named, until both outlines have it" {
   with_server(() => {
-    set_up_gaps("""
+    set_up(west_wind, """
       PARCEL a signed 0,0 200,0 219,805 0,805
       PARCEL b signed 200,0 500,0 500,402 210,402
       PARCEL c signed 210,402 500,402 500,805 219,805
@@ -716,7 +720,7 @@ test "a corner that's rounded off a slanting edge is named, until both outlines 
 
 test "five meters is a gap and six isn't, on land that isn't searched" {
   with_server(() => {
-    set_up_gaps("""
+    set_up(west_wind, """
       PARCEL a unsigned 0,0 400,0 400,400 0,400
       PARCEL b unsigned 405,0 800,0 800,400 405,400
       PARCEL c signed 806,0 1200,0 1200,400 806,400
@@ -736,7 +740,7 @@ test "five meters is a gap and six isn't, on land that isn't searched" {
 
 test "a corner that's near another parcel, or touches it, needn't be at a gap" {
   with_server(() => {
-    set_up_gaps("""
+    set_up(west_wind, """
       PARCEL a signed 0,0 398,0 400,0 400,400 0,400
       PARCEL b signed 400,0 800,0 800,400 400,400
       PARCEL c signed 800,400 1200,400 1200,800 800,800
@@ -749,7 +753,7 @@ test "a corner that's near another parcel, or touches it, needn't be at a gap" {
 
 test "a gap is named though other parcels close its ends" {
   with_server(() => {
-    set_up_gaps("""
+    set_up(west_wind, """
       PARCEL a signed 0,0 200,0 200,400 0,400
       PARCEL b signed 202,0 400,0 400,400 202,400
       PARCEL n signed 0,400 400,400 400,500 0,500
@@ -763,7 +767,7 @@ test "a gap is named though other parcels close its ends" {
 
 test "a parcel that doesn't quite fill a hole is named" {
   with_server(() => {
-    set_up_gaps("""
+    set_up(west_wind, """
       PARCEL a signed 0,0 1000,0 1000,1000 0,1000 / 400,400 600,400 600,600 400,600
       PARCEL b unsigned 401,401 599,401 599,599 401,599
       """)
@@ -777,13 +781,11 @@ test "a parcel that doesn't quite fill a hole is named" {
 
 test "gaps come in SHOW's order, and a thin parcel between two others doesn't hide theirs" {
   with_server(() => {
-    set_up_gaps(
-      [
-        rectangle("p9", "signed", -100, -10, -10, 9),
-        rectangle("p10", "unsigned", -9, -10, -7, 9),
-        rectangle("Q", "signed", -7, -10, 100, 9),
-      ].join("\n")
-    )
+    set_up(west_wind, """
+      {rectangle("p9", "signed", -100, -10, -10, 9)}
+      {rectangle("p10", "unsigned", -9, -10, -7, 9)}
+      {rectangle("Q", "signed", -7, -10, 100, 9)}
+      """)
     expect_gaps(send("ann", "PLACE -p9"), [
       "GAP Q p9 at -10,-10 -10,9 -7,-10 -7,9",
       "GAP p10 p9 at -10,-10 -10,9 -9,-10 -9,9",
@@ -799,7 +801,7 @@ test "a search that's refused, or stopped before it begins, names no gap" {
     ("SIGN a", "PLACE\nSTOP", "stopped"),
   )
   with_server(() => {
-    set_up_gaps("{strips}\n{commands}")
+    set_up(west_wind, "{strips}\n{commands}")
     expect send("ann", request).starts_with("ERR {reason} ")
   })
 }
@@ -807,8 +809,8 @@ test "a search that's refused, or stopped before it begins, names no gap" {
 test "the gaps are those of the study that a search began with, while another client closes them" {
   delay = each(0s, 1s)  // With a delay, the removal comes first.
   with_server(() => {
-    set_up_gaps(strips)
-    expect send("bo", "OPEN gaps") == "OK revision=7"
+    set_up(west_wind, strips)
+    expect send("bo", "OPEN ridge") == "OK revision=7"
     (placed, _) = simulate(only: [], () => {
       tasks.all(
         () => {
@@ -835,10 +837,8 @@ const bargains = """
   PRICE small 10
   """
 
-fn set_up_leases(commands: Str) { change("OPEN leases\n{gap_settings}\n{commands}") }
-
 fn prices_shown(connection: Str) -> List<Text> {
-  send(connection, "OPEN leases\nSHOW")
+  send(connection, "OPEN ridge\nSHOW")
     .lines()
     .filter(line => line.starts_with("PRICE"))
     .map(line => Text(line))
@@ -846,10 +846,10 @@ fn prices_shown(connection: Str) -> List<Text> {
 
 test "a price outlasts a restart and a signing, but not its parcel" {
   with_server(() => {
-    set_up_leases(bargains)
+    set_up(west_wind, bargains)
     power_loss()
     start([])
-    expect send("later", "OPEN leases\nSHOW")
+    expect send("later", "OPEN ridge\nSHOW")
       .contains("400,3400 0,3400\nPRICE big 45\nPRICE home 999\nPRICE small 10\nCLEARANCES ")
 
     expect send("later", "SIGN big\nUNSIGN home\nPRICE small 1000000000").ends_with("revision=14")
@@ -867,7 +867,7 @@ test "a price outlasts a restart and a signing, but not its parcel" {
 test "whatever fails, a price that's confirmed to be set or cleared stays so" {
   (command, after) = each(("PRICE oak 6", "PRICE oak 6"), ("PRICE oak", ""))
   with_server(() => {
-    expect send("writer", "OPEN leases\nPARCEL oak signed 0,0 90,0 0,90\nPRICE oak 5")
+    expect send("writer", "OPEN ridge\nPARCEL oak signed 0,0 90,0 0,90\nPRICE oak 5")
       .ends_with("OK revision=3")
     reply = simulate(() => send("writer", command))
 
@@ -879,7 +879,7 @@ test "whatever fails, a price that's confirmed to be set or cleared stays so" {
 test "a price changes no layout and no figure, and no work is done again for it" {
   request = each("ESTIMATE +big 200,200 200,1200", "PLACE +small", "COMPARE")
   with_server(() => {
-    set_up_leases(bargains)
+    set_up(west_wind, bargains)
     _ = send("ann", request)
     before = send("ann", request)
     change("PRICE big\nPRICE small 7")
@@ -911,7 +911,7 @@ fn expect_big_alone() {
 
 test "the best bargain isn't the best buy, and choosing signs nothing" {
   with_server(() => {
-    set_up_leases(bargains)
+    set_up(west_wind, bargains)
     before = send("ann", "SHOW")
     expect_big_alone()
     for request in ["CHOOSE 44", "CHOOSE 50 +small", "CHOOSE 55 -big"] {
@@ -951,7 +951,7 @@ fn lands_shown(reply: Str) -> Set<Text> {
 
 test "three strips that need one another are leased together, and each adds all of their energy" {
   with_server(() => {
-    set_up_leases(three_strips)
+    set_up(west_wind, three_strips)
     reply = expect_choice(
       "CHOOSE 30",
       ["a", "b", "c"].map(name => "LEASE {name} price=10 adds=30000.0"),
@@ -966,7 +966,7 @@ test "three strips that need one another are leased together, and each adds all 
 
 test "a strip that's no use without the others is leased only if I insist" {
   with_server(() => {
-    set_up_leases(three_strips)
+    set_up(west_wind, three_strips)
     for request in ["CHOOSE 29", "CHOOSE 55 -b"] {
       _ = expect_choice(
         request,
@@ -986,7 +986,7 @@ test "a strip that's no use without the others is leased only if I insist" {
 
 test "at the cap, a gain within the margin isn't worth paying for" {
   with_server(() => {
-    set_up_leases("""
+    set_up(west_wind, """
       CAP 2
       PARCEL home signed 0,0 400,0 400,400 0,400
       PARCEL near unsigned 2000,0 2400,0 2400,400 2000,400
@@ -1016,7 +1016,7 @@ test "at the cap, a gain within the margin isn't worth paying for" {
 
 test "at the cap, three cheap parcels are chosen over a dear one that does no better" {
   with_server(() => {
-    set_up_leases("""
+    set_up(west_wind, """
       CAP 4
       {bargains}
       PARCEL tiny unsigned 0,4000 400,4000 400,4400 0,4400
@@ -1046,7 +1046,7 @@ test "three parcels that don't touch are found among many, if they're useful onl
   })
 
   with_server(() => {
-    set_up_leases("CLEARANCES 450 10 520\n{(plots + decoys).join("\n")}")
+    set_up(west_wind, "CLEARANCES 450 10 520\n{(plots + decoys).join("\n")}")
     _ = expect_choice(
       "CHOOSE 75",
       ["p0", "p2", "p4"].map(name => "LEASE {name} price=10 adds=10000.0")
@@ -1071,7 +1071,7 @@ test "a tie goes to the earlier name, a useless free parcel is left, and unprice
     ("CHOOSE 0", "UNPRICED x y", "cost=0 turbines=0 mwh=0.0 gain=0.0"),
   )
   with_server(() => {
-    set_up_leases("""
+    set_up(west_wind, """
       CAP 1
       PARCEL b unsigned 0,1000 400,1000 400,1400 0,1400
       PARCEL a unsigned 0,0 400,0 400,400 0,400
@@ -1090,10 +1090,10 @@ test "a tie goes to the earlier name, a useless free parcel is left, and unprice
 
 test "a choice uses the prices that were kept, and a signed parcel costs nothing" {
   with_server(() => {
-    expect not send("earlier", "OPEN leases\n{gap_settings}\n{bargains}").contains("ERR")
+    expect not send("earlier", "OPEN ridge\n{west_wind}\n{bargains}").contains("ERR")
     kill()
     start([])
-    change("OPEN leases\nSIGN big")
+    change("OPEN ridge\nSIGN big")
     _ = expect_choice(
       "CHOOSE 10",
       ["LEASE small price=10 adds=10000.0"],
@@ -1114,7 +1114,7 @@ test "a choice uses the prices that were kept, and a signed parcel costs nothing
 
 test "a choice can be stopped, and asking again does no work twice" {
   with_server(() => {
-    set_up_leases(three_strips)
+    set_up(west_wind, three_strips)
     expect send("ann", "CHOOSE 30\nSTOP") == "ERR stopped you sent STOP\nOK"
 
     first = send("ann", "CHOOSE 30")
@@ -1135,14 +1135,14 @@ test "a choice can be stopped, and asking again does no work twice" {
 test "clients that choose at once get the answers that they would alone" {
   requests = ["CHOOSE 55", "CHOOSE 55", "CHOOSE 50 +small"]
   with_server(() => {
-    set_up_leases(bargains)
-    for i in 0..3 { expect send("client-{i}", "OPEN leases").starts_with("OK") }
+    set_up(west_wind, bargains)
+    for i in 0..3 { expect send("client-{i}", "OPEN ridge").starts_with("OK") }
     replies = simulate(only: [], () => tasks.map_index(3, i => stream("client-{i}", requests[i])))
 
     for i in 1..3 {
       kill()
       start([])
-      expect send("alone-{i}", "OPEN leases").starts_with("OK")
+      expect send("alone-{i}", "OPEN ridge").starts_with("OK")
       alone = send("alone-{i}", requests[i]).cut_text(" shared=").0
       expect alone.contains("LEASE small")
       for j, reply in replies {
@@ -1155,8 +1155,8 @@ test "clients that choose at once get the answers that they would alone" {
 test "a choice keeps to the prices that it began with, while another client raises one" {
   delay = each(0s, 1s)  // With a delay, the new price comes first.
   with_server(() => {
-    set_up_leases(bargains)
-    expect send("bo", "OPEN leases") == "OK revision=11"
+    set_up(west_wind, bargains)
+    expect send("bo", "OPEN ridge") == "OK revision=11"
     (reply, _) = simulate(only: [], () => {
       tasks.all(
         () => {
@@ -1188,7 +1188,7 @@ fn expect_refused(reason: Str, requests: [Str]) {
 
 test "a price or a choice that's refused gets its ERR alone, and changes nothing" {
   with_server(() => {
-    set_up_leases(bargains)
+    set_up(west_wind, bargains)
     expect_refused("missing", ["PRICE z 5", "CHOOSE 50 +z", "CHOOSE 50 -z"])
     expect_refused("bad", ["PRICE big -1", "PRICE big 4.5", "PRICE big 1000000001"])
     expect_refused("bad", ["CHOOSE", "CHOOSE -1", "CHOOSE 1000000001", "CHOOSE 50 big"])
@@ -1215,7 +1215,7 @@ const neighbors = """
   """
 
 fn setbacks_shown(connection: Str) -> List<Text> {
-  send(connection, "OPEN leases\nSHOW")
+  send(connection, "OPEN ridge\nSHOW")
     .lines()
     .filter(line => line.starts_with("SETBACK"))
     .map(line => Text(line))
@@ -1223,10 +1223,10 @@ fn setbacks_shown(connection: Str) -> List<Text> {
 
 test "a setback outlasts a restart, a signing and new homes, but not its parcel" {
   with_server(() => {
-    expect not send("earlier", "OPEN leases\n{neighbors}\nSETBACK farm 400").contains("ERR")
+    expect not send("earlier", "OPEN ridge\n{neighbors}\nSETBACK farm 400").contains("ERR")
     power_loss()
     start([])
-    expect send("ann", "OPEN leases\nSHOW")
+    expect send("ann", "OPEN ridge\nSHOW")
       .contains("500,250\nPRICE yard 5\nSETBACK farm 400\nSETBACK yard 300\nHOMES ")
 
     change("SIGN yard\nUNSIGN farm\nHOMES")
@@ -1244,7 +1244,7 @@ test "a setback outlasts a restart, a signing and new homes, but not its parcel"
 test "whatever fails, a setback that's confirmed to be set or cleared stays so" {
   (command, after) = each(("SETBACK oak 6", "SETBACK oak 6"), ("SETBACK oak", ""))
   with_server(() => {
-    expect send("writer", "OPEN leases\nPARCEL oak signed 0,0 90,0 0,90\nSETBACK oak 5")
+    expect send("writer", "OPEN ridge\nPARCEL oak signed 0,0 90,0 0,90\nSETBACK oak 5")
       .ends_with("OK revision=3")
     reply = simulate(() => send("writer", command))
 
@@ -1255,7 +1255,7 @@ test "whatever fails, a setback that's confirmed to be set or cleared stays so" 
 
 test "a setback that's refused gets its ERR alone, and changes nothing" {
   with_server(() => {
-    set_up_leases(neighbors)
+    set_up(west_wind, neighbors)
     expect_refused("missing", ["SETBACK z 300", "SETBACK z"])
     expect_refused("bad", ["SETBACK", "SETBACK yard 0", "SETBACK yard 10001"])
     expect_refused("bad", ["SETBACK yard 300.5", "SETBACK yard 300 200"])
@@ -1273,13 +1273,13 @@ fn is_refused(request: Str, reason: Str) -> Bool {
 
 test "an estimate keeps a setback in place of the home clearance, where its parcel is included" {
   with_server(() => {
-    set_up_leases(neighbors)
+    set_up(west_wind, neighbors)
     expect is_refused("ESTIMATE 200,200", "illegal")
     expect last_line(send("ann", "ESTIMATE +yard 200,200"))
       == "OK revision=10 turbines=1 mwh=10000.0 lost=0.0"
 
-    change("DELETE leases")
-    set_up_leases(homestead)
+    change("DELETE ridge")
+    set_up(west_wind, homestead)
     expect is_refused("ESTIMATE 200,400", "illegal")
     change("SETBACK farm 350\nESTIMATE 200,400")
     expect is_refused("ESTIMATE 200,399", "illegal")
@@ -1295,7 +1295,7 @@ fn placed(commands: Str) -> F64 {
 
 test "a setback makes room near the owner's own home" {
   with_server(() => {
-    set_up_leases(homestead)
+    set_up(west_wind, homestead)
     expect placed("PLACE") == 0.0
     expect line_for(send("ann", "SETBACK farm 350\nPLACE"), "LAYOUT")
       == "LAYOUT signed turbines=1 mwh=10000.0 lost=0.0 gain=0.0 at 200,400"
@@ -1306,7 +1306,7 @@ test "a setback makes room near the owner's own home" {
 
 test "a parcel is worth leasing for its home alone" {
   with_server(() => {
-    set_up_leases(neighbors)
+    set_up(west_wind, neighbors)
     expect placed("PLACE") == 0.0
     expect last_line(send("ann", "PLACE +yard"))
       .starts_with("OK revision=10 turbines=1 mwh=10000.0 lost=0.0 gain=10000.0 ")
@@ -1325,7 +1325,7 @@ test "a parcel is worth leasing for its home alone" {
 
 test "two neighbors' homes are useful only together, and a home on no parcel keeps the clearance" {
   with_server(() => {
-    set_up_leases("""
+    set_up(west_wind, """
       {neighbors}
       PARCEL barn unsigned -200,150 -100,150 -100,250 -200,250
       HOMES 550,200 -150,200
@@ -1342,7 +1342,7 @@ test "two neighbors' homes are useful only together, and a home on no parcel kee
 
 test "a home on a border needs both parcels' setbacks" {
   with_server(() => {
-    set_up_leases("""
+    set_up(west_wind, """
       PARCEL farm signed 0,0 400,0 400,400 0,400
       PARCEL yard unsigned 500,150 550,150 550,250 500,250
       PARCEL lane unsigned 550,150 600,150 600,250 550,250
@@ -1359,11 +1359,11 @@ test "a home on a border needs both parcels' setbacks" {
 
 test "a search uses the setbacks that were kept" {
   with_server(() => {
-    expect not send("earlier", "OPEN leases\n{gap_settings}\n{neighbors}\nSETBACK farm 400")
+    expect not send("earlier", "OPEN ridge\n{west_wind}\n{neighbors}\nSETBACK farm 400")
       .contains("ERR")
     kill()
     start([])
-    expect placed("OPEN leases\nSIGN yard\nPLACE") == 1.0
+    expect placed("OPEN ridge\nSIGN yard\nPLACE") == 1.0
     expect ranking(send("ann", "UNSIGN yard\nCOMPARE")) == ["WORTH yard gain=10000.0 added=1"]
     expect placed("REMOVE yard\n{neighbors.lines()[1]}\nPLACE +yard") == 0.0
   })
@@ -1372,8 +1372,8 @@ test "a search uses the setbacks that were kept" {
 test "a search keeps to the setbacks that it began with, while another client clears one" {
   delay = each(0s, 1s)  // With a delay, the clearing comes first.
   with_server(() => {
-    set_up_leases(neighbors)
-    expect send("bo", "OPEN leases") == "OK revision=10"
+    set_up(west_wind, neighbors)
+    expect send("bo", "OPEN ridge") == "OK revision=10"
     (reply, _) = simulate(only: [], () => {
       tasks.all(
         () => {
@@ -1396,7 +1396,7 @@ const farmstead = "PARCEL farm signed 0,0 400,0 400,700 0,700"
 
 test "REMOVE gives the price and the setback that it dropped" {
   with_server(() => {
-    set_up_leases("{farmstead}\nHOMES 200,50\nPRICE farm 7\nSETBACK farm 600")
+    set_up(west_wind, "{farmstead}\nHOMES 200,50\nPRICE farm 7\nSETBACK farm 600")
     expect send("ann", "REMOVE farm") == "OK revision=10 price=7 setback=600"
     expect last_line(send("ann", "{farmstead}\nREMOVE farm")) == "OK revision=12"
     expect last_line(send("ann", "{farmstead}\nPRICE farm 0\nREMOVE farm"))
@@ -1415,7 +1415,7 @@ test "README.md's steps for correcting an outline lose nothing" (leases: [Lease;
   })
 
   with_server(() => {
-    set_up_leases(outlines.join("\n"))
+    set_up(west_wind, outlines.join("\n"))
     for i, lease in leases {
       if lease.price is some(price) { change("PRICE p{i} {price}") }
       if lease.setback is some(setback) { change("SETBACK p{i} {setback}") }
@@ -1437,8 +1437,8 @@ test "README.md's steps for correcting an outline lose nothing" (leases: [Lease;
 
 test "REMOVE gives a setback that another client sets at the same time, unless that's refused" {
   with_server(() => {
-    set_up_leases(farmstead)
-    expect send("bo", "OPEN leases") == "OK revision=6"
+    set_up(west_wind, farmstead)
+    expect send("bo", "OPEN ridge") == "OK revision=6"
     replies = simulate(only: [], () => {
       tasks.all(() => send("bo", "SETBACK farm 600"), () => send("ann", "REMOVE farm"))
     })
@@ -1463,7 +1463,7 @@ const wary_neighbor = """
 
 test "a long setback is kept where its parcel is included, and nowhere else" {
   with_server(() => {
-    set_up_leases(wary_neighbor)
+    set_up(west_wind, wary_neighbor)
     expect placed("ESTIMATE 200,200") == 1.0 and is_refused("ESTIMATE +yard 200,200", "illegal")
     expect placed("PLACE") == 1.0 and placed("PLACE +far") == 2.0
     expect placed("SIGN yard\nPLACE") == 0.0 and placed("PLACE +far") == 1.0
@@ -1484,7 +1484,7 @@ test "a search is refused if its answer would show more land as worth less" {
     ("UNSIGN yard", "CHOOSE 0 +yard", "+yard"),
   )
   with_server(() => {
-    set_up_leases("{wary_neighbor}\n{commands}")
+    set_up(west_wind, "{wary_neighbor}\n{commands}")
     reply = send("ann", request)
     expect lands_shown(reply) == Set.of(["signed"])
     expect reply.ends_with(
@@ -1495,7 +1495,7 @@ test "a search is refused if its answer would show more land as worth less" {
 
 test "a parcel that would lose energy isn't ranked or chosen, but the others are" {
   with_server(() => {
-    set_up_leases(wary_neighbor)
+    set_up(west_wind, wary_neighbor)
     reply = send("ann", "COMPARE")
     expect lands_shown(reply) == Set.of(["signed", "+far"])
     expect ranking(reply) == [
@@ -1515,7 +1515,7 @@ test "a parcel that would lose energy isn't ranked or chosen, but the others are
 
 test "a parcel that adds more than its long setback takes is credited with the difference" {
   with_server(() => {
-    set_up_leases(wary_neighbor)
+    set_up(west_wind, wary_neighbor)
     change("""
       REMOVE yard
       PARCEL yard unsigned 650,150 750,150 750,250 650,250 / 0,1000 400,1000 400,2600 0,2600
@@ -1540,7 +1540,7 @@ test "a parcel that adds more than its long setback takes is credited with the d
 
 test "a strip that would lose energy alone is still useful together with another" {
   with_server(() => {
-    set_up_leases("""
+    set_up(west_wind, """
       PARCEL farm signed 0,0 400,0 400,400 0,400
       PARCEL a unsigned 650,150 750,150 750,250 650,250 / 0,1000 200,1000 200,2600 0,2600
       PARCEL b unsigned 200,1000 400,1000 400,2600 200,2600
@@ -1566,7 +1566,7 @@ test "a strip that would lose energy alone is still useful together with another
 
 test "a pair gets no credit for making up what one of its parcels would lose" {
   with_server(() => {
-    set_up_leases("{wary_neighbor}\nCAP 1")
+    set_up(west_wind, "{wary_neighbor}\nCAP 1")
     reply = send("ann", "COMPARE")
     expect figure(line_for(reply, "LAYOUT +far,+yard"), "mwh=") == 10_000.0
     expect ranking(reply)
@@ -1580,7 +1580,7 @@ test "land whose layout has to wait is pending, until it's shown or withheld" {
   signed = "LAYOUT signed turbines=1 mwh=10000.0 lost=0.0 gain=0.0 at 200,200"
   added = signed.replace("signed", "+yard")
   with_server(() => {
-    set_up_leases("""
+    set_up(west_wind, """
       CLEARANCES 450 200 520
       PARCEL farm signed 0,0 400,0 400,400 0,400
       PARCEL yard unsigned 650,150 750,150 750,250 650,250
@@ -1606,7 +1606,7 @@ fn expect_warnings(reply: Str, lines: [Text]) {
 
 test "a search names the long setbacks whose homes are off the outline or in a hole" {
   with_server(() => {
-    set_up_leases("""
+    set_up(west_wind, """
       CLEARANCES 450 200 520
       {farmstead}
       PARCEL barn unsigned 2000,0 2100,0 2100,100 2000,100 / 2040,40 2060,40 2060,60 2040,60
@@ -1629,7 +1629,7 @@ test "a search names the long setbacks whose homes are off the outline or in a h
 
 test "setbacks are named after the gaps, and a search that's refused or stopped names none" {
   with_server(() => {
-    set_up_gaps("{strips}\nSETBACK b 451")
+    set_up(west_wind, "{strips}\nSETBACK b 451")
     expect_warnings(send("ann", "PLACE"), [strips_gap, "NOHOME b"])
     expect send("ann", "PLACE\nSTOP") == "ERR stopped you sent STOP\nOK"
     expect_refused("missing", ["PLACE +z", "COMPARE z", "CHOOSE 0 +z"])
@@ -1681,7 +1681,7 @@ test "every layout that's sent keeps the rules" (plots: Plots, setback: Setback,
   }
 
   with_server(() => {
-    set_up(commands)
+    set_up(samples.settings, commands.join("\n"))
     reply = send("ann", "COMPARE")
     if plots.all(plot => plot is :unowned) {
       expect reply == "ERR unready the study has no PARCEL"
@@ -1738,7 +1738,7 @@ fn set_up_hamlet(edit rng: random.Rng) -> Hamlet {
     if setbacks[i] is some(meters) { commands.push("SETBACK p{i} {meters}") }
   }
 
-  set_up(commands)
+  set_up(samples.settings, commands.join("\n"))
   Hamlet { plots, setbacks, spots }
 }
 
@@ -1842,20 +1842,11 @@ test "every search tells of each land when it's tried, even if its layout has to
 
 // ## Whole replies, and the edges of the protocol
 
-const steady_settings = """
-  CLEARANCES 450 200 520
-  TURBINE 130 3:0:0.8 5:400:0.8 7:1200:0.8 9:2500:0.78 11:3400:0.6 15:3400:0.22 25:3400:0.05
-  WIND 270 0 9:4000
-  CAP 100
-  """
-
 const small_farm = "PARCEL farm signed 0,0 400,0 400,400 0,400"
-
-fn set_up_steady(commands: Str) { change("OPEN steady\n{steady_settings}\n{commands}") }
 
 test "one CHOOSE can have every kind of line, and they come in order" {
   with_server(() => {
-    set_up_steady("""
+    set_up(westerly_prairie, """
       {small_farm}
       PARCEL far unsigned 0,3000 400,3000 400,3400 0,3400
       PARCEL lot unsigned 402,3000 500,3000 500,3400 402,3400
@@ -1885,7 +1876,7 @@ test "one CHOOSE can have every kind of line, and they come in order" {
 
 test "a loss that's under the margin is still withheld" {
   with_server(() => {
-    set_up_steady("""
+    set_up(westerly_prairie, """
       CLEARANCES 450 150 520
       WIND 270 0
       WIND 0 360 9:4000
@@ -1906,7 +1897,7 @@ test "a loss that's under the margin is still withheld" {
 
 test "a wake can help, where the power curve falls in high wind" {
   with_server(() => {
-    set_up_steady("""
+    set_up(westerly_prairie, """
       TURBINE 130 3:0:0.8 11:3400:0.6 20:3400:0.3 28:500:0.2
       WIND 270 0 26:1000
       PARCEL farm signed 0,0 1000,0 1000,400 0,400
@@ -1921,7 +1912,7 @@ test "a wake can help, where the power curve falls in high wind" {
 
 test "with nothing to add, a search sends only the signed land's layout" {
   with_server(() => {
-    set_up_steady(small_farm)
+    set_up(westerly_prairie, small_farm)
     for request in ["COMPARE", "CHOOSE 0", "PLACE +farm"] {
       [layout, last] = send("ann", request).lines() else panic("there should be two lines")
       expect layout == "LAYOUT signed turbines=1 mwh=10000.0 lost=0.0 gain=0.0 at 200,200"
@@ -1932,7 +1923,7 @@ test "with nothing to add, a search sends only the signed land's layout" {
 
 test "a cap of none allows only an empty layout" {
   with_server(() => {
-    set_up_steady("{small_farm}\nCAP 0")
+    set_up(westerly_prairie, "{small_farm}\nCAP 0")
     expect send("ann", "ESTIMATE") == "OK revision=7 turbines=0 mwh=0.0 lost=0.0"
     expect send("ann", "ESTIMATE 200,200") == "ERR illegal the cap is 0 turbines"
   })
@@ -1940,7 +1931,7 @@ test "a cap of none allows only an empty layout" {
 
 test "COMPARE refuses over 100 parcels or one that's named twice, and breaks a tie by name" {
   with_server(() => {
-    set_up_steady(small_farm)
+    set_up(westerly_prairie, small_farm)
     for i in 0..101 {
       change(rectangle("p{i}", "unsigned", 20 * i, 1000, 20 * i + 10, 1010))
     }
@@ -1954,7 +1945,7 @@ test "COMPARE refuses over 100 parcels or one that's named twice, and breaks a t
 
 test "lines from a Windows file are understood, and so is a closed ring that runs clockwise" {
   with_server(() => {
-    set_up_steady("")
+    set_up(westerly_prairie, "")
     expect send("ann", "PARCEL farm signed 0,0 0,400 400,400 400,0 0,0\r\nSHOW\r")
       .starts_with("OK revision=6\nPARCEL farm signed 0,0 400,0 400,400 0,400\n")
   })
@@ -1962,12 +1953,12 @@ test "lines from a Windows file are understood, and so is a closed ring that run
 
 test "a line can have 256 KiB, and a longer one closes the connection" {
   with_server(() => {
-    set_up_steady("")
+    set_up(westerly_prairie, "")
     expect send("ann", "CAP 7".pad_end(262_144)) == "OK revision=6"
 
     reply = write_bytes("ann", "{"CAP 8".pad_end(262_145)}\n", 10s)
     expect reply.bytes() == "ERR full a line can have 262144 bytes\n"
     expect reply.is_closed()
-    expect send("bo", "OPEN steady\nSHOW").contains("\nCAP 7\n")
+    expect send("bo", "OPEN ridge\nSHOW").contains("\nCAP 7\n")
   })
 }
