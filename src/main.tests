@@ -673,29 +673,28 @@ const strips = """
 
 const strips_gap = "GAP a b at 200,0 200,1600 201,0 201,1600"
 
-// Expects just these GAP lines, before the first layout, and their number at the end of the OK.
-fn expect_gaps(reply: Str, expected: [Text]) {
+// Expects just these GAP and NOHOME lines, before the first layout, and the number of GAP lines at
+// the end of the OK.
+fn expect_warnings(reply: Str, expected: [Text], may_be_withheld: Bool = false) {
+  gaps = expected.count(line => line.starts_with("GAP"))
   expect reply.starts_with(expected.map(line => "{line}\n").join("") + "LAYOUT signed ")
-  expect reply.count("GAP") == expected.size
+  expect reply.count("GAP") == gaps and reply.count("NOHOME") == expected.size - gaps
+  if may_be_withheld and last_line(reply).starts_with("ERR withheld ") { return }
 
   (_, after_count) = (last_line(reply).cut_text(" shared=").1 else panic("no OK")).cut(' ')
-  if expected.is_empty() {
-    expect after_count is none
-  } else {
-    expect after_count == "gaps={expected.size}"
-  }
+  if gaps == 0 { expect after_count is none } else { expect after_count == "gaps={gaps}" }
 }
 
 test "two strips that are a meter apart are named, until the gap is corrected" {
   with_server(() => {
     set_up(west_wind, strips)
     apart = send("ann", "COMPARE")
-    expect_gaps(apart, [strips_gap])
+    expect_warnings(apart, [strips_gap])
     expect ranking(apart) == [strips_gap, "WORTH a gain=0.0 added=0", "WORTH b gain=0.0 added=0"]
 
     change("REMOVE b\nPARCEL b unsigned 200,0 400,0 400,1600 200,1600")
     joined = send("ann", "COMPARE")
-    expect_gaps(joined, [])
+    expect_warnings(joined, [])
     expect line_for(joined, "TOGETHER") == "TOGETHER a b gain=30000.0 added=3 extra=30000.0 only"
   })
 }
@@ -708,12 +707,12 @@ test "a corner that's rounded off a slanting edge is named, until both outlines 
       PARCEL c signed 210,402 500,402 500,805 219,805
       """)
     apart = send("ann", "PLACE")
-    expect_gaps(apart, ["GAP a b at 210,402", "GAP a c at 210,402"])
+    expect_warnings(apart, ["GAP a b at 210,402", "GAP a c at 210,402"])
     expect last_line(apart).contains(" turbines=0 ")
 
     change("REMOVE a\nPARCEL a signed 0,0 200,0 210,402 219,805 0,805")
     joined = send("ann", "PLACE")
-    expect_gaps(joined, [])
+    expect_warnings(joined, [])
     expect last_line(joined).contains(" turbines=1 mwh=10000.0 ")
   })
 }
@@ -727,9 +726,9 @@ test "five meters is a gap and six isn't, on land that isn't searched" {
       """)
     gap = "GAP a b at 400,0 400,400 405,0 405,400"
     placed = send("ann", "PLACE")
-    expect_gaps(placed, [gap])
+    expect_warnings(placed, [gap])
     expect last_line(placed).contains(" turbines=1 mwh=10000.0 ")
-    expect_gaps(send("ann", "COMPARE b"), [gap])
+    expect_warnings(send("ann", "COMPARE b"), [gap])
     expect send("ann", "PLACE +z") == "ERR missing there is no parcel named z"
     expect send("ann", "ESTIMATE 1000,200") == """
       AT 1000,200 mwh=10000.0 lost=0.0
@@ -746,7 +745,7 @@ test "a corner that's near another parcel, or touches it, needn't be at a gap" {
       PARCEL c signed 800,400 1200,400 1200,800 800,800
       """)
     reply = send("ann", "PLACE")
-    expect_gaps(reply, [])
+    expect_warnings(reply, [])
     expect last_line(reply).contains(" turbines=2 mwh=20000.0 ")
   })
 }
@@ -760,7 +759,7 @@ test "a gap is named though other parcels close its ends" {
       PARCEL s signed 0,-100 400,-100 400,0 0,0
       """)
     reply = send("ann", "PLACE")
-    expect_gaps(reply, ["GAP a b at 200,0 200,400 202,0 202,400"])
+    expect_warnings(reply, ["GAP a b at 200,0 200,400 202,0 202,400"])
     expect last_line(reply).contains(" turbines=0 ")
   })
 }
@@ -772,7 +771,7 @@ test "a parcel that doesn't quite fill a hole is named" {
       PARCEL b unsigned 401,401 599,401 599,599 401,599
       """)
     reply = send("ann", "COMPARE")
-    expect_gaps(reply, [
+    expect_warnings(reply, [
       "GAP a b at 400,400 400,600 401,401 401,599 599,401 599,599 600,400 600,600",
     ])
     expect line_for(reply, "WORTH") == "WORTH b gain=0.0 added=0"
@@ -786,7 +785,7 @@ test "gaps come in SHOW's order, and a thin parcel between two others doesn't hi
       {rectangle("p10", "unsigned", -9, -10, -7, 9)}
       {rectangle("Q", "signed", -7, -10, 100, 9)}
       """)
-    expect_gaps(send("ann", "PLACE -p9"), [
+    expect_warnings(send("ann", "PLACE -p9"), [
       "GAP Q p9 at -10,-10 -10,9 -7,-10 -7,9",
       "GAP p10 p9 at -10,-10 -10,9 -9,-10 -9,9",
     ])
@@ -822,7 +821,7 @@ test "the gaps are those of the study that a search began with, while another cl
     })
 
     had_gap = last_line(placed).starts_with("OK revision=7 ")
-    expect_gaps(placed.trim_suffix(" stale"), if had_gap { [strips_gap] } else { [] })
+    expect_warnings(placed.trim_suffix(" stale"), if had_gap { [strips_gap] } else { [] })
   })
 }
 
@@ -837,10 +836,11 @@ const bargains = """
   PRICE small 10
   """
 
-fn prices_shown(connection: Str) -> List<Text> {
+// The lines of SHOW that give this command.
+fn lines_shown(connection: Str, command: Str) -> List<Text> {
   send(connection, "OPEN ridge\nSHOW")
     .lines()
-    .filter(line => line.starts_with("PRICE"))
+    .filter(line => line.starts_with(command))
     .map(line => Text(line))
 }
 
@@ -853,27 +853,37 @@ test "a price outlasts a restart and a signing, but not its parcel" {
       .contains("400,3400 0,3400\nPRICE big 45\nPRICE home 999\nPRICE small 10\nCLEARANCES ")
 
     expect send("later", "SIGN big\nUNSIGN home\nPRICE small 1000000000").ends_with("revision=14")
-    expect prices_shown("later") == ["PRICE big 45", "PRICE home 999", "PRICE small 1000000000"]
+    expect lines_shown("later", "PRICE")
+      == ["PRICE big 45", "PRICE home 999", "PRICE small 1000000000"]
     expect send("later", "PRICE z 5") == "ERR missing there is no parcel named z"
     expect send("later", "PRICE z") == "ERR missing there is no parcel named z"
 
     expect send("later", "PRICE small\nPRICE home 0\nREMOVE big\n{bargains.lines()[1]}")
       .ends_with("OK revision=18")
-    expect prices_shown("later") == ["PRICE home 0"]
+    expect lines_shown("later", "PRICE") == ["PRICE home 0"]
   })
 }
 
-// This runs each command with a crash, a power loss or a disk fault at each of its steps.
-test "whatever fails, a price that's confirmed to be set or cleared stays so" {
-  (command, after) = each(("PRICE oak 6", "PRICE oak 6"), ("PRICE oak", ""))
+// Sets or clears a parcel's PRICE or SETBACK, with a crash, a power loss or a disk fault at each
+// step.
+fn expect_to_outlast_faults(kind: Str) {
+  (command, after) = each(("{kind} oak 6", "{kind} oak 6"), ("{kind} oak", ""))
   with_server(() => {
-    expect send("writer", "OPEN ridge\nPARCEL oak signed 0,0 90,0 0,90\nPRICE oak 5")
+    expect send("writer", "OPEN ridge\nPARCEL oak signed 0,0 90,0 0,90\n{kind} oak 5")
       .ends_with("OK revision=3")
     reply = simulate(() => send("writer", command))
 
-    shown = prices_shown("reader").join("\n")
-    expect shown == after or (shown == "PRICE oak 5" and not reply.starts_with("OK"))
+    shown = lines_shown("reader", kind).join("\n")
+    expect shown == after or (shown == "{kind} oak 5" and not reply.starts_with("OK"))
   })
+}
+
+test "whatever fails, a price that's confirmed to be set or cleared stays so" {
+  expect_to_outlast_faults("PRICE")
+}
+
+test "whatever fails, a setback that's confirmed to be set or cleared stays so" {
+  expect_to_outlast_faults("SETBACK")
 }
 
 test "a price changes no layout and no figure, and no work is done again for it" {
@@ -1082,7 +1092,7 @@ test "a tie goes to the earlier name, a useless free parcel is left, and unprice
       PRICE a 7
       PRICE free 0
       """)
-    expect_gaps(expect_choice(request, [lines], figures), [
+    expect_warnings(expect_choice(request, [lines], figures), [
       "GAP free x at 100,2000 100,2100 102,2000 102,2100",
     ])
   })
@@ -1103,7 +1113,7 @@ test "a choice uses the prices that were kept, and a signed parcel costs nothing
     expect_big_alone()
 
     change("PRICE small\nREMOVE big\n{bargains.lines()[1]}")
-    expect prices_shown("ann") == ["PRICE home 999"]
+    expect lines_shown("ann", "PRICE") == ["PRICE home 999"]
     _ = expect_choice(
       "CHOOSE 100",
       ["UNPRICED big small"],
@@ -1214,13 +1224,6 @@ const neighbors = """
   SETBACK yard 300
   """
 
-fn setbacks_shown(connection: Str) -> List<Text> {
-  send(connection, "OPEN ridge\nSHOW")
-    .lines()
-    .filter(line => line.starts_with("SETBACK"))
-    .map(line => Text(line))
-}
-
 test "a setback outlasts a restart, a signing and new homes, but not its parcel" {
   with_server(() => {
     expect not send("earlier", "OPEN ridge\n{neighbors}\nSETBACK farm 400").contains("ERR")
@@ -1230,26 +1233,13 @@ test "a setback outlasts a restart, a signing and new homes, but not its parcel"
       .contains("500,250\nPRICE yard 5\nSETBACK farm 400\nSETBACK yard 300\nHOMES ")
 
     change("SIGN yard\nUNSIGN farm\nHOMES")
-    expect setbacks_shown("ann") == ["SETBACK farm 400", "SETBACK yard 300"]
+    expect lines_shown("ann", "SETBACK") == ["SETBACK farm 400", "SETBACK yard 300"]
     change("REMOVE yard\n{neighbors.lines()[1]}")
-    expect setbacks_shown("ann") == ["SETBACK farm 400"]
+    expect lines_shown("ann", "SETBACK") == ["SETBACK farm 400"]
     change("SETBACK farm 1\nSETBACK yard 10000")
-    expect setbacks_shown("ann") == ["SETBACK farm 1", "SETBACK yard 10000"]
+    expect lines_shown("ann", "SETBACK") == ["SETBACK farm 1", "SETBACK yard 10000"]
     expect send("ann", "SETBACK farm\nSETBACK farm") == "OK revision=15\nOK revision=16"
-    expect setbacks_shown("ann") == ["SETBACK yard 10000"]
-  })
-}
-
-// This runs each command with a crash, a power loss or a disk fault at each of its steps.
-test "whatever fails, a setback that's confirmed to be set or cleared stays so" {
-  (command, after) = each(("SETBACK oak 6", "SETBACK oak 6"), ("SETBACK oak", ""))
-  with_server(() => {
-    expect send("writer", "OPEN ridge\nPARCEL oak signed 0,0 90,0 0,90\nSETBACK oak 5")
-      .ends_with("OK revision=3")
-    reply = simulate(() => send("writer", command))
-
-    shown = setbacks_shown("reader").join("\n")
-    expect shown == after or (shown == "SETBACK oak 5" and not reply.starts_with("OK"))
+    expect lines_shown("ann", "SETBACK") == ["SETBACK yard 10000"]
   })
 }
 
@@ -1598,12 +1588,6 @@ test "land whose layout has to wait is pending, until it's shown or withheld" {
 
 // ## Long setbacks that reach no home
 
-// Expects the reply to begin with just these lines and then a layout, and to have no other NOHOME.
-fn expect_warnings(reply: Str, lines: [Text]) {
-  expect reply.starts_with(lines.map(line => "{line}\n").join("") + "LAYOUT signed ")
-  expect reply.count("NOHOME") == lines.count(line => line.starts_with("NOHOME"))
-}
-
 test "a search names the long setbacks whose homes are off the outline or in a hole" {
   with_server(() => {
     set_up(west_wind, """
@@ -1786,7 +1770,7 @@ test "every search names each parcel whose long setback reaches no home, and no 
       counts.add(names.size)
       expected: List<Text> = if names.is_empty() { [] } else { ["NOHOME {names.join(" ")}"] }
       for request in ["PLACE -p0", "COMPARE", "CHOOSE 0"] {
-        expect_warnings(send("ann", request), expected)
+        expect_warnings(send("ann", request), expected, may_be_withheld: true)
       }
 
       change("DELETE ridge")
