@@ -325,6 +325,24 @@ fn stream(connection: Str, request: Str) -> Text {
   reply.bytes().utf8_lossy().trim_end()
 }
 
+// Races ann's search against bo's change, and returns both replies. Some runs delay the search, so
+// that the change is sure to come first.
+fn race(search: Str, command: Str) -> (Text, Text) {
+  delay = each(0s, 1s)
+  simulate(only: [], () => {
+    tasks.all(
+      () => {
+        _ = tasks.sleep(delay)
+        stream("ann", search)
+      },
+      () => send("bo", command),
+    )
+  })
+}
+
+// The part of a search's reply that doesn't depend on what other clients have asked.
+fn up_to_shared(reply: Str) -> Text { reply.cut_text(" shared=").0 }
+
 test "a trial streams its layouts and its gain, and reuses another client's work" {
   with_server(() => {
     set_up(samples.settings, "{signed_strip}\n{rectangle("far", "unsigned", 0, 1000, 200, 1200)}")
@@ -352,19 +370,10 @@ test "STOP ends the search before it, but another command waits its turn" {
 }
 
 test "a search keeps to the study that it began with, while another client removes a parcel" {
-  delay = each(0s, 1s)  // With a delay, the removal comes first.
   with_server(() => {
     set_up(samples.settings, "{signed_strip}\n{rectangle("far", "signed", 0, 1000, 200, 1200)}")
     expect send("bo", "OPEN ridge") == "OK revision=8"
-    (placed, removed) = simulate(only: [], () => {
-      tasks.all(
-        () => {
-          _ = tasks.sleep(delay)
-          stream("ann", "PLACE")
-        },
-        () => send("bo", "REMOVE far"),
-      )
-    })
+    (placed, removed) = race("PLACE", "REMOVE far")
 
     expect removed == "OK revision=9"
     if last_line(placed).starts_with("OK revision=8 ") {
@@ -378,7 +387,8 @@ test "a search keeps to the study that it began with, while another client remov
 
 // ## Comparing parcels
 
-fn ranking(reply: Str) -> List<Text> {
+// The lines of a reply, other than each LAYOUT and OK.
+fn besides_layouts(reply: Str) -> List<Text> {
   reply.lines()
     .filter(line => not line.starts_with("LAYOUT") and not line.starts_with("OK"))
     .map(line => Text(line))
@@ -399,7 +409,7 @@ test "parcels are ranked, and two narrow strips are useful only together" {
   with_server(() => {
     set_up(samples.settings, neighborhood)
     reply = send("ann", "COMPARE")
-    expect ranking(reply) == [
+    expect besides_layouts(reply) == [
       "WORTH far gain=1500.0 added=1",
       "WORTH verge gain=501.9 added=0",
       "WORTH left gain=0.0 added=0",
@@ -410,7 +420,7 @@ test "parcels are ranked, and two narrow strips are useful only together" {
     expect reply.contains("LAYOUT +left,+right turbines=3 mwh=3944.5 lost=555.5 gain=1500.0 at ")
 
     expect send("ann", "SIGN left") == "OK revision=12"
-    expect ranking(send("ann", "COMPARE right")) == ["WORTH right gain=1500.0 added=1"]
+    expect besides_layouts(send("ann", "COMPARE right")) == ["WORTH right gain=1500.0 added=1"]
     expect send("ann", "COMPARE left") == "ERR bad left is already signed"
     expect send("ann", "COMPARE nowhere") == "ERR missing there is no parcel named nowhere"
   })
@@ -424,7 +434,7 @@ test "two parcels that don't touch are useful only together, if each crowds out 
       {rectangle("north", "unsigned", -20, 180, 20, 220)}
       {rectangle("south", "unsigned", -20, -220, 20, -180)}
       """)
-    expect ranking(send("ann", "COMPARE")) == [
+    expect besides_layouts(send("ann", "COMPARE")) == [
       "WORTH north gain=0.0 added=0",
       "WORTH south gain=0.0 added=0",
       "TOGETHER north south gain=1500.0 added=1 extra=1500.0 only",
@@ -435,8 +445,8 @@ test "two parcels that don't touch are useful only together, if each crowds out 
 test "at the cap, a parcel is worth only the wake that it avoids" {
   with_server(() => {
     set_up(samples.settings, "{neighborhood}\nCAP 2")
-    expect ranking(send("ann", "COMPARE far")) == ["WORTH far gain=555.5 added=0"]
-    expect ranking(send("ann", "CAP 1\nCOMPARE far")) == ["WORTH far gain=0.0 added=0"]
+    expect besides_layouts(send("ann", "COMPARE far")) == ["WORTH far gain=555.5 added=0"]
+    expect besides_layouts(send("ann", "CAP 1\nCOMPARE far")) == ["WORTH far gain=0.0 added=0"]
   })
 }
 
@@ -450,9 +460,9 @@ test "clients that compare at once get the same answer as one that's alone" {
     kill()
     start([])
     expect send("alone", "OPEN ridge") == "OK revision=11"
-    alone = send("alone", "COMPARE verge far").cut_text(" shared=").0
+    alone = up_to_shared(send("alone", "COMPARE verge far"))
     expect alone.contains("WORTH far")
-    for reply in replies { expect reply.cut_text(" shared=").0 == alone }
+    for reply in replies { expect up_to_shared(reply) == alone }
   })
 }
 
@@ -568,7 +578,7 @@ test "PLACE uses the room that a parcel adds" {
 test "the room that's found is the same whatever others run beside it or before it" {
   with_server(() => {
     set_up(prairie, corners)
-    alone = send("ann", "PLACE +i").cut_text(" shared=").0
+    alone = up_to_shared(send("ann", "PLACE +i"))
 
     kill()
     start([])
@@ -578,8 +588,8 @@ test "the room that's found is the same whatever others run beside it or before 
       stream("client-{i}", requests[i])
     })
 
-    expect replies[2].cut_text(" shared=").0 == alone
-    expect send("client-0", "PLACE +i").cut_text(" shared=").0 == alone
+    expect up_to_shared(replies[2]) == alone
+    expect up_to_shared(send("client-0", "PLACE +i")) == alone
   })
 }
 
@@ -610,8 +620,8 @@ test "in a narrow wind, a parcel gets credit for a useful turbine, and a pair do
       expect figure(found, "turbines=") == 11.0 and figure(found, "mwh=") >= 99_000.0
     }
 
-    expect ranking(compared)[0].starts_with("WORTH h ")
-      and ranking(compared)[0].ends_with(" added=3")
+    expect besides_layouts(compared)[0].starts_with("WORTH h ")
+      and besides_layouts(compared)[0].ends_with(" added=3")
     expect not compared.contains("TOGETHER a h") and not compared.contains("TOGETHER d h")
     expect line_for(send("ann", "CHOOSE 5"), "LEASE").starts_with("LEASE h ")
   })
@@ -690,7 +700,8 @@ test "two strips that are a meter apart are named, until the gap is corrected" {
     set_up(west_wind, strips)
     apart = send("ann", "COMPARE")
     expect_warnings(apart, [strips_gap])
-    expect ranking(apart) == [strips_gap, "WORTH a gain=0.0 added=0", "WORTH b gain=0.0 added=0"]
+    expect besides_layouts(apart)
+      == [strips_gap, "WORTH a gain=0.0 added=0", "WORTH b gain=0.0 added=0"]
 
     change("REMOVE b\nPARCEL b unsigned 200,0 400,0 400,1600 200,1600")
     joined = send("ann", "COMPARE")
@@ -806,19 +817,10 @@ test "a search that's refused, or stopped before it begins, names no gap" {
 }
 
 test "the gaps are those of the study that a search began with, while another client closes them" {
-  delay = each(0s, 1s)  // With a delay, the removal comes first.
   with_server(() => {
     set_up(west_wind, strips)
     expect send("bo", "OPEN ridge") == "OK revision=7"
-    (placed, _) = simulate(only: [], () => {
-      tasks.all(
-        () => {
-          _ = tasks.sleep(delay)
-          stream("ann", "PLACE")
-        },
-        () => send("bo", "REMOVE b"),
-      )
-    })
+    (placed, _) = race("PLACE", "REMOVE b")
 
     had_gap = last_line(placed).starts_with("OK revision=7 ")
     expect_warnings(placed.trim_suffix(" stale"), if had_gap { [strips_gap] } else { [] })
@@ -1129,7 +1131,7 @@ test "a choice can be stopped, and asking again does no work twice" {
 
     first = send("ann", "CHOOSE 30")
     again = send("ann", "CHOOSE 30")
-    expect again.cut_text(" shared=").0 == first.cut_text(" shared=").0
+    expect up_to_shared(again) == up_to_shared(first)
     expect figure(last_line(again), "shared=") == figure(last_line(again), "stages=")
 
     // The scouts' work at the old prices mustn't be used.
@@ -1153,35 +1155,26 @@ test "clients that choose at once get the answers that they would alone" {
       kill()
       start([])
       expect send("alone-{i}", "OPEN ridge").starts_with("OK")
-      alone = send("alone-{i}", requests[i]).cut_text(" shared=").0
+      alone = up_to_shared(send("alone-{i}", requests[i]))
       expect alone.contains("LEASE small")
       for j, reply in replies {
-        if requests[j] == requests[i] { expect reply.cut_text(" shared=").0 == alone }
+        if requests[j] == requests[i] { expect up_to_shared(reply) == alone }
       }
     }
   })
 }
 
 test "a choice keeps to the prices that it began with, while another client raises one" {
-  delay = each(0s, 1s)  // With a delay, the new price comes first.
   with_server(() => {
     set_up(west_wind, bargains)
     expect send("bo", "OPEN ridge") == "OK revision=11"
-    (reply, _) = simulate(only: [], () => {
-      tasks.all(
-        () => {
-          _ = tasks.sleep(delay)
-          stream("ann", "CHOOSE 50")
-        },
-        () => send("bo", "PRICE big 51"),
-      )
-    })
+    (reply, _) = race("CHOOSE 50", "PRICE big 51")
 
     if last_line(reply).starts_with("OK revision=11 cost=45 ") {
-      expect ranking(reply) == ["LEASE big price=45 adds=30000.0"]
+      expect besides_layouts(reply) == ["LEASE big price=45 adds=30000.0"]
     } else {
       expect last_line(reply).starts_with("OK revision=12 cost=10 ") and not reply.contains("stale")
-      expect ranking(reply) == ["LEASE small price=10 adds=10000.0"]
+      expect besides_layouts(reply) == ["LEASE small price=10 adds=10000.0"]
     }
   })
 }
@@ -1300,7 +1293,7 @@ test "a parcel is worth leasing for its home alone" {
     expect placed("PLACE") == 0.0
     expect last_line(send("ann", "PLACE +yard"))
       .starts_with("OK revision=10 turbines=1 mwh=10000.0 lost=0.0 gain=10000.0 ")
-    expect ranking(send("ann", "COMPARE")) == ["WORTH yard gain=10000.0 added=1"]
+    expect besides_layouts(send("ann", "COMPARE")) == ["WORTH yard gain=10000.0 added=1"]
     _ = expect_choice(
       "CHOOSE 5",
       ["LEASE yard price=5 adds=10000.0"],
@@ -1308,7 +1301,7 @@ test "a parcel is worth leasing for its home alone" {
     )
     _ = expect_choice("CHOOSE 4", [], "cost=0 turbines=0 mwh=0.0 gain=0.0")
 
-    expect ranking(send("ann", "SETBACK yard\nSETBACK farm 300\nCOMPARE"))
+    expect besides_layouts(send("ann", "SETBACK yard\nSETBACK farm 300\nCOMPARE"))
       == ["WORTH yard gain=0.0 added=0"]
   })
 }
@@ -1321,7 +1314,7 @@ test "two neighbors' homes are useful only together, and a home on no parcel kee
       HOMES 550,200 -150,200
       SETBACK barn 300
       """)
-    expect ranking(send("ann", "COMPARE")) == [
+    expect besides_layouts(send("ann", "COMPARE")) == [
       "WORTH barn gain=0.0 added=0",
       "WORTH yard gain=0.0 added=0",
       "TOGETHER barn yard gain=10000.0 added=1 extra=10000.0 only",
@@ -1354,25 +1347,17 @@ test "a search uses the setbacks that were kept" {
     kill()
     start([])
     expect placed("OPEN ridge\nSIGN yard\nPLACE") == 1.0
-    expect ranking(send("ann", "UNSIGN yard\nCOMPARE")) == ["WORTH yard gain=10000.0 added=1"]
+    expect besides_layouts(send("ann", "UNSIGN yard\nCOMPARE"))
+      == ["WORTH yard gain=10000.0 added=1"]
     expect placed("REMOVE yard\n{neighbors.lines()[1]}\nPLACE +yard") == 0.0
   })
 }
 
 test "a search keeps to the setbacks that it began with, while another client clears one" {
-  delay = each(0s, 1s)  // With a delay, the clearing comes first.
   with_server(() => {
     set_up(west_wind, neighbors)
     expect send("bo", "OPEN ridge") == "OK revision=10"
-    (reply, _) = simulate(only: [], () => {
-      tasks.all(
-        () => {
-          _ = tasks.sleep(delay)
-          stream("ann", "PLACE +yard")
-        },
-        () => send("bo", "SETBACK yard"),
-      )
-    })
+    (reply, _) = race("PLACE +yard", "SETBACK yard")
 
     last = last_line(reply)
     expect last.starts_with("OK revision=10 turbines=1 ")
@@ -1451,6 +1436,15 @@ const wary_neighbor = """
   SETBACK yard 501
   """
 
+// Expects the request to show only the signed land, and then to be refused for this land.
+fn expect_withheld(request: Str, land: Str) {
+  reply = send("ann", request)
+  expect lands_shown(reply) == Set.of(["signed"])
+  expect reply.ends_with(
+    "\nWITHHELD {land}\nERR withheld a setback over the home clearance makes more land worth less"
+  )
+}
+
 test "a long setback is kept where its parcel is included, and nowhere else" {
   with_server(() => {
     set_up(west_wind, wary_neighbor)
@@ -1466,20 +1460,21 @@ test "a search is refused if its answer would show more land as worth less" {
   (commands, request, land) = each(
     ("UNSIGN yard", "PLACE +yard", "+yard"),
     ("SIGN yard", "PLACE -yard", "-yard"),
-    (
-      "HOMES 650,200\nCLEARANCES 600 150 520\nSETBACK yard 550\nCLEARANCES 450 150 520",
-      "PLACE +yard",
-      "+yard",
-    ),
     ("UNSIGN yard", "CHOOSE 0 +yard", "+yard"),
   )
   with_server(() => {
     set_up(west_wind, "{wary_neighbor}\n{commands}")
-    reply = send("ann", request)
-    expect lands_shown(reply) == Set.of(["signed"])
-    expect reply.ends_with(
-      "\nWITHHELD {land}\nERR withheld a setback over the home clearance makes more land worth less"
-    )
+    expect_withheld(request, land)
+  })
+}
+
+test "a setback that was short when it was given is long once the home clearance is under it" {
+  with_server(() => {
+    // The home is on the yard's outline, and just 450 m from the farm's site.
+    set_up(west_wind, "{wary_neighbor}\nHOMES 650,200")
+    change("CLEARANCES 600 150 520\nSETBACK yard 550")
+    change("CLEARANCES 450 150 520")
+    expect_withheld("PLACE +yard", "+yard")
   })
 }
 
@@ -1488,7 +1483,7 @@ test "a parcel that would lose energy isn't ranked or chosen, but the others are
     set_up(west_wind, wary_neighbor)
     reply = send("ann", "COMPARE")
     expect lands_shown(reply) == Set.of(["signed", "+far"])
-    expect ranking(reply) == [
+    expect besides_layouts(reply) == [
       "PENDING +yard",
       "PENDING +far,+yard",
       "WITHHELD +yard",
@@ -1514,7 +1509,7 @@ test "a parcel that adds more than its long setback takes is credited with the d
       """)
     expect last_line(send("ann", "PLACE +yard"))
       .contains(" turbines=3 mwh=30000.0 lost=0.0 gain=20000.0 ")
-    expect ranking(send("ann", "COMPARE")) == [
+    expect besides_layouts(send("ann", "COMPARE")) == [
       "PENDING +yard",
       "PENDING +far,+yard",
       "WORTH yard gain=20000.0 added=2",
@@ -1539,7 +1534,7 @@ test "a strip that would lose energy alone is still useful together with another
       PRICE b 1
       SETBACK a 501
       """)
-    expect ranking(send("ann", "COMPARE")) == [
+    expect besides_layouts(send("ann", "COMPARE")) == [
       "PENDING +a",
       "PENDING +a,+b",
       "WITHHELD +a",
@@ -1559,7 +1554,7 @@ test "a pair gets no credit for making up what one of its parcels would lose" {
     set_up(west_wind, "{wary_neighbor}\nCAP 1")
     reply = send("ann", "COMPARE")
     expect figure(line_for(reply, "LAYOUT +far,+yard"), "mwh=") == 10_000.0
-    expect ranking(reply)
+    expect besides_layouts(reply)
       == ["PENDING +yard", "PENDING +far,+yard", "WITHHELD +yard", "WORTH far gain=0.0 added=0"]
   })
 }
@@ -1874,7 +1869,7 @@ test "a loss that's under the margin is still withheld" {
 
     reply = send("ann", "COMPARE")
     expect lands_shown(reply) == Set.of(["signed"])
-    expect ranking(reply) == ["PENDING +yard", "WITHHELD +yard"]
+    expect besides_layouts(reply) == ["PENDING +yard", "WITHHELD +yard"]
     expect last_line(reply).starts_with("OK revision=13 signed=19770.7 margin=200.0 ")
   })
 }
@@ -1922,7 +1917,7 @@ test "COMPARE refuses over 100 parcels or one that's named twice, and breaks a t
 
     expect send("ann", "COMPARE") == "ERR full name up to 100 parcels"
     expect send("ann", "COMPARE p7 p7") == "ERR bad p7 is named twice"
-    expect ranking(send("ann", "COMPARE p7 p10"))
+    expect besides_layouts(send("ann", "COMPARE p7 p10"))
       == ["WORTH p10 gain=0.0 added=0", "WORTH p7 gain=0.0 added=0"]
   })
 }
