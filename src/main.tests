@@ -1,11 +1,20 @@
 // These tests run the real main on a simulated network, disk and clock.
 import random
 import tasks
-import server/scenarios {
-  checkpoint, kill, power_loss, send_sigterm, start, write_bytes, write_bytes_until,
-}
+import server/scenarios { checkpoint, kill, power_loss, send_sigterm, start, write_bytes }
 import ./geometry
 import ./samples { rectangle }
+import ./scenes/helpers/client {
+  change, everything_saved, expect_choice, expect_refused, is_refused, lines_shown, placed, race,
+  send, set_up, stream,
+}
+import ./scenes/helpers/farms {
+  bargains, defaults, every_setting, farmstead, neighbors, prairie, signed_strip, small_farm,
+  west_wind, westerly_prairie, windless_prairie,
+}
+import ./scenes/helpers/replies {
+  besides_layouts, expect_warnings, figure, lands_shown, last_line, line_for, up_to_shared,
+}
 import ./study
 
 with scenarios
@@ -13,41 +22,6 @@ with scenarios
 fn with_server(scenario: fn()) {
   scenarios.run(main, settings: ["--listen", "127.0.0.1:8090"], scenario)
 }
-
-// Sends a request on the named connection, which stays open. Returns the reply, which is empty if
-// there wasn't one.
-fn send(connection: Str, request: Str) -> Text {
-  write_bytes(connection, "{request}\n", 10s).bytes().utf8_lossy().trim_end()
-}
-
-// Sends ann's commands, and expects none to be refused.
-fn change(commands: Str) { expect not send("ann", commands).contains("ERR") }
-
-// Makes the study "ridge" from the settings and then the commands, and leaves it open for ann.
-fn set_up(settings: Str, commands: Str) { change("OPEN ridge\n{settings}\n{commands}") }
-
-// ## Settings for `set_up`, besides those in samples.tests
-
-// A lone turbine makes 10,000 MWh, from a wind that's always from the west.
-const west_wind = """
-  CLEARANCES 450 150 520
-  TURBINE 130 3:0:0.8 5:400:0.8 7:1200:0.8 9:2500:0.78 11:3400:0.6 25:3400:0.05
-  WIND 270 0 9:4000
-  CAP 10
-  """
-
-// The broad rose that the scripts use too.
-const prairie: Str = embed "../test/prairie.txt"
-
-const windless_prairie = prairie.lines().filter(line => not line.starts_with("WIND")).join("\n")
-
-// The prairie's clearances, turbine and cap, with the west wind.
-const westerly_prairie = """
-  CLEARANCES 450 200 520
-  TURBINE 130 3:0:0.8 5:400:0.8 7:1200:0.8 9:2500:0.78 11:3400:0.6 15:3400:0.22 25:3400:0.05
-  WIND 270 0 9:4000
-  CAP 100
-  """
 
 // ## Studies and connections
 
@@ -88,8 +62,6 @@ test "a shutdown doesn't wait for an idle client" {
 }
 
 // ## Parcels
-
-const defaults = "GRID 100\nDECAY 0.075"
 
 test "parcels are added, signed and removed" {
   with_server(() => {
@@ -137,18 +109,6 @@ test "whatever fails, a confirmed parcel is kept" {
 }
 
 // ## Settings
-
-const every_setting = """
-  PARCEL oak signed 0,0 900,0 0,900 / 10,10 10,20 20,10
-  HOMES -5,70 800,800
-  CLEARANCES 400 100 300
-  TURBINE 100 3.5:0:0.825 12:2000.5:0.75 25:2000.5:0.1
-  WIND 22.5 22.5 8:100.25
-  WIND 270 30 6:2000 10:1000
-  CAP 12
-  GRID 50
-  DECAY 0.04
-  """
 
 test "a study is shown as the commands that made it, even after a power failure" {
   with_server(() => {
@@ -214,20 +174,6 @@ test "a change reaches the study that its client last asked for, and no other" (
 }
 
 // ## Changes that take something away
-
-// What a new client is shown of each study, without the revisions.
-fn everything_saved(connection: Str) -> Text {
-  var lines = List<Text>()
-  for listed in send(connection, "STUDIES").lines() {
-    name = listed.strip_prefix("STUDY ") else continue
-    lines.push(listed)
-    for line in send(connection, "OPEN {name}\nSHOW").lines() {
-      if not line.starts_with("OK") { lines.push(line) }
-    }
-  }
-
-  lines.join("\n")
-}
 
 // This runs each command with a crash, a power loss or a disk fault at each of its steps.
 test "whatever fails, what's confirmed to be gone stays gone, and the rest is kept" {
@@ -311,38 +257,6 @@ test "nothing is estimated from a study that's incomplete, or whose rotors could
 
 // ## Placing turbines
 
-// The wind is along this strip, which has room for two turbines.
-const signed_strip = rectangle("home", "signed", 0, 0, 700, 200)
-
-fn last_line(reply: Str) -> Text { reply.lines().last() else "" }
-
-// Like `send`, for one request whose reply may pause between layouts, as it does in a simulation.
-fn stream(connection: Str, request: Str) -> Text {
-  reply = write_bytes_until(connection, "{request}\n", 1m, so_far => {
-    last_line(so_far.bytes().utf8_lossy()).starts_with("OK")
-  })
-
-  reply.bytes().utf8_lossy().trim_end()
-}
-
-// Races ann's search against bo's change, and returns both replies. Some runs delay the search, so
-// that the change is sure to come first.
-fn race(search: Str, command: Str) -> (Text, Text) {
-  delay = each(0s, 1s)
-  simulate(only: [], () => {
-    tasks.all(
-      () => {
-        _ = tasks.sleep(delay)
-        stream("ann", search)
-      },
-      () => send("bo", command),
-    )
-  })
-}
-
-// The part of a search's reply that doesn't depend on what other clients have asked.
-fn up_to_shared(reply: Str) -> Text { reply.cut_text(" shared=").0 }
-
 test "a trial streams its layouts and its gain, and reuses another client's work" {
   with_server(() => {
     set_up(samples.settings, "{signed_strip}\n{rectangle("far", "unsigned", 0, 1000, 200, 1200)}")
@@ -386,13 +300,6 @@ test "a search keeps to the study that it began with, while another client remov
 }
 
 // ## Comparing parcels
-
-// The lines of a reply, other than each LAYOUT and OK.
-fn besides_layouts(reply: Str) -> List<Text> {
-  reply.lines()
-    .filter(line => not line.starts_with("LAYOUT") and not line.starts_with("OK"))
-    .map(line => Text(line))
-}
 
 // The two strips are each too narrow for the clearance. The verge is too, but it widens the signed
 // land enough for a turbine to step almost out of a wake. By hand, at 300 m behind the other
@@ -467,15 +374,6 @@ test "clients that compare at once get the same answer as one that's alone" {
 }
 
 // ## Room for another turbine
-
-fn figure(line: Str, label: Str) -> F64 {
-  line.words().filter_map(word => word.strip_prefix(label)?.to_float()).first()
-    else panic("no {label} in {line}")
-}
-
-fn line_for(reply: Str, subject: Str) -> Text {
-  reply.lines().last_where(line => line.starts_with("{subject} ")) else panic("no {subject}")
-}
 
 // Expects the land's last layout to have as many turbines as this one, and at least its energy.
 fn expect_as_good(reply: Str, land: Str, turbines: Str) {
@@ -683,18 +581,6 @@ const strips = """
 
 const strips_gap = "GAP a b at 200,0 200,1600 201,0 201,1600"
 
-// Expects just these GAP and NOHOME lines, before the first layout, and the number of GAP lines at
-// the end of the OK.
-fn expect_warnings(reply: Str, expected: [Text], may_be_withheld: Bool = false) {
-  gaps = expected.count(line => line.starts_with("GAP"))
-  expect reply.starts_with(expected.map(line => "{line}\n").join("") + "LAYOUT signed ")
-  expect reply.count("GAP") == gaps and reply.count("NOHOME") == expected.size - gaps
-  if may_be_withheld and last_line(reply).starts_with("ERR withheld ") { return }
-
-  (_, after_count) = (last_line(reply).cut_text(" shared=").1 else panic("no OK")).cut(' ')
-  if gaps == 0 { expect after_count is none } else { expect after_count == "gaps={gaps}" }
-}
-
 test "two strips that are a meter apart are named, until the gap is corrected" {
   with_server(() => {
     set_up(west_wind, strips)
@@ -829,23 +715,6 @@ test "the gaps are those of the study that a search began with, while another cl
 
 // ## Prices
 
-const bargains = """
-  PARCEL home signed 0,0 400,0 400,400 0,400
-  PARCEL big unsigned 0,1000 400,1000 400,2600 0,2600
-  PARCEL small unsigned 0,3000 400,3000 400,3400 0,3400
-  PRICE home 999
-  PRICE big 45
-  PRICE small 10
-  """
-
-// The lines of SHOW that give this command.
-fn lines_shown(connection: Str, command: Str) -> List<Text> {
-  send(connection, "OPEN ridge\nSHOW")
-    .lines()
-    .filter(line => line.starts_with(command))
-    .map(line => Text(line))
-}
-
 test "a price outlasts a restart and a signing, but not its parcel" {
   with_server(() => {
     set_up(west_wind, bargains)
@@ -901,18 +770,6 @@ test "a price changes no layout and no figure, and no work is done again for it"
 
 // ## Choosing parcels
 
-// Expects just these lines between the layouts and the OK, and these figures in it. Returns the
-// reply.
-fn expect_choice(request: Str, lines: [Text], figures: Str) -> Text {
-  reply = send("ann", request)
-  all = reply.lines()
-  last_layout = all.find_last_where(line => line.starts_with("LAYOUT ")) else panic("no layout")
-  expect all[last_layout + 1..all.size - 1].join("\n") == lines.join("\n")
-  expect last_line(reply).starts_with("OK revision=")
-  expect last_line(reply).contains(" {figures} margin=200.0 stages=")
-  reply
-}
-
 fn expect_big_alone() {
   _ = expect_choice(
     "CHOOSE 50",
@@ -954,12 +811,6 @@ const three_strips = """
   PRICE c 10
   PRICE d 25
   """
-
-fn lands_shown(reply: Str) -> Set<Text> {
-  Set.of(
-    reply.lines().filter_map(line => Text(try (try line.strip_prefix("LAYOUT ")).words().first()))
-  )
-}
 
 test "three strips that need one another are leased together, and each adds all of their energy" {
   with_server(() => {
@@ -1179,16 +1030,6 @@ test "a choice keeps to the prices that it began with, while another client rais
   })
 }
 
-fn expect_refused(reason: Str, requests: [Str]) {
-  before = send("ann", "SHOW")
-  for request in requests {
-    reply = send("ann", request)
-    expect reply.starts_with("ERR {reason} ") and reply.lines().size == 1
-  }
-
-  expect send("ann", "SHOW") == before
-}
-
 test "a price or a choice that's refused gets its ERR alone, and changes nothing" {
   with_server(() => {
     set_up(west_wind, bargains)
@@ -1207,15 +1048,6 @@ test "a price or a choice that's refused gets its ERR alone, and changes nothing
 }
 
 // ## Setbacks
-
-// The farm's only site is 350 m from the home.
-const neighbors = """
-  PARCEL farm signed 0,0 400,0 400,400 0,400
-  PARCEL yard unsigned 500,150 600,150 600,250 500,250
-  HOMES 550,200
-  PRICE yard 5
-  SETBACK yard 300
-  """
 
 test "a setback outlasts a restart, a signing and new homes, but not its parcel" {
   with_server(() => {
@@ -1250,10 +1082,6 @@ const homestead = """
   HOMES 200,50
   """
 
-fn is_refused(request: Str, reason: Str) -> Bool {
-  last_line(send("ann", request)).starts_with("ERR {reason} ")
-}
-
 test "an estimate keeps a setback in place of the home clearance, where its parcel is included" {
   with_server(() => {
     set_up(west_wind, neighbors)
@@ -1267,13 +1095,6 @@ test "an estimate keeps a setback in place of the home clearance, where its parc
     change("SETBACK farm 350\nESTIMATE 200,400")
     expect is_refused("ESTIMATE 200,399", "illegal")
   })
-}
-
-// Sends the commands, of which the last is a search, and returns how many turbines it ends with.
-fn placed(commands: Str) -> F64 {
-  reply = send("ann", commands)
-  expect not reply.contains("ERR")
-  figure(last_line(reply), "turbines=")
 }
 
 test "a setback makes room near the owner's own home" {
@@ -1366,8 +1187,6 @@ test "a search keeps to the setbacks that it began with, while another client cl
 }
 
 // ## Correcting an outline
-
-const farmstead = "PARCEL farm signed 0,0 400,0 400,700 0,700"
 
 test "REMOVE gives the price and the setback that it dropped" {
   with_server(() => {
@@ -1820,8 +1639,6 @@ test "every search tells of each land when it's tried, even if its layout has to
 }
 
 // ## Whole replies, and the edges of the protocol
-
-const small_farm = "PARCEL farm signed 0,0 400,0 400,400 0,400"
 
 test "one CHOOSE can have every kind of line, and they come in order" {
   with_server(() => {
