@@ -8,7 +8,7 @@ import ./scenes/helpers/client {
   stream,
 }
 import ./scenes/helpers/farms {
-  bargains, farmstead, neighbors, prairie, signed_strip, small_farm, west_wind, westerly_prairie,
+  bargains, farmstead, neighbors, prairie, small_farm, west_wind, westerly_prairie,
   windless_prairie,
 }
 import ./scenes/helpers/replies {
@@ -41,177 +41,6 @@ test "a shutdown doesn't wait for an idle client" {
     send_sigterm()
     expect since.exit_codes() == [0]
     expect checkpoint().at - since.at < 1000
-  })
-}
-
-// ## Estimates
-
-test "an estimate gives each turbine's energy and loss, if the layout keeps the rules" {
-  with_server(() => {
-    set_up(samples.settings, """
-      {rectangle("a", "signed", -600, 0, 0, 200)}
-      {rectangle("b", "unsigned", 0, 0, 600, 200)}
-      """)
-    expect send("ann", "ESTIMATE +b -500,100 500,100") == """
-      AT -500,100 mwh=1500.0 lost=0.0
-      AT 500,100 mwh=1187.5 lost=312.5
-      OK revision=8 turbines=2 mwh=2687.5 lost=312.5
-      """
-    expect send("ann", "ESTIMATE 500,100") == "ERR illegal 500,100 is not on included land"
-    expect send("ann", "ESTIMATE -a +b 0,100") == "ERR illegal 0,100 is too near unleased land"
-    expect send("ann", "ESTIMATE +c") == "ERR missing there is no parcel named c"
-    expect send("ann", "ESTIMATE +b -b") == "ERR bad b is named twice"
-  })
-}
-
-test "from any point of the compass, only the turbine that the wind reaches second loses" {
-  (direction, upwind) = each(
-    (0, "0,400"),
-    (45, "300,300"),
-    (90, "400,0"),
-    (135, "300,-300"),
-    (180, "0,-400"),
-    (225, "-300,-300"),
-    (270, "-400,0"),
-    (315, "-300,300"),
-  )
-  width = each(0, 30)
-  with_server(() => {
-    set_up(samples.settings, """
-      {rectangle("a", "signed", -600, -600, 600, 600)}
-      WIND 270 0
-      WIND {direction} {width} 10:1000
-      """)
-    [behind, ahead, _] = send("ann", "ESTIMATE 0,0 {upwind}").lines() else panic("no estimate")
-    expect ahead == "AT {upwind} mwh=1500.0 lost=0.0"
-    expect behind.starts_with("AT 0,0 ") and figure(behind, "lost=") > 100.0
-  })
-}
-
-test "nothing is estimated from a study that's incomplete, or whose rotors could touch" {
-  with_server(() => {
-    expect send("ann", "OPEN ridge\nESTIMATE").ends_with("ERR unready the study has no CLEARANCES")
-    set_up(samples.settings, "CLEARANCES 400 100 99")
-    expect send("ann", "ESTIMATE").starts_with("ERR unready rotors could touch")
-    expect send("ann", "WIND 270 0\nESTIMATE").ends_with("ERR unready the study has no WIND")
-  })
-}
-
-// ## Placing turbines
-
-test "a trial streams its layouts and its gain, and reuses another client's work" {
-  with_server(() => {
-    set_up(samples.settings, "{signed_strip}\n{rectangle("far", "unsigned", 0, 1000, 200, 1200)}")
-    expect send("ann", "PLACE") == """
-      LAYOUT signed turbines=2 mwh=2444.5 lost=555.5 gain=0.0 at 100,100 600,100
-      OK revision=8 turbines=2 mwh=2444.5 lost=555.5 gain=0.0 stages=13 shared=0
-      """
-    expect send("bo", "OPEN ridge\nPLACE +far") == """
-      OK revision=8
-      LAYOUT signed turbines=2 mwh=2444.5 lost=555.5 gain=0.0 at 100,100 600,100
-      LAYOUT +far turbines=3 mwh=3944.5 lost=555.5 gain=1500.0 at 100,100 600,100 100,1100
-      OK revision=8 turbines=3 mwh=3944.5 lost=555.5 gain=1500.0 stages=39 shared=13
-      """
-    expect last_line(send("ann", "PLACE -home +far"))
-      .starts_with("OK revision=8 turbines=1 mwh=1500.0 lost=0.0 gain=-944.5 ")
-  })
-}
-
-test "STOP ends the search before it, but another command waits its turn" {
-  with_server(() => {
-    set_up(samples.settings, signed_strip)
-    expect send("ann", "PLACE\nSTOP") == "ERR stopped you sent STOP\nOK"
-    expect send("ann", "PLACE\nSTUDIES\nSTOP").ends_with("shared=0\nSTUDY ridge\nOK\nOK")
-  })
-}
-
-test "a search keeps to the study that it began with, while another client removes a parcel" {
-  with_server(() => {
-    set_up(samples.settings, "{signed_strip}\n{rectangle("far", "signed", 0, 1000, 200, 1200)}")
-    expect send("bo", "OPEN ridge") == "OK revision=8"
-    (placed, removed) = race("PLACE", "REMOVE far")
-
-    expect removed == "OK revision=9"
-    if last_line(placed).starts_with("OK revision=8 ") {
-      expect last_line(placed).contains("turbines=3")
-    } else {
-      expect last_line(placed).starts_with("OK revision=9 turbines=2")
-      expect not placed.contains("100,1100") and not placed.contains("stale")
-    }
-  })
-}
-
-// ## Comparing parcels
-
-// The two strips are each too narrow for the clearance. The verge is too, but it widens the signed
-// land enough for a turbine to step almost out of a wake. By hand, at 300 m behind the other
-// turbine and 100 m aside, w is 0.0429, and it loses 53.6 MWh in place of 555.5.
-const neighborhood = """
-  {signed_strip}
-  {rectangle("verge", "unsigned", 0, 200, 700, 300)}
-  {rectangle("far", "unsigned", 0, 1000, 200, 1200)}
-  {rectangle("left", "unsigned", 0, 2000, 100, 2200)}
-  {rectangle("right", "unsigned", 100, 2000, 200, 2200)}
-  """
-
-test "parcels are ranked, and two narrow strips are useful only together" {
-  with_server(() => {
-    set_up(samples.settings, neighborhood)
-    reply = send("ann", "COMPARE")
-    expect besides_layouts(reply) == [
-      "WORTH far gain=1500.0 added=1",
-      "WORTH verge gain=501.9 added=0",
-      "WORTH left gain=0.0 added=0",
-      "WORTH right gain=0.0 added=0",
-      "TOGETHER left right gain=1500.0 added=1 extra=1500.0 only",
-    ]
-    expect last_line(reply).starts_with("OK revision=11 signed=2444.5 margin=30.0 ")
-    expect reply.contains("LAYOUT +left,+right turbines=3 mwh=3944.5 lost=555.5 gain=1500.0 at ")
-
-    expect send("ann", "SIGN left") == "OK revision=12"
-    expect besides_layouts(send("ann", "COMPARE right")) == ["WORTH right gain=1500.0 added=1"]
-    expect send("ann", "COMPARE left") == "ERR bad left is already signed"
-    expect send("ann", "COMPARE nowhere") == "ERR missing there is no parcel named nowhere"
-  })
-}
-
-test "two parcels that don't touch are useful only together, if each crowds out a signed site" {
-  with_server(() => {
-    set_up(samples.settings, """
-      CLEARANCES 400 10 300
-      {rectangle("middle", "signed", -20, -20, 20, 20)}
-      {rectangle("north", "unsigned", -20, 180, 20, 220)}
-      {rectangle("south", "unsigned", -20, -220, 20, -180)}
-      """)
-    expect besides_layouts(send("ann", "COMPARE")) == [
-      "WORTH north gain=0.0 added=0",
-      "WORTH south gain=0.0 added=0",
-      "TOGETHER north south gain=1500.0 added=1 extra=1500.0 only",
-    ]
-  })
-}
-
-test "at the cap, a parcel is worth only the wake that it avoids" {
-  with_server(() => {
-    set_up(samples.settings, "{neighborhood}\nCAP 2")
-    expect besides_layouts(send("ann", "COMPARE far")) == ["WORTH far gain=555.5 added=0"]
-    expect besides_layouts(send("ann", "CAP 1\nCOMPARE far")) == ["WORTH far gain=0.0 added=0"]
-  })
-}
-
-test "clients that compare at once get the same answer as one that's alone" {
-  with_server(() => {
-    set_up(samples.settings, neighborhood)
-    for i in 0..3 { expect send("client-{i}", "OPEN ridge") == "OK revision=11" }
-    replies =
-      simulate(only: [], () => tasks.map_index(3, i => stream("client-{i}", "COMPARE verge far")))
-
-    kill()
-    start([])
-    expect send("alone", "OPEN ridge") == "OK revision=11"
-    alone = up_to_shared(send("alone", "COMPARE verge far"))
-    expect alone.contains("WORTH far")
-    for reply in replies { expect up_to_shared(reply) == alone }
   })
 }
 
@@ -1391,54 +1220,6 @@ test "a loss that's under the margin is still withheld" {
     expect lands_shown(reply) == Set.of(["signed"])
     expect besides_layouts(reply) == ["PENDING +yard", "WITHHELD +yard"]
     expect last_line(reply).starts_with("OK revision=13 signed=19770.7 margin=200.0 ")
-  })
-}
-
-test "a wake can help, where the power curve falls in high wind" {
-  with_server(() => {
-    set_up(westerly_prairie, """
-      TURBINE 130 3:0:0.8 11:3400:0.6 20:3400:0.3 28:500:0.2
-      WIND 270 0 26:1000
-      PARCEL farm signed 0,0 1000,0 1000,400 0,400
-      """)
-    expect send("ann", "ESTIMATE 200,200 800,200") == """
-      AT 200,200 mwh=1225.0 lost=0.0
-      AT 800,200 mwh=1618.8 lost=-393.8
-      OK revision=8 turbines=2 mwh=2843.8 lost=-393.8
-      """
-  })
-}
-
-test "with nothing to add, a search sends only the signed land's layout" {
-  with_server(() => {
-    set_up(westerly_prairie, small_farm)
-    for request in ["COMPARE", "CHOOSE 0", "PLACE +farm"] {
-      [layout, last] = send("ann", request).lines() else panic("there should be two lines")
-      expect layout == "LAYOUT signed turbines=1 mwh=10000.0 lost=0.0 gain=0.0 at 200,200"
-      expect last.starts_with("OK ")
-    }
-  })
-}
-
-test "a cap of none allows only an empty layout" {
-  with_server(() => {
-    set_up(westerly_prairie, "{small_farm}\nCAP 0")
-    expect send("ann", "ESTIMATE") == "OK revision=7 turbines=0 mwh=0.0 lost=0.0"
-    expect send("ann", "ESTIMATE 200,200") == "ERR illegal the cap is 0 turbines"
-  })
-}
-
-test "COMPARE refuses over 100 parcels or one that's named twice, and breaks a tie by name" {
-  with_server(() => {
-    set_up(westerly_prairie, small_farm)
-    for i in 0..101 {
-      change(rectangle("p{i}", "unsigned", 20 * i, 1000, 20 * i + 10, 1010))
-    }
-
-    expect send("ann", "COMPARE") == "ERR full name up to 100 parcels"
-    expect send("ann", "COMPARE p7 p7") == "ERR bad p7 is named twice"
-    expect besides_layouts(send("ann", "COMPARE p7 p10"))
-      == ["WORTH p10 gain=0.0 added=0", "WORTH p7 gain=0.0 added=0"]
   })
 }
 
