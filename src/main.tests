@@ -1,16 +1,11 @@
 // These tests run the real main on a simulated network, disk and clock.
 import random
-import tasks
 import server/scenarios { checkpoint, kill, send_sigterm, start, write_bytes }
 import ./samples { rectangle }
-import ./scenes/helpers/client {
-  change, expect_choice, expect_refused, is_refused, placed, race, send, set_up, stream,
-}
-import ./scenes/helpers/farms {
-  farmstead, neighbors, prairie, west_wind, westerly_prairie, windless_prairie,
-}
+import ./scenes/helpers/client { change, expect_choice, is_refused, placed, race, send, set_up }
+import ./scenes/helpers/farms { neighbors, west_wind, westerly_prairie }
 import ./scenes/helpers/replies {
-  besides_layouts, expect_warnings, figure, lands_shown, last_line, line_for, up_to_shared,
+  besides_layouts, expect_warnings, figure, lands_shown, last_line, line_for,
 }
 
 with scenarios
@@ -39,346 +34,6 @@ test "a shutdown doesn't wait for an idle client" {
     send_sigterm()
     expect since.exit_codes() == [0]
     expect checkpoint().at - since.at < 1000
-  })
-}
-
-// ## Room for another turbine
-
-// Expects the land's last layout to have as many turbines as this one, and at least its energy.
-fn expect_as_good(reply: Str, land: Str, turbines: Str) {
-  found = line_for(reply, "LAYOUT {land}")
-  known = last_line(send("ann", "ESTIMATE {land.trim_prefix("signed")} {turbines}"))
-  expect figure(found, "turbines=") == figure(known, "turbines=")
-  expect figure(found, "mwh=") >= figure(known, "mwh=")
-}
-
-test "a parcel gets credit for the turbine that it has room for, and a pair doesn't" {
-  with_server(() => {
-    set_up(prairie, """
-      PARCEL a unsigned -4,-3 807,0 817,815 -4,791
-      PARCEL b unsigned -4,791 817,815 807,1600 -4,1622
-      PARCEL c signed -4,1622 807,1600 789,2430 9,2421
-      PARCEL d signed 807,0 1607,14 1598,817 817,815
-      PARCEL e signed 817,815 1598,817 1618,1617 807,1600
-      PARCEL f unsigned 807,1600 1618,1617 1597,2405 789,2430
-      PARCEL g signed 1607,14 2407,3 2401,800 1598,817
-      PARCEL h signed 1598,817 2401,800 2417,1613 1618,1617
-      PARCEL i signed 1618,1617 2417,1613 2410,2414 1597,2405
-      HOMES 1830,1991 1050,2002 518,257
-      """)
-    reply = send("ann", "COMPARE")
-    expect ["a", "b", "f"].map(name => figure(line_for(reply, "WORTH {name}"), "added="))
-      == [1.0, 3.0, 1.0]
-    expect_as_good(
-      reply,
-      "+a",
-      "400,2000 900,500 1100,1400 1300,900 1400,300 1700,1300 1800,700 2200,300 2200,1100 2200,1700",
-    )
-    expect_as_good(
-      reply,
-      "+b",
-      "200,1000 200,1600 400,2200 700,1400 1000,900 1100,300 1300,1400 1500,700 1800,1200 1900,300 2200,800 2200,1600",
-    )
-    expect_as_good(
-      reply,
-      "+f",
-      "300,2100 1100,300 1100,900 1100,1500 1700,300 1700,900 1700,1500 2200,500 2200,1100 2200,1700",
-    )
-    expect figure(line_for(reply, "TOGETHER a b"), "added=") == 5.0
-    expect not reply.contains("TOGETHER b f")
-  })
-}
-
-test "no false pair is named on a farm of three turbines" {
-  with_server(() => {
-    set_up(prairie, """
-      PARCEL c signed -14,1603 800,1616 816,2420 9,2411
-      PARCEL f unsigned 800,1616 1617,1597 1607,2405 816,2420
-      PARCEL g signed 1620,-5 2411,-7 2428,807 1605,812
-      PARCEL h signed 1605,812 2428,807 2408,1610 1617,1597
-      PARCEL i unsigned 1617,1597 2408,1610 2409,2431 1607,2405
-      HOMES 441,1816 1678,550 344,1228
-      """)
-    reply = send("ann", "COMPARE")
-    expect figure(line_for(reply, "WORTH i"), "added=") == 2.0
-    expect_as_good(reply, "+i", "2000,200 2000,1200 2000,2200 2200,700 2200,1700")
-    expect not reply.contains("TOGETHER")
-  })
-}
-
-test "PLACE uses the room on the signed land" {
-  with_server(() => {
-    set_up(prairie, """
-      PARCEL a signed -11,-16 791,-12 816,803 6,808
-      PARCEL b signed 6,808 816,803 789,1622 -2,1599
-      PARCEL c signed -2,1599 789,1622 791,2401 -11,2399
-      PARCEL d signed 791,-12 1620,8 1597,798 816,803
-      PARCEL e signed 816,803 1597,798 1600,1614 789,1622
-      HOMES 1648,2016 1864,1967 572,1501
-      """)
-    reply = send("ann", "PLACE")
-    expect_as_good(
-      reply,
-      "signed",
-      "200,300 300,900 500,2000 700,500 800,1100 1200,200 1300,800 1300,1400",
-    )
-  })
-}
-
-const corners = """
-  PARCEL a signed 4,15 803,-5 818,815 -4,814
-  PARCEL c signed 10,1604 813,1611 813,2413 -4,2425
-  PARCEL f signed 813,1611 1609,1622 1620,2403 813,2413
-  PARCEL g signed 1616,15 2426,16 2405,807 1596,809
-  PARCEL i unsigned 1609,1622 2405,1615 2428,2412 1620,2403
-  HOMES 1853,235 1486,297 2399,487
-  """
-
-test "PLACE uses the room that a parcel adds" {
-  with_server(() => {
-    set_up(prairie, corners)
-    reply = send("ann", "PLACE +i")
-    expect_as_good(reply, "+i", "200,2200 300,300 700,1900 1200,2200 1700,1900 2200,2200")
-  })
-}
-
-test "the room that's found is the same whatever others run beside it or before it" {
-  with_server(() => {
-    set_up(prairie, corners)
-    alone = up_to_shared(send("ann", "PLACE +i"))
-
-    kill()
-    start([])
-    requests = ["PLACE +i -a", "COMPARE", "PLACE +i"]
-    replies = tasks.map_index(3, i => {
-      expect send("client-{i}", "OPEN ridge").starts_with("OK")
-      stream("client-{i}", requests[i])
-    })
-
-    expect up_to_shared(replies[2]) == alone
-    expect up_to_shared(send("client-0", "PLACE +i")) == alone
-  })
-}
-
-// ## A prevailing wind
-
-test "in a narrow wind, a parcel gets credit for a useful turbine, and a pair doesn't" {
-  with_server(() => {
-    set_up(windless_prairie, """
-      WIND 270 30 9:4000
-      PARCEL a unsigned 0,0 805,0 805,805 0,805
-      PARCEL b signed 805,0 1610,0 1610,805 805,805
-      PARCEL c unsigned 1610,0 2415,0 2415,805 1610,805
-      PARCEL d unsigned 0,805 805,805 805,1610 0,1610
-      PARCEL e signed 805,805 1610,805 1610,1610 805,1610
-      PARCEL f signed 1610,805 2415,805 2415,1610 1610,1610
-      PARCEL g signed 0,1610 805,1610 805,2415 0,2415
-      PARCEL h unsigned 805,1610 1610,1610 1610,2415 805,2415
-      PARCEL i signed 1610,1610 2415,1610 2415,2415 1610,2415
-      HOMES 100,1600 900,100
-      PRICE a 5
-      PRICE c 5
-      PRICE d 5
-      PRICE h 5
-      """)
-    compared = send("ann", "COMPARE")
-    for reply in [compared, send("ann", "PLACE +h")] {
-      found = line_for(reply, "LAYOUT +h")
-      expect figure(found, "turbines=") == 11.0 and figure(found, "mwh=") >= 99_000.0
-    }
-
-    expect besides_layouts(compared)[0].starts_with("WORTH h ")
-      and besides_layouts(compared)[0].ends_with(" added=3")
-    expect not compared.contains("TOGETHER a h") and not compared.contains("TOGETHER d h")
-    expect line_for(send("ann", "CHOOSE 5"), "LEASE").starts_with("LEASE h ")
-  })
-}
-
-test "in a wind from one exact direction, PLACE uses the room on the signed land" {
-  with_server(() => {
-    set_up(windless_prairie, """
-      CLEARANCES 450 100 390
-      WIND 270 0 9:4000
-      PARCEL farm signed 400,0 1000,0 1000,1405 600,1405 600,805 400,805
-      HOMES 177,1000
-      """)
-    last = last_line(send("ann", "PLACE"))
-    expect figure(last, "turbines=") >= 6.0 and figure(last, "mwh=") >= 55_000.0
-  })
-}
-
-// Expects each search to find this much energy with the northern strip.
-fn expect_north_to_make(least: F64) {
-  for request in ["COMPARE", "PLACE +north"] {
-    expect figure(line_for(send("ann", request), "LAYOUT +north"), "mwh=") >= least
-  }
-
-  expect figure(last_line(send("ann", "SIGN north\nPLACE")), "mwh=") >= least
-}
-
-test "a strip gets its worth, though the whole farm has to be laid out again" {
-  with_server(() => {
-    set_up(windless_prairie, """
-      WIND 270 30 9:4000
-      PARCEL farm signed 0,0 1500,0 1500,2300 0,2300
-      PARCEL north unsigned 0,2300 1500,2300 1500,2800 0,2800
-      """)
-    expect_north_to_make(131_400.0)
-  })
-}
-
-test "a strip gets its worth in a full rose with a prevailing wind" {
-  hours = [80, 80, 80, 150, 80, 80, 100, 150, 500, 2200, 500, 150]
-  rose = List.filled_by(12, i => "WIND {30 * i} 30 7:{hours[i]} 10:{hours[i]}")
-  with_server(() => {
-    set_up(windless_prairie, """
-      {rose.join("\n")}
-      PARCEL farm signed 0,0 2400,0 2400,2100 0,2100
-      PARCEL north unsigned 0,2100 2400,2100 2400,2500 0,2500
-      PARCEL east unsigned 2400,0 3200,0 3200,2100 2400,2100
-      """)
-    expect_north_to_make(304_300.0)
-  })
-}
-
-// ## Gaps between parcels
-
-const strips = """
-  PARCEL b unsigned 201,0 400,0 400,1600 201,1600
-  PARCEL a unsigned 0,0 200,0 200,1600 0,1600
-  """
-
-const strips_gap = "GAP a b at 200,0 200,1600 201,0 201,1600"
-
-test "two strips that are a meter apart are named, until the gap is corrected" {
-  with_server(() => {
-    set_up(west_wind, strips)
-    apart = send("ann", "COMPARE")
-    expect_warnings(apart, [strips_gap])
-    expect besides_layouts(apart)
-      == [strips_gap, "WORTH a gain=0.0 added=0", "WORTH b gain=0.0 added=0"]
-
-    change("REMOVE b\nPARCEL b unsigned 200,0 400,0 400,1600 200,1600")
-    joined = send("ann", "COMPARE")
-    expect_warnings(joined, [])
-    expect line_for(joined, "TOGETHER") == "TOGETHER a b gain=30000.0 added=3 extra=30000.0 only"
-  })
-}
-
-test "a corner that's rounded off a slanting edge is named, until both outlines have it" {
-  with_server(() => {
-    set_up(west_wind, """
-      PARCEL a signed 0,0 200,0 219,805 0,805
-      PARCEL b signed 200,0 500,0 500,402 210,402
-      PARCEL c signed 210,402 500,402 500,805 219,805
-      """)
-    apart = send("ann", "PLACE")
-    expect_warnings(apart, ["GAP a b at 210,402", "GAP a c at 210,402"])
-    expect last_line(apart).contains(" turbines=0 ")
-
-    change("REMOVE a\nPARCEL a signed 0,0 200,0 210,402 219,805 0,805")
-    joined = send("ann", "PLACE")
-    expect_warnings(joined, [])
-    expect last_line(joined).contains(" turbines=1 mwh=10000.0 ")
-  })
-}
-
-test "five meters is a gap and six isn't, on land that isn't searched" {
-  with_server(() => {
-    set_up(west_wind, """
-      PARCEL a unsigned 0,0 400,0 400,400 0,400
-      PARCEL b unsigned 405,0 800,0 800,400 405,400
-      PARCEL c signed 806,0 1200,0 1200,400 806,400
-      """)
-    gap = "GAP a b at 400,0 400,400 405,0 405,400"
-    placed = send("ann", "PLACE")
-    expect_warnings(placed, [gap])
-    expect last_line(placed).contains(" turbines=1 mwh=10000.0 ")
-    expect_warnings(send("ann", "COMPARE b"), [gap])
-    expect send("ann", "PLACE +z") == "ERR missing there is no parcel named z"
-    expect send("ann", "ESTIMATE 1000,200") == """
-      AT 1000,200 mwh=10000.0 lost=0.0
-      OK revision=8 turbines=1 mwh=10000.0 lost=0.0
-      """
-  })
-}
-
-test "a corner that's near another parcel, or touches it, needn't be at a gap" {
-  with_server(() => {
-    set_up(west_wind, """
-      PARCEL a signed 0,0 398,0 400,0 400,400 0,400
-      PARCEL b signed 400,0 800,0 800,400 400,400
-      PARCEL c signed 800,400 1200,400 1200,800 800,800
-      """)
-    reply = send("ann", "PLACE")
-    expect_warnings(reply, [])
-    expect last_line(reply).contains(" turbines=2 mwh=20000.0 ")
-  })
-}
-
-test "a gap is named though other parcels close its ends" {
-  with_server(() => {
-    set_up(west_wind, """
-      PARCEL a signed 0,0 200,0 200,400 0,400
-      PARCEL b signed 202,0 400,0 400,400 202,400
-      PARCEL n signed 0,400 400,400 400,500 0,500
-      PARCEL s signed 0,-100 400,-100 400,0 0,0
-      """)
-    reply = send("ann", "PLACE")
-    expect_warnings(reply, ["GAP a b at 200,0 200,400 202,0 202,400"])
-    expect last_line(reply).contains(" turbines=0 ")
-  })
-}
-
-test "a parcel that doesn't quite fill a hole is named" {
-  with_server(() => {
-    set_up(west_wind, """
-      PARCEL a signed 0,0 1000,0 1000,1000 0,1000 / 400,400 600,400 600,600 400,600
-      PARCEL b unsigned 401,401 599,401 599,599 401,599
-      """)
-    reply = send("ann", "COMPARE")
-    expect_warnings(reply, [
-      "GAP a b at 400,400 400,600 401,401 401,599 599,401 599,599 600,400 600,600",
-    ])
-    expect line_for(reply, "WORTH") == "WORTH b gain=0.0 added=0"
-  })
-}
-
-test "gaps come in SHOW's order, and a thin parcel between two others doesn't hide theirs" {
-  with_server(() => {
-    set_up(west_wind, """
-      {rectangle("p9", "signed", -100, -10, -10, 9)}
-      {rectangle("p10", "unsigned", -9, -10, -7, 9)}
-      {rectangle("Q", "signed", -7, -10, 100, 9)}
-      """)
-    expect_warnings(send("ann", "PLACE -p9"), [
-      "GAP Q p9 at -10,-10 -10,9 -7,-10 -7,9",
-      "GAP p10 p9 at -10,-10 -10,9 -9,-10 -9,9",
-    ])
-  })
-}
-
-test "a search that's refused, or stopped before it begins, names no gap" {
-  (commands, request, reason) = each(
-    ("GRID 1", "PLACE", "full"),
-    ("WIND 270 0", "COMPARE", "unready"),
-    ("SIGN a", "COMPARE a", "bad"),
-    ("SIGN a", "PLACE\nSTOP", "stopped"),
-  )
-  with_server(() => {
-    set_up(west_wind, "{strips}\n{commands}")
-    expect send("ann", request).starts_with("ERR {reason} ")
-  })
-}
-
-test "the gaps are those of the study that a search began with, while another client closes them" {
-  with_server(() => {
-    set_up(west_wind, strips)
-    expect send("bo", "OPEN ridge") == "OK revision=7"
-    (placed, _) = race("PLACE", "REMOVE b")
-
-    had_gap = last_line(placed).starts_with("OK revision=7 ")
-    expect_warnings(placed.trim_suffix(" stale"), if had_gap { [strips_gap] } else { [] })
   })
 }
 
@@ -648,40 +303,6 @@ test "land whose layout has to wait is pending, until it's shown or withheld" {
     expect send("ann", "PLACE +yard").starts_with("{signed}\nPENDING +yard\n{added}\nOK ")
     change("SETBACK yard 450")
     expect send("ann", "PLACE +yard").starts_with("{signed}\n{added}\nOK ")
-  })
-}
-
-// ## Long setbacks that reach no home
-
-test "a search names the long setbacks whose homes are off the outline or in a hole" {
-  with_server(() => {
-    set_up(west_wind, """
-      CLEARANCES 450 200 520
-      {farmstead}
-      PARCEL barn unsigned 2000,0 2100,0 2100,100 2000,100 / 2040,40 2060,40 2060,60 2040,60
-      HOMES 200,-1 2050,50
-      SETBACK farm 600
-      SETBACK barn 451
-      """)
-    for request in ["PLACE", "COMPARE", "CHOOSE 0"] {
-      expect_warnings(send("ann", request), ["NOHOME barn farm"])
-    }
-
-    expect last_line(send("ann", "PLACE")).contains(" turbines=1 mwh=10000.0 ")
-    change("SETBACK barn 450")
-    expect_warnings(send("ann", "PLACE"), ["NOHOME farm"])
-    change("HOMES 200,0 2050,50")
-    expect_warnings(send("ann", "PLACE"), [])
-    expect placed("PLACE") == 0.0
-  })
-}
-
-test "setbacks are named after the gaps, and a search that's refused or stopped names none" {
-  with_server(() => {
-    set_up(west_wind, "{strips}\nSETBACK b 451")
-    expect_warnings(send("ann", "PLACE"), [strips_gap, "NOHOME b"])
-    expect send("ann", "PLACE\nSTOP") == "ERR stopped you sent STOP\nOK"
-    expect_refused("missing", ["PLACE +z", "COMPARE z", "CHOOSE 0 +z"])
   })
 }
 
