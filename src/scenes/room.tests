@@ -1,4 +1,4 @@
-// A search uses the room on a small farm. Each farm here is one on which a search once fell short.
+// A search uses the room on a small farm.
 import tasks
 import server/scenarios { kill, start }
 import ../main { with_server }
