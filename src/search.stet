@@ -12,11 +12,13 @@ import ./survey { Survey }
 import ./wakes { WattHours }
 
 type Stage =
-  | sweep        // tries every site in turn, and takes only gains
-  | anneal(F64)  // accepts a move that loses about this share of one turbine's energy
-  | melt         // lays a small farm out afresh
-  | pack         // fits more turbines in, by their spacing alone
-  | melt_fuller  // melts again, for one more turbine where packing found room
+  | sweep               // tries every site in turn, and takes only gains
+  | anneal(F64)         // accepts a move that loses about this share of one turbine's energy
+  | melt                // lays a small farm out afresh
+  | pack                // fits more turbines in, by their spacing alone
+  | melt_packed         // melts again, for one more turbine where packing found room
+  | anneal_packed(F64)  // anneals around the turbines that packing moved
+  | sweep_packed        // and sweeps there
 
 const searching: List<Stage> = [
   :sweep,
@@ -34,16 +36,15 @@ const searching: List<Stage> = [
   :pack,
 ]
 
-// If packing found room, these follow, around the turbines that it moved. The fuller layout becomes
-// the best only if it makes more.
+// If packing found room, these follow. The fuller layout becomes the best only if it makes more.
 const settling: List<Stage> = [
-  :melt_fuller,
-  :anneal(0.03),
-  :anneal(0.01),
-  :anneal(0.004),
-  :anneal(0.0015),
-  :anneal(0.0005),
-  :sweep,
+  :melt_packed,
+  :anneal_packed(0.03),
+  :anneal_packed(0.01),
+  :anneal_packed(0.004),
+  :anneal_packed(0.0015),
+  :anneal_packed(0.0005),
+  :sweep_packed,
 ]
 
 const stages: List<Stage> = searching + settling
@@ -81,8 +82,11 @@ pub const quick_melting_effort = 5
 // Turbines, as indexes of a survey's sites.
 pub data Proposal { sites: List<Size>, energy: WattHours }
 
-// `packed` is the turbines that packing moved or added.
+// `current` is the layout that annealing has come to, and `packed` is any turbines that packing
+// moved or added.
 pub data Progress { current: List<Size>, best: Proposal, packed: List<Size> = [] }
+
+fn Progress.found_room(self) -> Bool { not @packed.is_empty() }
 
 // Two trials that have the same plan do the same work, whatever their parcels are.
 pub data Plan {
@@ -150,92 +154,137 @@ pub fn Plan.from_sketch(
   Plan.from_earlier(ground, land, earlier_land, sketched, rough: strayed)
 }
 
+// ## Stages
+
 // How many stages there are, going by the latest one's progress.
 pub fn Plan.stage_count(self, latest: Progress?) -> Size {
   if @zone.is_empty() and @swept.is_empty() { return 1 }
-  if latest is some(progress) and not progress.packed.is_empty() { return stages.size }
-  searching.size
+  if latest is some(progress) and progress.found_room() { stages.size } else { searching.size }
 }
 
-// Whether a farm with this many turbines is melted. One that's at its cap is seldom jammed.
-fn Plan.melts(self, ground: Survey, turbines: Size) -> Bool {
+// Runs one stage. `before` is what the previous one returned, and is none for the first, which is a
+// sweep. A stage's number seeds its luck.
+pub fn Plan.run_stage(self, ground: Survey, stage: Size, before: Progress?) -> Progress {
+  latest = before else return @sweep_start(ground)
+  match stages[stage] {
+    :sweep => @sweep(ground, latest, @swept)
+    :anneal(share) => @anneal(ground, latest, @zone, @zone_effort(ground, latest), share, stage)
+    :melt => @melt(ground, latest, stage)
+    :pack => @pack(ground, latest)
+    :melt_packed => @melt_packed(ground, latest, stage)
+    :anneal_packed(share) =>
+      @anneal(ground, latest, @near_packed(ground, latest), @effort, share, stage)
+    :sweep_packed => @sweep(ground, latest, @near_packed(ground, latest))
+  }
+}
+
+fn Plan.sweep_start(self, ground: Survey) -> Progress {
+  var walk = Walk(ground, @start, none, @effort)
+  walk.sweep(ground, @swept)
+  Progress { current: walk.built.sites(), best: walk.best }
+}
+
+// A sweep goes back to the best layout, since it only polishes.
+fn Plan.sweep(self, ground: Survey, latest: Progress, sites: [Size]) -> Progress {
+  var walk = Walk(ground, latest.best.sites, latest.best, @effort)
+  walk.sweep(ground, sites)
+  Progress { ..latest, current: walk.built.sites(), best: walk.best }
+}
+
+fn Plan.anneal(
+  self,
+  ground: Survey,
+  latest: Progress,
+  zone: [Size],
+  moves_per_site: Int,
+  share: F64,
+  seed: Int,
+) -> Progress {
+  if zone.is_empty() { return latest }
+  var walk = Walk(ground, latest.current, latest.best, @effort, seed)
+  walk.anneal(ground, zone, max(moves_per_site * zone.size, min_moves), share)
+  Progress { ..latest, current: walk.built.sites(), best: walk.best }
+}
+
+// Annealing goes on from the best layout.
+fn Plan.melt(self, ground: Survey, latest: Progress, seed: Int) -> Progress {
+  if not @melts(ground, latest) { return latest }
+  var walk = Walk(ground, latest.current, latest.best, @effort, seed)
+  for stretch in room.patches(ground, @usable, @focus) {
+    walk.melt(ground, stretch.list(), @melting_effort)
+  }
+
+  Progress { ..latest, current: walk.best.sites, best: walk.best }
+}
+
+fn Plan.pack(self, ground: Survey, latest: Progress) -> Progress {
+  had = latest.best.sites
+
+  // If not even one turbine was worth placing, there's no use in making room for more.
+  fuller = if had.is_empty() { had } else { room.fill(ground, @usable, @focus, had) }
+  var walk = Walk(ground, fuller, latest.best, @effort)
+  walk.keep_if_best()
+  Progress { packed: fuller.filter(site => not had.has(site)), current: fuller, best: walk.best }
+}
+
+// Annealing goes on from the packed layout, whatever this finds.
+fn Plan.melt_packed(self, ground: Survey, latest: Progress, seed: Int) -> Progress {
+  if not @melts(ground, latest) { return latest }
+  var walk = Walk(ground, latest.current, latest.best, @effort, seed)
+  for stretch in room.patches(ground, @usable, latest.packed) {
+    had = latest.best.sites.count(site => stretch.has(site))
+    fitted = latest.current.count(site => stretch.has(site))
+    walk.melt(ground, stretch.list(), @melting_effort, goal: min(had + 1, fitted))
+  }
+
+  Progress { ..latest, best: walk.best }
+}
+
+// Whether the farm is melted. One that's at its cap is seldom jammed.
+fn Plan.melts(self, ground: Survey, latest: Progress) -> Bool {
+  turbines = latest.best.sites.size
   0 < turbines < ground.area.cap
     and turbines <= max_melted_turbines
     and @usable.size <= max_melted_sites
     and not @focus.is_empty()
 }
 
-// Runs one stage. `before` is what the previous one returned, and is none for the first.
-pub fn Plan.run_stage(self, ground: Survey, stage: Size, before: Progress?) -> Progress {
-  best_sites = before?.best.sites else @start
-  from = match stages[stage] {
-    :sweep => best_sites
-    :anneal(_) | :melt | :melt_fuller => before?.current else @start
-    :pack if best_sites.is_empty() => best_sites  // Not even one turbine was worth placing.
-    :pack => room.fill(ground, @usable, @focus, best_sites)
-  }
-
-  built = Farm(ground, from)
-  best = before?.best else Proposal { sites: from, energy: built.energy }
-  var walk = Walk { built, best, rng: random.new(stage), max_visits: @effort * visits_per_effort }
-  var packed: List<Size> = before?.packed else []
-  unsettled = @usable.filter(site => packed.any(turbine => ground.crowds(turbine, site)))
-  zone = if packed.is_empty() { @zone[..] } else { unsettled[..] }
-  is_melted = @melts(ground, best_sites.size)
-  match stages[stage] {
-    :sweep => walk.sweep(ground, if packed.is_empty() { @swept[..] } else { zone })
-    :anneal(share) => if not zone.is_empty() {
-      // Melting does most of this work, and does it better.
-      effort = if is_melted and packed.is_empty() { @effort / 4 } else { @effort }
-      moves = max(effort * zone.size, min_moves)
-      walk.anneal(ground, zone, moves, share * F64(ground.area.wakes.energy_alone()))
-    }
-    :melt => if is_melted {
-      for stretch in room.patches(ground, @usable, @focus) {
-        walk.melt(ground, stretch.list(), @melting_effort)
-      }
-
-      walk.built = Farm(ground, walk.best.sites)
-    }
-    :melt_fuller => if is_melted {
-      for stretch in room.patches(ground, @usable, packed) {
-        (had, fitted) =
-          (best_sites.count(site => stretch.has(site)), from.count(site => stretch.has(site)))
-        walk.melt(ground, stretch.list(), @melting_effort, goal: min(had + 1, fitted))
-      }
-
-      walk.built = Farm(ground, from)
-    }
-    :pack => {
-      packed = from.filter(site => not best_sites.has(site))
-      walk.keep_if_best()
-    }
-  }
-
-  Progress { current: walk.built.sites(), best: walk.best, packed }
+// The moves for each site of the zone. Where melting runs, it does most of that work, and better.
+fn Plan.zone_effort(self, ground: Survey, latest: Progress) -> Int {
+  if @melts(ground, latest) { @effort / 4 } else { @effort }
 }
+
+fn Plan.near_packed(self, ground: Survey, latest: Progress) -> List<Size> {
+  @usable.filter(site => latest.packed.any(turbine => ground.crowds(turbine, site)))
+}
+
+// ## For other searches
 
 // A quick and rough search of the zone, for telling good land from bad.
 pub fn sketch(ground: Survey, start: [Size], zone: [Size], seed: Int) -> Proposal {
-  built = Farm(ground, start)
-  best = Proposal { sites: copy start, energy: built.energy }
-  if zone.is_empty() { return best }
-
-  var walk = Walk {
-    built,
-    best,
-    rng: random.new(seed),
-    max_visits: sketch_effort * visits_per_effort,
-  }
-
-  walk.sketch(ground, zone, [0.06, 0.02, 0.005])
+  var walk = Walk(ground, start, none, sketch_effort, seed)
+  if not zone.is_empty() { walk.sketch(ground, zone, [0.06, 0.02, 0.005]) }
   walk.best
 }
 
 // A difference under a fiftieth of one turbine's energy can be the search's luck.
 pub fn noise(ground: Survey) -> WattHours { ground.area.wakes.energy_alone() / 50 }
 
+// ## Moving turbines
+
+// A layout that's being changed, and the best that has been seen.
 type Walk { built: Farm, best: Proposal, rng: random.Rng, max_visits: Int }
+
+// If there's no `best` yet, it's the layout that the walk starts from.
+fn Walk.new(ground: Survey, from: [Size], best: Proposal?, effort: Int, seed: Int = 0) -> Walk {
+  built = Farm(ground, from)
+  Walk {
+    best: best else Proposal { sites: copy from, energy: built.energy },
+    built,
+    rng: random.new(seed),
+    max_visits: effort * visits_per_effort,
+  }
+}
 
 fn Walk.affordable_moves(self) -> Int { @max_visits / (@built.size() + 1) }
 
@@ -247,7 +296,9 @@ fn Walk.sweep(edit self, ground: Survey, sites: [Size]) {
   }
 }
 
-fn Walk.anneal(edit self, ground: Survey, zone: [Size], moves: Int, temperature: F64) {
+// It accepts a move that loses about this share of one turbine's energy.
+fn Walk.anneal(edit self, ground: Survey, zone: [Size], moves: Int, share: F64) {
+  temperature = share * F64(ground.area.wakes.energy_alone())
   for _ in 0..min(moves, @affordable_moves()) {
     tolerance = -temperature * (1.0 - @rng.float()).ln()
     @try_site(ground, zone[@rng.below(zone.size)], tolerance)
@@ -274,10 +325,7 @@ fn Walk.melt(edit self, ground: Survey, stretch: [Size], effort: Int, goal: Size
 
 // Anneals briefly at each of these shares of one turbine's energy, and then sweeps.
 fn Walk.sketch(edit self, ground: Survey, zone: [Size], shares: [F64]) {
-  for share in shares {
-    @anneal(ground, zone, sketch_effort * zone.size, share * F64(ground.area.wakes.energy_alone()))
-  }
-
+  for share in shares { @anneal(ground, zone, sketch_effort * zone.size, share) }
   @sweep(ground, zone)
 }
 
