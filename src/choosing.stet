@@ -33,7 +33,7 @@ pub fn choose(edit run: Run, edit client: Connection, wanted: Shortlist) -> Land
   try_additions(edit run, edit client, wanted.least, singles)
 
   bargains = by_bargains(run, wanted)
-  run.run(edit client, [Trial { land: bargains, earlier: wanted.least }], :at_end)
+  run.run(edit client, [Trial { land: bargains, kind: :from(wanted.least) }], :at_end)
   for tolerances in expeditions {
     leads = find_leads(edit run, edit client, wanted, tolerances)
     try_leads(edit run, edit client, wanted, leads)
@@ -52,7 +52,7 @@ pub fn choose(edit run: Run, edit client: Connection, wanted: Shortlist) -> Land
 // Tries what's insisted on, and then each land, starting from that.
 fn try_additions(edit run: Run, edit client: Connection, least: Land, lands: [Land]) {
   run.try_lands(edit client, [least], :each_stage)
-  run.run(edit client, lands.map(land => Trial { land, earlier: least }), :at_end)
+  run.run(edit client, lands.map(land => Trial { land, kind: :from(least) }), :at_end)
 }
 
 // ## Finding sets to try
@@ -84,7 +84,7 @@ fn find_leads(
   one_turbine = F64(ground.area.wakes.energy_alone())
   value = F64(run.energy(from) - run.energy(wanted.least))
     / F64(wanted.cost(from) - wanted.cost(wanted.least) + 1)
-  var starts = List.filled(thrifts.size, run.layouts.best(from).sites), leads = List<Lead>()
+  var starts = List.filled(thrifts.size, run.sites(from)), leads = List<Lead>()
   for round, tolerance in tolerances {
     outings = List.filled_by(thrifts.size, i => Outing {
       wanted,
@@ -105,12 +105,12 @@ fn find_leads(
 // Tries each lead, and then shows just the part of it that its layout needs.
 fn try_leads(edit run: Run, edit client: Connection, wanted: Shortlist, leads: [Lead]) {
   for lead in leads { run.add_layout(lead.found) }
-  whole = leads.map(lead => Trial { land: lead.land, earlier: wanted.least, is_scouted: true })
+  whole = leads.map(lead => Trial { land: lead.land, kind: :scouted(wanted.least) })
   run.run(edit client, whole, :at_end)
 
   trimmed = leads.map(lead => Trial {
-    land: scout.land_needed(run.surveyed.ground.value, wanted, run.layouts.best(lead.land).sites),
-    earlier: lead.land,
+    land: scout.land_needed(run.surveyed.ground.value, wanted, run.sites(lead.land)),
+    kind: :from(lead.land),
   })
 
   run.run(edit client, trimmed, :at_end)
@@ -129,7 +129,7 @@ fn settle(edit run: Run, edit client: Connection, wanted: Shortlist) -> Land {
 
     // It may have lost only to luck elsewhere on the farm, which it can have too.
     (winner, _) = latest_choice(edit run, edit client, wanted)
-    run.run(edit client, [Trial { land: chosen, earlier: winner }], :at_end)
+    run.run(edit client, [Trial { land: chosen, kind: :from(winner) }], :at_end)
   }
 }
 
@@ -146,7 +146,7 @@ fn stands(
 
   trials = added(chosen, run.signed)
     .sorted_by(parcel => -wanted.prices[parcel])
-    .map(parcel => Trial { land: without_parcel(copy chosen, parcel), earlier: chosen })
+    .map(parcel => Trial { land: without_parcel(copy chosen, parcel), kind: :from(chosen) })
 
   for batch in trials.chunks(tests_at_once) {
     run.run(edit client, batch, :at_end)
@@ -230,7 +230,7 @@ fn last_shown(run: Run, land: Land) -> Tenths {
 }
 
 pub fn figures(run: Run, wanted: Shortlist, chosen: Land) -> Text {
-  turbines = run.layouts.best(chosen).sites.size
+  turbines = run.sites(chosen).size
   (gain, margin) = (megawatt_hours(run.gain(chosen)), megawatt_hours(run.margin()))
   "cost={wanted.cost(chosen)} turbines={turbines} mwh={last_shown(run, chosen)} gain={gain} margin={margin}"
 }

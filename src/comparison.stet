@@ -72,20 +72,14 @@ fn pairs_of(candidates: [Candidate]) -> List<Pair> {
 fn try_pairs(edit run: Run, edit client: Connection, pairs: [Pair]) {
   together = pairs.map(pair => {
     is_second_better = run.energy(pair.second.land) > run.energy(pair.first.land)
-    Trial {
-      land: pair.land,
-      earlier: if is_second_better { pair.second.land } else { pair.first.land },
-    }
+    better = if is_second_better { pair.second } else { pair.first }
+    Trial { land: pair.land, kind: :from(better.land) }
   })
 
   run.run(edit client, together, :at_end)
 
   apart = find_partners(run, pairs).flat_map(pair => {
-    [pair.first.land, pair.second.land].map(land => Trial {
-      land,
-      earlier: pair.land,
-      is_challenge: true,
-    })
+    [pair.first.land, pair.second.land].map(land => Trial { land, kind: :challenge(pair.land) })
   })
 
   run.run(edit client, apart, :silent)
@@ -109,7 +103,7 @@ fn find_partners(run: Run, pairs: [Pair]) -> List<Pair> {
 }
 
 fn gains(run: Run, land: Land) -> Text {
-  added = run.layouts.best(land).sites.size - run.layouts.best(run.signed).sites.size
+  added = run.sites(land).size - run.sites(run.signed).size
   "gain={megawatt_hours(run.gain(land))} added={added}"
 }
 

@@ -77,7 +77,7 @@ const max_melted_sites = 1_536
 // A trial that starts from the signed land melts just as a search from scratch does, so a parcel
 // gets about what it would once it's signed. Other trials, such as pairs, are too many for that.
 const full_melting_effort = 16
-pub const quick_melting_effort = 5
+const quick_melting_effort = 5
 
 // Turbines, as indexes of a survey's sites.
 pub data Proposal { sites: List<Size>, energy: WattHours }
@@ -89,7 +89,7 @@ pub data Progress { current: List<Size>, best: Proposal, packed: List<Size> = []
 fn Progress.found_room(self) -> Bool { not @packed.is_empty() }
 
 // Two trials that have the same plan do the same work, whatever their parcels are.
-pub data Plan {
+pub type Plan {
   start: List<Size>,        // the sites that have turbines at first
   zone: List<Size> = [],    // those that it anneals on
   swept: List<Size> = [],   // those that it sweeps
@@ -101,14 +101,45 @@ pub data Plan {
 
 pub Plan is Bytes
 
+// ## Plans
+
 pub fn Plan.from_scratch(ground: Survey, land: Land) -> Plan {
-  Plan { ..Plan.from_earlier(ground, land, land.map(_ => false), []), effort: scratch_effort }
+  Plan { ..Plan.around_change(ground, land, land.map(_ => false), []), effort: scratch_effort }
+}
+
+// Starts from the signed land's layout.
+pub fn Plan.from_signed(ground: Survey, land: Land, signed_land: Land, signed: [Size]) -> Plan {
+  Plan.around_change(ground, land, signed_land, signed)
+}
+
+// Starts from the layout for any other land, and melts more quickly.
+pub fn Plan.from_earlier(ground: Survey, land: Land, earlier_land: Land, earlier: [Size]) -> Plan {
+  plan = Plan.around_change(ground, land, earlier_land, earlier)
+  Plan { ..plan, melting_effort: quick_melting_effort }
+}
+
+// The same, but it neither melts nor packs, since another trial has done both on this land.
+pub fn Plan.challenge(ground: Survey, land: Land, earlier_land: Land, earlier: [Size]) -> Plan {
+  Plan { ..Plan.from_earlier(ground, land, earlier_land, earlier), usable: [], focus: [] }
+}
+
+// Starts from a sketch, and works wherever that has strayed from the layout for a part of the land.
+pub fn Plan.from_sketch(
+  ground: Survey,
+  land: Land,
+  sketched: [Size],
+  earlier_land: Land,
+  earlier: [Size],
+) -> Plan {
+  vacated = earlier.filter(site => not sketched.has(site) and ground.sites[site].is_open(land))
+  strayed = sketched.filter(site => not earlier.has(site)) + vacated
+  Plan.around_change(ground, land, earlier_land, sketched, rough: strayed)
 }
 
 // Starts from a layout that was found for other land, and works only where the two differ. That's
 // quicker than starting over, and a difference in energy then comes from the land and not from luck
 // elsewhere on the farm. It also works around any `rough` sites, as if they were newly open.
-pub fn Plan.from_earlier(
+fn Plan.around_change(
   ground: Survey,
   land: Land,
   earlier_land: Land,
@@ -139,19 +170,6 @@ pub fn Plan.from_earlier(
   }
 
   Plan { start, zone, swept: zone, usable, focus: opened }
-}
-
-// Starts from a sketch, and works wherever that has strayed from the layout for a part of the land.
-pub fn Plan.from_sketch(
-  ground: Survey,
-  land: Land,
-  sketched: [Size],
-  earlier_land: Land,
-  earlier: [Size],
-) -> Plan {
-  vacated = earlier.filter(site => not sketched.has(site) and ground.sites[site].is_open(land))
-  strayed = sketched.filter(site => not earlier.has(site)) + vacated
-  Plan.from_earlier(ground, land, earlier_land, sketched, rough: strayed)
 }
 
 // ## Stages

@@ -67,14 +67,14 @@ test "a fuller layout is passed over if it makes less" {
 test "a turbine that loses its parcel moves to another, however far that is" {
   parcels = [rectangle("a", "signed", 0, 0, 200, 200), rectangle("b", "signed", 0, 5000, 200, 5200)]
   ground = Survey(region_of(parcels + ["CAP 1"]), 100)
-  plan = Plan.from_earlier(ground, [false, true], [true, true], [0])
+  plan = Plan.from_signed(ground, [false, true], [true, true], [0])
   expect finish(ground, [false, true], plan).sites == [1]
 }
 
 test "a parcel that opens no site leaves the layout as it was" {
   parcels = [rectangle("a", "signed", 0, 0, 900, 200), rectangle("b", "signed", 0, 500, 50, 550)]
   ground = Survey(region_of(parcels), 100)
-  plan = Plan.from_earlier(ground, [true, true], [true, false], [3])
+  plan = Plan.from_signed(ground, [true, true], [true, false], [3])
   expect plan.stage_count(none) == 1
   expect finish(ground, [true, true], plan).sites == [3]
 }

@@ -26,10 +26,14 @@ const gap_batch_size = 4
 
 pub const max_restarts = 3
 
-// It starts from the best layout for `earlier`, or from nothing. A challenge goes back to land
-// that another trial has packed already, so it leaves that out. A scouted trial adds to `earlier`,
-// but starts from the best layout for its own land, which is only a sketch.
-pub data Trial { land: Land, earlier: Land?, is_challenge: Bool = false, is_scouted: Bool = false }
+pub data Trial { land: Land, kind: Kind }
+
+// Where a trial starts, and how hard it looks.
+pub type Kind =
+  | from_scratch
+  | from(Land)       // starts from the best layout for that land
+  | challenge(Land)  // does too, but on land that's been tried, so it neither melts nor packs
+  | scouted(Land)    // starts from a scout's sketch, and works where that strays from that land's
 
 // When a trial's layouts are sent.
 pub type Streaming = each_stage | at_end | silent
@@ -53,6 +57,9 @@ pub fn Run.new(take given: Study) -> Run {
 }
 
 pub fn Run.energy(self, land: Land) -> WattHours { @layouts.best(land).energy }
+
+// Where the turbines of the land's best layout stand.
+pub fn Run.sites(self, land: Land) -> List<Size> { @layouts.best(land).sites }
 
 pub fn Run.gain(self, land: Land) -> WattHours {
   claim if @surveyed.ground.area.only_loosens(@signed, land) { result >= 0 } by {
@@ -123,12 +130,12 @@ fn Run.send_gaps(edit self, edit client: Connection) {
 // ## Trials against the signed land
 
 pub fn Run.try_signed_land(edit self, edit client: Connection) {
-  @run(edit client, [Trial { land: @signed, earlier: none }], :each_stage)
+  @run(edit client, [Trial { land: @signed, kind: :from_scratch }], :each_stage)
 }
 
 // Tries each land, starting from the signed land's layout, and again if that layout gets better.
 pub fn Run.try_lands(edit self, edit client: Connection, lands: [Land], streaming: Streaming) {
-  from_signed = lands.map(land => Trial { land, earlier: @signed })
+  from_signed = lands.map(land => Trial { land, kind: :from(@signed) })
   for _ in 0..=max_restarts {
     @baseline = @energy(@signed)
     @run(edit client, from_signed, streaming)
@@ -143,11 +150,7 @@ pub fn Run.try_lands(edit self, edit client: Connection, lands: [Land], streamin
 // gained back to the signed land.
 pub fn Run.challenge(edit self, edit client: Connection, lands: [Land]) {
   gainers = lands.filter(land => @gain(land) > 0)
-  @run(
-    edit client,
-    gainers.map(land => Trial { land: @signed, earlier: land, is_challenge: true }),
-    :silent,
-  )
+  @run(edit client, gainers.map(land => Trial { land: @signed, kind: :challenge(land) }), :silent)
   @send_best(edit client, [@signed])
 }
 
@@ -194,15 +197,14 @@ pub fn Run.run(edit self, edit client: Connection, trials: [Trial], streaming: S
 
 fn Run.plan(self, trial: Trial) -> Plan {
   ground = @surveyed.ground.value
-  earlier = trial.earlier else return Plan.from_scratch(ground, trial.land)
-  start = @layouts.best(earlier).sites
-  if trial.is_scouted {
-    return Plan.from_sketch(ground, trial.land, @layouts.best(trial.land).sites, earlier, start)
+  land = trial.land
+  match trial.kind {
+    :from_scratch => Plan.from_scratch(ground, land)
+    :from(other) if other == @signed => Plan.from_signed(ground, land, other, @sites(other))
+    :from(other) => Plan.from_earlier(ground, land, other, @sites(other))
+    :challenge(other) => Plan.challenge(ground, land, other, @sites(other))
+    :scouted(other) => Plan.from_sketch(ground, land, @sites(land), other, @sites(other))
   }
-
-  var plan = Plan.from_earlier(ground, trial.land, earlier, start)
-  if earlier != @signed { plan.melting_effort = search.quick_melting_effort }
-  if trial.is_challenge { Plan { ..plan, usable: [], focus: [] } } else { plan }
 }
 
 // Sends the best layout for each land, unless the client has it already. Land that's held back is
