@@ -17,6 +17,7 @@ import ./sharing
 import ./state { database }
 import ./study { Amount, Choice, Name, Study }
 import ./trials { Run }
+import ./warnings
 import ./withholding
 
 const max_line_size = 256 << 10
@@ -108,7 +109,7 @@ fn Session.place(self, edit connection: listener.Connection, choices: [Choice]) 
   land = given.land_with(choices)
   connection.flush()
   var run = Run(given)
-  run.send_warnings(edit connection)
+  warnings.send(edit run, edit connection)
   run.try_signed_land(edit connection)
   if land != run.signed { run.try_lands(edit connection, [land], :each_stage) }
   withholding.send_held_or_refuse(run, edit connection, land)
@@ -120,7 +121,7 @@ fn Session.compare(self, edit connection: listener.Connection, names: [Name]) ->
   candidates = comparison.candidates_in(given, names)
   connection.flush()
   var run = Run(given)
-  run.send_warnings(edit connection)
+  warnings.send(edit run, edit connection)
   ranking = comparison.compare(edit run, edit connection, candidates)
   (signed, margin) = (megawatt_hours(run.energy(run.signed)), megawatt_hours(run.margin()))
   (ranking + [@last_line(run, "signed={signed} margin={margin}")]).join("\n")
@@ -136,7 +137,7 @@ fn Session.choose(
   wanted = Shortlist.of(given, budget, choices)
   connection.flush()
   var run = Run(given), lines = List<Text>()
-  run.send_warnings(edit connection)
+  warnings.send(edit run, edit connection)
   chosen = choosing.choose(edit run, edit connection, wanted)
   withholding.send_held_or_refuse(run, edit connection, chosen)
   if choosing.unpriced_line(run.given, choices) is some(line) { lines.push(line) }

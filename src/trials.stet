@@ -3,26 +3,19 @@
 import cores
 import tasks
 import server/listener { Connection }
-import ./bands { Bands }
-import ./gaps
-import ./homes
 import ./layout { Layout }
 import ./pool { Pool }
-import ./refusal { Refusal }
 import ./report
 import ./scout { Findings, Outing }
 import ./search { Plan, Proposal }
 import ./sharing { Search, SharedSurvey }
+import ./stopping { check_still_wanted }
 import ./study { Land, Study }
 import ./wakes { WattHours }
 
 // This many trials advance together, a stage at a time. It's fixed, so that the answers don't
 // depend on the number of cores.
 const batch_size = 16
-
-// The gaps of this many parcels are found together. A whole study's lines can take 160 MB, which is
-// too much to hold.
-const gap_batch_size = 4
 
 pub const max_restarts = 3
 
@@ -38,6 +31,9 @@ pub type Kind =
 // When a trial's layouts are sent.
 pub type Streaming = each_stage | at_end | silent
 
+// What the reply's last line counts: the stages, those of them that were shared, and the GAP lines.
+pub data Counts { stages: Int = 0, shared: Int = 0, gaps: Int = 0 }
+
 pub type Run {
   pub readonly given: Study,
   pub readonly signed: Land,
@@ -45,9 +41,7 @@ pub type Run {
   pub readonly layouts: Pool,
   baseline: WattHours = 0,  // what the signed land made when the latest trials started from it
   pub readonly last_sent: Map<Land, WattHours> = Map(),  // with those that are held back
-  stages_done: Int = 0,
-  stages_shared: Int = 0,
-  gaps_sent: Int = 0,
+  pub counts: Counts = Counts {},
 }
   claim @layouts.is_for(@surveyed.ground.value)
 
@@ -90,41 +84,8 @@ pub fn Run.should_restart(self) -> Bool { @drift() > @noise() }
 pub fn Run.margin(self) -> WattHours { @noise() + @drift() }
 
 pub fn Run.summary(self) -> Text {
-  work = "stages={@stages_done} shared={@stages_shared}"
-  if @gaps_sent == 0 { work } else { "{work} gaps={@gaps_sent}" }
-}
-
-// ## Warnings
-
-// They're about all of the study, whichever land is tried.
-pub fn Run.send_warnings(edit self, edit client: Connection) {
-  @send_gaps(edit client)
-  homeless =
-    sharing.compute(() => homes.find_homeless(@given, @surveyed.ground.area.clearances.home))
-  if homeless.is_empty() { return }
-  client.send(report.no_home_line(@given, homeless))
-  client.flush()
-}
-
-// Sends a line for each pair of parcels that leaves a gap.
-fn Run.send_gaps(edit self, edit client: Connection) {
-  parcels = @given.parcels
-  shapes = sharing.compute(() => Frozen.of(parcels.map(parcel => Bands(parcel.outline))))
-  for batch in List.filled_by(parcels.size, i => i).chunks(gap_batch_size) {
-    check_still_wanted(edit client)
-    found = tasks.map(batch, first => {
-      sharing.compute(
-        () => gaps.after(shapes.value, first).map(gap => report.gap_line(@given, gap))
-      )
-    })
-
-    for lines in found {
-      client.send(lines.join(""))
-      @gaps_sent += lines.size
-    }
-
-    client.flush()
-  }
+  work = "stages={@counts.stages} shared={@counts.shared}"
+  if @counts.gaps == 0 { work } else { "{work} gaps={@counts.gaps}" }
 }
 
 // ## Trials against the signed land
@@ -161,8 +122,8 @@ pub fn Run.scout(edit self, edit client: Connection, outings: [Outing]) -> List<
   check_still_wanted(edit client)
   results =
     tasks.map(outings, max_tasks: cores.count(), outing => sharing.findings_for(@surveyed, outing))
-  @stages_done += results.size
-  @stages_shared += results.count(((_, was_shared)) => was_shared)
+  @counts.stages += results.size
+  @counts.shared += results.count(((_, was_shared)) => was_shared)
   results.map(((findings, _)) => findings)
 }
 
@@ -190,8 +151,8 @@ pub fn Run.run(edit self, edit client: Connection, trials: [Trial], streaming: S
       }
     }
 
-    @stages_done += searches.sum(each => each.stages_done)
-    @stages_shared += searches.sum(each => each.stages_shared)
+    @counts.stages += searches.sum(each => each.stages_done)
+    @counts.shared += searches.sum(each => each.stages_shared)
   }
 }
 
@@ -277,17 +238,4 @@ pub fn Run.approve_best(self, land: Land) -> Layout {
 pub fn Run.totals(self, approved: Layout) -> Text {
   gain = report.megawatt_hours(approved.energy() - @energy(@signed))
   "{report.totals(approved, @surveyed.ground.area.wakes.energy_alone())} gain={gain}"
-}
-
-const no_event = tasks.Notify.new()
-
-// A client that has only closed its sending side still gets its reply, as a piped script expects.
-// One that has really gone makes the next send fail.
-fn check_still_wanted(edit client: Connection) {
-  _ = client.wait_for(no_event, 0s, () => false)
-  if client.buffered().trim_start().cut('\n') is (line, some(_)) and line.trim() == "STOP" {
-    fail Refusal(:stopped, "you sent STOP")
-  }
-
-  if listener.is_draining() { fail Refusal(:stopped, "the server is shutting down") }
 }
