@@ -6,6 +6,7 @@ import ./lease { Option, Shortlist, added }
 import ./report { megawatt_hours }
 import ./scout { Lead, Outing }
 import ./sharing
+import ./streaming
 import ./study { Choice, Land, Study, with_parcel, without_parcel }
 import ./trials { Run, Trial, max_restarts }
 import ./wakes { WattHours }
@@ -157,13 +158,13 @@ fn stands(
   latest_choice(edit run, edit client, wanted) == (chosen, energy)
 }
 
-// Brings every land's LAYOUT up to date, and returns the choice among them and its energy.
+// Brings every tried land up to date, and returns the choice among them and its energy.
 fn latest_choice(edit run: Run, edit client: Connection, wanted: Shortlist) -> (Land, WattHours) {
   claim if succeeds {
     wanted.allows(result.0) and needs_all_of(run, wanted, result.0)
   }
 
-  run.send_improved(edit client)
+  streaming.send_improved(edit run, edit client)
   chosen = compute_choice(run, wanted)
   (chosen, run.energy(chosen))
 }
@@ -174,14 +175,14 @@ fn compute_choice(run: Run, wanted: Shortlist) -> Land {
   sharing.compute(() => choice_so_far(run, wanted))
 }
 
-// It goes by the figures as they're printed, so that a client can check it.
+// It goes by the figures as they'd be printed, so that a client can check it. Land that's held back
+// counts too.
 fn choice_so_far(run: Run, wanted: Shortlist) -> Land {
   claim wanted.allows(result) and needs_all_of(run, wanted, result)
 
-  options =
-    run.last_sent.keys().map(land => Option { land, energy: megawatt_hours(run.energy(land)) })
+  options = run.tried.keys().map(land => Option { land, energy: megawatt_hours(run.energy(land)) })
   margin = megawatt_hours(run.margin())
-  chosen = wanted.choose(options, margin) else panic("what's insisted on qualifies, and was sent")
+  chosen = wanted.choose(options, margin) else panic("what's insisted on qualifies, and was tried")
   prove every rival in options {
     if wanted.can_cut(chosen.land, rival.land) { rival.energy < chosen.energy }
   } by {
@@ -190,18 +191,18 @@ fn choice_so_far(run: Run, wanted: Shortlist) -> Land {
     }
   }
 
-  prove every smaller, _ in run.last_sent {
+  prove every smaller, _ in run.tried {
     if wanted.can_cut(chosen.land, smaller) { run.energy(smaller) < run.energy(chosen.land) }
   }
 
   chosen.land
 }
 
-// Of the lands that were sent, none that's cut down from the chosen one allows its layout.
+// Of the lands that were tried, none that's cut down from the chosen one allows its layout.
 spec fn needs_all_of(run: Run, wanted: Shortlist, chosen: Land) -> Bool {
   opaque
 
-  every smaller, _ in run.last_sent {
+  every smaller, _ in run.tried {
     if wanted.can_cut(chosen, smaller) {
       not run.surveyed.ground.allows(smaller, run.layouts.best(chosen).sites)
     }
@@ -220,17 +221,17 @@ pub fn unpriced_line(given: Study, choices: [Choice]) -> Text? {
 
 pub fn lease_lines(run: Run, wanted: Shortlist, chosen: Land) -> List<Text> {
   added(chosen, run.signed).map(parcel => {
-    adds = last_shown(run, chosen) - last_shown(run, without_parcel(copy chosen, parcel))
+    adds = tried_energy(run, chosen) - tried_energy(run, without_parcel(copy chosen, parcel))
     "LEASE {run.given.parcels[parcel].name} price={wanted.prices[parcel]} adds={adds}"
   })
 }
 
-fn last_shown(run: Run, land: Land) -> Tenths {
-  megawatt_hours(run.last_sent.get(land) else panic("settling the choice sent this land"))
+fn tried_energy(run: Run, land: Land) -> Tenths {
+  megawatt_hours(run.tried.get(land) else panic("settling the choice tried this land"))
 }
 
 pub fn figures(run: Run, wanted: Shortlist, chosen: Land) -> Text {
   turbines = run.sites(chosen).size
   (gain, margin) = (megawatt_hours(run.gain(chosen)), megawatt_hours(run.margin()))
-  "cost={wanted.cost(chosen)} turbines={turbines} mwh={last_shown(run, chosen)} gain={gain} margin={margin}"
+  "cost={wanted.cost(chosen)} turbines={turbines} mwh={tried_energy(run, chosen)} gain={gain} margin={margin}"
 }

@@ -3,10 +3,10 @@ import server/listener { Connection }
 import ./refusal { Refusal }
 import ./report { megawatt_hours }
 import ./sharing
+import ./streaming
 import ./study { Land, Name, Study, with_parcel }
 import ./trials { Run, Trial, max_restarts }
 import ./wakes { WattHours }
-import ./withholding
 
 const max_candidates = 100  // Every pair is tried, so this is 4,950 trials.
 
@@ -49,8 +49,8 @@ pub fn compare(edit run: Run, edit client: Connection, candidates: [Candidate]) 
     if not run.should_restart() { break }
   }
 
-  run.send_improved(edit client)
-  withheld = withholding.send_held(run, edit client)
+  streaming.send_improved(edit run, edit client)
+  withheld = streaming.send_held(run, edit client)
   ranked = candidates.filter(candidate => not withheld.has(candidate.land))
   ranked.sorted_by(candidate => -run.gain(candidate.land)).map(each => worth_line(run, each))
     + find_partners(run, pairs).map(pair => together_line(run, pair))

@@ -84,7 +84,7 @@ pub fn added(more: Land, less: Land) -> List<Size> {
 
 // ## The choice
 
-// A land, and the megawatt-hours that its last LAYOUT gave.
+// A land that was tried, and its megawatt-hours, rounded as they are in a LAYOUT.
 pub data Option { land: Land, energy: Tenths }
 
 // Returns the cheapest qualifying option that's within the margin of the best, or none if no option

@@ -60,7 +60,7 @@ fn Pool.find_best(self, land: Land) -> Size {
   best
 }
 
-// withholding.stet deals with land that adds a long setback.
+// streaming.stet deals with land that adds a long setback.
 pub proof fn more_land_is_never_worth_less(pool: Pool, ground: Survey, less: Land, more: Land) {
   require pool.is_for(ground), ground.area.only_loosens(less, more)
 

@@ -15,10 +15,10 @@ import ./refusal { Refusal }
 import ./report { megawatt_hours }
 import ./sharing
 import ./state { database }
+import ./streaming
 import ./study { Amount, Choice, Name, Study }
 import ./trials { Run }
 import ./warnings
-import ./withholding
 
 const max_line_size = 256 << 10
 
@@ -112,7 +112,7 @@ fn Session.place(self, edit connection: listener.Connection, choices: [Choice]) 
   warnings.send(edit run, edit connection)
   run.try_signed_land(edit connection)
   if land != run.signed { run.try_lands(edit connection, [land], :each_stage) }
-  withholding.send_held_or_refuse(run, edit connection, land)
+  streaming.send_held_or_refuse(run, edit connection, land)
   @last_line(run, run.totals(run.approve_best(land)))
 }
 
@@ -139,7 +139,7 @@ fn Session.choose(
   var run = Run(given), lines = List<Text>()
   warnings.send(edit run, edit connection)
   chosen = choosing.choose(edit run, edit connection, wanted)
-  withholding.send_held_or_refuse(run, edit connection, chosen)
+  streaming.send_held_or_refuse(run, edit connection, chosen)
   if choosing.unpriced_line(run.given, choices) is some(line) { lines.push(line) }
   lines += choosing.lease_lines(run, wanted, chosen)
   (lines + [@last_line(run, choosing.figures(run, wanted, chosen))]).join("\n")

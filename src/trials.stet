@@ -10,6 +10,7 @@ import ./scout { Findings, Outing }
 import ./search { Plan, Proposal }
 import ./sharing { Search, SharedSurvey }
 import ./stopping { check_still_wanted }
+import ./streaming
 import ./study { Land, Study }
 import ./wakes { WattHours }
 
@@ -29,7 +30,7 @@ pub type Kind =
   | scouted(Land)    // starts from a scout's sketch, and works where that strays from that land's
 
 // When a trial's layouts are sent.
-pub type Streaming = each_stage | at_end | silent
+pub type Timing = each_stage | at_end | silent
 
 // What the reply's last line counts: the stages, those of them that were shared, and the GAP lines.
 pub data Counts { stages: Int = 0, shared: Int = 0, gaps: Int = 0 }
@@ -40,7 +41,10 @@ pub type Run {
   pub readonly surveyed: SharedSurvey,
   pub readonly layouts: Pool,
   baseline: WattHours = 0,  // what the signed land made when the latest trials started from it
-  pub readonly last_sent: Map<Land, WattHours> = Map(),  // with those that are held back
+
+  // Each land that has been tried, in order, and what it made when `mark_tried` was last called.
+  // That's the energy in its last LAYOUT, unless a long setback held that back.
+  pub readonly tried: Map<Land, WattHours> = Map(),
   pub counts: Counts = Counts {},
 }
   claim @layouts.is_for(@surveyed.ground.value)
@@ -54,6 +58,8 @@ pub fn Run.energy(self, land: Land) -> WattHours { @layouts.best(land).energy }
 
 // Where the turbines of the land's best layout stand.
 pub fn Run.sites(self, land: Land) -> List<Size> { @layouts.best(land).sites }
+
+pub fn Run.mark_tried(edit self, land: Land) { @tried[land] = @energy(land) }
 
 pub fn Run.gain(self, land: Land) -> WattHours {
   claim if @surveyed.ground.area.only_loosens(@signed, land) { result >= 0 } by {
@@ -95,16 +101,16 @@ pub fn Run.try_signed_land(edit self, edit client: Connection) {
 }
 
 // Tries each land, starting from the signed land's layout, and again if that layout gets better.
-pub fn Run.try_lands(edit self, edit client: Connection, lands: [Land], streaming: Streaming) {
+pub fn Run.try_lands(edit self, edit client: Connection, lands: [Land], timing: Timing) {
   from_signed = lands.map(land => Trial { land, kind: :from(@signed) })
   for _ in 0..=max_restarts {
     @baseline = @energy(@signed)
-    @run(edit client, from_signed, streaming)
+    @run(edit client, from_signed, timing)
     @challenge(edit client, lands)
     if not @should_restart() { break }
   }
 
-  @send_best(edit client, lands)
+  streaming.send_best(edit self, edit client, lands)
 }
 
 // A trial may hit on an arrangement that the signed land allows too, so this takes each one that
@@ -112,7 +118,7 @@ pub fn Run.try_lands(edit self, edit client: Connection, lands: [Land], streamin
 pub fn Run.challenge(edit self, edit client: Connection, lands: [Land]) {
   gainers = lands.filter(land => @gain(land) > 0)
   @run(edit client, gainers.map(land => Trial { land: @signed, kind: :challenge(land) }), :silent)
-  @send_best(edit client, [@signed])
+  streaming.send_best(edit self, edit client, [@signed])
 }
 
 // ## Scouting
@@ -129,9 +135,9 @@ pub fn Run.scout(edit self, edit client: Connection, outings: [Outing]) -> List<
 
 pub fn Run.add_layout(edit self, found: Proposal) { @layouts.add(@surveyed.ground.value, found) }
 
-// ## Running and streaming
+// ## Running
 
-pub fn Run.run(edit self, edit client: Connection, trials: [Trial], streaming: Streaming) {
+pub fn Run.run(edit self, edit client: Connection, trials: [Trial], timing: Timing) {
   for batch in trials.chunks(batch_size) {
     plans = sharing.compute(() => batch.map(trial => @plan(trial)))
     var searches = plans.map(plan => Search(@surveyed, plan))
@@ -142,12 +148,14 @@ pub fn Run.run(edit self, edit client: Connection, trials: [Trial], streaming: S
       })
 
       is_last = searches.all(each => each.is_done())
-      if is_last or streaming is :each_stage {
+      if is_last or timing is :each_stage {
         for each in searches {
           if each.progress is some(progress) { @layouts.add(@surveyed.ground.value, progress.best) }
         }
 
-        if streaming is not :silent { @send_best(edit client, batch.map(trial => trial.land)) }
+        if timing is not :silent {
+          streaming.send_best(edit self, edit client, batch.map(trial => trial.land))
+        }
       }
     }
 
@@ -166,61 +174,6 @@ fn Run.plan(self, trial: Trial) -> Plan {
     :challenge(other) => Plan.challenge(ground, land, other, @sites(other))
     :scouted(other) => Plan.from_sketch(ground, land, @sites(land), other, @sites(other))
   }
-}
-
-// Sends the best layout for each land, unless the client has it already. Land that's held back is
-// only named, once, since it takes a send to find out that a client has gone.
-fn Run.send_best(edit self, edit client: Connection, lands: [Land]) {
-  for land in lands {
-    earlier = @last_sent.get(land)
-    if earlier == @energy(land) { continue }
-    @last_sent[land] = @energy(land)
-    if not @is_held(land) {
-      @send_layout(edit client, land)
-    } else if earlier is none {
-      @send_pending(edit client, land)
-    }
-  }
-}
-
-fn Run.send_pending(self, edit client: Connection, land: Land) {
-  check_still_wanted(edit client)
-  client.send(report.pending_line(@given, land))
-  client.flush()
-}
-
-// Whether the land adds or leaves out a parcel that has a long setback. withholding.stet decides
-// at the end whether its layout can be shown.
-pub fn Run.is_held(self, land: Land) -> Bool {
-  claim result == not @has_signed_long_setbacks(land)
-
-  any i, has in land {
-    has != @signed[i] and @surveyed.ground.area.has_long_setback(i)
-  }
-}
-
-pub spec fn Run.has_signed_long_setbacks(self, land: [Bool]) -> Bool {
-  area = @surveyed.ground.area
-  every i, has in land {
-    @signed.get(i) == has or (area.setbacks.get(i) else 0) <= area.clearances.home
-  }
-}
-
-pub fn Run.send_layout(self, edit client: Connection, land: Land) {
-  check_still_wanted(edit client)
-  approved = @approve_best(land)
-  client.send(report.layout_line(@given, approved, @totals(approved)))
-  client.flush()
-}
-
-// A later trial can find a better layout for land that was sent earlier. Unless it's sent again,
-// that land can be left looking worse than a part of it.
-pub fn Run.send_improved(edit self, edit client: Connection) {
-  improved = sharing.compute(() => {
-    @last_sent.keys().filter(land => @last_sent.get(land) != @energy(land))
-  })
-
-  @send_best(edit client, improved)
 }
 
 pub fn Run.approve_best(self, land: Land) -> Layout {
