@@ -4,11 +4,12 @@ import server/listener { Connection }
 import ./decimals { Tenths }
 import ./lease { Option, Shortlist, added }
 import ./report { megawatt_hours }
+import ./run { Run }
 import ./scout { Lead, Outing }
 import ./sharing
 import ./streaming
 import ./study { Choice, Land, Study, with_parcel, without_parcel }
-import ./trials { Run, Trial, max_restarts }
+import ./trials { Trial, max_restarts }
 import ./wakes { WattHours }
 
 // The scouts go out twice, so that they can build on what the trials make of their first leads. In
@@ -30,11 +31,11 @@ pub fn choose(edit run: Run, edit client: Connection, wanted: Shortlist) -> Land
   singles = added(wanted.most, wanted.least)
     .map(parcel => with_parcel(wanted.least, parcel))
     .filter(land => wanted.qualifies(land))
-  run.try_signed_land(edit client)
+  trials.try_signed_land(edit run, edit client)
   try_additions(edit run, edit client, wanted.least, singles)
 
   bargains = by_bargains(run, wanted)
-  run.run(edit client, [Trial { land: bargains, kind: :from(wanted.least) }], :at_end)
+  try_from(edit run, edit client, wanted.least, [bargains])
   for tolerances in expeditions {
     leads = find_leads(edit run, edit client, wanted, tolerances)
     try_leads(edit run, edit client, wanted, leads)
@@ -52,8 +53,14 @@ pub fn choose(edit run: Run, edit client: Connection, wanted: Shortlist) -> Land
 
 // Tries what's insisted on, and then each land, starting from that.
 fn try_additions(edit run: Run, edit client: Connection, least: Land, lands: [Land]) {
-  run.try_lands(edit client, [least], :each_stage)
-  run.run(edit client, lands.map(land => Trial { land, kind: :from(least) }), :at_end)
+  trials.try_lands(edit run, edit client, [least], :each_stage)
+  try_from(edit run, edit client, least, lands)
+}
+
+// Tries each land, starting from the layout for `start`.
+fn try_from(edit run: Run, edit client: Connection, start: Land, lands: [Land]) {
+  from_start = lands.map(land => Trial { land, kind: :from(start) })
+  trials.try_all(edit run, edit client, from_start, :at_end)
 }
 
 // ## Finding sets to try
@@ -95,7 +102,7 @@ fn find_leads(
       thrift: thrifts[i] * value,
     })
 
-    found = run.scout(edit client, outings)
+    found = trials.send_scouts(edit run, edit client, outings)
     starts = found.map(each => each.current)
     for each in found { leads.extend(each.leads) }
   }
@@ -107,14 +114,14 @@ fn find_leads(
 fn try_leads(edit run: Run, edit client: Connection, wanted: Shortlist, leads: [Lead]) {
   for lead in leads { run.add_layout(lead.found) }
   whole = leads.map(lead => Trial { land: lead.land, kind: :scouted(wanted.least) })
-  run.run(edit client, whole, :at_end)
+  trials.try_all(edit run, edit client, whole, :at_end)
 
   trimmed = leads.map(lead => Trial {
     land: scout.land_needed(run.surveyed.ground.value, wanted, run.sites(lead.land)),
     kind: :from(lead.land),
   })
 
-  run.run(edit client, trimmed, :at_end)
+  trials.try_all(edit run, edit client, trimmed, :at_end)
 }
 
 // ## Settling the choice
@@ -130,7 +137,7 @@ fn settle(edit run: Run, edit client: Connection, wanted: Shortlist) -> Land {
 
     // It may have lost only to luck elsewhere on the farm, which it can have too.
     (winner, _) = latest_choice(edit run, edit client, wanted)
-    run.run(edit client, [Trial { land: chosen, kind: :from(winner) }], :at_end)
+    try_from(edit run, edit client, winner, [chosen])
   }
 }
 
@@ -145,16 +152,16 @@ fn stands(
 ) -> Bool {
   claim if succeeds and result { needs_all_of(run, wanted, chosen) }
 
-  trials = added(chosen, run.signed)
+  smaller = added(chosen, run.signed)
     .sorted_by(parcel => -wanted.prices[parcel])
-    .map(parcel => Trial { land: without_parcel(copy chosen, parcel), kind: :from(chosen) })
+    .map(parcel => without_parcel(copy chosen, parcel))
 
-  for batch in trials.chunks(tests_at_once) {
-    run.run(edit client, batch, :at_end)
+  for batch in smaller.chunks(tests_at_once) {
+    try_from(edit run, edit client, chosen, batch)
     if latest_choice(edit run, edit client, wanted) != (copy chosen, energy) { return false }
   }
 
-  run.challenge(edit client, [chosen])
+  trials.challenge(edit run, edit client, [chosen])
   latest_choice(edit run, edit client, wanted) == (chosen, energy)
 }
 

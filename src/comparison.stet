@@ -2,10 +2,11 @@
 import server/listener { Connection }
 import ./refusal { Refusal }
 import ./report { megawatt_hours }
+import ./run { Run }
 import ./sharing
 import ./streaming
 import ./study { Land, Name, Study, with_parcel }
-import ./trials { Run, Trial, max_restarts }
+import ./trials { Trial, max_restarts }
 import ./wakes { WattHours }
 
 const max_candidates = 100  // Every pair is tried, so this is 4,950 trials.
@@ -41,11 +42,11 @@ pub fn candidates_in(given: Study, names: [Name]) -> List<Candidate> {
 pub fn compare(edit run: Run, edit client: Connection, candidates: [Candidate]) -> List<Text> {
   singles = candidates.map(candidate => candidate.land)
   pairs = pairs_of(candidates)
-  run.try_signed_land(edit client)
+  trials.try_signed_land(edit run, edit client)
   for _ in 0..=max_restarts {
-    run.try_lands(edit client, singles, :at_end)
+    trials.try_lands(edit run, edit client, singles, :at_end)
     try_pairs(edit run, edit client, pairs)
-    run.challenge(edit client, singles)
+    trials.challenge(edit run, edit client, singles)
     if not run.should_restart() { break }
   }
 
@@ -76,13 +77,13 @@ fn try_pairs(edit run: Run, edit client: Connection, pairs: [Pair]) {
     Trial { land: pair.land, kind: :from(better.land) }
   })
 
-  run.run(edit client, together, :at_end)
+  trials.try_all(edit run, edit client, together, :at_end)
 
   apart = find_partners(run, pairs).flat_map(pair => {
     [pair.first.land, pair.second.land].map(land => Trial { land, kind: :challenge(pair.land) })
   })
 
-  run.run(edit client, apart, :silent)
+  trials.try_all(edit run, edit client, apart, :silent)
 }
 
 // What the pair adds, beyond the sum of what its parcels add alone. One that loses energy alone

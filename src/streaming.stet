@@ -9,10 +9,10 @@ import ./lease { includes }
 import ./pool
 import ./refusal { Refusal }
 import ./report
+import ./run { Run }
 import ./sharing
 import ./stopping { check_still_wanted }
 import ./study { Land }
-import ./trials { Run }
 import ./wakes { WattHours }
 
 // ## While the trials run

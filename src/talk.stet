@@ -13,11 +13,12 @@ import ./lease { Shortlist }
 import ./protocol { Request }
 import ./refusal { Refusal }
 import ./report { megawatt_hours }
+import ./run { Run }
 import ./sharing
 import ./state { database }
 import ./streaming
 import ./study { Amount, Choice, Name, Study }
-import ./trials { Run }
+import ./trials
 import ./warnings
 
 const max_line_size = 256 << 10
@@ -110,8 +111,11 @@ fn Session.place(self, edit connection: listener.Connection, choices: [Choice]) 
   connection.flush()
   var run = Run(given)
   warnings.send(edit run, edit connection)
-  run.try_signed_land(edit connection)
-  if land != run.signed { run.try_lands(edit connection, [land], :each_stage) }
+  trials.try_signed_land(edit run, edit connection)
+  if land != run.signed {
+    trials.try_lands(edit run, edit connection, [land], :each_stage)
+  }
+
   streaming.send_held_or_refuse(run, edit connection, land)
   @last_line(run, run.totals(run.approve_best(land)))
 }

@@ -6,10 +6,10 @@ import ./bands { Bands }
 import ./gaps
 import ./homes
 import ./report
+import ./run { Run }
 import ./sharing
 import ./stopping { check_still_wanted }
 import ./study { Study }
-import ./trials { Run }
 
 // The gaps of this many parcels are found together. A whole study's lines can take 160 MB, which is
 // too much to hold.
