@@ -8,7 +8,7 @@ import ./run { Run }
 import ./scout { Lead, Outing }
 import ./sharing
 import ./streaming
-import ./study { Choice, Land, Study, with_parcel, without_parcel }
+import ./study { Choice, Land, with_parcel, without_parcel }
 import ./trials { Trial, max_restarts }
 import ./wakes { WattHours }
 
@@ -218,27 +218,20 @@ spec fn needs_all_of(run: Run, wanted: Shortlist, chosen: Land) -> Bool {
 
 // ## The lines after the layouts
 
-pub fn unpriced_line(given: Study, choices: [Choice]) -> Text? {
-  names = given.parcels
+// Names the parcels that have no price and weren't ruled out, and then each that was chosen.
+pub fn choice_lines(run: Run, wanted: Shortlist, choices: [Choice], chosen: Land) -> List<Text> {
+  unpriced = run.given.parcels
     .filter(parcel => not parcel.is_signed and parcel.price is none)
     .map(parcel => parcel.name)
     .filter(name => not choices.has(Choice { name, is_included: false }))
-  if names.is_empty() { none } else { "UNPRICED {names.join(" ")}" }
-}
-
-pub fn lease_lines(run: Run, wanted: Shortlist, chosen: Land) -> List<Text> {
-  added(chosen, run.signed).map(parcel => {
+  leases = added(chosen, run.signed).map(parcel => {
     adds = tried_energy(run, chosen) - tried_energy(run, without_parcel(copy chosen, parcel))
-    "LEASE {run.given.parcels[parcel].name} price={wanted.prices[parcel]} adds={adds}"
+    report.lease_line(run.given.parcels[parcel].name, wanted.prices[parcel], adds)
   })
+
+  if unpriced.is_empty() { leases } else { [report.unpriced_line(unpriced)] + leases }
 }
 
 fn tried_energy(run: Run, land: Land) -> Tenths {
   megawatt_hours(run.tried.get(land) else panic("settling the choice tried this land"))
-}
-
-pub fn figures(run: Run, wanted: Shortlist, chosen: Land) -> Text {
-  turbines = run.sites(chosen).size
-  (gain, margin) = (megawatt_hours(run.gain(chosen)), megawatt_hours(run.margin()))
-  "cost={wanted.cost(chosen)} turbines={turbines} mwh={tried_energy(run, chosen)} gain={gain} margin={margin}"
 }

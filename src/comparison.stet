@@ -1,7 +1,7 @@
 // Ranks unsigned parcels by what each adds, and finds the pairs that add more together than apart.
 import server/listener { Connection }
 import ./refusal { Refusal }
-import ./report { megawatt_hours }
+import ./report
 import ./run { Run }
 import ./sharing
 import ./streaming
@@ -53,8 +53,13 @@ pub fn compare(edit run: Run, edit client: Connection, candidates: [Candidate]) 
   streaming.send_improved(edit run, edit client)
   withheld = streaming.send_held(run, edit client)
   ranked = candidates.filter(candidate => not withheld.has(candidate.land))
-  ranked.sorted_by(candidate => -run.gain(candidate.land)).map(each => worth_line(run, each))
-    + find_partners(run, pairs).map(pair => together_line(run, pair))
+  worths = ranked
+    .sorted_by(candidate => -run.gain(candidate.land))
+    .map(candidate => report.worth_line(run, candidate.name, candidate.land))
+  worths + find_partners(run, pairs).map(pair => {
+    names = (pair.first.name, pair.second.name)
+    report.together_line(run, names, pair.land, extra(run, pair), is_useless_apart(run, pair))
+  })
 }
 
 fn pairs_of(candidates: [Candidate]) -> List<Pair> {
@@ -92,6 +97,10 @@ fn extra(run: Run, pair: Pair) -> WattHours {
   run.gain(pair.land) - max(run.gain(pair.first.land), 0) - max(run.gain(pair.second.land), 0)
 }
 
+fn is_useless_apart(run: Run, pair: Pair) -> Bool {
+  max(run.gain(pair.first.land), run.gain(pair.second.land)) <= run.margin()
+}
+
 // Returns the pairs that are worth more together, with the largest extra first.
 fn find_partners(run: Run, pairs: [Pair]) -> List<Pair> {
   margin = run.margin()
@@ -101,19 +110,4 @@ fn find_partners(run: Run, pairs: [Pair]) -> List<Pair> {
     .filter(i => extras[i] > margin)
     .sorted_by(i => -extras[i])
     .map(i => pairs[i])
-}
-
-fn gains(run: Run, land: Land) -> Text {
-  added = run.sites(land).size - run.sites(run.signed).size
-  "gain={megawatt_hours(run.gain(land))} added={added}"
-}
-
-fn worth_line(run: Run, candidate: Candidate) -> Text {
-  "WORTH {candidate.name} {gains(run, candidate.land)}"
-}
-
-fn together_line(run: Run, pair: Pair) -> Text {
-  is_useless_apart = max(run.gain(pair.first.land), run.gain(pair.second.land)) <= run.margin()
-  figures = "{gains(run, pair.land)} extra={megawatt_hours(extra(run, pair))}"
-  "TOGETHER {pair.first.name} {pair.second.name} {figures}{if is_useless_apart { " only" } else { "" }}"
 }

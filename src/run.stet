@@ -2,7 +2,6 @@
 // began. trials.stet adds to it, and streaming.stet tells the client.
 import ./layout { Layout }
 import ./pool { Pool }
-import ./report
 import ./search { Proposal }
 import ./sharing { SharedSurvey }
 import ./study { Land, Study }
@@ -66,16 +65,6 @@ pub fn Run.approve_best(self, land: Land) -> Layout {
 
   if approved.energy() != best.energy { panic("a search miscounted its energy") }
   approved
-}
-
-pub fn Run.totals(self, approved: Layout) -> Text {
-  gain = report.megawatt_hours(approved.energy() - @energy(@signed))
-  "{report.totals(approved, @surveyed.ground.area.wakes.energy_alone())} gain={gain}"
-}
-
-pub fn Run.summary(self) -> Text {
-  work = "stages={@counts.stages} shared={@counts.shared}"
-  if @counts.gaps == 0 { work } else { "{work} gaps={@counts.gaps}" }
 }
 
 // ## The margin

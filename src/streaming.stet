@@ -43,15 +43,14 @@ pub fn send_improved(edit run: Run, edit client: Connection) {
 
 fn send_layout(run: Run, edit client: Connection, land: Land) {
   check_still_wanted(edit client)
-  approved = run.approve_best(land)
-  client.send(report.layout_line(run.given, approved, run.totals(approved)))
+  client.send(report.text_of([report.layout_line(run, run.approve_best(land))]))
   client.flush()
 }
 
 // Held land gets a line too, since it takes a send to find out that a client has gone.
 fn send_pending(run: Run, edit client: Connection, land: Land) {
   check_still_wanted(edit client)
-  client.send(report.pending_line(run.given, land))
+  client.send(report.text_of([report.pending_line(run.given, land)]))
   client.flush()
 }
 
@@ -84,7 +83,10 @@ pub fn send_held(run: Run, edit client: Connection) -> Set<Land> {
     if not withheld.has(land) { send_layout(run, edit client, land) }
   }
 
-  for land in withheld { client.send(report.withheld_line(run.given, land)) }
+  for land in withheld {
+    client.send(report.text_of([report.withheld_line(run.given, land)]))
+  }
+
   withheld
 }
 

@@ -12,7 +12,7 @@ import ./layout { Layout }
 import ./lease { Shortlist }
 import ./protocol { Request }
 import ./refusal { Refusal }
-import ./report { megawatt_hours }
+import ./report
 import ./run { Run }
 import ./sharing
 import ./state { database }
@@ -47,7 +47,7 @@ pub fn handle_connection(edit connection: listener.Connection) {
     reply = session.respond(edit connection, protocol.parse(line)) catch e {
       match e {
         Refusal(refusal) => {
-          connection.send("ERR {refusal.reason.name} {refusal.detail}\n")
+          connection.send(report.text_of([report.refusal_line(refusal)]))
 
           // The client may be speaking another protocol, so its later lines mustn't be run.
           if refusal.reason is :unknown { return }
@@ -56,48 +56,49 @@ pub fn handle_connection(edit connection: listener.Connection) {
         listener.EndReason(reason) => fail reason
         error.Error(failure) => {
           Log.line("can't save a change: {failure}")
-          return connection.send("ERR down the change may not have been saved\n")
+          return connection.send(report.text_of([report.unsaved_line]))
         }
       }
     }
 
-    connection.send("{reply}\n")
+    connection.send(report.text_of(reply))
   }
 }
 
 // Returns the rest of the reply, after any layouts that were streamed. Its last line begins with
 // OK.
-fn Session.respond(edit self, edit connection: listener.Connection, request: Request) -> Text {
+fn Session.respond(
+  edit self,
+  edit connection: listener.Connection,
+  request: Request,
+) -> List<Text> {
   // A change is confirmed only once the store has said that it's on disk.
   claim if succeeds and request is :open(_) | :delete(_) | :change(_) {
     saved_state.Database.change returned _
   }
 
   match request {
-    :studies => database.state().names().map(name => "STUDY {name}\n").join("") + "OK"
+    :studies => report.studies_reply(database.state().names())
     :open(name) => {
       revision = state.change(draft => draft.open(name))
       @opened = name
-      "OK revision={revision}"
+      [report.revision_ok(revision)]
     }
     :delete(name) => {
       state.change(draft => draft.delete(name))
-      "OK"
+      [report.ok]
     }
-    :show => {
-      shown = @study()
-      (protocol.commands_for(shown) + ["OK revision={shown.revision}"]).join("\n")
-    }
+    :show => report.show_reply(@study())
     :change(change) => {
       name = @study_name()
       (revision, removed) = state.change(draft => draft.apply(name, change))
-      "OK revision={revision}{removed.map(parcel => report.lease_terms(parcel)) else ""}"
+      [removed.map(parcel => report.removal_ok(revision, parcel)) else report.revision_ok(revision)]
     }
     :estimate(choices, turbines) => estimate(@study(), choices, turbines)
     :place(choices) => @place(edit connection, choices)
     :compare(names) => @compare(edit connection, names)
     :choose(budget, choices) => @choose(edit connection, budget, choices)
-    :stop => "OK"  // The request before it has ended by now, one way or another.
+    :stop => [report.ok]  // The request before it has ended by now, one way or another.
   }
 }
 
@@ -105,7 +106,7 @@ fn Session.study_name(self) -> Name { @opened else fail Refusal(:missing, "OPEN 
 
 fn Session.study(self) -> Study { database.state().study(@study_name()) }
 
-fn Session.place(self, edit connection: listener.Connection, choices: [Choice]) -> Text {
+fn Session.place(self, edit connection: listener.Connection, choices: [Choice]) -> List<Text> {
   given = @study()
   land = given.land_with(choices)
   connection.flush()
@@ -117,18 +118,18 @@ fn Session.place(self, edit connection: listener.Connection, choices: [Choice]) 
   }
 
   streaming.send_held_or_refuse(run, edit connection, land)
-  @last_line(run, run.totals(run.approve_best(land)))
+  placed = run.approve_best(land)
+  [report.place_ok(run, placed, @is_stale(run))]
 }
 
-fn Session.compare(self, edit connection: listener.Connection, names: [Name]) -> Text {
+fn Session.compare(self, edit connection: listener.Connection, names: [Name]) -> List<Text> {
   given = @study()
   candidates = comparison.candidates_in(given, names)
   connection.flush()
   var run = Run(given)
   warnings.send(edit run, edit connection)
   ranking = comparison.compare(edit run, edit connection, candidates)
-  (signed, margin) = (megawatt_hours(run.energy(run.signed)), megawatt_hours(run.margin()))
-  (ranking + [@last_line(run, "signed={signed} margin={margin}")]).join("\n")
+  ranking + [report.compare_ok(run, @is_stale(run))]
 }
 
 fn Session.choose(
@@ -136,40 +137,37 @@ fn Session.choose(
   edit connection: listener.Connection,
   budget: Amount,
   choices: [Choice],
-) -> Text {
+) -> List<Text> {
   given = @study()
   wanted = Shortlist.of(given, budget, choices)
   connection.flush()
-  var run = Run(given), lines = List<Text>()
+  var run = Run(given)
   warnings.send(edit run, edit connection)
   chosen = choosing.choose(edit run, edit connection, wanted)
   streaming.send_held_or_refuse(run, edit connection, chosen)
-  if choosing.unpriced_line(run.given, choices) is some(line) { lines.push(line) }
-  lines += choosing.lease_lines(run, wanted, chosen)
-  (lines + [@last_line(run, choosing.figures(run, wanted, chosen))]).join("\n")
+  choosing.choice_lines(run, wanted, choices, chosen)
+    + [report.choose_ok(run, chosen, wanted.cost(chosen), @is_stale(run))]
 }
 
-// It says whether someone changed or deleted the study while the run was under way.
-fn Session.last_line(self, run: Run, figures: Str) -> Text {
-  revision = run.given.revision
-  is_stale = database.state().revision_of(@study_name()) != revision
-  "OK revision={revision} {figures} {run.summary()}{if is_stale { " stale" } else { "" }}"
+// Whether someone changed or deleted the study while the run was under way.
+fn Session.is_stale(self, run: Run) -> Bool {
+  database.state().revision_of(@study_name()) != run.given.revision
 }
 
-fn estimate(given: Study, choices: [Choice], turbines: [Point]) -> Text {
+fn estimate(given: Study, choices: [Choice], turbines: [Point]) -> List<Text> {
   land = given.land_with(choices)
   area = sharing.region_for(given)
   approved = sharing.compute(() => Layout.approve(area.value, land, turbines))
-  alone = area.wakes.energy_alone()
-  last = "OK revision={given.revision} {report.totals(approved, alone)}"
-  (report.turbine_lines(approved, alone) + [last]).join("\n")
+  report.estimate_reply(given.revision, approved, area.wakes.energy_alone())
 }
 
 // The listener calls this whenever a connection ends, unless handle_connection returned normally.
 pub fn send_goodbye(socket: net.Conn, reason: listener.EndReason) {
-  match reason {
-    :full => _ = Net.write(socket, "ERR full the server has no room for this connection\n")
-    :too_long => _ = Net.write(socket, "ERR full a line can have {max_line_size} bytes\n")
-    :draining | :idle | :stopped(_) | :closed | :aborted => {}
+  line: Text = match reason {
+    :full => report.no_room_line
+    :too_long => report.too_long_line(max_line_size)
+    :draining | :idle | :stopped(_) | :closed | :aborted => return
   }
+
+  _ = Net.write(socket, report.text_of([line]))
 }

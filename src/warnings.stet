@@ -20,7 +20,7 @@ pub fn send(edit run: Run, edit client: Connection) {
   homeless =
     sharing.compute(() => homes.find_homeless(run.given, run.surveyed.ground.area.clearances.home))
   if homeless.is_empty() { return }
-  client.send(report.no_home_line(run.given, homeless))
+  client.send(report.text_of([report.no_home_line(run.given, homeless)]))
   client.flush()
 }
 
@@ -34,9 +34,9 @@ fn send_gaps(given: Study, edit client: Connection) -> Int {
       sharing.compute(() => gaps.after(shapes.value, first).map(gap => report.gap_line(given, gap)))
     })
 
-    for lines in found {
-      client.send(lines.join(""))
+    for lines in take found {
       sent += lines.size
+      client.send(report.text_of(lines))
     }
 
     client.flush()
