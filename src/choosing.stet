@@ -24,14 +24,13 @@ const thrifts = [0.0, 0.1, 0.3, 0.6]
 // The chosen land is tried without this many of its parcels before the choice is made again.
 const tests_at_once = 8
 
-// Streams the trials' layouts, and returns the chosen land.
+// Streams the trials' layouts, and returns the chosen land. The run has tried the signed land.
 pub fn choose(edit run: Run, edit client: Connection, wanted: Shortlist) -> Land {
   claim if succeeds { wanted.allows(result) and needs_all_of(run, wanted, result) }
 
   singles = added(wanted.most, wanted.least)
     .map(parcel => with_parcel(wanted.least, parcel))
     .filter(land => wanted.qualifies(land))
-  trials.try_signed_land(edit run, edit client)
   try_additions(edit run, edit client, wanted.least, singles)
 
   bargains = by_bargains(run, wanted)

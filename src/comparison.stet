@@ -12,12 +12,19 @@ import ./wakes { WattHours }
 const max_candidates = 100  // Every pair is tried, so this is 4,950 trials.
 
 // A parcel, and the signed land with it added.
-pub data Candidate { name: Name, index: Size, land: Land }
+data Candidate { name: Name, index: Size, land: Land }
 
 data Pair { first: Candidate, second: Candidate, land: Land }
 
-// With no names, it returns every unsigned parcel.
-pub fn candidates_in(given: Study, names: [Name]) -> List<Candidate> {
+pub type Comparison { candidates: List<Candidate>, pairs: List<Pair> }
+
+// With no names, it compares every unsigned parcel.
+pub fn Comparison.of(given: Study, names: [Name]) -> Comparison {
+  candidates = candidates_in(given, names)
+  Comparison { pairs: pairs_of(candidates), candidates }
+}
+
+fn candidates_in(given: Study, names: [Name]) -> List<Candidate> {
   wanted = given.land_with(names.map(name => study.Choice { name, is_included: true }))
   var found = List<Candidate>()
   for index, parcel in given.parcels {
@@ -38,30 +45,6 @@ pub fn candidates_in(given: Study, names: [Name]) -> List<Candidate> {
   found
 }
 
-// Streams the trials' layouts, and returns the lines of the ranking.
-pub fn compare(edit run: Run, edit client: Connection, candidates: [Candidate]) -> List<Text> {
-  singles = candidates.map(candidate => candidate.land)
-  pairs = pairs_of(candidates)
-  trials.try_signed_land(edit run, edit client)
-  for _ in 0..=max_restarts {
-    trials.try_lands(edit run, edit client, singles, :at_end)
-    try_pairs(edit run, edit client, pairs)
-    trials.challenge(edit run, edit client, singles)
-    if not run.should_restart() { break }
-  }
-
-  streaming.send_improved(edit run, edit client)
-  withheld = streaming.send_held(run, edit client)
-  ranked = candidates.filter(candidate => not withheld.has(candidate.land))
-  worths = ranked
-    .sorted_by(candidate => -run.gain(candidate.land))
-    .map(candidate => report.worth_line(run, candidate.name, candidate.land))
-  worths + find_partners(run, pairs).map(pair => {
-    names = (pair.first.name, pair.second.name)
-    report.together_line(run, names, pair.land, extra(run, pair), is_useless_apart(run, pair))
-  })
-}
-
 fn pairs_of(candidates: [Candidate]) -> List<Pair> {
   var pairs = List<Pair>()
   for i, first in candidates {
@@ -71,6 +54,21 @@ fn pairs_of(candidates: [Candidate]) -> List<Pair> {
   }
 
   pairs
+}
+
+// ## The trials
+
+// Streams the trials' layouts. The run has tried the signed land.
+pub fn Comparison.try_all(self, edit run: Run, edit client: Connection) {
+  singles = @candidates.map(candidate => candidate.land)
+  for _ in 0..=max_restarts {
+    trials.try_lands(edit run, edit client, singles, :at_end)
+    try_pairs(edit run, edit client, @pairs)
+    trials.challenge(edit run, edit client, singles)
+    if not run.should_restart() { break }
+  }
+
+  streaming.send_improved(edit run, edit client)
 }
 
 // Each pair starts from the better of its two parcels. One that seems to add something extra is
@@ -89,6 +87,20 @@ fn try_pairs(edit run: Run, edit client: Connection, pairs: [Pair]) {
   })
 
   trials.try_all(edit run, edit client, apart, :silent)
+}
+
+// ## The ranking
+
+// Ranks the parcels that weren't withheld, and then the pairs that are worth more together.
+pub fn Comparison.ranking_lines(self, run: Run, withheld: Set<Land>) -> List<Text> {
+  worths = @candidates
+    .filter(candidate => not withheld.has(candidate.land))
+    .sorted_by(candidate => -run.gain(candidate.land))
+    .map(candidate => report.worth_line(run, candidate.name, candidate.land))
+  worths + find_partners(run, @pairs).map(pair => {
+    names = (pair.first.name, pair.second.name)
+    report.together_line(run, names, pair.land, extra(run, pair), is_useless_apart(run, pair))
+  })
 }
 
 // What the pair adds, beyond the sum of what its parcels add alone. One that loses energy alone

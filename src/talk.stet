@@ -6,7 +6,7 @@ import tasks
 import server/listener
 import server/saved_state
 import ./choosing
-import ./comparison
+import ./comparison { Comparison }
 import ./geometry { Point }
 import ./layout { Layout }
 import ./lease { Shortlist }
@@ -65,6 +65,19 @@ pub fn handle_connection(edit connection: listener.Connection) {
   }
 }
 
+// The listener calls this whenever a connection ends, unless handle_connection returned normally.
+pub fn send_goodbye(socket: net.Conn, reason: listener.EndReason) {
+  line: Text = match reason {
+    :full => report.no_room_line
+    :too_long => report.too_long_line(max_line_size)
+    :draining | :idle | :stopped(_) | :closed | :aborted => return
+  }
+
+  _ = Net.write(socket, report.text_of([line]))
+}
+
+// ## Requests
+
 // Returns the rest of the reply, after any layouts that were streamed. Its last line begins with
 // OK.
 fn Session.respond(
@@ -106,13 +119,29 @@ fn Session.study_name(self) -> Name { @opened else fail Refusal(:missing, "OPEN 
 
 fn Session.study(self) -> Study { database.state().study(@study_name()) }
 
-fn Session.place(self, edit connection: listener.Connection, choices: [Choice]) -> List<Text> {
-  given = @study()
+fn estimate(given: Study, choices: [Choice], turbines: [Point]) -> List<Text> {
   land = given.land_with(choices)
+  area = sharing.region_for(given)
+  approved = sharing.compute(() => Layout.approve(area.value, land, turbines))
+  report.estimate_reply(given.revision, approved, area.wakes.energy_alone())
+}
+
+// ## Searches
+
+// Every search begins with the warnings, and the signed land's layouts. A request has to be checked
+// first, so that one that's refused gets none of those.
+fn begin_search(edit connection: listener.Connection, take given: Study) -> Run {
   connection.flush()
   var run = Run(given)
   warnings.send(edit run, edit connection)
   trials.try_signed_land(edit run, edit connection)
+  run
+}
+
+fn Session.place(self, edit connection: listener.Connection, choices: [Choice]) -> List<Text> {
+  given = @study()
+  land = given.land_with(choices)
+  var run = begin_search(edit connection, given)
   if land != run.signed {
     trials.try_lands(edit run, edit connection, [land], :each_stage)
   }
@@ -124,12 +153,11 @@ fn Session.place(self, edit connection: listener.Connection, choices: [Choice]) 
 
 fn Session.compare(self, edit connection: listener.Connection, names: [Name]) -> List<Text> {
   given = @study()
-  candidates = comparison.candidates_in(given, names)
-  connection.flush()
-  var run = Run(given)
-  warnings.send(edit run, edit connection)
-  ranking = comparison.compare(edit run, edit connection, candidates)
-  ranking + [report.compare_ok(run, @is_stale(run))]
+  compared = Comparison.of(given, names)
+  var run = begin_search(edit connection, given)
+  compared.try_all(edit run, edit connection)
+  withheld = streaming.send_held(run, edit connection)
+  compared.ranking_lines(run, withheld) + [report.compare_ok(run, @is_stale(run))]
 }
 
 fn Session.choose(
@@ -140,9 +168,7 @@ fn Session.choose(
 ) -> List<Text> {
   given = @study()
   wanted = Shortlist.of(given, budget, choices)
-  connection.flush()
-  var run = Run(given)
-  warnings.send(edit run, edit connection)
+  var run = begin_search(edit connection, given)
   chosen = choosing.choose(edit run, edit connection, wanted)
   streaming.send_held_or_refuse(run, edit connection, chosen)
   choosing.choice_lines(run, wanted, choices, chosen)
@@ -152,22 +178,4 @@ fn Session.choose(
 // Whether someone changed or deleted the study while the run was under way.
 fn Session.is_stale(self, run: Run) -> Bool {
   database.state().revision_of(@study_name()) != run.given.revision
-}
-
-fn estimate(given: Study, choices: [Choice], turbines: [Point]) -> List<Text> {
-  land = given.land_with(choices)
-  area = sharing.region_for(given)
-  approved = sharing.compute(() => Layout.approve(area.value, land, turbines))
-  report.estimate_reply(given.revision, approved, area.wakes.energy_alone())
-}
-
-// The listener calls this whenever a connection ends, unless handle_connection returned normally.
-pub fn send_goodbye(socket: net.Conn, reason: listener.EndReason) {
-  line: Text = match reason {
-    :full => report.no_room_line
-    :too_long => report.too_long_line(max_line_size)
-    :draining | :idle | :stopped(_) | :closed | :aborted => return
-  }
-
-  _ = Net.write(socket, report.text_of([line]))
 }
