@@ -2,13 +2,13 @@
 // what each chosen parcel adds.
 import server/listener { Connection }
 import ./decimals { Tenths }
-import ./lease { Option, Shortlist, added }
+import ./lease { Option, Shortlist }
 import ./report { megawatt_hours }
 import ./run { Run }
 import ./scout { Lead, Outing }
 import ./sharing
 import ./streaming
-import ./study { Choice, Land, with_parcel, without_parcel }
+import ./study { Choice, Land, added, with_parcel, without_parcel }
 import ./trials { Trial, max_restarts }
 import ./wakes { WattHours }
 

@@ -1,4 +1,4 @@
-// Points and straight lines on the map, in whole meters east (x) and north (y). Nothing here
+// Points and straight lines on the map, in whole meters east (x) and north (y). No test here
 // rounds, so a turbine that's exactly at its clearance is judged the same way every time.
 import bytes { Bytes }
 
@@ -30,6 +30,13 @@ pub fn Point.is_clear_of(self, other: Point, clearance: Distance) -> Bool {
   (east, north) = (other.x - @x, other.y - @y)
   east * east + north * north >= clearance * clearance
 }
+
+pub fn Point.distance_squared(self, other: Point) -> Int {
+  (@x - other.x).pow(2) + (@y - other.y).pow(2)
+}
+
+// This one is rounded, so it can guide a search, but mustn't judge a clearance.
+pub fn Point.distance(self, other: Point) -> F64 { F64(@distance_squared(other)).sqrt() }
 
 // ## Segments
 

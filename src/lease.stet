@@ -3,7 +3,7 @@
 import bytes { Bytes }
 import ./decimals { Tenths }
 import ./refusal { Refusal }
-import ./study { Amount, Choice, Land, Parcel, Study }
+import ./study { Amount, Choice, Land, Parcel, Study, added, includes }
 
 const max_candidates = 100
 
@@ -71,15 +71,6 @@ pub fn Shortlist.qualifies(self, land: Land) -> Bool {
   claim result == @allows(land)
 
   includes(land, @least) and includes(@most, land) and @cost(land) <= @budget
-}
-
-pub fn includes(more: Land, less: Land) -> Bool {
-  more.size == less.size and every i, is_included in less { more[i] or not is_included }
-}
-
-// The indexes of the parcels that one land has and the other lacks.
-pub fn added(more: Land, less: Land) -> List<Size> {
-  List.filled_by(more.size, i => Size(i)).filter(i => more[i] and not less[i])
 }
 
 // ## The choice

@@ -93,7 +93,7 @@ fn Stretch.new(ground: Survey, sites: [Size], fixed: [Size], goal: Size?) -> Str
 
   slides = List.filled_by(sites.size, spot => {
     clashes[spot].filter(
-      other => 0.0 < distance(points[spot], points[Int(other)]) < max_slide * clearance
+      other => 0.0 < points[spot].distance(points[Int(other)]) < max_slide * clearance
     )
   })
 
@@ -111,12 +111,10 @@ fn Stretch.new(ground: Survey, sites: [Size], fixed: [Size], goal: Size?) -> Str
   }
 }
 
-fn distance(a: Point, b: Point) -> F64 { F64((a.x - b.x).pow(2) + (a.y - b.y).pow(2)).sqrt() }
-
 fn Stretch.harden(edit self, hardness: F64) {
   for spot, others in @clashes {
     for other in others {
-      overlap = 1.0 - distance(@points[spot], @points[Int(other)]) / @clearance
+      overlap = 1.0 - @points[spot].distance(@points[Int(other)]) / @clearance
       cost = hardness * (touching_cost + overlapping_cost * overlap) * F64(turbine_worth)
       @pair_costs[spot][Int(other)] = i16(cost.to_int() else panic("it's a few turbines' worth"))
     }

@@ -3,10 +3,9 @@
 // around them, which is much quicker than a trial. It only proposes.
 import bytes { Bytes }
 import random
-import ./geometry { Point }
-import ./lease { Shortlist, added, includes }
+import ./lease { Shortlist }
 import ./search { Proposal }
-import ./study { Land }
+import ./study { Land, added, includes }
 import ./survey { Survey }
 import ./wakes { WattHours }
 
@@ -165,7 +164,7 @@ fn visits_for(ground: Survey, zone_size: Size, turbines: Size) -> Int {
 fn Scout.pick_newcomers(edit self, ground: Survey, closed: [Size]) -> List<Size> {
   first = ground.sites[closed.first() else return []].point
   var picked = List<Size>()
-  for site in closed.sorted_by(each => distance_squared(first, ground.sites[each].point)) {
+  for site in closed.sorted_by(each => first.distance_squared(ground.sites[each].point)) {
     if @wanted.cost(land_needed(ground, @wanted, copy picked + [site])) > @wanted.budget { break }
     picked.push(site)
     if @rng.chance(0.6) { break }
@@ -173,8 +172,6 @@ fn Scout.pick_newcomers(edit self, ground: Survey, closed: [Size]) -> List<Size>
 
   picked
 }
-
-fn distance_squared(a: Point, b: Point) -> Int { (a.x - b.x).pow(2) + (a.y - b.y).pow(2) }
 
 // Gives up parcels until the newcomers are affordable, and sometimes more. Returns the turbines
 // that keep their ground.

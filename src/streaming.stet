@@ -5,14 +5,13 @@
 // It gets one PENDING when it's first tried. Once the trials are over, it gets its LAYOUT if that
 // keeps the reply in order, and otherwise WITHHELD.
 import server/listener { Connection }
-import ./lease { includes }
 import ./pool
 import ./refusal { Refusal }
 import ./report
 import ./run { Run }
 import ./sharing
 import ./stopping { check_still_wanted }
-import ./study { Land }
+import ./study { Land, includes }
 import ./wakes { WattHours }
 
 // ## While the trials run

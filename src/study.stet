@@ -145,6 +145,15 @@ pub fn without_parcel(take land: Land, index: Size) -> Land {
   land
 }
 
+pub fn includes(more: Land, less: Land) -> Bool {
+  more.size == less.size and every i, is_included in less { more[i] or not is_included }
+}
+
+// The indexes of the parcels that one land has and the other lacks.
+pub fn added(more: Land, less: Land) -> List<Size> {
+  List.filled_by(more.size, i => Size(i)).filter(i => more[i] and not less[i])
+}
+
 // A parcel that a trial includes or leaves out, whether or not it's signed.
 pub data Choice { name: Name, is_included: Bool }
 
