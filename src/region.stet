@@ -13,7 +13,7 @@ import ./wind { Rose }
 part proofs/region
 
 // All that a Region is made from.
-pub data Terms {
+pub data RegionInputs {
   outlines: List<Outline>,
   homes: List<Point>,
   clearances: Clearances,
@@ -24,9 +24,9 @@ pub data Terms {
   setbacks: List<Distance> = [],  // for each parcel, and the home clearance if it has none
 }
 
-pub Terms is Bytes
+pub RegionInputs is Bytes
 
-pub fn Terms.of(given: Study) -> Terms {
+pub fn RegionInputs.of(given: Study) -> RegionInputs {
   claim if succeeds {
     result.outlines == given.parcels.map(parcel => parcel.outline)
       and (result.homes == given.homes
@@ -45,7 +45,7 @@ pub fn Terms.of(given: Study) -> Terms {
   }
 
   outlines = given.parcels.map(parcel => parcel.outline)
-  Terms {
+  RegionInputs {
     outlines,
     homes: given.homes,
     clearances,
@@ -76,22 +76,22 @@ pub type Region {
   claim every tract in @tracts { has_whole_frontier(tract, @tracts) }
   claim are_exact(@buffers, @homes, @clearances.home, outlines_of(@tracts), @setbacks)
 
-pub fn Region.new(terms: Terms) -> Region {
-  claim result.tracts.map(tract => tract.outline) == terms.outlines
-  claim result.homes == terms.homes
-    and result.setbacks == terms.setbacks
-    and result.clearances == terms.clearances
-    and result.cap == terms.cap
-  claim result.wakes.headings() == terms.rose.sectors.flat_map(sector => sector.headings())
+pub fn Region.new(inputs: RegionInputs) -> Region {
+  claim result.tracts.map(tract => tract.outline) == inputs.outlines
+  claim result.homes == inputs.homes
+    and result.setbacks == inputs.setbacks
+    and result.clearances == inputs.clearances
+    and result.cap == inputs.cap
+  claim result.wakes.headings() == inputs.rose.sectors.flat_map(sector => sector.headings())
 
   Region {
-    tracts: find_frontiers(terms.outlines),
-    homes: terms.homes,
-    setbacks: terms.setbacks,
-    buffers: buffers_around(terms.homes, terms.clearances.home, terms.outlines, terms.setbacks),
-    clearances: terms.clearances,
-    cap: terms.cap,
-    wakes: Wakes(terms.turbine, terms.rose, terms.decay),
+    tracts: find_frontiers(inputs.outlines),
+    homes: inputs.homes,
+    setbacks: inputs.setbacks,
+    buffers: buffers_around(inputs.homes, inputs.clearances.home, inputs.outlines, inputs.setbacks),
+    clearances: inputs.clearances,
+    cap: inputs.cap,
+    wakes: Wakes(inputs.turbine, inputs.rose, inputs.decay),
   }
 }
 

@@ -3,7 +3,7 @@ import random
 import ./geometry { Coordinate, Point }
 import ./outline { Outline }
 import ./protocol
-import ./region { Region, Terms }
+import ./region { Region, RegionInputs }
 import ./study { Study }
 
 // A lone turbine makes 1,500 MWh, from a wind that's always from the west.
@@ -30,7 +30,7 @@ pub fn study_of(commands: [Text]) -> Study {
   made
 }
 
-pub fn region_of(commands: [Text]) -> Region { Region(Terms.of(study_of(commands))) }
+pub fn region_of(commands: [Text]) -> Region { Region(RegionInputs.of(study_of(commands))) }
 
 pub fn points(pairs: [(Coordinate, Coordinate)]) -> List<Point> {
   pairs.map(((x, y)) => Point { x, y })

@@ -1,5 +1,5 @@
 import ./layout { Layout }
-import ./region { Region, Terms }
+import ./region { Region, RegionInputs }
 import ./samples { rectangle, study_of }
 import ./study { Study }
 
@@ -45,7 +45,7 @@ fn parcels_for(plots: Plots) -> List<Text> {
 }
 
 fn check_leads(given: Study, budget: Budget, seed: u8) {
-  ground = Survey(Region(Terms.of(given)), given.pitch)
+  ground = Survey(Region(RegionInputs.of(given)), given.pitch)
   wanted = Shortlist.of(given, budget, [])
   findings = Outing { wanted, start: [], seed, tolerance: 500_000_000.0, thrift: 1.0 }.run(ground)
   expect wanted.qualifies(land_needed(ground, wanted, findings.current))
@@ -67,7 +67,7 @@ test "a scout finds the room that setbacks open far from their parcels" {
       "CLEARANCES 3000 100 300\nHOMES 2000,0 2000,100 2000,200",
     ]
   )
-  ground = Survey(Region(Terms.of(given)), given.pitch)
+  ground = Survey(Region(RegionInputs.of(given)), given.pitch)
   wanted = Shortlist.of(given, 3, [])
   findings = Outing { wanted, start: [], seed: 0, tolerance: 1.0, thrift: 0.0 }.run(ground)
   expect findings.leads[0].land == [true, true, true, true]

@@ -6,7 +6,7 @@ import lru { Lru }
 import sha256
 import tasks
 import ./refusal { Refusal }
-import ./region { Region, Terms }
+import ./region { Region, RegionInputs }
 import ./scout { Findings, Outing }
 import ./search { Plan, Progress }
 import ./study { Study }
@@ -31,9 +31,10 @@ fn abandoned() -> Refusal { Refusal(:stopped, "the server gave up this work") }
 // ## What's shared
 
 pub fn region_for(given: Study) -> Frozen<Region> {
-  terms = Terms.of(given)
-  key = fingerprint(("region", terms))
-  (:region(area), _) = once(key, () => :region(Frozen.of(Region(terms)))) else panic("not a region")
+  inputs = RegionInputs.of(given)
+  key = fingerprint(("region", inputs))
+  (:region(area), _) =
+    once(key, () => :region(Frozen.of(Region(inputs)))) else panic("not a region")
   area
 }
 
@@ -42,7 +43,7 @@ pub type SharedSurvey { pub readonly ground: Frozen<Survey>, key: Fingerprint }
 pub fn survey_for(given: Study) -> SharedSurvey {
   area = region_for(given)
   pitch = given.pitch
-  key = fingerprint(("survey", Terms.of(given), pitch))
+  key = fingerprint(("survey", RegionInputs.of(given), pitch))
   (:survey(ground), _) =
     once(key, () => :survey(Frozen.of(Survey(area.value, pitch)))) else panic("not a survey")
   SharedSurvey { ground, key }

@@ -2,7 +2,7 @@
 // that's out of reach. It counts the lands on which the server places fewer turbines than fit.
 import random
 import ../src/protocol
-import ../src/region { Region, Terms }
+import ../src/region { Region, RegionInputs }
 import ../src/study { Choice, Name, Study }
 import ../src/survey { Survey }
 import ./client { Client, figure }
@@ -83,7 +83,7 @@ pub fn measure(edit server: Client, across: Int, studies: Int) -> Tally {
     compared = server.ask("COMPARE")
 
     given = study_of(commands)
-    ground = Survey(Region(Terms.of(given)), given.pitch)
+    ground = Survey(Region(RegionInputs.of(given)), given.pitch)
     var other = Rival { spacing: ground.area.clearances.turbine }
     for added in additions(given) {
       land = given.land_with(added.map(name => Choice { name, is_included: true }))
