@@ -216,7 +216,7 @@ or a farm at its cap, where a prevailing wind can still leave a gain well short.
 ### In a broad rose
 
 **All the other rates in this file are for one broad rose,** which has four sectors of 90 degrees and
-nearly half of its hours from the west (test/prairie.txt).
+nearly half of its hours from the west (test/helpers/prairie.txt).
 
 Compare figures within one reply. There, more land is never worth less, going by each land's last
 `LAYOUT`. Separate requests run separate searches, and one can be luckier. So `PLACE` can show a

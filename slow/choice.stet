@@ -4,14 +4,14 @@
 //     stet build && stet build slow/choice.stet -o tmp/choice
 //     cd "$(mktemp -d)" && PROGRAM="$OLDPWD/tmp/main" PORT=9001 "$OLDPWD/tmp/choice"
 import net
-import ../test/client { Client, confirm, confirm_prompt, figure, start_server }
-import ../test/priced { Priced, last_line }
+import ../test/helpers/client { Client, confirm, confirm_prompt, figure, start_server }
+import ../test/helpers/measure/choice { Priced, last_line }
 
 // Each study has 8 to 12 candidates among its 16 parcels.
 fn measure_shortfalls(port: net.Port, cap: Int, studies: Int) {
   shortfalls = List.filled_by(studies, seed => {
-    study = priced.draw(4, 8 + seed % 5, seed)
-    priced.shortfall(port, Priced { ..study, commands: study.commands + ["CAP {cap}"] })
+    study = choice.draw(4, 8 + seed % 5, seed)
+    choice.shortfall(port, Priced { ..study, commands: study.commands + ["CAP {cap}"] })
   })
 
   missed = shortfalls.count(short => short > 0.5)
@@ -26,7 +26,7 @@ fn measure_shortfalls(port: net.Port, cap: Int, studies: Int) {
 fn time_forty_candidates(port: net.Port, cap: Int) {
   var server = Client(port)
   for seed in 0..5 {
-    study = priced.draw(8, 40, seed)
+    study = choice.draw(8, 40, seed)
     for command in ["OPEN forty"] + study.commands + ["CAP {cap}"] { _ = server.ask(command) }
     began = Clock.monotonic()
     chosen = last_line(edit server, "CHOOSE {study.budget}")

@@ -4,8 +4,8 @@
 //
 //     stet build && stet build slow/room.stet -o tmp/room
 //     cd "$(mktemp -d)" && PROGRAM="$OLDPWD/tmp/main" PORT=9001 "$OLDPWD/tmp/room" 6
-import ../test/client { Client, confirm, start_server }
-import ../test/drawn
+import ../test/helpers/client { Client, confirm, start_server }
+import ../test/helpers/measure/room
 
 fn main() {
   across = Env.args().first()?.to_int() else panic("give the parcels along each side")
@@ -19,6 +19,6 @@ fn main() {
 
   (_server, port) = start_server()
   var manager = Client(port)
-  tally = drawn.measure(edit manager, across, studies)
+  tally = room.measure(edit manager, across, studies)
   confirm("at most 1% of lands are short", 100 * tally.short <= tally.lands)
 }

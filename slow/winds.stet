@@ -3,15 +3,15 @@
 //
 //     stet build && stet build slow/winds.stet -o tmp/winds
 //     cd "$(mktemp -d)" && PROGRAM="$OLDPWD/tmp/main" PORT=9001 "$OLDPWD/tmp/winds"
-import ../test/client { confirm, start_server }
-import ../test/windy { Shape, Wind }
+import ../test/helpers/client { confirm, start_server }
+import ../test/helpers/measure/winds { Shape, Wind }
 
 fn main() {
   (_server, port) = start_server()
   tallies = Wind.all.flat_map(wind => {
     [
-      windy.measure(port, Shape.quarters, wind, 75),
-      windy.measure(port, Shape.rectangles, wind, 250),
+      winds.measure(port, Shape.quarters, wind, 75),
+      winds.measure(port, Shape.rectangles, wind, 250),
     ]
   })
 

@@ -1,13 +1,13 @@
 // On a few drawn studies of 16 parcels, CHOOSE does about as well as PLACE on the best set that
 // qualifies. slow/choice.stet measures that on many more, with more candidates.
 import net
-import ./client { Client, confirm, start_server }
-import ./priced
+import ./helpers/client { Client, confirm, start_server }
+import ./helpers/measure/choice
 
 // A search here takes real time, which it doesn't in a simulation.
 fn choose_while_prices_change(port: net.Port) {
   var manager = Client(port), other = Client(port)
-  study = priced.draw(4, 12, 0)
+  study = choice.draw(4, 12, 0)
   for command in ["OPEN changing"] + study.commands { _ = manager.ask(command) }
   _ = other.ask("OPEN changing")
 
@@ -18,7 +18,7 @@ fn choose_while_prices_change(port: net.Port) {
   confirm("the price changed during the search", last.ends_with(" stale"))
 
   _ = other.ask("PRICE {study.prices[0].0} {study.prices[0].1}")
-  again = priced.last_line(edit manager, "CHOOSE {study.budget}")
+  again = choice.last_line(edit manager, "CHOOSE {study.budget}")
   confirm("{last} is for the old prices", figures(last) == figures(again))
 }
 
@@ -28,7 +28,7 @@ fn main() {
   (_server, port) = start_server()
   choose_while_prices_change(port)
   for seed in 0..4 {
-    short = priced.shortfall(port, priced.draw(4, 5 + seed, seed))
+    short = choice.shortfall(port, choice.draw(4, 5 + seed, seed))
     confirm("study {seed} is within half a turbine, as it's short by {short}", short <= 0.5)
   }
 }

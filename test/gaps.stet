@@ -1,7 +1,7 @@
 // Looks for gaps in studies at the size limits, which are shaped to make that hard. It mustn't take
 // long, keep another client waiting or run a small server out of memory.
 import exec
-import ./client { Client, confirm, confirm_prompt, start_server, while_another_asks }
+import ./helpers/client { Client, confirm, confirm_prompt, start_server, while_another_asks }
 
 // The search itself has next to nothing to do.
 const settings = """

@@ -4,7 +4,7 @@ import exec
 import io
 import net
 import tasks
-import ./client { Client, confirm, start_server }
+import ./helpers/client { Client, confirm, start_server }
 
 const settings = """
   OPEN chessboard

@@ -3,7 +3,7 @@
 import exec
 import random
 import system { Setting }
-import ./client { Client, confirm, start_server }
+import ./helpers/client { Client, confirm, start_server }
 
 // The parcels are so far apart that, with the widest wakes, a survey is nearly as large as any.
 const study = """

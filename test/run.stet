@@ -1,8 +1,8 @@
 // Tries the built server on what a simulation can't show: the largest study, and a search that
 // takes real time while other things happen.
 import exec
-import ./client { Client, confirm, figure, start_server }
-import ./largest
+import ./helpers/client { Client, confirm, figure, start_server }
+import ./helpers/largest
 
 const demo: Str = embed "../demo/valley.txt"
 

@@ -1,7 +1,7 @@
 // Searches the largest study with a setback on every parcel. Some are shorter than the home
 // clearance, and some longer.
-import ./client { Client, start_server }
-import ./largest
+import ./helpers/client { Client, start_server }
+import ./helpers/largest
 
 fn main() {
   (_server, port) = start_server()

@@ -2,7 +2,9 @@
 // keeping track of their 5,050 lands. That mustn't keep a STOP or another client waiting. Then
 // it chooses among them, as they're also the most candidates that CHOOSE takes.
 import random
-import ./client { Client, confirm, confirm_prompt, figure, start_server, while_another_asks }
+import ./helpers/client {
+  Client, confirm, confirm_prompt, figure, start_server, while_another_asks,
+}
 
 const settings = """
   CLEARANCES 450 200 520

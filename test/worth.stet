@@ -3,8 +3,8 @@
 // server refuses without it.
 import random
 import ../src/decimals { Tenths }
-import ./client { Client, confirm, start_server }
-import ./drawn
+import ./helpers/client { Client, confirm, start_server }
+import ./helpers/drawn
 
 // The names of the parcels that a trial includes.
 type Land = Set<Text>

@@ -12,7 +12,7 @@ pub const west_wind = """
   """
 
 // The broad rose that the scripts use too.
-pub const prairie: Str = embed "../../../test/prairie.txt"
+pub const prairie: Str = embed "../../../test/helpers/prairie.txt"
 
 pub const windless_prairie = prairie.lines().filter(line => not line.starts_with("WIND")).join("\n")
 

@@ -3,8 +3,8 @@
 import net
 import random
 import tasks
-import ./client { Client, figure }
-import ./drawn
+import ../client { Client, figure }
+import ../drawn
 
 const max_turbines = 30.0
 const prevailing_hours = [80, 80, 80, 150, 80, 80, 100, 150, 500, 2200, 500, 150]

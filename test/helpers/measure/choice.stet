@@ -3,8 +3,8 @@
 import net
 import random
 import tasks
-import ./client { Client, figure }
-import ./drawn
+import ../client { Client, figure }
+import ../drawn
 
 const one_turbine = 14_323.0  // The MWh that prairie.txt gives one that's in no wake.
 

@@ -3,7 +3,7 @@
 // do. Each clash weighs more the longer it lasts, which drives the search out of dead ends.
 import bitset { BitSet }
 import random
-import ../src/geometry { Point }
+import ../../../src/geometry { Point }
 
 const restarts = 4
 const moves_per_site = 200
