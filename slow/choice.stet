@@ -5,7 +5,7 @@
 //     cd "$(mktemp -d)" && PROGRAM="$OLDPWD/tmp/main" PORT=9001 "$OLDPWD/tmp/choice"
 import net
 import ../test/helpers/client { Client, confirm, confirm_prompt, figure, start_server }
-import ../test/helpers/measure/choice { Priced, last_line }
+import ../test/helpers/measure/choice { Priced }
 
 // Each study has 8 to 12 candidates among its 16 parcels.
 fn measure_shortfalls(port: net.Port, cap: Int, studies: Int) {
@@ -27,14 +27,13 @@ fn time_forty_candidates(port: net.Port, cap: Int) {
   var server = Client(port)
   for seed in 0..5 {
     study = choice.draw(8, 40, seed)
-    for command in ["OPEN forty"] + study.commands + ["CAP {cap}"] { _ = server.ask(command) }
+    server.open("forty", study.commands + ["CAP {cap}"])
     began = Clock.monotonic()
-    chosen = last_line(edit server, "CHOOSE {study.budget}")
+    chosen = server.ask_for_ok("CHOOSE {study.budget}")
     took = Clock.monotonic() - began
     confirm_prompt("forty candidates are done", began, 1m)
 
-    (before, after) =
-      (figure(last_line(edit server, "PLACE"), "turbines="), figure(chosen, "turbines="))
+    (before, after) = (figure(server.ask_for_ok("PLACE"), "turbines="), figure(chosen, "turbines="))
     Console.print(
       "cap {cap}: from {before} turbines to {after} in {took.float_seconds().to_fixed(1)} s"
     )

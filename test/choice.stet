@@ -1,24 +1,24 @@
 // On a few drawn studies of 16 parcels, CHOOSE does about as well as PLACE on the best set that
 // qualifies. slow/choice.stet measures that on many more, with more candidates.
 import net
-import ./helpers/client { Client, confirm, start_server }
+import ./helpers/client { Client, confirm, last_line, start_server }
 import ./helpers/measure/choice
 
 // A search here takes real time, which it doesn't in a simulation.
 fn choose_while_prices_change(port: net.Port) {
   var manager = Client(port), other = Client(port)
   study = choice.draw(4, 12, 0)
-  for command in ["OPEN changing"] + study.commands { _ = manager.ask(command) }
-  _ = other.ask("OPEN changing")
+  manager.open("changing", study.commands)
+  other.open("changing")
 
   manager.send("CHOOSE {study.budget}")
   _ = manager.next_line()
   _ = other.ask("PRICE {study.prices[0].0} 0")
-  last = manager.reply().last() else panic("a reply has an OK")
+  last = last_line(manager.reply())
   confirm("the price changed during the search", last.ends_with(" stale"))
 
   _ = other.ask("PRICE {study.prices[0].0} {study.prices[0].1}")
-  again = choice.last_line(edit manager, "CHOOSE {study.budget}")
+  again = manager.ask_for_ok("CHOOSE {study.budget}")
   confirm("{last} is for the old prices", figures(last) == figures(again))
 }
 

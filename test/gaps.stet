@@ -1,7 +1,9 @@
 // Looks for gaps in studies at the size limits, which are shaped to make that hard. It mustn't take
 // long, keep another client waiting or run a small server out of memory.
 import exec
-import ./helpers/client { Client, confirm, confirm_prompt, start_server, while_another_asks }
+import ./helpers/client {
+  Client, confirm, confirm_prompt, last_line, start_server, while_another_asks,
+}
 
 // The search itself has next to nothing to do.
 const settings = """
@@ -67,14 +69,13 @@ fn stop_partway(edit manager: Client) {
 fn change_partway(edit manager: Client, take other: Client) {
   manager.send("PLACE")
   lines = [manager.next_line()]
-  _ = other.ask("OPEN hard-1")
-  _ = other.ask("REMOVE block9")
+  other.open("hard-1", ["REMOVE block9"])
 
   reply = lines + manager.reply()
   confirm("its gaps are still named", reply.count(line => line.starts_with("GAP block9 ")) == 464)
   confirm(
     "the count comes before stale",
-    reply[reply.size - 1].ends_with(" gaps={reply.size - 2} stale"),
+    last_line(reply).ends_with(" gaps={reply.size - 2} stale"),
   )
 }
 
@@ -90,9 +91,9 @@ fn main() {
     Case { blocks: 36, near_side: 3, combs: 464, teeth: 1, corners: 500 },
   ]
   for i, case in cases {
-    for line in "OPEN hard-{i}\n{settings}".lines() { _ = manager.ask(line) }
-    for index in 0..case.blocks { _ = manager.ask(block(index, case.near_side)) }
-    for index in 0..case.combs { _ = manager.ask(comb(index, case.teeth)) }
+    blocks = List.filled_by(case.blocks, index => block(index, case.near_side))
+    combs = List.filled_by(case.combs, index => comb(index, case.teeth))
+    manager.open("hard-{i}", [settings] + blocks + combs)
     while_another_asks(port, () => place(edit manager, case.blocks * case.combs, case.corners))
   }
 

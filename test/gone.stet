@@ -7,7 +7,6 @@ import tasks
 import ./helpers/client { Client, confirm, start_server }
 
 const settings = """
-  OPEN chessboard
   CLEARANCES 450 200 520
   TURBINE 130 3:0:0.8 5:400:0.8 7:1200:0.8 9:2500:0.78 11:3400:0.6 15:3400:0.22 25:3400:0.05
   CAP 100
@@ -16,7 +15,7 @@ const settings = """
 
 // Eleven by eleven squares, each with a home and a long setback.
 fn load(edit manager: Client) {
-  for line in settings.lines() { _ = manager.ask(line) }
+  manager.open("chessboard", [settings])
   var homes = "HOMES"
   for i in 0..121 {
     (west, south) = (805 * (i % 11), 805 * (i / 11))
@@ -54,7 +53,7 @@ fn ticks_used(server: exec.Child) -> Int {
 
 fn place_after_closing_the_sending_side(port: net.Port) {
   var manager = Client(port)
-  _ = manager.ask("OPEN chessboard")
+  manager.open("chessboard")
   manager.send("PLACE +p1")
   Net.shutdown(manager.socket)
   reply = manager.reply()

@@ -7,7 +7,6 @@ import ./helpers/client { Client, confirm, start_server }
 
 // The parcels are so far apart that, with the widest wakes, a survey is nearly as large as any.
 const study = """
-  OPEN far
   CLEARANCES 450 200 520
   TURBINE 130 3:0:0.8 11:3400:0.6 25:3400:0.05
   WIND 0 360 8:8000
@@ -25,7 +24,7 @@ fn place(edit manager: Client, decay: Int) -> List<Text> {
 fn search_often(memory: Setting, edit rng: random.Rng) {
   (server, port) = start_server([exec.EnvVar { name: "STET_MEMORY", value: memory }])
   var manager = Client(port)
-  for line in study.lines() { _ = manager.ask(line) }
+  manager.open("far", [study])
   first = place(edit manager, 200)
 
   // Each needs a survey of its own, and together they're more than the cache ever holds.

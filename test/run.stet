@@ -1,7 +1,7 @@
 // Tries the built server on what a simulation can't show: the largest study, and a search that
 // takes real time while other things happen.
 import exec
-import ./helpers/client { Client, confirm, figure, start_server }
+import ./helpers/client { Client, confirm, figure, last_line, start_server }
 import ./helpers/largest
 
 const demo: Str = embed "../demo/valley.txt"
@@ -9,7 +9,7 @@ const demo: Str = embed "../demo/valley.txt"
 // ## The demo
 
 fn compare_the_demo(edit client: Client) {
-  for line in demo.lines() { _ = client.ask(line) }
+  client.give([demo])
   needy = client.ask("COMPARE").filter(line => line.ends_with(" only"))
   confirm("one pair is useless apart", needy.size == 1)
   confirm("that's the two strips", needy[0].starts_with("TOGETHER berg olsen "))
@@ -17,7 +17,7 @@ fn compare_the_demo(edit client: Client) {
 
 // The fine grid makes the search last a few seconds.
 fn place_while_another_client_edits(edit client: Client, edit other: Client) {
-  _ = other.ask("OPEN valley")
+  other.open("valley")
   _ = client.ask("GRID 15")
   client.send("PLACE")
   first = client.next_line()
@@ -26,7 +26,7 @@ fn place_while_another_client_edits(edit client: Client, edit other: Client) {
   lines = [first] + client.reply()
   energies = lines[..lines.size - 1].map(line => figure(line, "mwh="))
   confirm("the layouts improve", energies.size > 1 and energies.is_sorted())
-  confirm("the change was made during the search", lines[lines.size - 1].ends_with(" stale"))
+  confirm("the change was made during the search", last_line(lines).ends_with(" stale"))
 }
 
 fn main() {

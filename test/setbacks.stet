@@ -7,6 +7,6 @@ fn main() {
   (_server, port) = start_server()
   var manager = Client(port)
   largest.load(edit manager)
-  for i in 0..500 { _ = manager.ask("SETBACK p{i % 25}-{i / 25} {10 + i % 50}") }
+  manager.give(List.filled_by(500, i => "SETBACK p{i % 25}-{i / 25} {10 + i % 50}"))
   largest.search(edit manager, setbacks: 500)
 }

@@ -64,7 +64,7 @@ fn choose(edit manager: Client) {
   }
 
   confirm("{line} spends the budget", figure(line, "cost=") == 80.0)
-  signed = manager.ask("PLACE").last() else panic("a reply has an OK")
+  signed = manager.ask_for_ok("PLACE")
   confirm(
     "{line} adds 40 turbines",
     figure(line, "turbines=") == figure(signed, "turbines=") + 40.0,
@@ -75,8 +75,7 @@ fn main() {
   (_server, port) = start_server()
   var manager = Client(port), rng = random.new(1)
   for split in [0, rng.between(1, 49), 50] {
-    for line in "OPEN split-{split}\n{settings}".lines() { _ = manager.ask(line) }
-    for line in draw(split, edit rng) { _ = manager.ask(line) }
+    manager.open("split-{split}", [settings] + draw(split, edit rng))
     while_another_asks(port, () => compare(edit manager, split))
     while_another_asks(port, () => choose(edit manager))
   }

@@ -3,7 +3,7 @@
 // server refuses without it.
 import random
 import ../src/decimals { Tenths }
-import ./helpers/client { Client, confirm, start_server }
+import ./helpers/client { Client, confirm, last_line, start_server }
 import ./helpers/drawn
 
 // The names of the parcels that a trial includes.
@@ -103,7 +103,7 @@ fn check_ranking(reply: [Text], parcels: Parcels, layouts: Layouts) {
 
 // Returns whether the pair is named.
 fn check_pair(reply: [Text], layouts: Layouts, a: Str, b: Str) -> Bool {
-  margin = tenths(reply[reply.size - 1], "margin=")
+  margin = tenths(last_line(reply), "margin=")
   [signed, first, second, both] = ["signed", "+{a}", "+{b}", "+{a},+{b}"].map(
     land => sent_for(layouts, land).energy
   ) else panic("there are four")
@@ -132,7 +132,7 @@ fn check_compare(edit server: Client, parcels: Parcels) -> Int {
   reply = server.ask("COMPARE")
   layouts = last_layouts(reply)
   check_layouts(edit server, parcels, layouts)
-  signed = tenths(reply[reply.size - 1], "signed=")
+  signed = tenths(last_line(reply), "signed=")
   confirm("the signed land's energy is its layout's", signed == sent_for(layouts, "signed").energy)
   check_ranking(reply, parcels, layouts)
 
@@ -156,7 +156,7 @@ fn check_place(edit server: Client, parcels: Parcels, choices: [Text]) -> Int {
   check_layouts(edit server, parcels, layouts)
 
   land = choices.sorted_by(choice => choice[1..]).join(",")
-  (last, sent) = (reply[reply.size - 1], sent_for(layouts, land))
+  (last, sent) = (last_line(reply), sent_for(layouts, land))
   confirm("{last} has the layout's energy", tenths(last, "mwh=") == sent.energy)
   confirm("{last} has the layout's turbines", tenths(last, "turbines=") == 10 * sent.count)
   gain = tenths(last, "gain=")
@@ -197,7 +197,7 @@ data Wishes {
 // The prices are few and small, so that there are ties and free parcels.
 fn draw_wishes(edit server: Client, parcels: Parcels, edit rng: random.Rng) -> Wishes {
   var wishes = Wishes {}
-  for name in parcels.signed { _ = server.ask("PRICE {name} 9") }
+  server.give(parcels.signed.map(name => "PRICE {name} 9"))
   for name in parcels.unsigned {
     (price, is_priced) = (rng.below(5), rng.chance(0.85))
     if is_priced { _ = server.ask("PRICE {name} {price}") }
@@ -247,7 +247,7 @@ fn expected_choice(wishes: Wishes, layouts: Layouts, margin: Int) -> List<Text> 
 fn check_choose(edit server: Client, parcels: Parcels, wishes: Wishes) -> Int {
   choices = wishes.insisted.map(name => " +{name}") + wishes.ruled_out.map(name => " -{name}")
   reply = server.ask("CHOOSE {wishes.budget}{choices.join("")}")
-  (last, layouts) = (reply[reply.size - 1], last_layouts(reply))
+  (last, layouts) = (last_line(reply), last_layouts(reply))
   check_layouts(edit server, parcels, layouts)
   confirm("what's insisted on is shown", layouts.has(land_with(wishes.insisted)))
   for name, _ in wishes.prices {
@@ -303,7 +303,7 @@ fn check_withholding(edit server: Client, parcels: Parcels, long: [Text], reques
 
   chosen = reply.filter_map(line => Text(try (try line.strip_prefix("LEASE ")).words().first()))
   sent = sent_for(layouts, land_with(chosen))
-  confirm("the choice has its energy", tenths(reply[reply.size - 1], "mwh=") == sent.energy)
+  confirm("the choice has its energy", tenths(last_line(reply), "mwh=") == sent.energy)
   for name in chosen {
     without = land_with(chosen.filter(other => other != name))
     confirm("{name} is needed", estimate(edit server, without, sent) is none)
@@ -322,7 +322,7 @@ fn check_setbacks(edit server: Client) {
     _ = check_choose(edit server, parcels, draw_wishes(edit server, parcels, edit rng))
 
     setbacks = drawn.draw_setbacks(commands, 1_500, seed)
-    for command in setbacks { _ = server.ask(command) }
+    server.give(setbacks)
     long = drawn.study_of(commands + setbacks).parcels
       .filter(parcel => (parcel.setback else 450) > 450)
       .map(parcel => Text(parcel.name))
@@ -337,7 +337,7 @@ fn check_setbacks(edit server: Client) {
 }
 
 fn open_study(edit server: Client, commands: [Text]) -> Parcels {
-  for command in ["OPEN drawn"] + commands { _ = server.ask(command) }
+  server.open("drawn", commands)
   all = drawn.study_of(commands).parcels
   Parcels {
     signed: all.filter(parcel => parcel.is_signed).map(parcel => parcel.name),

@@ -45,15 +45,37 @@ pub fn Client.ask(edit self, line: Str) -> List<Text> {
   @reply()
 }
 
-pub fn confirm(what: Str, holds: Bool) {
-  if holds { return }
-  Console.print("it isn't true that {what}")  // A built script's panic leaves out its values.
-  panic("a check failed")
+// Returns only the reply's last line.
+pub fn Client.ask_for_ok(edit self, line: Str) -> Text { last_line(@ask(line)) }
+
+// Sends the commands a line at a time, and expects each to get its OK. An item can have many lines.
+pub fn Client.give(edit self, commands: [Text]) {
+  for command in commands {
+    for line in command.lines() { _ = @ask(line) }
+  }
 }
+
+// Opens the study, and gives it the commands.
+pub fn Client.open(edit self, study: Str, commands: [Text] = []) {
+  _ = @ask("OPEN {study}")
+  @give(commands)
+}
+
+// ## Reading replies
+
+pub fn last_line(reply: [Text]) -> Text { reply.last() else panic("a reply has a last line") }
 
 pub fn figure(line: Str, label: Str) -> F64 {
   line.words().filter_map(word => word.strip_prefix(label)?.to_float()).first()
     else panic("no {label} in {line}")
+}
+
+// ## Checks
+
+pub fn confirm(what: Str, holds: Bool) {
+  if holds { return }
+  Console.print("it isn't true that {what}")  // A built script's panic leaves out its values.
+  panic("a check failed")
 }
 
 // Confirms that a second client is answered promptly, for as long as the work lasts.

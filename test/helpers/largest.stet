@@ -16,16 +16,14 @@ pub fn load(edit client: Client) {
   curve = List.filled_by(200, i => "{3 + i / 10}.{i % 10}:{min(40 * i, 3_400)}:0.8")
   hours = List.filled_by(100, i => "{i / 4}.{i % 4 * 25}:1.2")
   homes = List.filled_by(10_000, i => "{i * 7_919 % 20_000},{i * 2}")
-  commands = [
-    "OPEN largest",
+  client.open("largest", [
     "CLEARANCES 30 100 390",
     "CAP 500",
     "HOMES {homes.join(" ")}",
     "TURBINE 130 {curve.join(" ")}",
-  ]
-  for command in commands { _ = client.ask(command) }
-  for i in 0..72 { _ = client.ask("WIND {5 * i} 5 {hours.join(" ")}") }
-  for i in 0..500 { _ = client.ask(parcel(i % 25, i / 25)) }
+  ])
+  client.give(List.filled_by(72, i => "WIND {5 * i} 5 {hours.join(" ")}"))
+  client.give(List.filled_by(500, i => parcel(i % 25, i / 25)))
 
   client.send(parcel(25, 0))
   _ = client.reply("ERR full")

@@ -41,16 +41,12 @@ fn Priced.full_sets(self) -> List<Text> {
   sets
 }
 
-pub fn last_line(edit server: Client, request: Str) -> Text {
-  server.ask(request).last() else panic("a reply has an OK")
-}
-
 // Four clients share the sets, as one PLACE keeps only one core busy.
 fn best_placed(port: net.Port, sets: [Text]) -> F64 {
   energies = tasks.map(sets.chunks(sets.size.ceil_div(4)).list(), share => {
     var server = Client(port)
-    _ = server.ask("OPEN priced")
-    share.map(words => figure(last_line(edit server, "PLACE{words}"), "mwh="))
+    server.open("priced")
+    share.map(words => figure(server.ask_for_ok("PLACE{words}"), "mwh="))
   })
 
   energies.flatten().max() else panic("some set fits")
@@ -59,8 +55,8 @@ fn best_placed(port: net.Port, sets: [Text]) -> F64 {
 // Returns how far CHOOSE ends below the best that PLACE finds, in lone turbines' energy.
 pub fn shortfall(port: net.Port, study: Priced) -> F64 {
   var server = Client(port)
-  for command in ["OPEN priced"] + study.commands { _ = server.ask(command) }
-  chosen = last_line(edit server, "CHOOSE {study.budget}")
+  server.open("priced", study.commands)
+  chosen = server.ask_for_ok("CHOOSE {study.budget}")
   best = best_placed(port, study.full_sets())
   _ = server.ask("DELETE priced")
   (best - figure(chosen, "mwh=")) / one_turbine

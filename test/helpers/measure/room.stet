@@ -32,7 +32,7 @@ pub fn measure(edit server: Client, across: Int, studies: Int) -> Tally {
   var tally = Tally {}
   for seed in 0..studies {
     commands = draw(across, seed)
-    for command in ["OPEN drawn"] + commands { _ = server.ask(command) }
+    server.open("drawn", commands)
     compared = server.ask("COMPARE")
 
     given = study_of(commands)

@@ -81,23 +81,18 @@ fn Tally.count(edit self, compared: Str, placed: Str, placed_turned: Str) {
   @worst = max(@worst, behind)
 }
 
-fn open(port: net.Port, name: Str, commands: [Text]) -> Client {
-  var server = Client(port)
-  for command in ["OPEN {name}"] + commands { _ = server.ask(command) }
-  server
-}
-
 fn place_signed(edit server: Client, parcel: Str) -> Text {
   _ = server.ask("SIGN {parcel}")
-  last = server.ask("PLACE").last() else panic("a reply has an OK")
+  last = server.ask_for_ok("PLACE")
   _ = server.ask("UNSIGN {parcel}")
   last
 }
 
 // Returns COMPARE's last layout for each parcel, and the last lines of the two PLACEs.
 fn search(port: net.Port, name: Str, commands: [Text]) -> List<(Text, Text, Text)> {
-  var server = open(port, name, commands)
-  var other = open(port, "{name}-turned", commands.map(command => turned(command)))
+  var server = Client(port), other = Client(port)
+  server.open(name, commands)
+  other.open("{name}-turned", commands.map(command => turned(command)))
   reply = server.ask("COMPARE")
   found = drawn.study_of(commands).parcels.filter(parcel => not parcel.is_signed).map(parcel => {
     compared =
