@@ -1,24 +1,16 @@
-// Tries the built server on what a simulation can't show: the largest study, and a search that
-// takes real time while other things happen.
+// Changes a study, and shuts the server down, while a search is under way. A search here takes real
+// time, which it doesn't in a scene.
 import exec
+import net
 import ./helpers/client { Client, confirm, figure, last_line, start_server }
-import ./helpers/largest
+import ./helpers/measure/choice
 
 const demo: Str = embed "../demo/valley.txt"
 
-// ## The demo
-
-fn compare_the_demo(edit client: Client) {
-  client.give([demo])
-  needy = client.ask("COMPARE").filter(line => line.ends_with(" only"))
-  confirm("one pair is useless apart", needy.size == 1)
-  confirm("that's the two strips", needy[0].starts_with("TOGETHER berg olsen "))
-}
-
 // The fine grid makes the search last a few seconds.
 fn place_while_another_client_edits(edit client: Client, edit other: Client) {
+  client.give([demo, "GRID 15"])
   other.open("valley")
-  _ = client.ask("GRID 15")
   client.send("PLACE")
   first = client.next_line()
   _ = other.ask("REMOVE village")
@@ -29,13 +21,30 @@ fn place_while_another_client_edits(edit client: Client, edit other: Client) {
   confirm("the change was made during the search", last_line(lines).ends_with(" stale"))
 }
 
+fn choose_while_prices_change(port: net.Port) {
+  var manager = Client(port), other = Client(port)
+  study = choice.draw(4, 12, 0)
+  manager.open("changing", study.commands)
+  other.open("changing")
+
+  manager.send("CHOOSE {study.budget}")
+  _ = manager.next_line()
+  _ = other.ask("PRICE {study.prices[0].0} 0")
+  last = last_line(manager.reply())
+  confirm("the price changed during the search", last.ends_with(" stale"))
+
+  _ = other.ask("PRICE {study.prices[0].0} {study.prices[0].1}")
+  again = manager.ask_for_ok("CHOOSE {study.budget}")
+  confirm("{last} is for the old prices", figures(last) == figures(again))
+}
+
+fn figures(last: Str) -> Str? { last.cut_text(" shared=").0.cut_text(" cost=").1 }
+
 fn main() {
   (server, port) = start_server()
   var client = Client(port), other = Client(port)
-  compare_the_demo(edit client)
   place_while_another_client_edits(edit client, edit other)
-  largest.load(edit client)
-  largest.search(edit client, setbacks: 0)
+  choose_while_prices_change(port)
 
   other.send("COMPARE")
   _ = other.next_line()
