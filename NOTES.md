@@ -22,25 +22,28 @@ None.
 ### Parcels and distances
 - Parcels may share borders but not ground, and an overlap is refused. A border between two included parcels needs no clearance.
 - A turbine that's exactly at a clearance or a setback is far enough. Each is 1 to 10,000 m, and is measured from the tower.
-- A corner can be at a gap with any edge of another parcel, and not just the nearest. So a corner that touches a parcel can also be at a gap with it.
-- A setback can be saved before there are homes or clearances. Any parcel can have a price, even a signed one. Clearing a setback or a price that isn't there is still a change.
+- A corner can be at a gap with any edge of another parcel, going by that edge's nearest point, so a corner that touches a parcel can also be at a gap with it. Every ring counts, a spot on an outline is on that parcel, and third parcels make no difference.
+- A setback can be saved before there are homes or clearances. Any parcel can have a price, even a signed one. `SIGN`, `UNSIGN` and `HOMES` keep both. Clearing one that isn't there is still a change.
 
 ### Energy
 - Nothing is estimated until a study has its clearances, turbine, wind and cap, or while the turbine clearance is less than the rotor's diameter.
 - A turbine is stopped below its curve's first speed and above its last. It makes no wake if the free wind is outside those speeds, but one that's stopped only by other turbines' wakes still makes its own.
+- Energy is smoothed where a faint wake takes the wind just below a curve's first speed.
 - A sector's hours are spread evenly over its width, in steps of at most 5 degrees. A width of 0 is one exact direction. The sectors add up to at most 360 degrees and 8,784 hours, and the rest of the year is calm.
 - A speed and hours have up to two decimal places, a direction, a width and kilowatts one, and thrust and decay three. More are refused, and not rounded.
 
 ### Searches
-- Candidate sites are the points of a square grid, so a legal spot between them is missed.
-- A search finishes on the study as it was when the search began.
+- A legal spot between the grid's points is missed.
+- A search finishes on the study, and the prices, as they were when it began.
+- `GAP` lines come first, and then one `NOHOME`. Their names and lines are in `SHOW`'s order, and a `GAP` gives each corner once, in order of x and then y. `WITHHELD` lines follow the layouts.
+- Land of over 2,048 sites in one stretch is packed with turbines a piece at a time. On a farm of over 100 turbines, only the ground near an added parcel is packed again.
 - Energy decides. A turbine is left out if it would take more than it makes, and a fuller layout is passed over if it makes less.
 - A trial's `LAYOUT` gives its gain over the signed land's best layout at that moment, which can improve later. `PLACE`, `COMPARE` and `CHOOSE` run different trials, so their figures for the same land can differ a little.
 - Land is withheld even for a loss that's under the margin.
 - Looking for gaps takes at most a few seconds at the size limits, and keeps no other client waiting. A search that's refused before it begins gets no `GAP` or `NOHOME` lines, and one that's stopped may get only some, or none.
 - `CHOOSE` goes by energies and the margin as its reply prints them, to a tenth of a MWh, so I can check the choice and each `adds` exactly, unless that's against withheld land. A lone parcel's `adds` can therefore differ by 0.1 from the `gain`, which is rounded by itself.
-- A parcel that I rule out isn't one of `CHOOSE`'s 100 candidates, but one that I insist on or can't afford is.
-- On drawn studies of 16 quarter sections, with a 100 m grid, up to 12 candidates and a budget for about two fifths of them, at most one `CHOOSE` in twenty may end over half a turbine's energy below what `PLACE` finds on the best qualifying set. Forty candidates around a farm of 30 turbines, on that grid, take a minute at most.
+- `CHOOSE`'s candidates, of which there can be 100, are the priced, unsigned parcels. One that I rule out isn't counted, or named in `UNPRICED`, but one that I insist on or can't afford is counted.
+- On drawn studies of 16 quarter sections, with a 100 m grid, up to 12 candidates and a budget for about two fifths of them, at most one `CHOOSE` in twenty may end over half a turbine's energy below what `PLACE` finds on the best set that meets my wishes. Forty candidates around a farm of 30 turbines, on that grid, take a minute at most.
 
 ### The server
 - `STOP`, or a shutdown, takes effect between a search's stages, which last up to about ten seconds on the largest farms. A shutdown waits four seconds, and then resets the connection.
@@ -48,4 +51,3 @@ None.
 - Shared work is kept in at most an eighth of the server's memory, and at most 256 MB. What doesn't fit is worked out again.
 - A full server keeps its idle clients, and only a connection that has yet to send a request can lose its place. A connection that's idle for an hour is closed.
 - Revisions are counted across all studies, so one study's can skip.
-- The size limits are 200 studies, and in each 500 parcels, 500 corners to a parcel and 20,000 in all, 10,000 homes, 500 turbines, 200 points on the curve, and 72 sectors of 100 speeds. A grid can have 250,000 points over the rectangle around the parcels, 40,000 usable sites and 6 million wakes between its points. `COMPARE` takes 100 parcels, `CHOOSE` 100 candidates, and a line 256 KiB.
